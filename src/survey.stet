@@ -1,0 +1,42 @@
+// One trip of the probe down a borehole, as it was recorded.
+import time { Date }
+import ./units { Constant, Depth, Sine }
+
+// `sine` is none if the reading is missing: blank, not a number, or beyond any tilt.
+pub type Reading { pub readonly raw: Text, pub readonly sine: Sine? }
+
+pub fn Reading.new(recorded: Str, constant: Constant) -> Reading {
+  // A reading keeps the text that was recorded, whether or not it can be used.
+  claim result.raw == recorded
+
+  number = recorded.trim().to_float() else return Reading { raw: recorded, sine: none }
+  Reading { raw: recorded, sine: units.sine_of(number, constant) }
+}
+
+// The two readings at one depth. Reversing the probe flips the sign of the tilt, but not of the
+// probe's own offset.
+pub data Pair { a0: Reading, a180: Reading }
+
+// Twice the sine of the tilt.
+pub fn Pair.difference(self) -> Int? { (try @a0.sine) - (try @a180.sine) }
+
+// Twice the probe's offset, which a sound probe keeps the same at every depth and date.
+pub fn Pair.checksum(self) -> Int? { (try @a0.sine) + (try @a180.sine) }
+
+// `label` tells apart surveys of the same day, and is usually empty.
+pub data Survey { date: Date, label: Text = "", pairs: Map<Depth, Pair> = Map() }
+
+pub fn Survey.name(self) -> Text {
+  if @label.is_empty() { "{@date}" } else { "{@date} {@label}" }
+}
+
+test "a reading that can't be used is missing, and not zero" {
+  recorded = each("", " ", "ERR", "NaN", "inf", "12,5", "99999", "1e999")
+  pair = Pair { a0: Reading("10", 25_000), a180: Reading(recorded, 25_000) }
+  expect pair.a180.raw == recorded and pair.difference() is none and pair.checksum() is none
+}
+
+test "a pair separates the tilt from the probe's offset" {
+  pair = Pair { a0: Reading("+0103 ", 25_000), a180: Reading("-97.0", 25_000) }
+  expect pair.difference() == 200 * 4000 and pair.checksum() == 6 * 4000
+}
