@@ -6,8 +6,8 @@ import io
 import screen_io { ScreenIo }
 import terminal
 import extra/term_ui as ui
+import ./borehole { Borehole }
 import ./records { Records }
-import ./survey { Survey }
 import ./units { Constant }
 import ./view
 
@@ -36,7 +36,7 @@ fn read_files(options: Options) -> Records {
 }
 
 // Takes over the terminal, runs the view until it ends, and then puts the terminal back.
-fn run_on_screen(edit app: List<(Text, List<Survey>)>) -> ui.Ending {
+fn run_on_screen(edit app: List<Borehole>) -> ui.Ending {
   (ending, received) = terminal.full_screen(time_to_stop, screen => with ScreenIo = screen.io() {
     ui.run(edit app, (edit draft, edit provider) => with ui.View = edit provider {
       view.show(draft)

@@ -1,6 +1,7 @@
 // Reads CSV files of readings, and gathers their rows into the surveys of each borehole.
 import csv
 import time { Date }
+import ./borehole { Borehole, Interval }
 import ./survey { Pair, Reading, Survey }
 import ./units { Constant, Depth }
 
@@ -56,8 +57,8 @@ fn cell(row: csv.Reader, column: Str) -> Text {
 
 fn Records.add_row(edit self, row: csv.Reader) {
   line = row.line
-  borehole: Text = cell(row, "borehole").trim()
-  if borehole.is_empty() { fail BadLine { line, problem: :no_borehole } }
+  name: Text = cell(row, "borehole").trim()
+  if name.is_empty() { fail BadLine { line, problem: :no_borehole } }
   date = Date.parse(cell(row, "date").trim())
     else fail BadLine { line, problem: :bad_date(cell(row, "date")) }
   depth = units.parse_metres(cell(row, "depth"))
@@ -66,13 +67,17 @@ fn Records.add_row(edit self, row: csv.Reader) {
   a0 = Reading(cell(row, "a0"), @constant)
   a180 = Reading(cell(row, "a180"), @constant)
 
-  edit surveys = @boreholes.get_or_insert(borehole, Map())
+  edit surveys = @boreholes.get_or_insert(name, Map())
   edit found = surveys.get_or_insert((date, label), Survey { date, label })
   if found.pairs.has(depth) { fail BadLine { line, problem: :repeated_depth(depth) } }
   found.pairs[depth] = Pair { a0, a180 }
 }
 
-// Each borehole's name and surveys, oldest first. Those of one day stay in the files' order.
-pub fn Records.finish(take self) -> List<(Text, List<Survey>)> {
-  @boreholes.map((name, surveys) => (name, surveys.values().sorted_by(found => found.date)))
+// Surveys of the same day stay in the files' order.
+pub fn Records.finish(self, interval: Interval? = none) -> List<Borehole> {
+  @boreholes.map((name, by_name) => {
+    var surveys = by_name.values()
+    surveys.sort_by(found => found.date)
+    Borehole(name, surveys, interval)
+  })
 }

@@ -1,6 +1,6 @@
 const header = "borehole,date,depth,a0,a180\n"
 
-fn read_one(text: Str) -> List<(Text, List<Survey>)> {
+fn read_one(text: Str) -> List<Borehole> {
   var records = Records(25_000)
   records.add_file(text)
   records.finish()
@@ -13,21 +13,21 @@ test "rows in any order, and in several files, are gathered into surveys by date
   records.add_file("{header}B,2024-05-01,1,5,-5\nA,2024-01-01,1,5,-5\nB,2023-01-01,1,5,-5\n")
   records.add_file("{header}B,2024-05-01,0.5,7,-7\n,,,,\n")
   found = records.finish()
-  expect found.map(entry => entry.0) == ["B", "A"]
-  expect names(found[0].1) == ["2023-01-01", "2024-05-01"]
-  expect found[0].1[1].pairs.keys() == [1000, 500]
+  expect found.map(hole => hole.name) == ["B", "A"]
+  expect names(found[0].surveys) == ["2023-01-01", "2024-05-01"]
+  expect found[0].surveys[1].pairs.keys() == [1000, 500]
 }
 
 test "columns are found by name, and readings are kept as they were written" {
   found =
     read_one("\u{feff}A180, Depth ,crew,Date,A0,Borehole\r\n -007.50,2,Jo,2024-01-01,+08,A\r\n")
-  pair = found[0].1[0].pairs.get(2000) else panic("it has that depth")
+  pair = found[0].surveys[0].pairs.get(2000) else panic("it has that depth")
   expect pair.a0.raw == "+08" and pair.a180.raw == " -007.50"
 }
 
 test "surveys of one day are told apart by their labels, and keep their order" {
   found = read_one("survey,{header}morning,A,2024-01-01,1,5,-5\nevening,A,2024-01-01,1,6,-6\n")
-  expect names(found[0].1) == ["2024-01-01 morning", "2024-01-01 evening"]
+  expect names(found[0].surveys) == ["2024-01-01 morning", "2024-01-01 evening"]
 }
 
 test "a row that can't be placed is refused, with its line" {

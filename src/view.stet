@@ -1,12 +1,10 @@
 // What the screen shows, and what each key does.
 import extra/term_ui as ui
-import ./survey { Survey }
+import ./borehole { Borehole }
+import ./units
 
-pub fn show(boreholes: [(Text, List<Survey>)]) {
-  for (name, surveys) in boreholes {
-    ui.label("{name}: {surveys.size.with_noun("survey", "surveys")}")
-  }
-
+pub fn show(boreholes: [Borehole]) {
+  for hole in boreholes { ui.label("{hole.name}: {units.metres(hole.depths[0])} m") }
   if ui.is_pressed(:char('q'), help: "quit") { ui.quit() }
   ui.key_help()
 }

@@ -1,0 +1,82 @@
+// A borehole's surveys, and the evenly spaced depths at which they're compared.
+//
+// A *level* is a position in those depths. Level 0 is the deepest, and stands on the fixed bottom.
+import ./survey { Survey }
+import ./units { Depth }
+
+// The distance between readings, in millimetres. Each reading gives the tilt of this much casing
+// below its depth.
+pub type Interval = Int where 100 <= it <= 10_000
+
+// The length of a standard probe.
+const usual_interval: Interval = 500
+
+pub data Borehole {
+  name: Text,
+  interval: Interval,
+  depths: List<Depth>,
+  surveys: List<Survey>,  // Oldest first.
+} where depths.size > 0 and surveys.size > 0
+
+// Without `given_interval`, it's taken from the readings.
+pub fn Borehole.new(
+  name: Str,
+  take surveys: List<Survey>,
+  given_interval: Interval? = none,
+) -> Borehole {
+  require surveys.any(found => not found.pairs.is_empty())
+
+  interval = given_interval else usual_gap(surveys) else usual_interval
+  recorded = surveys.flat_map(found => found.pairs.keys())
+  offset = commonest(recorded.map(depth => depth % interval))
+  in_step = recorded.filter(depth => depth % interval == offset)
+  top = in_step.min() else panic("some depth has the commonest offset")
+  bottom = in_step.max() else panic("some depth has the commonest offset")
+  Borehole { name, interval, depths: ladder(bottom, top, interval), surveys }
+}
+
+// No depth is left out, so one that every survey skipped still counts as missing.
+fn ladder(bottom: Depth, top: Depth, interval: Interval) -> List<Depth> {
+  require top <= bottom
+  claim result.size > 0 and top <= result[result.size - 1] < top + interval
+  claim every level, depth in result { depth == bottom - level * interval }
+
+  List.filled_by((bottom - top) / interval + 1, level => Depth(bottom - level * interval))
+}
+
+fn usual_gap(surveys: [Survey]) -> Interval? {
+  var gaps = List<Int>()
+  for found in surveys {
+    depths = found.pairs.keys().sorted()
+    for at in 1..depths.size {
+      if Interval.of(depths[at] - depths[at - 1]) is some(gap) { gaps.push(gap) }
+    }
+  }
+
+  Interval.of(try commonest(gaps))
+}
+
+// A tie goes to the smallest.
+fn commonest(values: [Int]) -> Int? {
+  var counts = Map<Int, Int>()
+  for value in values { counts.increment(value) }
+  counts.entry_list().min_by(entry => (-entry.value, entry.key))?.key
+}
+
+// Returns none for a depth that's out of step with the rest.
+pub fn Borehole.level_at(self, depth: Depth) -> Size? {
+  level = @nearest_level(depth)
+  if @depths[level] == depth { level } else { none }
+}
+
+pub fn Borehole.nearest_level(self, depth: Depth) -> Size {
+  claim result < @depths.size
+
+  ((@depths[0] - depth + @interval / 2) / @interval).clamp(0, @depths.size - 1)
+}
+
+// Finds a survey by its name, or else the first that has this date.
+pub fn Borehole.find_survey(self, name: Str) -> Size? {
+  @surveys.find_where(found => found.name() == name)
+    else @surveys.find_where(found => "{found.date}" == name)
+}

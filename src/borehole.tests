@@ -1,0 +1,29 @@
+import ./samples { survey_at }
+
+test "the depths run up from the deepest that any survey reached" {
+  hole = Borehole("A", [survey_at([1000, 2000]), survey_at([3000, 2000], days: 1)])
+  expect hole.interval == 1000 and hole.depths == [3000, 2000, 1000]
+}
+
+test "a depth that every survey skipped is still a level" {
+  expect Borehole("A", [survey_at([500, 1000, 2000])]).depths == [2000, 1500, 1000, 500]
+}
+
+test "a depth that's out of step isn't a level, even at the bottom" {
+  hole = Borehole("A", [survey_at([700, 1200, 1700, 2200, 2350])])
+  expect hole.depths == [2200, 1700, 1200, 700]
+  expect hole.level_at(1200) == 2 and hole.level_at(each(2350, 1201, 200)) is none
+  expect hole.nearest_level(1300) == 2 and hole.nearest_level(9000) == 0
+}
+
+test "the interval can be given, and one reading has the usual one" {
+  expect Borehole("A", [survey_at([1000, 2000])], 500).depths == [2000, 1500, 1000]
+  expect Borehole("A", [survey_at([0])]).interval == 500
+}
+
+test "a survey is found by its name or its date" {
+  first = Survey { ..survey_at([500]), label: "first" }
+  hole = Borehole("A", [first, Survey { ..first, label: "repeat" }])
+  expect hole.find_survey("2020-01-01") == 0 and hole.find_survey("2020-01-01 repeat") == 1
+  expect hole.find_survey("2020-01-02") is none
+}
