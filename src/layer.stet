@@ -1,0 +1,69 @@
+// The movement across a layer of ground, and its rate.
+import time { Date }
+import ./borehole { Borehole }
+import ./profile { Sum, step_at }
+import ./survey { Survey }
+import ./units
+
+pub const days_in_year = 365.25
+
+// The levels from `low` up to `high`, including both.
+pub data Layer { low: Size, high: Size } where low <= high
+
+pub fn Layer.between(one: Size, other: Size) -> Layer {
+  Layer { low: min(one, other), high: max(one, other) }
+}
+
+pub fn Layer.has(self, level: Int) -> Bool { @low <= level <= @high }
+
+pub fn Layer.overlaps(self, other: Layer) -> Bool { @low <= other.high and other.low <= @high }
+
+// The ground that its readings cover, which ends an interval below the deepest.
+pub fn Layer.span(self, hole: Borehole) -> Text {
+  "{units.metres(hole.depths[@high])}–{units.metres(hole.depths[@low] + hole.interval)} m"
+}
+
+// How far the layer's top has moved past its bottom. Returns none if no depth in it was read in
+// both surveys.
+pub fn Layer.movement(self, hole: Borehole, from: Survey, to: Survey) -> Sum? {
+  require @high < hole.depths.size
+
+  // Just the depths in the bracket count, and a gap among them makes the answer uncertain.
+  claim (result is none)
+    == hole.depths[@low..@high + 1].all(depth => step_at(from, to, depth, hole.interval) is none)
+  claim if result is some(moved) {
+    moved.shift
+      == hole.depths[@low..@high + 1].sum(depth => step_at(from, to, depth, hole.interval) else 0)
+  }
+
+  claim if result is some(moved) {
+    moved.is_certain == every level in @low..=@high {
+      profile.is_read(from, hole.depths[level]) and profile.is_read(to, hole.depths[level])
+    }
+  }
+
+  steps = hole.depths[@low..@high + 1].map(depth => step_at(from, to, depth, hole.interval))
+  if steps.all(step => step is none) { return none }
+  Sum { shift: steps.sum(step => step else 0), is_certain: steps.all(step => step is not none) }
+}
+
+pub data Rate { moved: Sum, since: Date, days: Int } where days > 0
+
+// Returns none unless `to` is on a later day, and some of the layer was read both times.
+pub fn Layer.rate(self, hole: Borehole, from: Survey, to: Survey) -> Rate? {
+  days = time.days_between(from.date, to.date)
+  if days <= 0 { return none }
+  Rate { moved: try @movement(hole, from, to), since: from.date, days }
+}
+
+// The rate since the latest survey that's at least this many days before `to`, or since the first
+// if none is that old.
+pub fn Layer.recent_rate(self, hole: Borehole, to: Survey, days: Int) -> Rate? {
+  start = hole.surveys.find_last_where(found => time.days_between(found.date, to.date) >= days)
+  @rate(hole, hole.surveys[start else 0], to)
+}
+
+pub fn Rate.text(self) -> Text {
+  yearly = units.in_mm(@moved.shift) * days_in_year / F64(@days)
+  "{profile.marked(yearly, @moved.is_certain)} mm/yr"
+}
