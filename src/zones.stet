@@ -1,0 +1,145 @@
+// Finds narrow zones that keep shifting.
+//
+// A drifting probe tilts neighbouring intervals alike, while a shear moves a few and leaves the
+// rest. So each interval is judged by how far it has moved beyond those around it.
+//
+// Nothing here looks at a checksum or at the chosen baseline, so neither can hide a zone.
+import ./borehole { Borehole }
+import ./layer { Layer }
+import ./median { median }
+import ./profile
+import ./units { Shift }
+
+pub const usual_advance: Shift = units.millimetre / 2
+
+// In millimetres. Movement that's spread evenly over more than this isn't narrow.
+const thickest_zone = 5000
+
+// `since` is the survey that completed the third advance.
+pub data Zone { layer: Layer, since: Size }
+
+// Returns the zones, deepest first. An interval is in one once it has advanced three times the
+// same way, by at least `advance` each time.
+pub fn find(hole: Borehole, advance: Shift) -> List<Zone> {
+  reach = thickest_zone.ceil_div(hole.interval)
+  by_survey = steps_since_first_read(hole).map(steps => beyond_neighbours(steps, reach))
+  grouped(List.filled_by(hole.depths.size, level => {
+    history = by_survey.map(shifts => shifts[level])
+    mirrored = history.map(shift => shift.map(known => -known))
+    [third_advance(history, advance), third_advance(mirrored, advance)].filter_map(at => at).min()
+  }))
+}
+
+// Each survey's steps. A level is measured from the first survey that read it, so that a gap in
+// the earliest doesn't leave it unwatched.
+fn steps_since_first_read(hole: Borehole) -> List<List<Shift?>> {
+  firsts = hole.depths.map(depth => {
+    hole.surveys.find_where(found => found.pairs.get(depth)?.difference() is not none)
+  })
+
+  hole.surveys.map(found => List.filled_by(hole.depths.size, level => {
+    profile.step_at(hole.surveys[try firsts[level]], found, hole.depths[level], hole.interval)
+  }))
+}
+
+// Each step, less the median of those within `reach` levels. The window is cut short at an end of
+// the hole. If it slid inward, still ground beside a thick moving layer would be the odd one out.
+fn beyond_neighbours(steps: [Shift?], reach: Int) -> List<Shift?> {
+  List.filled_by(steps.size, level => {
+    step = try steps[level]
+    window = steps[max(level - reach, 0)..min(level + reach + 1, steps.size)]
+    var known = window.filter_map(near => near)
+
+    // At the edge of a thick layer they may split evenly, and then a level goes with its own side.
+    if known.size % 2 == 0 { known.push(step) }
+    step - (try median(known))
+  })
+}
+
+spec fn is_advance(history: [Shift?], from: Int, to: Int, advance: Shift) -> Bool {
+  0 <= from < to < history.size
+    and history[from] is some(before)
+    and history[to] is some(after)
+    and after - before >= advance
+}
+
+// Returns the first survey that ends a run of three advances.
+fn third_advance(history: [Shift?], advance: Shift) -> Size? {
+  // Any four surveys that show three advances are enough, whatever the others say.
+  claim every a in 0..history.size {
+    every b in 0..history.size {
+      every c in 0..history.size {
+        every d in 0..history.size {
+          if is_advance(history, a, b, advance)
+              and is_advance(history, b, c, advance)
+              and is_advance(history, c, d, advance) {
+            result is some(since) and since <= d
+          }
+        }
+      }
+    }
+  }
+
+  // Nothing less is.
+  claim if result is some(d) {
+    any c in 0..d {
+      is_advance(history, c, d, advance) and any b in 0..c {
+        is_advance(history, b, c, advance) and any a in 0..b { is_advance(history, a, b, advance) }
+      }
+    }
+  }
+
+  once = advanced(history, advance)
+  twice = advanced(once, advance)
+  advanced(twice, advance).find_where(shift => shift is not none)
+}
+
+// Keeps the shifts that are an advance on some earlier one.
+fn advanced(history: [Shift?], advance: Shift) -> List<Shift?> {
+  claim result.size == history.size
+  claim every to, shift in result {
+    shift
+      == if any from in 0..to { is_advance(history, from, to, advance) } {
+        history[to]
+      } else {
+        none
+      }
+  }
+
+  var kept = List<Shift?>(), least: Shift? = none
+  for at, shift in history {
+    invariant least is none or any from in 0..at { history[from] == least }
+    invariant every from in 0..at {
+      if history[from] is some(earlier) { least is some(low) and low <= earlier }
+    }
+
+    has_advanced = shift is some(now) and least is some(low) and now - low >= advance
+    kept.push(if has_advanced { shift } else { none })
+    if shift is some(now) { least = min(least else now, now) }
+  }
+
+  kept
+}
+
+// Joins neighbouring levels that keep shifting.
+fn grouped(since: [Size?]) -> List<Zone> {
+  claim every zone in result { zone.layer.high < since.size }
+  claim every level in 0..since.size {
+    (since[level] is not none) == any zone in result { zone.layer.has(level) }
+  }
+
+  var found = List<Zone>()
+  for level, start in since {
+    at = start else continue
+    if found.last() is some(below) and below.layer.high == level - 1 {
+      found[found.size - 1] = Zone {
+        layer: Layer { low: below.layer.low, high: level },
+        since: min(below.since, at),
+      }
+    } else {
+      found.push(Zone { layer: Layer { low: level, high: level }, since: at })
+    }
+  }
+
+  found
+}

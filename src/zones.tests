@@ -1,0 +1,62 @@
+import ./samples { pair }
+import ./survey { Pair }
+
+const shear = Layer { low: 10, high: 11 }
+
+fn zones_in(surveys: Size, read: fn(Int, Int) -> Pair?) -> List<Zone> {
+  find(samples.hole(surveys, 40, read), usual_advance)
+}
+
+// 25 units of tilt are exactly one advance.
+fn tilted(moving: Layer, level: Int, tilt: Int) -> Pair {
+  if moving.has(level) { pair(tilt, -tilt) } else { pair(0, 0) }
+}
+
+test "a zone of up to 5 m, or 2.5 m at an end, is marked at its third advance either way" {
+  moving = each(shear, Layer.between(0, 4), Layer.between(10, 19), Layer.between(35, 39))
+  speed = each(25, -25)
+  expect zones_in(6, (at, level) => tilted(moving, level, speed * at))
+    == [Zone { layer: moving, since: 3 }]
+}
+
+test "slow creep adds up, however often it's surveyed" {
+  expect zones_in(80, (at, level) => tilted(shear, level, at)) == [Zone { layer: shear, since: 75 }]
+}
+
+test "one jump, a spike or a wobble isn't a zone" {
+  tilts = each([0, 0, 900, 900, 900], [0, -900, 0, 900, 0], [0, 40, 0, 40, 0], [0, 24, 48, 72, 72])
+  expect zones_in(5, (at, level) => tilted(shear, level, tilts[at])).is_empty()
+}
+
+test "a thick layer that leans evenly isn't narrow" {
+  expect zones_in(6, (at, level) => tilted(Layer.between(10, 29), level, 100 * at)).is_empty()
+}
+
+test "a probe that drifts over the years, or during each survey, makes no zone" {
+  expect zones_in(8, (at, _) => pair(200 * at, 0)).is_empty()
+  expect zones_in(8, (at, level) => pair(at * level, 0)).is_empty()
+}
+
+type Error = Int where -10_000 <= it <= 10_000
+
+test "no offset of the probe hides a zone, or adds one" (offsets: [(Error, Error); 5]) {
+  expect zones_in(5, (at, level) => {
+    tilt = if shear.has(level) { 25 * at } else { 0 }
+    pair(tilt + offsets[at].0, -tilt + offsets[at].1)
+  }) == [Zone { layer: shear, since: 3 }]
+}
+
+test "surveys of nonsense among good ones never hide a zone" (nonsense: [(Error, Error)?; 40]) {
+  found = zones_in(8, (at, level) => {
+    if at % 2 == 0 { return tilted(shear, level, 25 * at / 2) }
+    nonsense[(level + at) % 40].map(((a0, a180)) => pair(a0, a180))
+  })
+
+  expect found.any(zone => zone.layer.has(shear.low) and zone.layer.has(shear.high))
+}
+
+test "a zone that the first survey missed is still found" {
+  expect zones_in(5, (at, level) => {
+    if at == 0 and shear.has(level) { none } else { tilted(shear, level, 25 * at) }
+  }) == [Zone { layer: shear, since: 4 }]
+}
