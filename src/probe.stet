@@ -1,0 +1,56 @@
+// Looks for signs of instrument error in a survey's checksums.
+//
+// The ground changes a pair's two readings by opposite amounts, so only the probe, or the way that
+// it was used, can change their sum.
+import ./borehole { Borehole }
+import ./median { median }
+import ./survey { Survey }
+import ./units { Depth, Shift, Sine }
+
+// 10 units on a usual probe.
+pub const usual_tolerance: Sine = 40_000
+
+// One pair is noisier than the median of many.
+const tolerances_for_one_pair = 3
+
+// A median of fewer is at the mercy of one bad pair.
+const fewest_for_median = 3
+
+pub type Doubt =
+  | offset(Int)          // The median checksum is this far from the baseline's.
+  | drift(Int)           // It's this much higher in the top third of the hole than in the bottom.
+  | strays(List<Depth>)  // These pairs disagree with the rest of the survey.
+
+pub fn doubts(found: Survey, baseline: Survey, tolerance: Sine) -> List<Doubt> {
+  sums = checksums(found)
+  usual = typical(sums) else return []
+  var signs = List<Doubt>()
+  if typical(checksums(baseline)) is some(expected) and (usual - expected).abs() > tolerance {
+    signs.push(:offset(usual - expected))
+  }
+
+  if drift(sums) is some(change) and change.abs() > tolerance { signs.push(:drift(change)) }
+
+  strays = sums.filter(((_, sum)) => (sum - usual).abs() > tolerances_for_one_pair * tolerance)
+  if not strays.is_empty() { signs.push(:strays(strays.map(((depth, _)) => depth))) }
+  signs
+}
+
+// Each whole pair's depth and checksum, from the top down.
+fn checksums(found: Survey) -> List<(Depth, Int)> {
+  found.pairs.filter_map((depth, pair) => pair.checksum().map(sum => (depth, sum))).sorted()
+}
+
+fn typical(sums: [(Depth, Int)]) -> Int? { median(sums.map(((_, sum)) => sum)) }
+
+fn drift(sums: [(Depth, Int)]) -> Int? {
+  third = sums.size / 3
+  if third < fewest_for_median { return none }
+  (try typical(sums.first_items(third))) - (try typical(sums.last_items(third)))
+}
+
+// How far the top would seem to move if all of a checksum's offset arose in one of the two passes.
+// That's the signature of a drifting probe: a straight lean from the bottom up.
+pub fn false_lean(hole: Borehole, offset: Int) -> Shift {
+  offset.abs() * hole.depths.size * hole.interval * (units.millimetre / (2 * units.full_sine))
+}

@@ -1,0 +1,44 @@
+import ./profile { Profile }
+import ./samples { pair }
+import ./survey { Pair }
+
+// The sine of one unit on a usual probe.
+const unit = 4000
+
+// The baseline's checksums are all 6.
+fn doubts_about(read: fn(Int) -> Pair?) -> List<Doubt> {
+  hole = samples.hole(2, 12, (at, level) => if at == 0 { pair(3, 3) } else { read(level) })
+  doubts(hole.surveys[1], hole.surveys[0], usual_tolerance)
+}
+
+type Tilt = Int where -20_000 <= it <= 20_000
+
+test "no movement of the ground is blamed on the probe" (tilts: [Tilt; 12]) {
+  expect doubts_about(level => pair(3 + tilts[level], 3 - tilts[level])).is_empty()
+}
+
+test "checksums that have moved from the baseline's are an offset" {
+  expect doubts_about(_ => pair(13, 3)).is_empty()
+  expect doubts_about(_ => pair(14, 3)) == [:offset(11 * unit)]
+  expect doubts_about(_ => pair(3, -8)) == [:offset(-11 * unit)]
+}
+
+test "checksums that change along the hole are a drift" {
+  expect doubts_about(level => pair(2 * level - 8, 3)) == [:drift(16 * unit)]
+}
+
+test "a pair that disagrees with the rest is named" {
+  expect doubts_about(level => pair(if level == 2 { 33 } else { 3 }, 3)).is_empty()
+  expect doubts_about(level => pair(if level == 2 { 34 } else { 3 }, 3)) == [:strays([5000])]
+}
+
+test "missing readings aren't an instrument error" {
+  expect doubts_about(_ => none).is_empty()
+  expect doubts_about(level => if level < 11 { none } else { pair(3, 3) }).is_empty()
+}
+
+test "the false lean is what an offset in one pass does to the top" {
+  hole = samples.hole(2, 80, (at, _) => pair(0, -40 * at))
+  top = Profile(hole, hole.surveys[0], hole.surveys[1]).totals[79]
+  expect top.shift == false_lean(hole, -40 * unit) and top.text() == "+32.0"
+}
