@@ -1,0 +1,65 @@
+// Puts into words what an analysis has found, as of one survey.
+import ./analysis { Analysis }
+import ./layer { Layer }
+import ./probe { Doubt }
+import ./survey { Survey }
+import ./units { Depth }
+
+// From the top down.
+pub fn movement(study: Analysis, at: Size) -> List<Text> {
+  // Every zone has its warning in every survey, however doubtful that survey is.
+  claim result.size == study.zones.size
+
+  study.zones.reversed().map(zone => layer_summary(study, at, zone.layer))
+}
+
+// A layer's movement since the baseline, and its rate over the year before this survey.
+pub fn layer_summary(study: Analysis, at: Size, bracket: Layer) -> Text {
+  hole = study.hole.value
+  current = hole.surveys[at]
+  moved = bracket.movement(hole, study.baseline_survey(), current).map(sum => "{sum.text()} mm")
+  rate = bracket.recent_rate(hole, current, 365).map(yearly => ", {yearly.text()}")
+  "{bracket.span(hole)}: {moved else "not read"}{rate else ""}"
+}
+
+// An error in the baseline is in every displacement, so that's mentioned in every survey.
+pub fn instrument(study: Analysis, at: Size) -> List<Text> {
+  var lines = study.doubts[at].map(doubt => describe(study, doubt))
+  if at != study.baseline and study.is_suspect(study.baseline) {
+    lines.push("The baseline itself is suspect")
+  }
+
+  lines
+}
+
+pub fn describe(study: Analysis, doubt: Doubt) -> Text {
+  constant = study.settings.constant
+  match doubt {
+    :offset(change) => {
+      lean = units.in_mm(probe.false_lean(study.hole.value, change)).to_fixed(1)
+      "Offset {units.as_reading(change, constant)} can fake {lean} mm of lean"
+    }
+    :drift(change) => "Checksums drift {units.as_reading(change, constant)} up the hole"
+    :strays(depths) => "Odd checksum at {some_depths(depths)}"
+  }
+}
+
+// The readings that this survey lacks, and those that it has but that can't be matched.
+pub fn gaps(study: Analysis, found: Survey) -> List<Text> {
+  hole = study.hole.value
+  unread = hole.depths.filter(depth => found.pairs.get(depth)?.difference() is none)
+  unmatched = found.pairs.keys().filter(depth => hole.level_at(depth) is none)
+  var lines = List<Text>()
+  if not unread.is_empty() { lines.push("Missing at {some_depths(unread)}") }
+  if not unmatched.is_empty() {
+    lines.push("Out of step and unused at {some_depths(unmatched)}")
+  }
+
+  lines
+}
+
+fn some_depths(depths: [Depth]) -> Text {
+  names = depths.sorted().map(depth => units.metres(depth))
+  if names.size <= 2 { return "{names.join(" and ")} m" }
+  "{names.size} depths, {names[0]}–{names[names.size - 1]} m"
+}

@@ -1,0 +1,40 @@
+import ./borehole { Borehole }
+import ./samples { pair }
+
+// One interval moves 1 mm between surveys, and the last survey's probe is off in one pass.
+fn shearing() -> Borehole {
+  samples.hole(5, 20, (at, level) => {
+    tilt = if level == 5 { 50 * at } else { 0 }
+    pair(tilt + if at == 4 { 40 } else { 0 }, -tilt)
+  })
+}
+
+test "a suspect survey has both warnings, and its displacement isn't corrected" {
+  study = Analysis(shearing())
+  expect movement(study, 4) == ["7.5–8.0 m: +4.4 mm, +4.0 mm/yr"]
+  expect instrument(study, 4) == ["Offset +40 can fake 8.0 mm of lean"]
+  expect instrument(study, 3).is_empty()
+}
+
+test "another baseline changes the displacement, and keeps the warning and the rate" {
+  study = Analysis(shearing())
+  expect movement(study, 3) == ["7.5–8.0 m: +3.0 mm, +3.7 mm/yr"]
+  expect movement(study.with_baseline(3), 3) == ["7.5–8.0 m: 0.0 mm, +3.7 mm/yr"]
+}
+
+test "a survey that missed the zone still warns of it" {
+  var hole = shearing()
+  _ = hole.surveys[4].pairs.swap_remove(7500)
+  hole.surveys[4].pairs[7600] = pair(40, 0)
+  study = Analysis(hole)
+  expect movement(study, 4) == ["7.5–8.0 m: not read"]
+  expect gaps(study, hole.surveys[4]) == ["Missing at 7.5 m", "Out of step and unused at 7.6 m"]
+}
+
+test "a fault in the baseline is mentioned in the other surveys" {
+  var hole = shearing()
+  hole.surveys[0].pairs[2000] = pair(500, 0)
+  study = Analysis(hole)
+  expect instrument(study, 0) == ["Odd checksum at 2.0 m"]
+  expect instrument(study, 1) == ["The baseline itself is suspect"]
+}
