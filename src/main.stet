@@ -7,6 +7,7 @@ import screen_io { ScreenIo }
 import terminal
 import extra/term_ui as ui
 import ./borehole { Borehole }
+import ./demo
 import ./records { Records }
 import ./units { Constant }
 import ./view
@@ -15,8 +16,9 @@ import ./view
 // and a180.
 data Options {
   files: List<cli.File>,
+  demo: Bool,                                 // show made-up boreholes, in place of files
   constant: Constant = units.usual_constant,  // a reading is N times the sine of the tilt
-} where not files.is_empty(), "give a file of readings"
+} where files.is_empty() == demo, "give either files of readings or --demo"
 
 Options is cli.Cli { files as "FILE" }
 
@@ -27,6 +29,10 @@ const time_to_stop = 5s
 
 fn read_files(options: Options) -> Records {
   var found = Records(options.constant)
+  if options.demo {
+    found.add_file(demo.readings()) catch _ { panic("the demo is valid") }
+  }
+
   for file in options.files {
     text = io.read_text(file.path()) catch e { fail Failure { message: "{e}" } }
     found.add_file(text) catch e { fail Failure { message: "{file}: {e}" } }
