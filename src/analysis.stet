@@ -49,7 +49,7 @@ pub fn Analysis.with_baseline(self, baseline: Size) -> Analysis {
   // A later baseline doesn't wipe out a warning.
   claim result.zones == @zones
 
-  measured(@hole, @settings, @zones, baseline)
+  measured(@hole, @settings, copy @zones, baseline)
 }
 
 fn measured(

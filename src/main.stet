@@ -6,11 +6,13 @@ import io
 import screen_io { ScreenIo }
 import terminal
 import extra/term_ui as ui
-import ./borehole { Borehole }
+import ./analysis { Analysis, Settings }
+import ./app { App }
 import ./demo
 import ./records { Records }
 import ./units { Constant }
 import ./view
+import ./viewer { Viewer }
 
 // Shows sideways movement in boreholes, from CSV files with the columns borehole, date, depth, a0
 // and a180.
@@ -41,11 +43,20 @@ fn read_files(options: Options) -> Records {
   found
 }
 
+fn load(options: Options) -> App {
+  holes = read_files(options).finish()
+  if holes.is_empty() { fail Failure { message: "there are no readings to show" } }
+  settings = Settings { constant: options.constant }
+  var viewers = List<Viewer>()
+  for hole in take holes { viewers.push(Viewer(Analysis(hole, 0, settings))) }
+  App { viewers }
+}
+
 // Takes over the terminal, runs the view until it ends, and then puts the terminal back.
-fn run_on_screen(edit app: List<Borehole>) -> ui.Ending {
+fn run_on_screen(edit app: App) -> ui.Ending {
   (ending, received) = terminal.full_screen(time_to_stop, screen => with ScreenIo = screen.io() {
     ui.run(edit app, (edit draft, edit provider) => with ui.View = edit provider {
-      view.show(draft)
+      view.show(edit draft)
     })
   })
 
@@ -56,7 +67,7 @@ fn run_on_screen(edit app: List<Borehole>) -> ui.Ending {
 
 fn main() -> u8 {
   options = cli.read<Options>("borehole") catch e { return cli.report(e) }
-  var app = read_files(options).finish() catch e { return io.report(1, "borehole: {e.message}") }
+  var app = load(options) catch e { return io.report(1, "borehole: {e.message}") }
   ending = run_on_screen(edit app) catch e {
     return io.report(1, "borehole: can't use the terminal: {e}")
   }

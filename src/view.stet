@@ -1,10 +1,70 @@
-// What the screen shows, and what each key does.
+// The whole screen: a page, with what has to stay in sight above and below it.
 import extra/term_ui as ui
-import ./borehole { Borehole }
+import extra/tui { Run }
+import ./app { App, Page }
+import ./keys
+import ./screen/readings_page
+import ./screen/styles
+import ./screen/warnings
 import ./units
+import ./viewer { Viewer }
 
-pub fn show(boreholes: [Borehole]) {
-  for hole in boreholes { ui.label("{hole.name}: {units.metres(hole.depths[0])} m") }
-  if ui.is_pressed(:char('q'), help: "quit") { ui.quit() }
-  ui.key_help()
+pub fn show(edit state: App) {
+  ui.on_event(event => event is :key(key, :plain) and keys.press(edit state, key))
+  if ui.is_pressed(:char('q')) { ui.quit() }
+
+  heading(state)
+  page_tabs(state.page)
+  ui.column(height: :fill, () => page(state))
+  ui.label(under_cursor(state.viewer()))
+  warnings.show(state.viewer())
+  ui.label("↑↓ depth  ←→ date  b baseline  n borehole  q quit", style: styles.faint)
+}
+
+fn page(state: App) {
+  view = state.viewer()
+  match state.page {
+    :readings => readings_page.show(view)
+  }
+}
+
+// It wraps, so that the baseline's name is never cut off.
+fn heading(state: App) {
+  view = state.viewer()
+  ui.styled_text([
+    Run { text: view.hole().name, style: styles.strong },
+    Run { text: " ({state.current + 1}/{state.viewers.size})   Survey " },
+    Run { text: view.survey().name(), style: styles.strong },
+    Run { text: " ({view.at + 1}/{view.hole().surveys.size})   Baseline " },
+    Run { text: view.study.baseline_survey().name(), style: styles.strong },
+  ])
+}
+
+fn page_tabs(current: Page) {
+  ui.styled_text(
+    Page.all.map(tab => Run {
+      text: " {Int(tab) + 1} {tab.title} ",
+      style: if tab == current { styles.cursor } else { styles.faint },
+    }),
+    wraps: false,
+  )
+}
+
+fn under_cursor(view: Viewer) -> Text {
+  place = "At {units.metres(view.depth)} m"
+  level = view.hole().level_at(view.depth) else return "{place}: out of step with the other depths"
+  steps = view.profile().steps
+  total = "{place}: {view.profile().totals[level].text()} mm"
+  if steps[..level + 1].find_where(step => step is none) is some(gap) {
+    owner = if view.study.profiles[view.study.baseline].steps[gap] is none {
+      "the baseline"
+    } else {
+      "this survey"
+    }
+
+    return "{total}, uncertain: {owner} has a gap at {units.metres(view.hole().depths[gap])} m"
+  }
+
+  own = steps[level] else panic("there's no gap up to here")
+  "{total}, with {units.signed(units.in_mm(own))} mm in this interval"
 }

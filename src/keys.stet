@@ -1,0 +1,25 @@
+// What each key does.
+import extra/tui { Key }
+import ./app { App }
+
+const rows_in_page = 10
+
+// Returns false if the key means nothing.
+pub fn press(edit state: App, key: Key) -> Bool {
+  match key {
+    :up | :char('k') => state.viewer().move_down(-1)
+    :down | :char('j') => state.viewer().move_down(1)
+    :page_up => state.viewer().move_down(-rows_in_page)
+    :page_down => state.viewer().move_down(rows_in_page)
+    :left | :char('h') => state.viewer().move_later(-1)
+    :right | :char('l') => state.viewer().move_later(1)
+    :home => state.viewer().go_to(0)
+    :end => state.viewer().go_to(state.viewer().hole().surveys.size - 1)
+    :char('b') => state.viewer().use_as_baseline()
+    :char('n') => state.move_to_borehole(1)
+    :char('p') => state.move_to_borehole(-1)
+    else => return false
+  }
+
+  true
+}

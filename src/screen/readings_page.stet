@@ -1,0 +1,78 @@
+// A survey's readings as they were recorded, beside the baseline's and what follows from them.
+import extra/term_ui as ui
+import extra/tui
+import ./styles
+import /src/profile { Sum }
+import /src/survey { Survey }
+import /src/units { Depth }
+import /src/viewer { Viewer }
+
+const titles: List<Text> = [
+  "Depth", "A0", "A180", "Checksum", "Base A0", "Base A180", "Shift", "Total mm",
+]
+
+pub fn show(view: Viewer) {
+  depths = view.rows()
+  rows = depths.map(depth => cells(view, depth))
+  var widths = titles.map(title => max(title.size, 5))
+  for row in rows {
+    for column, cell in row {
+      widths[column] = max(widths[column], tui.display_width(cell))
+    }
+  }
+
+  ui.label(aligned(titles, widths), style: styles.strong)
+  ui.with_size((_, height) => {
+    selected = depths.partition_point(depth => depth < view.depth)
+    first = (selected - height / 2).clamp(0, max(depths.size - height, 0))
+    for at in first..min(first + height, depths.size) {
+      remark = note(view, depths[at])
+      style = if remark.is_empty() { styles.plain } else { styles.instrument }
+      ui.label("{aligned(rows[at], widths)} {remark}", style: tui.Style {
+        ..style,
+        reverse: at == selected,
+      })
+    }
+  })
+}
+
+fn aligned(row: [Text], widths: [Int]) -> Text {
+  var line = ""
+  for column, cell in row {
+    line.add("{" ".repeat(widths[column] + 1 - tui.display_width(cell))}{cell}")
+  }
+
+  line
+}
+
+fn cells(view: Viewer, depth: Depth) -> List<Text> {
+  claim if view.survey().pairs.get(depth) is some(pair) {
+    result[1] == pair.a0.raw and result[2] == pair.a180.raw
+  }
+
+  (a0, a180) = recorded(view.survey(), depth)
+  (base_a0, base_a180) = recorded(view.study.baseline_survey(), depth)
+  checksum = view.survey().pairs.get(depth)?.checksum()
+  var shift = "", total = ""
+  if view.hole().level_at(depth) is some(level) {
+    shift =
+      view.profile().steps[level].map(step => Sum { shift: step, is_certain: true }.text()) else "?"
+    total = view.profile().totals[level].text()
+  }
+
+  sum = checksum.map(sine => units.as_reading(sine, view.study.settings.constant)) else ""
+  [units.metres(depth), a0, a180, sum, base_a0, base_a180, shift, total]
+}
+
+fn recorded(found: Survey, depth: Depth) -> (Text, Text) {
+  pair = found.pairs.get(depth) else return ("", "")
+  (pair.a0.raw, pair.a180.raw)
+}
+
+fn note(view: Viewer, depth: Depth) -> Text {
+  level = view.hole().level_at(depth) else return "out of step"
+  if view.survey().pairs.get(depth)?.difference() is none { return "missing" }
+  if view.study.is_stray(view.at, depth) { return "odd checksum" }
+  if view.profile().steps[level] is none { return "not in baseline" }
+  if view.study.is_stray(view.study.baseline, depth) { "odd in baseline" } else { "" }
+}

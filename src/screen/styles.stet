@@ -1,0 +1,9 @@
+// What the colors mean. Each meaning also has a mark or a word, for screens without color.
+import extra/tui { Style }
+
+pub const plain = Style {}
+pub const strong = Style { bold: true }
+pub const faint = Style { dim: true }
+pub const cursor = Style { reverse: true }
+pub const movement = Style { color: :numbered(9), bold: true }
+pub const instrument = Style { color: :yellow }

@@ -1,0 +1,40 @@
+// Movement warnings and doubts about the probe, side by side below every page. Each has a column
+// of its own, so that no number of doubts can crowd out a warning.
+import extra/term_ui as ui
+import extra/tui { Style }
+import ./styles
+import /src/findings
+import /src/viewer { Viewer }
+
+const rows = 3
+
+pub fn show(view: Viewer) {
+  study = view.study.value
+  var movement = findings.movement(study, view.at).map(line => ("▲ {line}", styles.movement))
+  if movement.is_empty() {
+    movement.push(("No narrow zone keeps shifting", styles.faint))
+  }
+
+  var doubts = findings.instrument(study, view.at).map(line => ("! {line}", styles.instrument))
+  if doubts.is_empty() {
+    doubts.push(("No sign of error in the checksums", styles.faint))
+  }
+
+  for line in findings.gaps(study, view.survey()) { doubts.push(("? {line}", styles.plain)) }
+
+  ui.row(height: :fixed(rows + 1), gap: 1, () => {
+    column("Movement", movement)
+    column("Instrument", doubts)
+  })
+}
+
+fn column(title: Str, lines: [(Text, Style)]) {
+  ui.canvas((edit frame) => {
+    frame.put(0, 0, "─".repeat(frame.columns), styles.faint)
+    frame.put(1, 0, " {title} ", styles.strong)
+    if lines.size > rows { frame.append("({lines.size - rows} more) ", lines[rows].1) }
+    for row, (line, style) in lines.first_items(rows) {
+      frame.put(0, row + 1, tui.truncate(line, frame.columns), style)
+    }
+  })
+}

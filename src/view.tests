@@ -1,0 +1,74 @@
+// A Session runs the view with no terminal.
+import ./analysis { Analysis }
+import ./demo
+import ./records { Records }
+
+const home = "\x1b[H"
+const page_down = "\x1b[6~"
+
+const untidy = """
+  borehole,date,depth,a0,a180
+  A,2025-01-01,0.5,0,0
+  A,2025-01-01,1.0,0,0
+  A,2025-01-01,1.5,0,0
+  A,2026-01-01,0.5,+0050,-50.00
+  A,2026-01-01,1.0,7,n/a
+  A,2026-01-01,1.5,1e2,-100
+  A,2026-01-01,1.62,9,-9
+  """
+
+fn app_for(text: Str) -> App {
+  var found = Records(25_000)
+  found.add_file(text)
+  App { viewers: found.finish().map(hole => Viewer(Analysis(hole))) }
+}
+
+fn frame_after(edit state: App, typed: Str, size: (Int, Int) = (80, 24)) -> tui.Frame {
+  var session = ui.Session.new(size)
+  session.send_keys(typed)
+  session.render((edit provider) => with ui.View = edit provider { show(edit state) })
+}
+
+// The screen's lines, with each run of spaces made one.
+fn lines_after(text: Str, typed: Str) -> List<Text> {
+  var state = app_for(text)
+  frame_after(edit state, typed).text().lines().map(line => line.words().list().join(" "))
+}
+
+fn demo_after(typed: Str) -> Text { lines_after(demo.readings(), typed).join("\n") }
+
+fn key_for(wanted: Page) -> Text { "{Int(wanted) + 1}" }
+
+test "every page names the baseline, and shows a doubt beside a movement warning" {
+  screen = demo_after(key_for(each(Page.all)))
+  expect screen.lines()[0].contains("Baseline 2019-01-")
+  expect screen.lines().any(line => line.starts_with("▲ 22.0–23.5 m") and line.contains("! Offset"))
+}
+
+test "readings appear as they were recorded, even those that can't be used" {
+  expect lines_after(untidy, key_for(:readings))[3..7] == [
+    "0.5 +0050 -50.00 0 0 0 +1.0 +3.0?",
+    "1.0 7 n/a 0 0 ? +2.0? missing",
+    "1.5 1e2 -100 0 0 0 +2.0 +2.0",
+    "1.62 9 -9 0 out of step",
+  ]
+}
+
+test "the cursor says why a displacement is uncertain" {
+  expect lines_after(untidy, "k")
+    .has("At 0.5 m: +3.0? mm, uncertain: this survey has a gap at 1.0 m")
+  expect lines_after(untidy, "bh")
+    .has("At 0.5 m: -3.0? mm, uncertain: the baseline has a gap at 1.0 m")
+  expect lines_after(untidy, "jj").has("At 1.5 m: +2.0 mm, with +2.0 mm in this interval")
+}
+
+test "the cursor leaves a depth that's out of step when the survey changes" {
+  expect lines_after(untidy, page_down).has("At 1.62 m: out of step with the other depths")
+  expect lines_after(untidy, page_down + home).has("At 1.5 m: 0.0 mm, with 0.0 mm in this interval")
+}
+
+test "each borehole keeps its own place and baseline" {
+  expect demo_after("hbn").lines()[0].contains("(32/32) Baseline 2019-01-")
+  expect demo_after("hbnp").lines()[0].contains("(31/32) Baseline 2026-07-")
+  expect demo_after("p").starts_with("Toe (3/3)")
+}

@@ -1,0 +1,64 @@
+// Where the user is in one borehole. This module knows nothing about the screen.
+import ./analysis { Analysis }
+import ./borehole { Borehole }
+import ./profile { Profile }
+import ./survey { Survey }
+import ./units { Depth }
+
+// `at` is the position of the survey under the cursor. `depth` is a level's, unless the cursor is
+// on a reading that's out of step.
+pub type Viewer {
+  pub readonly study: Frozen<Analysis>,
+  pub readonly at: Size,
+  pub readonly depth: Depth,
+}
+  claim @at < @study.hole.surveys.size
+
+// It starts at the latest survey, on the shallowest zone if there is one.
+pub fn Viewer.new(take study: Analysis) -> Viewer {
+  at = study.hole.surveys.size - 1
+  level = study.zones.last()?.layer.high else (study.hole.depths.size - 1)
+  depth = study.hole.depths[level]
+  Viewer { study: Frozen.of(study), at, depth }
+}
+
+pub fn Viewer.hole(self) -> read Borehole { @study.hole.value }
+
+pub fn Viewer.survey(self) -> read Survey { @study.hole.surveys[@at] }
+
+pub fn Viewer.profile(self) -> read Profile { @study.profiles[@at] }
+
+pub fn Viewer.level(self) -> Size { @hole().nearest_level(@depth) }
+
+// From the top down: every level, and every other depth that this survey recorded.
+pub fn Viewer.rows(self) -> List<Depth> {
+  // No recorded row is left out of the table.
+  claim every depth, _ in @survey().pairs { result.has(depth) }
+
+  var depths = Set.of(@hole().depths)
+  depths.extend(@survey().pairs.keys())
+  depths.keys().sorted()
+}
+
+pub fn Viewer.move_down(edit self, count: Int) {
+  rows = @rows()
+  row = rows.partition_point(depth => depth < @depth)
+  @depth = rows[(row + count).clamp(0, rows.size - 1)]
+}
+
+pub fn Viewer.move_later(edit self, count: Int) {
+  @go_to((@at + count).clamp(0, @hole().surveys.size - 1))
+}
+
+pub fn Viewer.go_to(edit self, at: Size) {
+  require at < @hole().surveys.size
+
+  @at = at
+  if not @survey().pairs.has(@depth) { @depth = @hole().depths[@level()] }
+}
+
+pub fn Viewer.use_as_baseline(edit self) {
+  claim @study.baseline == @at and @study.zones == old @study.zones
+
+  @study = Frozen.of(@study.with_baseline(@at))
+}
