@@ -1,15 +1,36 @@
 // The state of the whole program.
+import ./profile { Measure }
 import ./viewer { Viewer }
 
 pub table Page | title: Str {
+  map          | "Map"
   readings     | "Readings"
 }
 
+// How many round numbers the scale has been narrowed by, for when one wild survey dwarfs the rest.
+pub type Gain = Int where 0 <= it <= 9
+
 // Each borehole keeps its own cursor and baseline.
-pub data App { viewers: List<Viewer>, current: Size = 0, page: Page = :readings }
+pub data App {
+  viewers: List<Viewer>,
+  current: Size = 0,
+  page: Page = :map,
+  measure: Measure = :total,
+  is_zoomed: Bool = false,
+  gain: Gain = 0,
+}
 
 pub fn App.viewer(self) -> edit Viewer { @viewers[@current] }
 
 pub fn App.move_to_borehole(edit self, count: Int) {
   @current = (@current + count).floor_mod(@viewers.size)
+  @gain = 0
+}
+
+pub fn App.switch_measure(edit self) {
+  @measure = if @measure == :total { :step } else { :total }
+}
+
+pub fn App.change_gain(edit self, change: Int) {
+  if Gain.of(@gain + change) is some(gain) { @gain = gain }
 }

@@ -1,6 +1,6 @@
 // What each key does.
 import extra/tui { Key }
-import ./app { App }
+import ./app { App, Page }
 
 const rows_in_page = 10
 
@@ -18,6 +18,13 @@ pub fn press(edit state: App, key: Key) -> Bool {
     :char('b') => state.viewer().use_as_baseline()
     :char('n') => state.move_to_borehole(1)
     :char('p') => state.move_to_borehole(-1)
+    :char('m') => state.switch_measure()
+    :char('z') => state.is_zoomed = not state.is_zoomed
+    :char('+') | :char('=') => state.change_gain(1)
+    :char('-') => state.change_gain(-1)
+    :tab => state.page = Page.all[(Int(state.page) + 1) % Page.all.size]
+    :char(typed) if typed.to_digit(10) is some(number) and Page.all.get(number - 1) is some(page) =>
+      state.page = page
     else => return false
   }
 

@@ -39,6 +39,29 @@ pub fn Profile.new(hole: Borehole, baseline: Survey, current: Survey) -> Profile
   Profile { totals: summed_upward(steps), steps }
 }
 
+pub table Measure | title: Str {
+  total           | "Displacement"
+  step            | "Shift per interval"
+}
+
+// Returns none for the step of an interval that wasn't read.
+pub fn Profile.value(self, measure: Measure, level: Size) -> Sum? {
+  match measure {
+    :total => @totals[level]
+    :step => Sum { shift: try @steps[level], is_certain: true }
+  }
+}
+
+// How far from zero its values reach.
+pub fn Profile.largest(self, measure: Measure) -> Shift {
+  var furthest = 0
+  for level in 0..@steps.size {
+    if @value(measure, level) is some(sum) { furthest = max(furthest, sum.shift.abs()) }
+  }
+
+  furthest
+}
+
 pub spec fn is_read(found: Survey, depth: Depth) -> Bool {
   found.pairs.get(depth) is some(pair) and pair.a0.sine is not none and pair.a180.sine is not none
 }

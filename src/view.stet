@@ -3,6 +3,7 @@ import extra/term_ui as ui
 import extra/tui { Run }
 import ./app { App, Page }
 import ./keys
+import ./screen/map_page
 import ./screen/readings_page
 import ./screen/styles
 import ./screen/warnings
@@ -18,12 +19,16 @@ pub fn show(edit state: App) {
   ui.column(height: :fill, () => page(state))
   ui.label(under_cursor(state.viewer()))
   warnings.show(state.viewer())
-  ui.label("↑↓ depth  ←→ date  b baseline  n borehole  q quit", style: styles.faint)
+  ui.label(
+    "↑↓ depth  ←→ date  z zoom  m measure  b baseline  n borehole  q quit",
+    style: styles.faint,
+  )
 }
 
 fn page(state: App) {
   view = state.viewer()
   match state.page {
+    :map => ui.canvas((edit frame) => map_page.draw(edit frame, state))
     :readings => readings_page.show(view)
   }
 }

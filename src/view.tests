@@ -72,3 +72,28 @@ test "each borehole keeps its own place and baseline" {
   expect demo_after("hbnp").lines()[0].contains("(31/32) Baseline 2026-07-")
   expect demo_after("p").starts_with("Toe (3/3)")
 }
+
+test "the map never shades a cell that's summed through a gap" {
+  expect lines_after(untidy, "j")[3..7] == [
+    "0.5 ···········???????????",
+    "1.0 ···········???????????",
+    "1.5 ···········▒▒▒▒▒▒▒▒▒▒▒",
+    "╵2025-01-01╵2026-01-01",
+  ]
+}
+
+test "the zoomed map has the figures, and one interval's shift doesn't depend on a gap below" {
+  expect lines_after(untidy, "z")[3..6] == ["0.5 0.0 +3.0?", "1.0 0.0 +2.0?", "1.5 0.0 +2.0"]
+  expect lines_after(untidy, "zm")[3..6] == ["0.5 0.0 +1.0", "1.0 0.0 ?", "1.5 0.0 +2.0"]
+}
+
+test "the map marks zones and suspect surveys" {
+  lines = lines_after(demo.readings(), "m")
+  expect lines[2] == "B ! ! !"
+  shaded = lines[3..15].filter(line => line.contains("▒"))
+  expect not shaded.is_empty() and shaded.all(line => line.contains("▲"))
+}
+
+test "the scale can be narrowed, and widened until everything fits" {
+  expect demo_after("-").contains("+50 mm") and demo_after("++").contains("+10 mm")
+}

@@ -2,7 +2,6 @@
 import extra/term_ui as ui
 import extra/tui
 import ./styles
-import /src/profile { Sum }
 import /src/survey { Survey }
 import /src/units { Depth }
 import /src/viewer { Viewer }
@@ -55,8 +54,7 @@ fn cells(view: Viewer, depth: Depth) -> List<Text> {
   checksum = view.survey().pairs.get(depth)?.checksum()
   var shift = "", total = ""
   if view.hole().level_at(depth) is some(level) {
-    shift =
-      view.profile().steps[level].map(step => Sum { shift: step, is_certain: true }.text()) else "?"
+    shift = view.profile().value(:step, level)?.text() else "?"
     total = view.profile().totals[level].text()
   }
 
