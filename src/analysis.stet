@@ -1,7 +1,7 @@
 // All that's worked out about one borehole, for one choice of baseline.
 import ./borehole { Borehole }
 import ./probe { Doubt }
-import ./profile { Profile }
+import ./profile { Measure, Profile }
 import ./survey { Survey }
 import ./units { Constant, Depth, Shift, Sine }
 import ./zones { Zone }
@@ -72,4 +72,19 @@ pub fn Analysis.is_suspect(self, at: Size) -> Bool { not @doubts[at].is_empty() 
 
 pub fn Analysis.is_stray(self, at: Size, depth: Depth) -> Bool {
   @doubts[at].any(doubt => doubt is :strays(depths) and depths.has(depth))
+}
+
+// The least and greatest values in any survey, or zero. Scales are set from these, so that they
+// hold still while the user steps through time.
+pub fn Analysis.extremes(self, measure: Measure) -> (Shift, Shift) {
+  var least = 0, greatest = 0
+  for found in @profiles {
+    for level in 0..found.steps.size {
+      sum = found.value(measure, level) else continue
+      least = min(least, sum.shift)
+      greatest = max(greatest, sum.shift)
+    }
+  }
+
+  (least, greatest)
 }

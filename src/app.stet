@@ -4,6 +4,7 @@ import ./viewer { Viewer }
 
 pub table Page | title: Str {
   map          | "Map"
+  profiles     | "Profiles"
   readings     | "Readings"
 }
 

@@ -16,6 +16,9 @@ pub fn press(edit state: App, key: Key) -> Bool {
     :home => state.viewer().go_to(0)
     :end => state.viewer().go_to(state.viewer().hole().surveys.size - 1)
     :char('b') => state.viewer().use_as_baseline()
+    :char(' ') => state.viewer().toggle_overlay()
+    :char('y') => state.viewer().overlay_years()
+    :char('c') => state.viewer().clear_overlays()
     :char('n') => state.move_to_borehole(1)
     :char('p') => state.move_to_borehole(-1)
     :char('m') => state.switch_measure()

@@ -52,16 +52,6 @@ pub fn Profile.value(self, measure: Measure, level: Size) -> Sum? {
   }
 }
 
-// How far from zero its values reach.
-pub fn Profile.largest(self, measure: Measure) -> Shift {
-  var furthest = 0
-  for level in 0..@steps.size {
-    if @value(measure, level) is some(sum) { furthest = max(furthest, sum.shift.abs()) }
-  }
-
-  furthest
-}
-
 pub spec fn is_read(found: Survey, depth: Depth) -> Bool {
   found.pairs.get(depth) is some(pair) and pair.a0.sine is not none and pair.a180.sine is not none
 }

@@ -4,6 +4,7 @@ import extra/tui { Run }
 import ./app { App, Page }
 import ./keys
 import ./screen/map_page
+import ./screen/profiles_page
 import ./screen/readings_page
 import ./screen/styles
 import ./screen/warnings
@@ -29,6 +30,7 @@ fn page(state: App) {
   view = state.viewer()
   match state.page {
     :map => ui.canvas((edit frame) => map_page.draw(edit frame, state))
+    :profiles => ui.canvas((edit frame) => profiles_page.draw(edit frame, state))
     :readings => readings_page.show(view)
   }
 }

@@ -97,3 +97,15 @@ test "the map marks zones and suspect surveys" {
 test "the scale can be narrowed, and widened until everything fits" {
   expect demo_after("-").contains("+50 mm") and demo_after("++").contains("+10 mm")
 }
+
+test "surveys are overlaid one at a time or by year, and taken off again" {
+  expect demo_after("2h l").contains("a 2026-07-") and demo_after("2").contains("*! 2026-10-")
+  expect demo_after("2y").contains("a 2019-10-") and demo_after("2y").contains("h! 2026-10-")
+  expect not demo_after("2h  l").contains("2026-07-") and not demo_after("2yc").contains("2019-10-")
+}
+
+test "a profile is drawn in question marks above a gap" {
+  lines = lines_after(untidy, "2")
+  expect lines[2].starts_with("0.5 │ ?") and lines[3].starts_with("1.0 │ ?")
+  expect lines[4].contains("⣀")
+}

@@ -11,6 +11,7 @@ pub type Viewer {
   pub readonly study: Frozen<Analysis>,
   pub readonly at: Size,
   pub readonly depth: Depth,
+  pub readonly overlays: List<Size> = [],
 }
   claim @at < @study.hole.surveys.size
 
@@ -62,3 +63,16 @@ pub fn Viewer.use_as_baseline(edit self) {
 
   @study = Frozen.of(@study.with_baseline(@at))
 }
+
+pub fn Viewer.toggle_overlay(edit self) {
+  if @overlays.find(@at) is some(order) { _ = @overlays.remove(order) } else { @overlays.push(@at) }
+}
+
+// Overlays the last survey of each year, in place of any others.
+pub fn Viewer.overlay_years(edit self) {
+  var latest = Map<Int, Size>()
+  for at, found in @hole().surveys { latest[found.date.year] = at }
+  @overlays = latest.values()
+}
+
+pub fn Viewer.clear_overlays(edit self) { @overlays.clear() }

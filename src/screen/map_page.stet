@@ -27,8 +27,8 @@ pub fn draw(edit frame: Frame, state: App) {
   if frame.rows <= other_rows { return }
   view = state.viewer()
   axis = DepthAxis(view, state.is_zoomed, frame.rows - other_rows)
-  largest = view.study.profiles.map(found => found.largest(state.measure)).max()
-    else panic("a borehole has a survey")
+  (least, greatest) = view.study.extremes(state.measure)
+  largest = max(-least, greatest)
   reach = scale.reaching(units.in_mm(largest), state.gain)
   longest_figure = Sum { shift: largest, is_certain: false }.text().size
   columns = fit_columns(view, frame.columns, if state.is_zoomed { longest_figure + 1 } else { 1 })
@@ -96,6 +96,7 @@ fn draw_marks(edit frame: Frame, view: Viewer, columns: Columns) {
     var marks = ""
     if is_suspect { marks.add("!") }
     if at == view.study.baseline { marks.add("B") }
+    if view.overlays.has(at) { marks.add("o") }
     style = Style {
       ..(if is_suspect { styles.instrument } else { styles.strong }),
       reverse: at == view.at,
@@ -130,5 +131,5 @@ fn draw_legend(edit frame: Frame, row: Int, measure: Measure, reach: F64) {
   }
 
   frame.append(" +{scale.label(reach)} mm", styles.plain)
-  frame.append("   ? uncertain  ! suspect  B baseline", styles.faint)
+  frame.append("  ? uncertain ! suspect B base o overlay", styles.faint)
 }
