@@ -5,6 +5,7 @@ import ./viewer { Viewer }
 pub table Page | title: Str {
   map          | "Map"
   profiles     | "Profiles"
+  rate         | "Rate"
   readings     | "Readings"
 }
 

@@ -18,7 +18,10 @@ pub fn press(edit state: App, key: Key) -> Bool {
     :char('b') => state.viewer().use_as_baseline()
     :char(' ') => state.viewer().toggle_overlay()
     :char('y') => state.viewer().overlay_years()
-    :char('c') => state.viewer().clear_overlays()
+    :char('c') => state.viewer().clear_marks()
+    :char('[') => state.viewer().open_bracket()
+    :char(']') => state.viewer().close_bracket()
+    :char('w') => state.viewer().bracket_next_zone()
     :char('n') => state.move_to_borehole(1)
     :char('p') => state.move_to_borehole(-1)
     :char('m') => state.switch_measure()

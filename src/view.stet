@@ -2,9 +2,11 @@
 import extra/term_ui as ui
 import extra/tui { Run }
 import ./app { App, Page }
+import ./findings
 import ./keys
 import ./screen/map_page
 import ./screen/profiles_page
+import ./screen/rate_page
 import ./screen/readings_page
 import ./screen/styles
 import ./screen/warnings
@@ -18,7 +20,8 @@ pub fn show(edit state: App) {
   heading(state)
   page_tabs(state.page)
   ui.column(height: :fill, () => page(state))
-  ui.label(under_cursor(state.viewer()))
+  ui.text(under_cursor(state.viewer()))
+  bracket_line(state.viewer())
   warnings.show(state.viewer())
   ui.label(
     "↑↓ depth  ←→ date  z zoom  m measure  b baseline  n borehole  q quit",
@@ -31,6 +34,7 @@ fn page(state: App) {
   match state.page {
     :map => ui.canvas((edit frame) => map_page.draw(edit frame, state))
     :profiles => ui.canvas((edit frame) => profiles_page.draw(edit frame, state))
+    :rate => rate_page.show(state)
     :readings => readings_page.show(view)
   }
 }
@@ -74,4 +78,11 @@ fn under_cursor(view: Viewer) -> Text {
 
   own = steps[level] else panic("there's no gap up to here")
   "{total}, with {units.signed(units.in_mm(own))} mm in this interval"
+}
+
+fn bracket_line(view: Viewer) {
+  if view.bracket is none { return }
+  summary = findings.layer_summary(view.study.value, view.at, view.chosen_layer())
+  hint = if view.bracket is some(:open(_)) { "  (move, then press ])" } else { "" }
+  ui.text("Bracket {summary}{hint}", style: styles.bracket)
 }

@@ -109,3 +109,21 @@ test "a profile is drawn in question marks above a gap" {
   expect lines[2].starts_with("0.5 │ ?") and lines[3].starts_with("1.0 │ ?")
   expect lines[4].contains("⣀")
 }
+
+test "a bracket follows the cursor until it's closed" {
+  expect demo_after("k[jj").contains("Bracket 21.5–23.0 m")
+  expect demo_after("jj[kkk]kk").contains("Bracket 21.5–23.5 m")
+  expect not demo_after("[j]c").contains("Bracket")
+}
+
+test "w brackets each zone in turn" {
+  expect demo_after("pw").contains("Bracket 5.5–7.0 m")
+  expect demo_after("pww").contains("Bracket 17.5–19.0 m")
+  expect demo_after("pwww").contains("Bracket 5.5–7.0 m")
+}
+
+test "a bracket's rates are uncertain only if there's a gap inside it" {
+  expect lines_after(untidy, "3[]").has("Latest +1.0 mm/yr Past year +1.0 mm/yr Overall +1.0 mm/yr")
+  expect lines_after(untidy, "3[jj]").has("Bracket 0.5–2.0 m: +3.0? mm, +3.0? mm/yr")
+  expect lines_after(untidy, "3j").has("Latest unknown Past year unknown Overall unknown")
+}

@@ -1,9 +1,13 @@
 // Where the user is in one borehole. This module knows nothing about the screen.
 import ./analysis { Analysis }
 import ./borehole { Borehole }
+import ./layer { Layer }
 import ./profile { Profile }
 import ./survey { Survey }
 import ./units { Depth }
+
+// An open bracket stretches from a level to the cursor.
+pub type Bracket = open(Size) | closed(Layer)
 
 // `at` is the position of the survey under the cursor. `depth` is a level's, unless the cursor is
 // on a reading that's out of step.
@@ -12,6 +16,7 @@ pub type Viewer {
   pub readonly at: Size,
   pub readonly depth: Depth,
   pub readonly overlays: List<Size> = [],
+  pub readonly bracket: Bracket? = none,
 }
   claim @at < @study.hole.surveys.size
 
@@ -75,4 +80,31 @@ pub fn Viewer.overlay_years(edit self) {
   @overlays = latest.values()
 }
 
-pub fn Viewer.clear_overlays(edit self) { @overlays.clear() }
+pub fn Viewer.clear_marks(edit self) {
+  @overlays.clear()
+  @bracket = none
+}
+
+// The bracketed layer, or else the interval under the cursor.
+pub fn Viewer.chosen_layer(self) -> Layer {
+  match @bracket {
+    none => Layer.between(@level(), @level())
+    some(:open(start)) => Layer.between(start, @level())
+    some(:closed(levels)) => levels
+  }
+}
+
+pub fn Viewer.open_bracket(edit self) { @bracket = :open(@level()) }
+
+pub fn Viewer.close_bracket(edit self) { @bracket = :closed(@chosen_layer()) }
+
+// Brackets the zone under the cursor, or if that's done, the next one down, and then the top one
+// again.
+pub fn Viewer.bracket_next_zone(edit self) {
+  level = @level()
+  below =
+    @study.zones.last_where(zone => zone.layer.low <= level and @bracket != :closed(zone.layer))
+  next = below?.layer else @study.zones.last()?.layer else return
+  @bracket = :closed(next)
+  @depth = @hole().depths[next.high]
+}

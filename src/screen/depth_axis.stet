@@ -31,6 +31,10 @@ pub fn DepthAxis.draw(self, edit frame: Frame, first_row: Int, view: Viewer) {
     depth = view.hole().depths[if has_cursor { view.level() } else { levels.high }]
     style = if has_cursor { styles.cursor } else { styles.faint }
     frame.put(0, first_row + row, units.metres(depth).pad_start(width - 3), style)
+    if view.bracket is not none and view.chosen_layer().overlaps(levels) {
+      frame.put(width - 3, first_row + row, "[", styles.bracket)
+    }
+
     if view.study.zones.any(zone => zone.layer.overlaps(levels)) {
       frame.put(width - 2, first_row + row, "▲", styles.movement)
     }

@@ -10,6 +10,14 @@ const blank_braille: u32 = 0x2800
 // What a point can be trusted for. `off_scale` is drawn at the edge that it lies beyond.
 pub type Ink = solid | uncertain | off_scale
 
+pub fn Ink.glyph(self, if_solid: Str) -> Text {
+  match self {
+    :solid => if_solid
+    :uncertain => "?"
+    :off_scale => "×"
+  }
+}
+
 // In dots from the top left.
 pub data Point { x: Int, y: Int, ink: Ink = :solid }
 
@@ -53,12 +61,7 @@ fn Plot.mark(edit self, point: Point, style: Style) {
 
 pub fn Plot.draw(self, edit frame: Frame, left: Int, top: Int) {
   for (column, row), cell in @cells {
-    glyph: Char = match cell.ink {
-      :solid => Char.of(blank_braille + cell.dots) else panic("every pattern is a character")
-      :uncertain => '?'
-      :off_scale => '×'
-    }
-
-    frame.put(left + column, top + row, "{glyph}", cell.style)
+    pattern = Char.of(blank_braille + cell.dots) else panic("every pattern is a character")
+    frame.put(left + column, top + row, cell.ink.glyph("{pattern}"), cell.style)
   }
 }

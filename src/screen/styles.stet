@@ -7,3 +7,4 @@ pub const faint = Style { dim: true }
 pub const cursor = Style { reverse: true }
 pub const movement = Style { color: :numbered(9), bold: true }
 pub const instrument = Style { color: :yellow }
+pub const bracket = Style { color: :cyan }
