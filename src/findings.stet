@@ -18,7 +18,7 @@ pub fn layer_summary(study: Analysis, at: Size, bracket: Layer) -> Text {
   hole = study.hole.value
   current = hole.surveys[at]
   moved = bracket.movement(hole, study.baseline_survey(), current).map(sum => "{sum.text()} mm")
-  rate = bracket.recent_rate(hole, current, 365).map(yearly => ", {yearly.text()}")
+  rate = bracket.recent_rate(hole, current, layer.about_a_year).map(yearly => ", {yearly.text()}")
   "{bracket.span(hole)}: {moved else "not read"}{rate else ""}"
 }
 

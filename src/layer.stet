@@ -5,7 +5,10 @@ import ./profile { Sum, step_at }
 import ./survey { Survey }
 import ./units
 
-pub const days_in_year = 365.25
+const days_in_year = 365.25
+
+// Last year's visit may have been a few weeks later in its season than this year's.
+pub const about_a_year = 335
 
 // The levels from `low` up to `high`, including both.
 pub data Layer { low: Size, high: Size } where low <= high

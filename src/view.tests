@@ -127,3 +127,7 @@ test "a bracket's rates are uncertain only if there's a gap inside it" {
   expect lines_after(untidy, "3[jj]").has("Bracket 0.5–2.0 m: +3.0? mm, +3.0? mm/yr")
   expect lines_after(untidy, "3j").has("Latest unknown Past year unknown Overall unknown")
 }
+
+test "the past year starts at last year's survey, though that's a little under a year ago" {
+  expect demo_after("3").contains("363 days from 2025-10-23")
+}

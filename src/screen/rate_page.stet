@@ -24,7 +24,7 @@ pub fn show(state: App) {
   later = hole.surveys[max(view.at, view.study.baseline)]
   ui.row(gap: 1, () => {
     rate_column("Latest", bracket.recent_rate(hole, view.survey(), 1))
-    rate_column("Past year", bracket.recent_rate(hole, view.survey(), 365))
+    rate_column("Past year", bracket.recent_rate(hole, view.survey(), layer.about_a_year))
     rate_column("Overall", bracket.rate(hole, earlier, later))
   })
 }
