@@ -7,6 +7,7 @@ pub table Page | title: Str {
   profiles     | "Profiles"
   rate         | "Rate"
   readings     | "Readings"
+  findings     | "Findings"
 }
 
 // How many round numbers the scale has been narrowed by, for when one wild survey dwarfs the rest.

@@ -4,6 +4,7 @@ import ./layer { Layer }
 import ./probe { Doubt }
 import ./survey { Survey }
 import ./units { Depth }
+import ./zones
 
 // From the top down.
 pub fn movement(study: Analysis, at: Size) -> List<Text> {
@@ -13,13 +14,22 @@ pub fn movement(study: Analysis, at: Size) -> List<Text> {
   study.zones.reversed().map(zone => layer_summary(study, at, zone.layer))
 }
 
+pub fn unconfirmed(study: Analysis, at: Size) -> List<Text> {
+  steps = study.profiles[at].steps
+  layers = zones.unconfirmed(steps, study.hole.interval, study.settings.advance, study.zones)
+  layers.reversed().map(levels => "Watch {displacement(study, at, levels)}")
+}
+
 // A layer's movement since the baseline, and its rate over the year before this survey.
 pub fn layer_summary(study: Analysis, at: Size, bracket: Layer) -> Text {
+  rate = bracket.recent_rate(study.hole.value, study.hole.surveys[at], layer.about_a_year)
+  displacement(study, at, bracket) + (rate.map(yearly => ", {yearly.text()}") else "")
+}
+
+fn displacement(study: Analysis, at: Size, bracket: Layer) -> Text {
   hole = study.hole.value
-  current = hole.surveys[at]
-  moved = bracket.movement(hole, study.baseline_survey(), current).map(sum => "{sum.text()} mm")
-  rate = bracket.recent_rate(hole, current, layer.about_a_year).map(yearly => ", {yearly.text()}")
-  "{bracket.span(hole)}: {moved else "not read"}{rate else ""}"
+  moved = bracket.movement(hole, study.baseline_survey(), hole.surveys[at])
+  "{bracket.span(hole)}: {moved.map(sum => "{sum.text()} mm") else "not read"}"
 }
 
 // An error in the baseline is in every displacement, so that's mentioned in every survey.

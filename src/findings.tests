@@ -38,3 +38,14 @@ test "a fault in the baseline is mentioned in the other surveys" {
   expect instrument(study, 0) == ["Odd checksum at 2.0 m"]
   expect instrument(study, 1) == ["The baseline itself is suspect"]
 }
+
+test "a sudden slip is pointed out before it can count as a zone" {
+  study = Analysis(samples.hole(2, 20, (at, level) => if at == 1 and level == 5 {
+    pair(900, -900)
+  } else {
+    pair(0, 0)
+  }))
+
+  expect movement(study, 1).is_empty() and unconfirmed(study, 1) == ["Watch 7.5–8.0 m: +18.0 mm"]
+  expect unconfirmed(Analysis(shearing()), 4).is_empty()
+}

@@ -15,6 +15,7 @@ pub fn press(edit state: App, key: Key) -> Bool {
     :right | :char('l') => state.viewer().move_later(1)
     :home => state.viewer().go_to(0)
     :end => state.viewer().go_to(state.viewer().hole().surveys.size - 1)
+    :char('e') => state.viewer().go_to_next_suspect()
     :char('b') => state.viewer().use_as_baseline()
     :char(' ') => state.viewer().toggle_overlay()
     :char('y') => state.viewer().overlay_years()

@@ -21,6 +21,26 @@ pub fn Layer.has(self, level: Int) -> Bool { @low <= level <= @high }
 
 pub fn Layer.overlaps(self, other: Layer) -> Bool { @low <= other.high and other.low <= @high }
 
+// Joins neighbouring levels that are marked into layers, deepest first.
+pub fn runs(is_marked: [Bool]) -> List<Layer> {
+  claim every run in result { run.high < is_marked.size }
+  claim every level in 0..is_marked.size {
+    is_marked[level] == any run in result { run.has(level) }
+  }
+
+  var found = List<Layer>()
+  for level, is_in_run in is_marked {
+    if not is_in_run { continue }
+    if found.last() is some(below) and below.high == level - 1 {
+      found[found.size - 1] = Layer { low: below.low, high: level }
+    } else {
+      found.push(Layer { low: level, high: level })
+    }
+  }
+
+  found
+}
+
 // The ground that its readings cover, which ends an interval below the deepest.
 pub fn Layer.span(self, hole: Borehole) -> Text {
   "{units.metres(hole.depths[@high])}–{units.metres(hole.depths[@low] + hole.interval)} m"

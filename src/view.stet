@@ -4,6 +4,7 @@ import extra/tui { Run }
 import ./app { App, Page }
 import ./findings
 import ./keys
+import ./screen/findings_page
 import ./screen/map_page
 import ./screen/profiles_page
 import ./screen/rate_page
@@ -36,6 +37,7 @@ fn page(state: App) {
     :profiles => ui.canvas((edit frame) => profiles_page.draw(edit frame, state))
     :rate => rate_page.show(state)
     :readings => readings_page.show(view)
+    :findings => findings_page.show(view)
   }
 }
 

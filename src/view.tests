@@ -131,3 +131,14 @@ test "a bracket's rates are uncertain only if there's a gap inside it" {
 test "the past year starts at last year's survey, though that's a little under a year ago" {
   expect demo_after("3").contains("363 days from 2025-10-23")
 }
+
+test "the findings cover every survey" {
+  screen = demo_after("5")
+  expect screen.contains("Narrow zones that have kept shifting: 1")
+  expect screen.contains("! 2024-10-11: Checksums drift +29")  // 27 of drift, and some noise.
+  expect screen.contains("? 2023-04-06: Missing at 11.0 and 11.5 m")
+}
+
+test "e visits each suspect survey in turn" {
+  expect demo_after("e").contains("(10/32)") and demo_after("ee").contains("(24/32)")
+}

@@ -108,3 +108,12 @@ pub fn Viewer.bracket_next_zone(edit self) {
   @bracket = :closed(next)
   @depth = @hole().depths[next.high]
 }
+
+// After the last suspect survey, it goes back to the first.
+pub fn Viewer.go_to_next_suspect(edit self) {
+  count = @hole().surveys.size
+  for ahead in 1..count {
+    at = (@at + ahead) % count
+    if @study.is_suspect(at) { return @go_to(at) }
+  }
+}

@@ -4,7 +4,7 @@
 // rest. So each interval is judged by how far it has moved beyond those around it.
 //
 // Nothing here looks at a checksum or at the chosen baseline, so neither can hide a zone.
-import ./borehole { Borehole }
+import ./borehole { Borehole, Interval }
 import ./layer { Layer }
 import ./median { median }
 import ./profile
@@ -21,12 +21,33 @@ pub data Zone { layer: Layer, since: Size }
 // Returns the zones, deepest first. An interval is in one once it has advanced three times the
 // same way, by at least `advance` each time.
 pub fn find(hole: Borehole, advance: Shift) -> List<Zone> {
-  reach = thickest_zone.ceil_div(hole.interval)
-  by_survey = steps_since_first_read(hole).map(steps => beyond_neighbours(steps, reach))
-  grouped(List.filled_by(hole.depths.size, level => {
+  by_survey = steps_since_first_read(hole).map(steps => beyond_neighbours(steps, hole.interval))
+  since = List.filled_by(hole.depths.size, level => {
     history = by_survey.map(shifts => shifts[level])
     mirrored = history.map(shift => shift.map(known => -known))
     [third_advance(history, advance), third_advance(mirrored, advance)].filter_map(at => at).min()
+  })
+
+  layer.runs(since.map(at => at is not none)).map(levels => Zone {
+    layer: levels,
+    since: since[levels.low..levels.high + 1].filter_map(at => at).min()
+      else panic("every level in a run has a date"),
+  })
+}
+
+// Layers outside the known zones that stand out in one survey by as much as three advances. A
+// sudden slip may matter long before there are enough surveys to say that it keeps shifting.
+pub fn unconfirmed(
+  steps: [Shift?],
+  interval: Interval,
+  advance: Shift,
+  known: [Zone],
+) -> List<Layer> {
+  beyond = beyond_neighbours(steps, interval)
+  layer.runs(List.filled_by(steps.size, level => {
+    beyond[level] is some(shift)
+      and shift.abs() >= 3 * advance
+      and not known.any(zone => zone.layer.has(level))
   }))
 }
 
@@ -44,7 +65,8 @@ fn steps_since_first_read(hole: Borehole) -> List<List<Shift?>> {
 
 // Each step, less the median of those within `reach` levels. The window is cut short at an end of
 // the hole. If it slid inward, still ground beside a thick moving layer would be the odd one out.
-fn beyond_neighbours(steps: [Shift?], reach: Int) -> List<Shift?> {
+fn beyond_neighbours(steps: [Shift?], interval: Interval) -> List<Shift?> {
+  reach = thickest_zone.ceil_div(interval)
   List.filled_by(steps.size, level => {
     step = try steps[level]
     window = steps[max(level - reach, 0)..min(level + reach + 1, steps.size)]
@@ -119,27 +141,4 @@ fn advanced(history: [Shift?], advance: Shift) -> List<Shift?> {
   }
 
   kept
-}
-
-// Joins neighbouring levels that keep shifting.
-fn grouped(since: [Size?]) -> List<Zone> {
-  claim every zone in result { zone.layer.high < since.size }
-  claim every level in 0..since.size {
-    (since[level] is not none) == any zone in result { zone.layer.has(level) }
-  }
-
-  var found = List<Zone>()
-  for level, start in since {
-    at = start else continue
-    if found.last() is some(below) and below.layer.high == level - 1 {
-      found[found.size - 1] = Zone {
-        layer: Layer { low: below.layer.low, high: level },
-        since: min(below.since, at),
-      }
-    } else {
-      found.push(Zone { layer: Layer { low: level, high: level }, since: at })
-    }
-  }
-
-  found
 }

@@ -11,6 +11,7 @@ const rows = 3
 pub fn show(view: Viewer) {
   study = view.study.value
   var movement = findings.movement(study, view.at).map(line => ("▲ {line}", styles.movement))
+  for line in findings.unconfirmed(study, view.at) { movement.push(("△ {line}", styles.strong)) }
   if movement.is_empty() {
     movement.push(("No narrow zone keeps shifting", styles.faint))
   }
@@ -34,7 +35,21 @@ fn column(title: Str, lines: [(Text, Style)]) {
     frame.put(1, 0, " {title} ", styles.strong)
     if lines.size > rows { frame.append("({lines.size - rows} more) ", lines[rows].1) }
     for row, (line, style) in lines.first_items(rows) {
-      frame.put(0, row + 1, tui.truncate(line, frame.columns), style)
+      frame.put(0, row + 1, shortened(line, frame.columns), style)
     }
   })
 }
+
+// It drops whole words, since a figure that was cut could lose its digits or its question mark.
+fn shortened(line: Str, width: Int) -> Text {
+  if tui.display_width(line) <= width { return line }
+  var kept = ""
+  for word in line.words() {
+    if tui.display_width("{kept}{word} …") > width { break }
+    kept.add("{word} ")
+  }
+
+  "{kept}…"
+}
+
+expect shortened("at +12.5? mm", 12) == "at +12.5? mm" and shortened("at +12.5? mm", 9) == "at …"

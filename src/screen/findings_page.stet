@@ -1,0 +1,38 @@
+// Every finding about the borehole, including those that don't fit below the other pages.
+import extra/term_ui as ui
+import extra/tui { Style }
+import /src/findings
+import /src/viewer { Viewer }
+import ./styles
+
+pub fn show(view: Viewer) {
+  study = view.study.value
+  surveys = view.hole().surveys
+  zones = study.zones.reversed().map(zone => {
+    summary = findings.layer_summary(study, view.at, zone.layer)
+    "▲ {summary}, confirmed {surveys[zone.since].name()}"
+  })
+
+  watched = findings.unconfirmed(study, view.at).map(line => "△ {line}")
+
+  var doubts = List<Text>(), gaps = List<Text>()
+  for at, found in reverse surveys {
+    for doubt in study.doubts[at] {
+      doubts.push("! {found.name()}: {findings.describe(study, doubt)}")
+    }
+
+    for gap in findings.gaps(study, found) { gaps.push("? {found.name()}: {gap}") }
+  }
+
+  lines = section("Narrow zones that have kept shifting", zones, styles.movement)
+    + section("Other sharp shifts in this survey", watched, styles.strong)
+    + section("Suspected instrument errors", doubts, styles.instrument)
+    + section("Gaps in the readings", gaps, styles.plain)
+  ui.scroll_list(view.hole().name, lines.size, at => ui.text(lines[at].0, style: lines[at].1))
+}
+
+fn section(title: Str, items: [Text], style: Style) -> List<(Text, Style)> {
+  var lines: List<(Text, Style)> = [("{title}: {items.size}", styles.strong)]
+  for item in items { lines.push((item, style)) }
+  lines
+}
