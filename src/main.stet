@@ -8,21 +8,35 @@ import terminal
 import extra/term_ui as ui
 import ./analysis { Analysis, Settings }
 import ./app { App }
+import ./baselines
+import ./borehole { Interval }
 import ./demo
 import ./records { Records }
 import ./units { Constant }
 import ./view
 import ./viewer { Viewer }
 
+type Millimetres = Decimal(3) where 0 < it <= 1000
+
 // Shows sideways movement in boreholes, from CSV files with the columns borehole, date, depth, a0
 // and a180.
 data Options {
-  files: List<cli.File>,
-  demo: Bool,                                 // show made-up boreholes, in place of files
+  files: List<cli.File>,  // a CSV file of readings
+  demo: Bool,  // show made-up boreholes, in place of files
+  baseline: List<Text>,  // DATE or BOREHOLE=DATE, if not the earliest survey
   constant: Constant = units.usual_constant,  // a reading is N times the sine of the tilt
+  interval: Interval?,  // the distance between readings, if not the commonest
+  advance: Millimetres?,  // three shifts this large make a zone, if not 0.5
+  tolerance: F64?,  // how far checksums may move, if not the constant / 2500
 } where files.is_empty() == demo, "give either files of readings or --demo"
 
-Options is cli.Cli { files as "FILE" }
+Options is cli.Cli {
+  files as "FILE",
+  baseline as "--baseline SURVEY",
+  interval as "--interval MM",
+  advance as "--advance MM",
+  tolerance as "--tolerance N"
+}
 
 type Failure { message: LogLine }
 
@@ -43,12 +57,28 @@ fn read_files(options: Options) -> Records {
   found
 }
 
-fn load(options: Options) -> App {
-  holes = read_files(options).finish()
+fn settings_from(options: Options) -> Settings {
+  var settings = Settings { constant: options.constant }
+  if options.advance is some(mm) { settings.advance = mm.units * units.millimetre / 1000 }
+  if options.tolerance is some(reading) {
+    settings.tolerance = match units.sine_of(reading, options.constant) {
+      some(sine) if sine > 0 => sine
+      else => fail cli.invalid("borehole", "--tolerance has to be above 0, and within --constant")
+    }
+  }
+
+  settings
+}
+
+fn load(options: Options, settings: Settings) -> App {
+  holes = read_files(options).finish(options.interval)
   if holes.is_empty() { fail Failure { message: "there are no readings to show" } }
-  settings = Settings { constant: options.constant }
+  chosen = baselines.choose(holes, options.baseline) catch e {
+    fail Failure { message: "--baseline: {e}" }
+  }
+
   var viewers = List<Viewer>()
-  for hole in take holes { viewers.push(Viewer(Analysis(hole, 0, settings))) }
+  for at, hole in take holes { viewers.push(Viewer(Analysis(hole, chosen[at], settings))) }
   App { viewers }
 }
 
@@ -67,7 +97,8 @@ fn run_on_screen(edit app: App) -> ui.Ending {
 
 fn main() -> u8 {
   options = cli.read<Options>("borehole") catch e { return cli.report(e) }
-  var app = load(options) catch e { return io.report(1, "borehole: {e.message}") }
+  settings = settings_from(options) catch e { return cli.report(e) }
+  var app = load(options, settings) catch e { return io.report(1, "borehole: {e.message}") }
   ending = run_on_screen(edit app) catch e {
     return io.report(1, "borehole: can't use the terminal: {e}")
   }

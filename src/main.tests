@@ -63,3 +63,43 @@ test "it says so if a file is missing" {
   Env.arguments = ["dam.csv", "other.csv"]
   expect main() == 1 and Log.lines.any(line => line.contains("other.csv"))
 }
+
+test "the named baseline and the probe's constant are used, and the file is left alone" {
+  run_as_written()
+  Env.arguments = ["dam.csv", "--baseline", "2026-01-01", "--constant", "2500"]
+  Stdin.after(1s, "h\x0c")  // Ctrl-L draws the whole screen again.
+  Stdin.after(2s, "q")
+  expect main() == 0 and Stdout.out.contains("-30.0")
+  expect Fs.files["dam.csv"] == readings
+}
+
+test "a baseline that doesn't exist is refused" {
+  run_as_written()
+  Env.arguments = ["dam.csv", "--baseline", "2024-01-01"]
+  expect main() == 1 and Log.lines.any(line => line.contains("has no survey"))
+}
+
+test "a limit that makes no sense is refused" {
+  run_as_written()
+  Env.arguments = ["dam.csv", each("--advance=0", "--tolerance=-1", "--interval=5", "--constant=0")]
+  expect main() == 2
+}
+
+test "the usual limits are the ones that the help gives" {
+  given = Options {
+    files: [],
+    demo: true,
+    baseline: [],
+    interval: none,
+    advance: 0.5,
+    tolerance: 10.0,
+  }
+
+  expect settings_from(given) == Settings {}
+}
+
+test "a file with only a header has nothing to show" {
+  run_as_written()
+  Fs.files["dam.csv"] = copy readings.lines()[0].bytes
+  expect main() == 1 and Log.lines == ["borehole: there are no readings to show"]
+}
