@@ -21,6 +21,7 @@ pub data App {
   measure: Measure = :total,
   is_zoomed: Bool = false,
   gain: Gain = 0,
+  shows_help: Bool = false,
 }
 
 pub fn App.viewer(self) -> edit Viewer { @viewers[@current] }

@@ -4,6 +4,32 @@ import ./app { App, Page }
 
 const rows_in_page = 10
 
+pub const help: List<(Text, Text)> = [
+  ("1-5 Tab", "choose a page"),
+  ("↑ ↓ PgUp PgDn", "move through depth (also k and j)"),
+  ("← → Home End", "move through time (also h and l)"),
+  ("n p", "next or previous borehole"),
+  ("b", "make this survey the baseline"),
+  ("Space", "overlay this survey, or take it off"),
+  ("y", "overlay the last survey of each year"),
+  ("[ ]", "start and end a bracket around a layer"),
+  ("w", "bracket the next zone with a warning"),
+  ("e", "go to the next suspect survey"),
+  ("c", "clear the overlays and the bracket"),
+  ("m", "displacement, or shift per interval"),
+  ("z", "whole hole, or a row for each depth"),
+  ("+ -", "narrow or widen the scale"),
+  ("q", "quit"),
+]
+
+pub table hint(page: Page) -> Str {
+  :map      => "z zoom  m measure  b baseline"
+  :profiles => "Space overlay  y years  m measure"
+  :rate     => "[ ] bracket  w next zone"
+  :readings => "e next suspect  b baseline"
+  :findings => "e next suspect  w next zone"
+}
+
 // Returns false if the key means nothing.
 pub fn press(edit state: App, key: Key) -> Bool {
   match key {
@@ -29,6 +55,7 @@ pub fn press(edit state: App, key: Key) -> Bool {
     :char('z') => state.is_zoomed = not state.is_zoomed
     :char('+') | :char('=') => state.change_gain(1)
     :char('-') => state.change_gain(-1)
+    :char('?') => state.shows_help = true
     :tab => state.page = Page.all[(Int(state.page) + 1) % Page.all.size]
     :char(typed) if typed.to_digit(10) is some(number) and Page.all.get(number - 1) is some(page) =>
       state.page = page

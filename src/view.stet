@@ -25,9 +25,21 @@ pub fn show(edit state: App) {
   bracket_line(state.viewer())
   warnings.show(state.viewer())
   ui.label(
-    "↑↓ depth  ←→ date  z zoom  m measure  b baseline  n borehole  q quit",
+    "? help  q quit  ↑↓←→ move  n next borehole  {keys.hint(state.page)}",
     style: styles.faint,
   )
+  if state.shows_help { help_dialog(edit state) }
+}
+
+fn help_dialog(edit state: App) {
+  ui.dialog("help", "Keys (Esc to close)", width: :fixed(62), () => {
+    for (key, action) in keys.help { ui.label("{key.pad_end(15)}{action}") }
+    ui.separator()
+    ui.label("▲ keeps shifting   △ sharp shift   ! suspect probe")
+    ui.label("? summed through a missing reading   × off the scale")
+    if ui.is_pressed(:escape) or ui.is_pressed(:char('?')) { state.shows_help = false }
+    if ui.is_pressed(:char('q')) { ui.quit() }
+  })
 }
 
 fn page(state: App) {

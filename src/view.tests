@@ -2,6 +2,7 @@
 import ./analysis { Analysis }
 import ./demo
 import ./records { Records }
+import ./samples
 
 const home = "\x1b[H"
 const page_down = "\x1b[6~"
@@ -141,4 +142,45 @@ test "the findings cover every survey" {
 
 test "e visits each suspect survey in turn" {
   expect demo_after("e").contains("(10/32)") and demo_after("ee").contains("(24/32)")
+}
+
+test "? opens the help, and Esc closes it" {
+  expect demo_after("?").contains("choose a page")
+  expect not demo_after("?\x1b").contains("choose a page")
+}
+
+test "every page can be drawn at any size, even for a single reading" {
+  state = app_for(each(untidy, "borehole,date,depth,a0,a180\nA,2025-01-01,0,,"))
+  typed = key_for(each(Page.all)) + each("", "z[y")
+  for columns in [0, 1, 10, 11, 34, 35, 200] {
+    for rows in [0, 1, 9, 10, 12, 13, 16, 60] {
+      var fresh = copy state
+      expect frame_after(edit fresh, typed, (columns, rows)).rows <= max(rows, 1)
+    }
+  }
+}
+
+// One interval keeps shifting, every later survey's probe is off, and one reading is lost.
+fn troubled() -> App {
+  hole = samples.hole(6, 24, (at, level) => {
+    if (at, level) == (2, 5) { return none }
+    tilt = if level == 5 { 50 * at } else { 0 }
+    samples.pair(tilt + 40 * at, -tilt)
+  })
+
+  App { viewers: [Viewer(Analysis(hole))] }
+}
+
+test "no keys take a warning, a doubt or the baseline's name off the screen" (choices: List<u8>) {
+  every_key = "12345\tkjhlnpb y[]wecmz+-"
+  var state = troubled()
+  for choice in choices.first_items(30) {
+    typed = "{Char(every_key[choice % every_key.size])}"
+    screen = frame_after(edit state, typed).text()
+    study = state.viewer().study
+    expect screen.contains("Baseline {study.baseline_survey().name()}")
+    warning = screen.lines()[20]
+    expect warning.starts_with("▲ 9.5–10.0 m")
+    expect warning.contains("! Offset") == (state.viewer().at != study.baseline)
+  }
 }
