@@ -184,3 +184,10 @@ test "no keys take a warning, a doubt or the baseline's name off the screen" (ch
     expect warning.contains("! Offset") == (state.viewer().at != study.baseline)
   }
 }
+
+test "a long reading can be read in full, and doesn't push other rows off the screen" {
+  remark = "the probe stuck at this joint twice and so we lowered it again from the top of the hole"
+  lines = lines_after(untidy.replace("+0050", remark), key_for(:readings))
+  expect lines.join(" ").contains("A0: {remark} A180: -50.00")
+  expect lines.has("1.5 1e2 -100 0 0 0 +2.0 +2.0")
+}

@@ -10,35 +10,51 @@ const titles: List<Text> = [
   "Depth", "A0", "A180", "Checksum", "Base A0", "Base A180", "Shift", "Total mm",
 ]
 
+// A longer cell, such as a remark in place of a reading, widens only its own row.
+const widest_column = 20
+
 pub fn show(view: Viewer) {
   depths = view.rows()
   rows = depths.map(depth => cells(view, depth))
-  var widths = titles.map(title => max(title.size, 5))
-  for row in rows {
-    for column, cell in row {
-      widths[column] = max(widths[column], tui.display_width(cell))
-    }
-  }
+  widths = column_widths(rows)
+  selected = depths.partition_point(depth => depth < view.depth)
 
   ui.label(aligned(titles, widths), style: styles.strong)
   ui.with_size((_, height) => {
-    selected = depths.partition_point(depth => depth < view.depth)
     first = (selected - height / 2).clamp(0, max(depths.size - height, 0))
     for at in first..min(first + height, depths.size) {
       remark = note(view, depths[at])
-      style = if remark.is_empty() { styles.plain } else { styles.instrument }
-      ui.label("{aligned(rows[at], widths)} {remark}", style: tui.Style {
-        ..style,
-        reverse: at == selected,
-      })
+      var style = if remark.is_empty() { styles.plain } else { styles.instrument }
+      style.reverse = at == selected
+      ui.label("{aligned(rows[at], widths)} {remark}", style: style)
     }
   })
+
+  // A row that's too wide for the screen is repeated in full while it's under the cursor.
+  ui.with_size(height: :fit, (width, _) => {
+    row = rows[selected]
+    if tui.display_width(aligned(row, widths)) >= width {
+      ui.text(List.filled_by(row.size, column => "{titles[column]}: {row[column]}").join("   "))
+    }
+  })
+}
+
+fn column_widths(rows: [List<Text>]) -> List<Int> {
+  var widths: List<Int> = titles.map(title => max(title.size, 5))
+  for row in rows {
+    for column, cell in row {
+      width = tui.display_width(cell)
+      if width <= widest_column { widths[column] = max(widths[column], width) }
+    }
+  }
+
+  widths
 }
 
 fn aligned(row: [Text], widths: [Int]) -> Text {
   var line = ""
   for column, cell in row {
-    line.add("{" ".repeat(widths[column] + 1 - tui.display_width(cell))}{cell}")
+    line.add(" {" ".repeat(max(widths[column] - tui.display_width(cell), 0))}{cell}")
   }
 
   line
