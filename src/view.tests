@@ -191,3 +191,16 @@ test "a long reading can be read in full, and doesn't push other rows off the sc
   expect lines.join(" ").contains("A0: {remark} A180: -50.00")
   expect lines.has("1.5 1e2 -100 0 0 0 +2.0 +2.0")
 }
+
+test "warnings that don't fit are counted, and the findings scroll" {
+  hole = samples.hole(30, 60, (at, level) => {
+    tilt = if level % 12 == 6 { 50 * at } else { 0 }
+    samples.pair(tilt + 20 * at, -tilt)
+  })
+
+  var state = App { viewers: [Viewer(Analysis(hole))] }
+  screen = frame_after(edit state, "5").text()
+  expect screen.contains("Movement (2 more in Findings)") and screen.count("confirmed") == 5
+  expect not screen.contains("Gaps in")
+  expect frame_after(edit state, page_down.repeat(3)).text().contains("Gaps in")
+}

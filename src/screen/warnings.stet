@@ -33,7 +33,10 @@ fn column(title: Str, lines: [(Text, Style)]) {
   ui.canvas((edit frame) => {
     frame.put(0, 0, "─".repeat(frame.columns), styles.faint)
     frame.put(1, 0, " {title} ", styles.strong)
-    if lines.size > rows { frame.append("({lines.size - rows} more) ", lines[rows].1) }
+    if lines.size > rows {
+      frame.append("({lines.size - rows} more in Findings) ", lines[rows].1)
+    }
+
     for row, (line, style) in lines.first_items(rows) {
       frame.put(0, row + 1, shortened(line, frame.columns), style)
     }
