@@ -1,20 +1,25 @@
 // Types into the built program, PROGRAM, on a terminal of its own, and checks what it draws.
-//
-// Keep this to starting, a key or two and quitting. Test whole screens with a ui.Session.
 import exec
 import io
 import net
 import settings
 import tasks
+import time { Date }
 import extra/tui
 
-const readings = """
-  borehole,date,depth,a0,a180
-  BH-1,2025-01-01,0.5,103,-97
-  BH-1,2025-01-01,1.0,53,-47
-  BH-1,2026-01-01,0.5,+0203,-197
-  BH-1,2026-01-01,1.0,103,-97
-  """
+// Twenty years of weekly surveys of a 100 m hole. One interval moves 0.02 mm a week.
+fn readings() -> Text {
+  var text = "borehole,date,depth,a0,a180\n"
+  for week in 0..=1000 {
+    date = Date { year: 2000, month: 1, day: 1 }.plus_days(7 * week) else panic("it's a date")
+    for step in 1..=200 {
+      tilt = if step == 50 { week } else { 0 }
+      text.add("BH-1,{date},{F64(step) / 2.0},+0{tilt},{-tilt}\n")
+    }
+  }
+
+  text
+}
 
 // Plays the program's output on `screen`, which is a terminal emulator, until that shows `text`.
 fn wait_for(terminal: net.Conn, edit screen: tui.Pane, text: Str) {
@@ -34,11 +39,22 @@ fn main() {
     input_permit: exec.any_input(),
   }
 
-  io.save("dam.csv", readings)
+  io.save("dam.csv", readings())
   :started(child) = exec.start("{program} dam.csv", options) else panic("it didn't start")
   terminal = Exec.stream(child, :input) else panic("it has no terminal")
   var screen = tui.Pane.new(80, 24, 0)
-  wait_for(terminal, edit screen, "BH-1")
+  wait_for(terminal, edit screen, "25.0–25.5 m: +20.0 mm, +1.0 mm/yr")
+  for (keys, shown) in [
+    ("2y", "mm at 25.0 m"),
+    ("3w", "Latest +1.0 mm/yr"),
+    ("4", "+01000"),
+    ("5", "Suspected instrument errors: 0"),
+    ("b", "25.0–25.5 m: 0.0 mm, +1.0 mm/yr"),
+  ] {
+    terminal.add(keys.bytes)
+    wait_for(terminal, edit screen, shown)
+  }
+
   terminal.add("q".bytes)
 
   // Read to the end, since it can't end while the terminal's buffer is full.
