@@ -5,6 +5,10 @@
   one axis, depths in metres and readings of 25,000 × the sine of the tilt.
 - **What counts as narrow, as shifting, and as a suspect pair?** SPEC.md gives no figures. Those
   in README.md are the programmer's, and the dam's engineer should confirm them.
+- **Should a thick moving layer be warned of too?** One over 5 m thick (2.5 m at an end of the
+  hole), or half of a short hole, isn't narrow. It shows on every page, but gets no mark.
+- **Should a zone that has stopped lose its mark?** It keeps it, with its recent rate beside it.
+  Zones are found from the whole record, even when an earlier survey is under the cursor.
 
 ## Rules that must always hold
 1. Displacement is this survey less the baseline named on the screen, at the same depths, summed
@@ -15,3 +19,26 @@
 4. Doubt about the probe is shown beside a movement warning, and never takes it away.
 5. Raw readings appear exactly as they were recorded, and the files are never changed.
 6. A layer's rate is the movement inside the bracket, over the days that really passed.
+
+## Other rules
+- A reading is missing if its row is absent, or it's blank, not a number or beyond the constant.
+  A code such as -9999 is a possible tilt, so it's used, and shows up as an odd checksum.
+- A row with no borehole, a bad date or depth, or a depth that its survey already has stops the
+  program, with its file and line. Depths go to 2,000 m, in whole millimetres.
+- The interval is a borehole's commonest gap between depths, unless `--interval` gives it. A depth
+  that's out of step with it is shown raw and reported, but not summed.
+- A reading covers the interval below its depth, so a bracket on 22.0 and 22.5 is 22.0–23.0 m.
+- The fixed bottom is under the deepest in-step reading of any survey. A survey or a baseline that
+  stops short of it is uncertain throughout.
+- A gap below a bracket doesn't make the bracket uncertain, since it moves both ends alike.
+- Movement is positive toward A0, and is never corrected for a suspected error.
+- A thin layer that stays still while the ground around it keeps leaning is marked as a zone,
+  since a shear under a drifting probe can give the same tilts.
+- A rate compares two surveys directly. "Latest" starts at the last one on an earlier day, and
+  "Overall" runs between the baseline and this one. "Past year", which warnings use too, starts at
+  the last one that's 335 days older or more, or else at the first.
+- A survey's name is its date and label. Those of one day keep the files' order.
+- `--baseline DATE` applies to every borehole that isn't named, and is refused if one lacks it.
+- Where depths share a row of the map, it shows the one furthest from zero, or `?` if any is
+  uncertain.
+- Nothing is saved. Baselines, overlays and brackets last until the program ends.
