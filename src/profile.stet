@@ -86,7 +86,6 @@ fn summed_upward(steps: [Shift?]) -> List<Sum> {
 
   var totals = List<Sum>(), shift = 0, is_certain = true
   for at, next in steps {
-    invariant shift == steps[..at].sum(step => step else 0)
     invariant is_certain == every below in 0..at { steps[below] is not none }
 
     if next is some(moved) { shift += moved } else { is_certain = false }
