@@ -54,7 +54,8 @@ quits. Movement warnings and doubts about the probe are side by side below every
 - In an interval's history, any four surveys that show three advances are enough to find it,
   whatever the others show, and nothing less is. Working out that history from the readings, and
   making zones of the answers, are only tested.
-- Every zone that's found has a warning in every survey, whatever the doubts or the baseline.
+- No doubt and no choice of baseline drops a zone that was found, and every survey has as many
+  warnings as there are zones. What they say is only tested.
 - A reading keeps the text that it was given, and the table's cells for the survey hold that text.
 
 Only tested: reading the files, choosing the depths and the baseline, the checksum rules, rates,

@@ -204,3 +204,8 @@ test "warnings that don't fit are counted, and the findings scroll" {
   expect not screen.contains("Gaps in")
   expect frame_after(edit state, page_down.repeat(3)).text().contains("Gaps in")
 }
+
+test "a borehole isn't called still before there are enough surveys to tell" {
+  expect lines_after(untidy, "").any(line => line.starts_with("Too few surveys"))
+  expect demo_after("n").contains("No narrow zone keeps shifting")
+}

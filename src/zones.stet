@@ -8,9 +8,12 @@ import ./borehole { Borehole, Interval }
 import ./layer { Layer }
 import ./median { median }
 import ./profile
-import ./units { Shift }
+import ./units { Depth, Shift }
 
 pub const usual_advance: Shift = units.millimetre / 2
+
+// Three advances take four surveys.
+pub const fewest_surveys = 4
 
 // In millimetres. Movement that's spread evenly over more than this isn't narrow.
 const thickest_zone = 5000
@@ -21,13 +24,12 @@ pub data Zone { layer: Layer, since: Size }
 // Returns the zones, deepest first. An interval is in one once it has advanced three times the
 // same way, by at least `advance` each time.
 pub fn find(hole: Borehole, advance: Shift) -> List<Zone> {
-  by_survey = steps_since_first_read(hole).map(steps => beyond_neighbours(steps, hole.interval))
-  since = List.filled_by(hole.depths.size, level => {
-    history = by_survey.map(shifts => shifts[level])
-    mirrored = history.map(shift => shift.map(known => -known))
-    [third_advance(history, advance), third_advance(mirrored, advance)].filter_map(at => at).min()
-  })
-
+  // Errors in the first survey can mask a zone that's measured from there, and errors in many
+  // later ones can mask one that's measured from the median. So it's looked for both ways.
+  from_first = hole.depths.map(depth => steps_since_first_read(hole, depth))
+  one_way = confirmations(from_first, hole, advance)
+  other_way = confirmations(from_first.map(steps => from_median(steps)), hole, advance)
+  since = List.filled_by(hole.depths.size, level => earlier(one_way[level], other_way[level]))
   layer.runs(since.map(at => at is not none)).map(levels => Zone {
     layer: levels,
     since: since[levels.low..levels.high + 1].filter_map(at => at).min()
@@ -51,17 +53,31 @@ pub fn unconfirmed(
   }))
 }
 
-// Each survey's steps. A level is measured from the first survey that read it, so that a gap in
-// the earliest doesn't leave it unwatched.
-fn steps_since_first_read(hole: Borehole) -> List<List<Shift?>> {
-  firsts = hole.depths.map(depth => {
-    hole.surveys.find_where(found => found.pairs.get(depth)?.difference() is not none)
+// One depth's step in each survey. A gap in the earliest doesn't leave it unwatched.
+fn steps_since_first_read(hole: Borehole, depth: Depth) -> List<Shift?> {
+  first = hole.surveys.find_where(found => found.pairs.get(depth)?.difference() is not none)
+  hole.surveys.map(found => profile.step_at(hole.surveys[try first], found, depth, hole.interval))
+}
+
+fn from_median(steps: [Shift?]) -> List<Shift?> {
+  usual = median(steps.filter_map(step => step))
+  steps.map(step => some((try step) - (try usual)))
+}
+
+// For each level, the survey that shows that it keeps shifting, in either direction.
+fn confirmations(by_level: [List<Shift?>], hole: Borehole, advance: Shift) -> List<Size?> {
+  by_survey = List.filled_by(hole.surveys.size, at => {
+    beyond_neighbours(by_level.map(steps => steps[at]), hole.interval)
   })
 
-  hole.surveys.map(found => List.filled_by(hole.depths.size, level => {
-    profile.step_at(hole.surveys[try firsts[level]], found, hole.depths[level], hole.interval)
-  }))
+  List.filled_by(by_level.size, level => {
+    history = by_survey.map(shifts => shifts[level])
+    mirrored = history.map(shift => shift.map(known => -known))
+    earlier(third_advance(history, advance), third_advance(mirrored, advance))
+  })
 }
+
+fn earlier(one: Size?, other: Size?) -> Size? { [one, other].filter_map(at => at).min() }
 
 // Each step, less the median of those within `reach` levels. The window is cut short at an end of
 // the hole. If it slid inward, still ground beside a thick moving layer would be the odd one out.
@@ -132,7 +148,7 @@ fn advanced(history: [Shift?], advance: Shift) -> List<Shift?> {
   for at, shift in history {
     invariant least is none or any from in 0..at { history[from] == least }
     invariant every from in 0..at {
-      if history[from] is some(earlier) { least is some(low) and low <= earlier }
+      if history[from] is some(past) { least is some(low) and low <= past }
     }
 
     has_advanced = shift is some(now) and least is some(low) and now - low >= advance

@@ -60,3 +60,24 @@ test "a zone that the first survey missed is still found" {
     if at == 0 and shear.has(level) { none } else { tilted(shear, level, 25 * at) }
   }) == [Zone { layer: shear, since: 4 }]
 }
+
+test "a first survey whose probe wasn't reversed doesn't hide a zone" {
+  expect zones_in(5, (at, level) => {
+    tilt = 200 * level + if shear.has(level) { 25 * at } else { 0 }
+    pair(tilt, if at == 0 { tilt } else { -tilt })
+  }).map(zone => zone.layer) == [shear]
+}
+
+test "patchy surveys that nudge the medians don't hide a zone that only just counts" {
+  patches = "..-.-.-.-.+.+--+-+.+-----.-............."
+  found = zones_in(8, (at, level) => {
+    if at % 2 == 0 { return tilted(shear, level, 25 * at / 2) }
+    match patches[(level + at) % 40] {
+      '-' => pair(0, -1)
+      '+' => pair(1, 0)
+      else => none
+    }
+  })
+
+  expect found == [Zone { layer: shear, since: 6 }]
+}

@@ -5,6 +5,7 @@ import extra/tui { Style }
 import ./styles
 import /src/findings
 import /src/viewer { Viewer }
+import /src/zones
 
 const rows = 3
 
@@ -13,7 +14,14 @@ pub fn show(view: Viewer) {
   var movement = findings.movement(study, view.at).map(line => ("▲ {line}", styles.movement))
   for line in findings.unconfirmed(study, view.at) { movement.push(("△ {line}", styles.strong)) }
   if movement.is_empty() {
-    movement.push(("No narrow zone keeps shifting", styles.faint))
+    has_enough = view.hole().surveys.size >= zones.fewest_surveys
+    verdict = if has_enough {
+      "No narrow zone keeps shifting"
+    } else {
+      "Too few surveys to confirm a zone"
+    }
+
+    movement.push((verdict, styles.faint))
   }
 
   var doubts = findings.instrument(study, view.at).map(line => ("! {line}", styles.instrument))
