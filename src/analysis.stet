@@ -26,6 +26,11 @@ pub type Analysis {
   claim every at, found in @hole.surveys {
     @profiles[at] == Profile(@hole.value, @hole.surveys[@baseline], found)
   }
+  // Nor is a doubt.
+  claim @doubts.size == @hole.surveys.size
+  claim every at, found in @hole.surveys {
+    @doubts[at] == probe.doubts(found, @hole.surveys[@baseline], @settings.tolerance)
+  }
 
 pub fn Analysis.new(
   take hole: Borehole,
@@ -33,7 +38,8 @@ pub fn Analysis.new(
   settings: Settings = Settings {},
 ) -> Analysis {
   require baseline < hole.surveys.size
-  claim result.baseline == baseline
+  claim result.baseline == baseline and result.settings == settings
+  claim identical(result.hole.value, old hole)
 
   // Every zone that's found is kept, whatever the doubts about the probe.
   claim result.zones == zones.find(old hole, settings.advance)
@@ -45,6 +51,7 @@ pub fn Analysis.new(
 pub fn Analysis.with_baseline(self, baseline: Size) -> Analysis {
   require baseline < @hole.surveys.size
   claim result.baseline == baseline and identical(result.hole, @hole)
+  claim result.settings == @settings
 
   // A later baseline doesn't wipe out a warning.
   claim result.zones == @zones

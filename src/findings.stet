@@ -15,6 +15,15 @@ pub fn movement(study: Analysis, at: Size) -> List<Text> {
 }
 
 pub fn unconfirmed(study: Analysis, at: Size) -> List<Text> {
+  // Every sudden slip has its warning too, however doubtful the survey that shows it.
+  spec slips = zones.unconfirmed(
+    study.profiles[at].steps,
+    study.hole.interval,
+    study.settings.advance,
+    study.zones,
+  )
+  claim result.size == slips.size
+
   steps = study.profiles[at].steps
   layers = zones.unconfirmed(steps, study.hole.interval, study.settings.advance, study.zones)
   layers.reversed().map(levels => "Watch {displacement(study, at, levels)}")
@@ -34,6 +43,9 @@ fn displacement(study: Analysis, at: Size, bracket: Layer) -> Text {
 
 // An error in the baseline is in every displacement, so that's mentioned in every survey.
 pub fn instrument(study: Analysis, at: Size) -> List<Text> {
+  // Every doubt has its line, whatever has moved.
+  claim result.size >= study.doubts[at].size
+
   var lines = study.doubts[at].map(doubt => describe(study, doubt))
   if at != study.baseline and study.is_suspect(study.baseline) {
     lines.push("The baseline itself is suspect")

@@ -209,3 +209,26 @@ test "a borehole isn't called still before there are enough surveys to tell" {
   expect lines_after(untidy, "").any(line => line.starts_with("Too few surveys"))
   expect demo_after("n").contains("No narrow zone keeps shifting")
 }
+
+type Fault = offset | drift | stray_at_slip | stray_in_baseline
+
+test "no kind of doubt takes away the warning of a sudden slip" {
+  fault = each(Fault.all)
+  hole = samples.hole(2, 21, (at, level) => {
+    tilt = if (at, level) == (1, 5) { 900 } else { 0 }
+    error = match (fault, at, level) {
+      (:offset, 1, _) | (:stray_at_slip, 1, 5) | (:stray_in_baseline, 0, 5) => 20
+      (:drift, 1, _) => level - 10
+      else => 0
+    }
+
+    samples.pair(tilt + error, error - tilt)
+  })
+
+  var state = App { viewers: [Viewer(Analysis(hole))] }
+  for shown in Page.all {
+    lines = frame_after(edit state, key_for(shown)).text().lines()
+    expect lines[20].starts_with("△ Watch 8.0–8.5 m: +18.0 mm ") and lines[20].contains(" ! ")
+    expect lines.has("△ Watch 8.0–8.5 m: +18.0 mm") == (shown == :findings)
+  }
+}

@@ -3,6 +3,7 @@
 import extra/term_ui as ui
 import extra/tui { Style }
 import ./styles
+import /src/analysis { Analysis }
 import /src/findings
 import /src/viewer { Viewer }
 import /src/zones
@@ -11,8 +12,7 @@ const rows = 3
 
 pub fn show(view: Viewer) {
   study = view.study.value
-  var movement = findings.movement(study, view.at).map(line => ("▲ {line}", styles.movement))
-  for line in findings.unconfirmed(study, view.at) { movement.push(("△ {line}", styles.strong)) }
+  var movement = movement_warnings(study, view.at)
   if movement.is_empty() {
     has_enough = view.hole().surveys.size >= zones.fewest_surveys
     verdict = if has_enough {
@@ -35,6 +35,14 @@ pub fn show(view: Viewer) {
     column("Movement", movement)
     column("Instrument", doubts)
   })
+}
+
+fn movement_warnings(study: Analysis, at: Size) -> List<(Text, Style)> {
+  // The column has a line for each zone and for each sudden slip.
+  claim result.size == study.zones.size + findings.unconfirmed(study, at).size
+
+  findings.movement(study, at).map(line => ("▲ {line}", styles.movement))
+    + findings.unconfirmed(study, at).map(line => ("△ {line}", styles.strong))
 }
 
 fn column(title: Str, lines: [(Text, Style)]) {
