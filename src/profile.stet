@@ -46,6 +46,8 @@ pub table Measure | title: Str {
 
 // Returns none for the step of an interval that wasn't read.
 pub fn Profile.value(self, measure: Measure, level: Size) -> Sum? {
+  claim if measure == :total { result == @totals[level] } else { result?.shift == @steps[level] }
+
   match measure {
     :total => @totals[level]
     :step => Sum { shift: try @steps[level], is_certain: true }

@@ -232,3 +232,20 @@ test "no kind of doubt takes away the warning of a sudden slip" {
     expect lines.has("△ Watch 8.0–8.5 m: +18.0 mm") == (shown == :findings)
   }
 }
+
+test "a row of the map is uncertain if any of the depths that share it is" {
+  gap = each(6, 7, 8)
+  hole = samples.hole(2, 39, (at, level) => {
+    if (at, level) == (1, gap) { none } else { samples.pair(0, 0) }
+  })
+
+  // Three levels share each of 13 rows, so the gap is in the third row from the bottom.
+  var state = App { viewers: [Viewer(Analysis(hole))] }
+  for row, line in frame_after(edit state, "").text().lines()[3..16] {
+    expect line.contains("?") == (row <= 10)
+  }
+
+  for row, line in frame_after(edit state, "m").text().lines()[3..16] {
+    expect line.contains("?") == (row == 10)
+  }
+}

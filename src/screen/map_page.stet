@@ -69,6 +69,29 @@ fn fit_columns(view: Viewer, screen_width: Int, narrowest: Int) -> Columns {
 // The value that's furthest from zero, so that a thin zone isn't averaged away. It's uncertain if
 // any in these levels is.
 fn strongest(found: Profile, measure: Measure, levels: Layer) -> Sum? {
+  require levels.high < found.steps.size
+
+  // One uncertain depth is enough to make its row uncertain.
+  claim (result is some(shown) and shown.is_certain) == every level in levels.low..=levels.high {
+    found.value(measure, level) is some(sum) and sum.is_certain
+  }
+
+  // So a displacement never looks certain with a gap anywhere below the top of its row.
+  claim if measure == :total and result is some(shown) and shown.is_certain {
+    every below in 0..=levels.high { found.steps[below] is not none }
+  }
+
+  // The figure is one of the row's, and none of them is further from zero.
+  claim if result is some(shown) {
+    any level in levels.low..=levels.high { found.value(measure, level)?.shift == shown.shift }
+  }
+
+  claim every level in levels.low..=levels.high {
+    if found.value(measure, level) is some(sum) {
+      result is some(shown) and sum.shift.abs() <= shown.shift.abs()
+    }
+  }
+
   values =
     List.filled_by(levels.high + 1 - levels.low, above => found.value(measure, levels.low + above))
   furthest = try values.filter_map(value => value).max_by(value => value.shift.abs())
@@ -86,6 +109,8 @@ fn shading(share: F64) -> (Str, Style) {
 
 // The last place is kept for a question mark, so that the points line up.
 fn figure(value: Sum?, width: Int) -> Text {
+  claim (value is some(known) and known.is_certain) or result.ends_with("?")
+
   sum = value else return "?".pad_start(width)
   "{sum.text()}{if sum.is_certain { " " } else { "" }}".pad_start(width)
 }
