@@ -73,7 +73,11 @@ fn measured(
   Analysis { hole, settings, zones: found, baseline, profiles, doubts }
 }
 
-pub fn Analysis.baseline_survey(self) -> read Survey { @hole.surveys[@baseline] }
+pub fn Analysis.baseline_survey(self) -> read Survey {
+  claim identical(result, @hole.surveys[@baseline])
+
+  @hole.surveys[@baseline]
+}
 
 pub fn Analysis.is_suspect(self, at: Size) -> Bool { not @doubts[at].is_empty() }
 

@@ -74,19 +74,39 @@ pub data Rate { moved: Sum, since: Date, days: Int } where days > 0
 
 // Returns none unless `to` is on a later day, and some of the layer was read both times.
 pub fn Layer.rate(self, hole: Borehole, from: Survey, to: Survey) -> Rate? {
+  spec passed = time.days_between(from.date, to.date)
+  claim (result is not none) == (passed > 0 and @movement(hole, from, to) is not none)
+  claim if result is some(found) {
+    found.moved == @movement(hole, from, to) and found.days == passed and found.since == from.date
+  }
+
   days = time.days_between(from.date, to.date)
   if days <= 0 { return none }
   Rate { moved: try @movement(hole, from, to), since: from.date, days }
 }
 
+spec fn is_older_by(found: Survey, than: Survey, days: Int) -> Bool {
+  time.days_between(found.date, than.date) >= days
+}
+
 // The rate since the latest survey that's at least this many days before `to`, or since the first
 // if none is that old.
 pub fn Layer.recent_rate(self, hole: Borehole, to: Survey, days: Int) -> Rate? {
+  claim every start, from in hole.surveys {
+    if (start == 0 or is_older_by(from, to, days)) and every later in start + 1..hole.surveys.size {
+      not is_older_by(hole.surveys[later], to, days)
+    } {
+      result == @rate(hole, from, to)
+    }
+  }
+
   start = hole.surveys.find_last_where(found => time.days_between(found.date, to.date) >= days)
   @rate(hole, hole.surveys[start else 0], to)
 }
 
 pub fn Rate.text(self) -> Text {
+  claim @moved.is_certain or result.ends_with("? mm/yr")
+
   yearly = units.in_mm(@moved.shift) * days_in_year / F64(@days)
   "{profile.marked(yearly, @moved.is_certain)} mm/yr"
 }

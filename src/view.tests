@@ -249,3 +249,23 @@ test "a row of the map is uncertain if any of the depths that share it is" {
     expect line.contains("?") == (row == 10)
   }
 }
+
+// One interval moves by 1, 3 and 5 mm, in 100 days each.
+fn speeding_up(baseline: Size) -> App {
+  hole = samples.hole(4, 1, (at, _) => samples.pair(50 * at * at, -50 * at * at))
+  App { viewers: [Viewer(Analysis(hole, baseline))] }
+}
+
+test "the overall rate runs between the named baseline and this survey, either way round" {
+  var state = speeding_up(baseline: 2)
+  expect frame_after(edit state, "3").text().contains("Overall +18.3 mm/yr")
+  expect frame_after(edit state, "h").text().contains("Overall unknown")
+  expect frame_after(edit state, "h").text().contains("Overall +11.0 mm/yr")
+}
+
+test "the rate's chart passes through zero at the named baseline" {
+  var state = speeding_up(baseline: 2)
+  chart = frame_after(edit state, "3h").text().lines()[3..14].map(line => line.trim())
+  expect chart[0].starts_with("+5 mm") and chart[10].starts_with("-5")
+  expect chart[5].starts_with("0 ") and chart[5].contains("+")
+}

@@ -4,6 +4,7 @@ import extra/term_ui as ui
 import extra/tui { Frame }
 import /src/app { App }
 import /src/layer { Rate }
+import /src/profile { Sum }
 import /src/viewer { Viewer }
 import ./plot { Plot, Point, dots_across, dots_down }
 import ./scale { Scale }
@@ -19,14 +20,37 @@ pub fn show(state: App) {
   ui.label("Movement across {bracket.span(hole)}{hint}", style: styles.strong)
   ui.canvas((edit frame) => draw_chart(edit frame, view, state.gain))
 
-  // The baseline may be the later of the two.
-  earlier = hole.surveys[min(view.at, view.study.baseline)]
-  later = hole.surveys[max(view.at, view.study.baseline)]
   ui.row(gap: 1, () => {
     rate_column("Latest", bracket.recent_rate(hole, view.survey(), 1))
     rate_column("Past year", bracket.recent_rate(hole, view.survey(), layer.about_a_year))
-    rate_column("Overall", bracket.rate(hole, earlier, later))
+    rate_column("Overall", overall_rate(view))
   })
+}
+
+fn overall_rate(view: Viewer) -> Rate? {
+  // It runs between the named baseline and this survey, whichever of them came first.
+  claim result
+    == if view.study.baseline <= view.at {
+      view.chosen_layer().rate(view.hole(), view.study.baseline_survey(), view.survey())
+    } else {
+      view.chosen_layer().rate(view.hole(), view.survey(), view.study.baseline_survey())
+    }
+
+  hole = view.hole()
+  earlier = hole.surveys[min(view.at, view.study.baseline)]
+  later = hole.surveys[max(view.at, view.study.baseline)]
+  view.chosen_layer().rate(hole, earlier, later)
+}
+
+fn charted(view: Viewer) -> List<Sum?> {
+  // Every survey is charted, and is measured from the named baseline.
+  claim result.size == view.hole().surveys.size
+  claim every at, found in view.hole().surveys {
+    result[at] == view.chosen_layer().movement(view.hole(), view.study.baseline_survey(), found)
+  }
+
+  hole = view.hole()
+  hole.surveys.map(found => view.chosen_layer().movement(hole, view.study.baseline_survey(), found))
 }
 
 fn rate_column(title: Str, rate: Rate?) {
@@ -43,9 +67,7 @@ fn draw_chart(edit frame: Frame, view: Viewer, gain: Int) {
   if rows < 2 or width < 2 { return }
 
   hole = view.hole()
-  values = hole.surveys.map(
-    found => view.chosen_layer().movement(hole, view.study.baseline_survey(), found)
-  )
+  values = charted(view)
   shifts = values.filter_map(value => value?.shift)
   upward = Scale(shifts.min() else 0, shifts.max() else 0, gain, rows * dots_down)
   points = List.filled_by(values.size, at => Point {
