@@ -16,6 +16,9 @@ import ./units { Constant }
 import ./view
 import ./viewer { Viewer }
 
+// The files of readings are never changed, and nor is any other.
+claim never uses files except [files.read]
+
 type Millimetres = Decimal(3) where 0 < it <= 1000
 
 // Shows sideways movement in boreholes, from CSV files with the columns borehole, date, depth, a0

@@ -55,6 +55,21 @@ test "readings appear as they were recorded, even those that can't be used" {
   ]
 }
 
+test "the readings beside a survey's are the named baseline's, as they were recorded" {
+  expect lines_after(untidy, "bh" + key_for(:readings))[3..7] == [
+    "0.5 0 0 0 +0050 -50.00 -1.0 -3.0?",
+    "1.0 0 0 0 7 n/a ? -2.0? not in baseline",
+    "1.5 0 0 0 1e2 -100 -2.0 -2.0",
+    "",
+  ]
+}
+
+test "a pair with an odd checksum is pointed out, and is still shown and summed" {
+  text = untidy.replace("7,n/a", "100,0")
+  expect lines_after(text, "4").has("1.0 100 0 +100 0 0 +1.0 +3.0 odd checksum")
+  expect lines_after(text, "4bh").has("1.0 0 0 0 100 0 -1.0 -3.0 odd in baseline")
+}
+
 test "the cursor says why a displacement is uncertain" {
   expect lines_after(untidy, "k")
     .has("At 0.5 m: +3.0? mm, uncertain: this survey has a gap at 1.0 m")

@@ -30,7 +30,11 @@ pub fn Viewer.new(take study: Analysis) -> Viewer {
 
 pub fn Viewer.hole(self) -> read Borehole { @study.hole.value }
 
-pub fn Viewer.survey(self) -> read Survey { @study.hole.surveys[@at] }
+pub fn Viewer.survey(self) -> read Survey {
+  claim identical(result, @study.hole.surveys[@at])
+
+  @study.hole.surveys[@at]
+}
 
 pub fn Viewer.profile(self) -> read Profile { @study.profiles[@at] }
 

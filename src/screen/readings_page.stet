@@ -63,6 +63,21 @@ fn aligned(row: [Text], widths: [Int]) -> Text {
 fn cells(view: Viewer, depth: Depth) -> List<Text> {
   claim if view.survey().pairs.get(depth) is some(pair) {
     result[1] == pair.a0.raw and result[2] == pair.a180.raw
+  } else {
+    result[1].is_empty() and result[2].is_empty()
+  }
+
+  // Beside them are the named baseline's, from the same depth.
+  claim if view.study.baseline_survey().pairs.get(depth) is some(pair) {
+    result[4] == pair.a0.raw and result[5] == pair.a180.raw
+  } else {
+    result[4].is_empty() and result[5].is_empty()
+  }
+
+  claim if view.hole().level_at(depth) is some(level) {
+    result[7] == view.study.profiles[view.at].totals[level].text()
+  } else {
+    result[7].is_empty()
   }
 
   (a0, a180) = recorded(view.survey(), depth)
