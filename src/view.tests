@@ -207,6 +207,15 @@ test "a long reading can be read in full, and doesn't push other rows off the sc
   expect lines.has("1.5 1e2 -100 0 0 0 +2.0 +2.0")
 }
 
+test "a row that's too wide never shows part of a reading, or a figure without its question mark" {
+  long = "x".repeat(each(20..80))
+  whole: List<Text> = ["0.5", long, "-50.00", "0", "0", "?", "+2.0?"]
+  line = lines_after(untidy.replace("+0050", long), "j" + key_for(:readings))[3]
+  shown = line.cut_text("…").0.words().list()
+  expect not shown.is_empty()
+  for column, cell in shown.first_items(whole.size) { expect cell == whole[column] }
+}
+
 test "warnings that don't fit are counted, and the findings scroll" {
   hole = samples.hole(30, 60, (at, level) => {
     tilt = if level % 12 == 6 { 50 * at } else { 0 }

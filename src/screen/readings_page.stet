@@ -20,13 +20,13 @@ pub fn show(view: Viewer) {
   selected = depths.partition_point(depth => depth < view.depth)
 
   ui.label(aligned(titles, widths), style: styles.strong)
-  ui.with_size((_, height) => {
+  ui.with_size((width, height) => {
     first = (selected - height / 2).clamp(0, max(depths.size - height, 0))
     for at in first..min(first + height, depths.size) {
       remark = note(view, depths[at])
       var style = if remark.is_empty() { styles.plain } else { styles.instrument }
       style.reverse = at == selected
-      ui.label("{aligned(rows[at], widths)} {remark}", style: style)
+      ui.label("{fitted(rows[at], widths, width)} {remark}", style: style)
     }
   })
 
@@ -58,6 +58,18 @@ fn aligned(row: [Text], widths: [Int]) -> Text {
   }
 
   line
+}
+
+// It drops whole cells, since one that was cut could lose its digits or its question mark. The
+// screen's last column is left for an ellipsis.
+fn fitted(row: [Text], widths: [Int], room: Int) -> Text {
+  for column in 0..row.size {
+    if tui.display_width(aligned(row[..column + 1], widths)) >= room {
+      return "{aligned(row[..column], widths)} …"
+    }
+  }
+
+  aligned(row, widths)
 }
 
 fn cells(view: Viewer, depth: Depth) -> List<Text> {
