@@ -8,7 +8,11 @@ const dot_bits: [[u8; 2]; 4] = [[0x01, 0x08], [0x02, 0x10], [0x04, 0x20], [0x40,
 const blank_braille: u32 = 0x2800
 
 // What a point can be trusted for. `off_scale` is drawn at the edge that it lies beyond.
-pub type Ink = solid | uncertain | off_scale
+pub table Ink | doubt: Int {
+  solid       | 0
+  off_scale   | 1
+  uncertain   | 2
+}
 
 pub fn Ink.glyph(self, if_solid: Str) -> Text {
   match self {
@@ -27,12 +31,12 @@ pub type Plot { cells: Map<(Int, Int), Cell> = Map() }
 
 pub fn Plot.new() -> Plot { Plot {} }
 
-// Joins the points in order. A stretch is solid only if both of its ends are.
+// Joins the points in order. A stretch has the ink of its more doubtful end.
 pub fn Plot.trace_line(edit self, points: [Point], style: Style) {
   for at in 1..points.size {
     from = points[at - 1]
     to = points[at]
-    ink = if to.ink == :solid { from.ink } else { to.ink }
+    ink = if from.ink.doubt > to.ink.doubt { from.ink } else { to.ink }
     length = max((to.x - from.x).abs(), (to.y - from.y).abs())
     for step in 1..length {
       x = part_way(from.x, to.x, step, length)
@@ -41,8 +45,8 @@ pub fn Plot.trace_line(edit self, points: [Point], style: Style) {
     }
   }
 
-  // A doubtful point goes last, so that a solid one in the same character can't cover it.
-  for point in points.sorted_by(point => point.ink != :solid) { @mark(point, style) }
+  // A doubtful point goes last, so that a surer one in the same character can't cover it.
+  for point in points.sorted_by(point => point.ink.doubt) { @mark(point, style) }
 }
 
 fn part_way(from: Int, to: Int, step: Int, length: Int) -> Int {

@@ -44,7 +44,7 @@ fn Scale.dot_at(self, mm: F64) -> Int {
 }
 
 pub fn Scale.ink(self, value: Sum?) -> Ink {
-  claim if result == :solid { value is some(sum) and sum.is_certain }
+  claim (result != :uncertain) == (value is some(sum) and sum.is_certain)
 
   known = value else return :uncertain
   if not known.is_certain { return :uncertain }
