@@ -1,6 +1,6 @@
 // Small boreholes for tests. With these readings, 50 units of tilt move an interval by 1 mm.
 import time { Date }
-import ./borehole { Borehole }
+import ./borehole { Borehole, Interval }
 import ./survey { Pair, Reading, Survey }
 import ./units { Depth }
 
@@ -19,7 +19,16 @@ pub fn survey_at(depths: [Depth], days: Int = 0) -> Survey {
 
 // Surveys 100 days apart. `read` is given a survey's position and a level.
 pub fn hole(surveys: Size, levels: Size, read: fn(Int, Int) -> Pair?) -> Borehole {
-  depths = List.filled_by(levels, level => Depth((levels - level) * 500))
+  spaced_hole(500, surveys, levels, read)
+}
+
+pub fn spaced_hole(
+  interval: Interval,
+  surveys: Size,
+  levels: Size,
+  read: fn(Int, Int) -> Pair?,
+) -> Borehole {
+  depths = List.filled_by(levels, level => Depth((levels - level) * interval))
   var found = List.filled_by(surveys, at => Survey { date: day(at * 100) })
   for at in 0..surveys {
     for level, depth in depths {
@@ -27,5 +36,5 @@ pub fn hole(surveys: Size, levels: Size, read: fn(Int, Int) -> Pair?) -> Borehol
     }
   }
 
-  Borehole { name: "BH-1", interval: 500, depths, surveys: found }
+  Borehole { name: "BH-1", interval, depths, surveys: found }
 }

@@ -6,7 +6,7 @@
 // Nothing here looks at a checksum or at the chosen baseline, so neither can hide a zone.
 import ./borehole { Borehole, Interval }
 import ./layer { Layer }
-import ./median { median }
+import ./median { is_median, median }
 import ./profile
 import ./units { Depth, Shift }
 
@@ -79,19 +79,49 @@ fn confirmations(by_level: [List<Shift?>], hole: Borehole, advance: Shift) -> Li
 
 fn earlier(one: Size?, other: Size?) -> Size? { [one, other].filter_map(at => at).min() }
 
-// Each step, less the median of those within `reach` levels. The window is cut short at an end of
-// the hole. If it slid inward, still ground beside a thick moving layer would be the odd one out.
+// Each step, less the median of those around it.
 fn beyond_neighbours(steps: [Shift?], interval: Interval) -> List<Shift?> {
-  reach = thickest_zone.ceil_div(interval)
+  claim result.size == steps.size
+  claim every level, step in steps { (result[level] is none) == (step is none) }
+  claim every level, step in steps {
+    if step is some(own) and result[level] is some(beyond) {
+      is_median(own - beyond, steps_around(steps, level, interval))
+    }
+  }
+
   List.filled_by(steps.size, level => {
     step = try steps[level]
-    window = steps[max(level - reach, 0)..min(level + reach + 1, steps.size)]
-    var known = window.filter_map(near => near)
-
-    // At the edge of a thick layer they may split evenly, and then a level goes with its own side.
-    if known.size % 2 == 0 { known.push(step) }
-    step - (try median(known))
+    near = neighbourhood(level, steps.size, interval)
+    step - median_beside(step, steps[near.low..near.high + 1].filter_map(other => other))
   })
+}
+
+spec fn steps_around(steps: [Shift?], level: Size, interval: Interval) -> [Shift] {
+  near = neighbourhood(level, steps.size, interval)
+  steps[near.low..near.high + 1].filter_map(other => other)
+}
+
+// It's cut short at an end of the hole. If it slid inward, still ground beside a thick moving layer
+// would be the odd one out.
+fn neighbourhood(level: Size, levels: Size, interval: Interval) -> Layer {
+  require level < levels
+  claim result.high < levels
+
+  // Whatever the interval, two levels are neighbours just when under 5 m of ground is between them.
+  claim every other in 0..levels {
+    result.has(other) == (((other - level).abs() - 1) * interval < 5000)
+  }
+
+  reach = thickest_zone.ceil_div(interval)
+  Layer { low: max(level - reach, 0), high: min(level + reach, levels - 1) }
+}
+
+// At the edge of a thick layer the steps may split evenly, and then a level goes with its own side.
+fn median_beside(own: Shift, take steps: List<Shift>) -> Shift {
+  claim is_median(result, old steps)
+
+  if steps.size % 2 == 0 { steps.push(own) }
+  median(steps) else panic("an odd number of steps isn't none")
 }
 
 spec fn is_advance(history: [Shift?], from: Int, to: Int, advance: Shift) -> Bool {

@@ -19,6 +19,17 @@ test "a zone of up to 5 m, or 2.5 m at an end, is marked at its third advance ei
     == [Zone { layer: moving, since: 3 }]
 }
 
+test "narrow means 5 m at any interval, and not a count of readings" {
+  interval: Interval = each(100, 250, 500, 1000, 2500)
+  levels = 5000 / interval
+  is_narrow = each(true, false)
+  moving = Layer.between(2 * levels, 3 * levels - Int(is_narrow))
+  hole =
+    samples.spaced_hole(interval, 4, 5 * levels, (at, level) => tilted(moving, level, 125 * at))
+  expected: List<Zone> = if is_narrow { [Zone { layer: moving, since: 3 }] } else { [] }
+  expect find(hole, usual_advance) == expected
+}
+
 test "slow creep adds up, however often it's surveyed" {
   expect zones_in(80, (at, level) => tilted(shear, level, at)) == [Zone { layer: shear, since: 75 }]
 }
