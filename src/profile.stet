@@ -74,9 +74,12 @@ pub fn step_at(baseline: Survey, current: Survey, depth: Depth, interval: Interv
       )
   }
 
-  before = try baseline.pairs.get(depth)?.difference()
-  after = try current.pairs.get(depth)?.difference()
-  (after - before) * interval * (units.millimetre / (2 * units.full_sine))
+  (try slant(current, depth, interval)) - (try slant(baseline, depth, interval))
+}
+
+// How far the top of one interval lies to the side of its bottom, in one survey.
+pub fn slant(found: Survey, depth: Depth, interval: Interval) -> Shift? {
+  (try found.pairs.get(depth)?.difference()) * interval * (units.millimetre / (2 * units.full_sine))
 }
 
 fn summed_upward(steps: [Shift?]) -> List<Sum> {

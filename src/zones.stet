@@ -5,10 +5,10 @@
 //
 // Nothing here looks at a checksum or at the chosen baseline, so neither can hide a zone.
 import ./borehole { Borehole, Interval }
+import ./histories { History }
 import ./layer { Layer }
 import ./median { is_median, median }
-import ./profile
-import ./units { Depth, Shift }
+import ./units { Shift }
 
 pub const usual_advance: Shift = units.millimetre / 2
 
@@ -26,9 +26,9 @@ pub data Zone { layer: Layer, since: Size }
 pub fn find(hole: Borehole, advance: Shift) -> List<Zone> {
   // Errors in the first survey can mask a zone that's measured from there, and errors in many
   // later ones can mask one that's measured from the median. So it's looked for both ways.
-  from_first = hole.depths.map(depth => steps_since_first_read(hole, depth))
-  one_way = confirmations(from_first, hole, advance)
-  other_way = confirmations(from_first.map(steps => from_median(steps)), hole, advance)
+  record = History(hole)
+  one_way = confirmations(record.shifts(:first), hole, advance)
+  other_way = confirmations(record.shifts(:median), hole, advance)
   since = List.filled_by(hole.depths.size, level => earlier(one_way[level], other_way[level]))
   layer.runs(since.map(at => at is not none)).map(levels => Zone {
     layer: levels,
@@ -53,25 +53,11 @@ pub fn unconfirmed(
   }))
 }
 
-// One depth's step in each survey. A gap in the earliest doesn't leave it unwatched.
-fn steps_since_first_read(hole: Borehole, depth: Depth) -> List<Shift?> {
-  first = hole.surveys.find_where(found => found.pairs.get(depth)?.difference() is not none)
-  hole.surveys.map(found => profile.step_at(hole.surveys[try first], found, depth, hole.interval))
-}
-
-fn from_median(steps: [Shift?]) -> List<Shift?> {
-  usual = median(steps.filter_map(step => step))
-  steps.map(step => some((try step) - (try usual)))
-}
-
 // For each level, the survey that shows that it keeps shifting, in either direction.
-fn confirmations(by_level: [List<Shift?>], hole: Borehole, advance: Shift) -> List<Size?> {
-  by_survey = List.filled_by(hole.surveys.size, at => {
-    beyond_neighbours(by_level.map(steps => steps[at]), hole.interval)
-  })
-
-  List.filled_by(by_level.size, level => {
-    history = by_survey.map(shifts => shifts[level])
+fn confirmations(by_survey: [List<Shift?>], hole: Borehole, advance: Shift) -> List<Size?> {
+  beyond = by_survey.map(steps => beyond_neighbours(steps, hole.interval))
+  List.filled_by(hole.depths.size, level => {
+    history = beyond.map(shifts => shifts[level])
     mirrored = history.map(shift => shift.map(known => -known))
     earlier(third_advance(history, advance), third_advance(mirrored, advance))
   })

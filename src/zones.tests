@@ -57,6 +57,25 @@ test "no offset of the probe hides a zone, or adds one" (offsets: [(Error, Error
   }) == [Zone { layer: shear, since: 3 }]
 }
 
+test "a drifting probe makes no zone in a hole that's silting up, or being cleared" {
+  expect zones_in(12, (at, level) => if level < at { none } else { pair(100 * at, 0) }).is_empty()
+  expect zones_in(12, (at, level) => if level < 10 - at { none } else { pair(50 * at, 0) })
+    .is_empty()
+}
+
+test "no offset of the probe makes a zone in still ground, whatever was missed" (
+  as_drilled: [Error; 8],
+  is_read: [[Bool; 8]; 7],
+  offsets: [(Error, Error); 7],
+) {
+  hole = samples.hole(7, 8, (at, level) => {
+    if not is_read[at][level] { return none }
+    pair(offsets[at].0 + as_drilled[level], offsets[at].1 - as_drilled[level])
+  })
+
+  expect find(hole, usual_advance).is_empty()
+}
+
 test "surveys of nonsense among good ones never hide a zone" (nonsense: [(Error, Error)?; 40]) {
   found = zones_in(8, (at, level) => {
     if at % 2 == 0 { return tilted(shear, level, 25 * at / 2) }
@@ -77,6 +96,20 @@ test "a first survey whose probe wasn't reversed doesn't hide a zone" {
     tilt = 200 * level + if shear.has(level) { 25 * at } else { 0 }
     pair(tilt, if at == 0 { tilt } else { -tilt })
   }).map(zone => zone.layer) == [shear]
+}
+
+// Measured from such a survey, the zone can be the median of a still interval's neighbours, and
+// then that interval is marked too. No warning is dropped for a doubt, so it stays.
+test "nor does it hide one at any other depth, or add one over 5 m away" {
+  low = each(0..39)
+  moving = Layer.between(low, low + 1)
+  found = zones_in(5, (at, level) => {
+    tilt = 200 * level + if moving.has(level) { 25 * at } else { 0 }
+    pair(tilt, if at == 0 { tilt } else { -tilt })
+  }).map(zone => zone.layer)
+
+  expect found.any(marked => marked.has(moving.low) and marked.has(moving.high))
+  expect found.all(marked => moving.low - 10 <= marked.low and marked.high <= moving.high + 10)
 }
 
 test "patchy surveys that nudge the medians don't hide a zone that only just counts" {

@@ -1,0 +1,72 @@
+// How each interval has shifted through a borehole's whole record. These shifts are for finding
+// zones, and don't depend on the chosen baseline.
+import ./borehole { Borehole }
+import ./median { median }
+import ./profile
+import ./units { Shift }
+
+// What a level is measured from: its first reading, or the median of them all.
+pub type Origin = first | median
+
+fn Origin.among(self, values: [Shift]) -> Shift? {
+  match self {
+    :first => values.first()
+    :median => median(values)
+  }
+}
+
+// For each survey, `slants` has an item for each level, and `leans` what all its levels have in
+// common.
+pub type History { levels: Size, slants: List<List<Shift?>>, leans: List<Shift> }
+
+pub fn History.new(hole: Borehole) -> History {
+  slants =
+    hole.surveys.map(found => hole.depths.map(depth => profile.slant(found, depth, hole.interval)))
+  History { levels: hole.depths.size, leans: leans_of(slants, hole.depths.size), slants }
+}
+
+// For each survey, the shift at each level that it read.
+pub fn History.shifts(self, origin: Origin) -> List<List<Shift?>> {
+  starts = List.filled_by(@levels, level => @start(level, origin))
+  @slants.map(slants => less(slants, starts))
+}
+
+// Where there are gaps, neighbouring levels start from different surveys. Those surveys' lean is
+// allowed for, or a drifting probe would make some of the levels stand out.
+fn History.start(self, level: Size, origin: Origin) -> Shift? {
+  var slants = List<Shift>(), leans = List<Shift>()
+  for at, by_level in @slants {
+    if by_level[level] is some(slant) {
+      slants.push(slant)
+      leans.push(@leans[at])
+    }
+  }
+
+  (try origin.among(slants)) - (try origin.among(leans))
+}
+
+// A survey's lean is its median difference from the shape that the ones before it give the hole. If
+// it shares no level with them, it waits for one that ties them together.
+fn leans_of(slants: [List<Shift?>], levels: Size) -> List<Shift> {
+  var leans = List.filled(slants.size, 0), shape = List<Shift?>.filled(levels, none)
+  var waiting = List.filled_by(slants.size, at => at)
+  while not waiting.is_empty() {
+    at = waiting.remove(waiting.find_where(next => overlaps(slants[next], shape)) else 0)
+    lean = median(less(slants[at], shape).filter_map(shift => shift)) else 0
+    shape = List.filled_by(
+      levels,
+      level => shape[level] else slants[at][level].map(slant => slant - lean),
+    )
+    leans[at] = lean
+  }
+
+  leans
+}
+
+fn overlaps(slants: [Shift?], shape: [Shift?]) -> Bool {
+  any level, slant in slants { slant is not none and shape[level] is not none }
+}
+
+fn less(slants: [Shift?], starts: [Shift?]) -> List<Shift?> {
+  List.filled_by(slants.size, level => some((try slants[level]) - (try starts[level])))
+}
