@@ -17,9 +17,24 @@ fn Origin.among(self, values: [Shift]) -> Shift? {
 
 // For each survey, `slants` has an item for each level, and `leans` what all its levels have in
 // common.
-pub type History { levels: Size, slants: List<List<Shift?>>, leans: List<Shift> }
+pub type History {
+  pub readonly levels: Size,
+  pub readonly slants: List<List<Shift?>>,
+  leans: List<Shift>,
+}
+  claim @leans.size == @slants.size
+  claim every by_level in @slants { by_level.size == @levels }
 
 pub fn History.new(hole: Borehole) -> History {
+  claim result.levels == hole.depths.size and result.slants.size == hole.surveys.size
+
+  // No survey and no reading is left out, however doubtful.
+  claim every at, found in hole.surveys {
+    every level, depth in hole.depths {
+      result.slants[at][level] == profile.slant(found, depth, hole.interval)
+    }
+  }
+
   slants =
     hole.surveys.map(found => hole.depths.map(depth => profile.slant(found, depth, hole.interval)))
   History { levels: hole.depths.size, leans: leans_of(slants, hole.depths.size), slants }
@@ -27,6 +42,20 @@ pub fn History.new(hole: Borehole) -> History {
 
 // For each survey, the shift at each level that it read.
 pub fn History.shifts(self, origin: Origin) -> List<List<Shift?>> {
+  claim result.size == @slants.size
+  claim every by_level in result { by_level.size == @levels }
+  claim every at, by_level in @slants {
+    every level, slant in by_level {
+      if slant is some(known) {
+        @start(level, origin) is some(start)
+          and result[at][level] is some(shift)
+          and shift == known - start
+      } else {
+        result[at][level] is none
+      }
+    }
+  }
+
   starts = List.filled_by(@levels, level => @start(level, origin))
   @slants.map(slants => less(slants, starts))
 }
@@ -34,8 +63,16 @@ pub fn History.shifts(self, origin: Origin) -> List<List<Shift?>> {
 // Where there are gaps, neighbouring levels start from different surveys. Those surveys' lean is
 // allowed for, or a drifting probe would make some of the levels stand out.
 fn History.start(self, level: Size, origin: Origin) -> Shift? {
+  require level < @levels
+
+  // A level that any survey read is watched.
+  claim (result is not none) == any by_level in @slants { by_level[level] is not none }
+
   var slants = List<Shift>(), leans = List<Shift>()
   for at, by_level in @slants {
+    invariant leans.size == slants.size
+    invariant (slants.size > 0) == any done in 0..at { @slants[done][level] is not none }
+
     if by_level[level] is some(slant) {
       slants.push(slant)
       leans.push(@leans[at])
@@ -48,6 +85,8 @@ fn History.start(self, level: Size, origin: Origin) -> Shift? {
 // A survey's lean is its median difference from the shape that the ones before it give the hole. If
 // it shares no level with them, it waits for one that ties them together.
 fn leans_of(slants: [List<Shift?>], levels: Size) -> List<Shift> {
+  claim result.size == slants.size
+
   var leans = List.filled(slants.size, 0), shape = List<Shift?>.filled(levels, none)
   var waiting = List.filled_by(slants.size, at => at)
   while not waiting.is_empty() {

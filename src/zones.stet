@@ -5,7 +5,7 @@
 //
 // Nothing here looks at a checksum or at the chosen baseline, so neither can hide a zone.
 import ./borehole { Borehole, Interval }
-import ./histories { History }
+import ./histories { History, Origin }
 import ./layer { Layer }
 import ./median { is_median, median }
 import ./units { Shift }
@@ -21,14 +21,51 @@ const thickest_zone = 5000
 // `since` is the survey that completed the third advance.
 pub data Zone { layer: Layer, since: Size }
 
+spec fn is_in_zone(found: [Zone], level: Int) -> Bool {
+  any zone in found { zone.layer.low <= level <= zone.layer.high }
+}
+
+spec fn keeps_shifting(history: [Shift?], advance: Shift) -> Bool {
+  has_three_advances(history, 1, advance) or has_three_advances(history, -1, advance)
+}
+
+// `way` is 1 toward A0, and -1 away from it.
+spec fn has_three_advances(history: [Shift?], way: Int, advance: Shift) -> Bool {
+  any d in 0..history.size {
+    any c in 0..d {
+      is_move(history, c, d, way, advance) and any b in 0..c {
+        is_move(history, b, c, way, advance)
+          and any a in 0..b { is_move(history, a, b, way, advance) }
+      }
+    }
+  }
+}
+
+spec fn is_move(history: [Shift?], from: Int, to: Int, way: Int, advance: Shift) -> Bool {
+  0 <= from < to < history.size
+    and history[from] is some(before)
+    and history[to] is some(after)
+    and way * (after - before) >= advance
+}
+
 // Returns the zones, deepest first. An interval is in one once it has advanced three times the
 // same way, by at least `advance` each time.
 pub fn find(hole: Borehole, advance: Shift) -> List<Zone> {
+  // Every interval that keeps shifting is in a zone, and no other is.
+  claim every zone in result { zone.layer.high < hole.depths.size }
+  claim every level in 0..hole.depths.size {
+    is_in_zone(result, level)
+      == (keeps_shifting(standing_out(History(hole), :first, hole.interval)[level], advance)
+        or keeps_shifting(standing_out(History(hole), :median, hole.interval)[level], advance))
+  }
+
   // Errors in the first survey can mask a zone that's measured from there, and errors in many
   // later ones can mask one that's measured from the median. So it's looked for both ways.
   record = History(hole)
-  one_way = confirmations(record.shifts(:first), hole, advance)
-  other_way = confirmations(record.shifts(:median), hole, advance)
+  one_way =
+    standing_out(record, :first, hole.interval).map(history => confirmation(history, advance))
+  other_way =
+    standing_out(record, :median, hole.interval).map(history => confirmation(history, advance))
   since = List.filled_by(hole.depths.size, level => earlier(one_way[level], other_way[level]))
   layer.runs(since.map(at => at is not none)).map(levels => Zone {
     layer: levels,
@@ -45,6 +82,13 @@ pub fn unconfirmed(
   advance: Shift,
   known: [Zone],
 ) -> List<Layer> {
+  claim every level in 0..steps.size {
+    (any slip in result { slip.has(level) })
+      == (beyond_neighbours(steps, interval)[level] is some(shift)
+        and shift.abs() >= 3 * advance
+        and not is_in_zone(known, level))
+  }
+
   beyond = beyond_neighbours(steps, interval)
   layer.runs(List.filled_by(steps.size, level => {
     beyond[level] is some(shift)
@@ -53,17 +97,33 @@ pub fn unconfirmed(
   }))
 }
 
-// For each level, the survey that shows that it keeps shifting, in either direction.
-fn confirmations(by_survey: [List<Shift?>], hole: Borehole, advance: Shift) -> List<Size?> {
-  beyond = by_survey.map(steps => beyond_neighbours(steps, hole.interval))
-  List.filled_by(hole.depths.size, level => {
-    history = beyond.map(shifts => shifts[level])
-    mirrored = history.map(shift => shift.map(known => -known))
-    earlier(third_advance(history, advance), third_advance(mirrored, advance))
-  })
+// For each level, how far it has moved beyond its neighbours in each survey.
+fn standing_out(record: History, origin: Origin, interval: Interval) -> List<List<Shift?>> {
+  claim result.size == record.levels
+  claim every history in result { history.size == record.slants.size }
+  claim every level, history in result {
+    every at, shift in history {
+      shift == beyond_neighbours(record.shifts(origin)[at], interval)[level]
+    }
+  }
+
+  by_survey = record.shifts(origin).map(steps => beyond_neighbours(steps, interval))
+  List.filled_by(record.levels, level => by_survey.map(shifts => shifts[level]))
 }
 
-fn earlier(one: Size?, other: Size?) -> Size? { [one, other].filter_map(at => at).min() }
+// The survey that shows that a level keeps shifting, in either direction.
+fn confirmation(history: [Shift?], advance: Shift) -> Size? {
+  claim (result is not none) == keeps_shifting(history, advance)
+
+  mirrored = history.map(shift => shift.map(known => -known))
+  earlier(third_advance(history, advance), third_advance(mirrored, advance))
+}
+
+fn earlier(one: Size?, other: Size?) -> Size? {
+  claim (result is none) == (one is none and other is none)
+
+  [one, other].filter_map(at => at).min()
+}
 
 // Each step, less the median of those around it.
 fn beyond_neighbours(steps: [Shift?], interval: Interval) -> List<Shift?> {
