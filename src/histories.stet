@@ -20,7 +20,7 @@ fn Origin.among(self, values: [Shift]) -> Shift? {
 pub type History {
   pub readonly levels: Size,
   pub readonly slants: List<List<Shift?>>,
-  leans: List<Shift>,
+  pub readonly leans: List<Shift>,
 }
   claim @leans.size == @slants.size
   claim every by_level in @slants { by_level.size == @levels }
@@ -68,9 +68,18 @@ fn History.start(self, level: Size, origin: Origin) -> Shift? {
   // A level that any survey read is watched.
   claim (result is not none) == any by_level in @slants { by_level[level] is not none }
 
+  // The levels that the first survey read all start from it alike.
+  claim if origin == :first and @slants.size > 0 and @slants[0][level] is some(slant) {
+    result is some(start) and start == slant - @leans[0]
+  }
+
   var slants = List<Shift>(), leans = List<Shift>()
   for at, by_level in @slants {
     invariant leans.size == slants.size
+    invariant if at > 0 and @slants[0][level] is some(first) {
+      slants.first() == first and leans.first() == @leans[0]
+    }
+
     invariant (slants.size > 0) == any done in 0..at { @slants[done][level] is not none }
 
     if by_level[level] is some(slant) {

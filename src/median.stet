@@ -4,6 +4,12 @@ pub spec fn is_median(middle: Int, values: [Int]) -> Bool {
     and 2 * values.count(value => value > middle) <= values.size
 }
 
+// A value that most share is the only median.
+pub proof fn majority_is_median(values: [Int], shared: Int, middle: Int) {
+  require 2 * values.count(value => value == shared) > values.size, is_median(middle, values)
+  claim middle == shared
+}
+
 // The middle value, or halfway between the middle two. A few wild values hardly move it.
 pub fn median(take values: List<Int>) -> Int? {
   claim (result is none) == (old values).is_empty()

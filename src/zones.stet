@@ -4,10 +4,13 @@
 // rest. So each interval is judged by how far it has moved beyond those around it.
 //
 // Nothing here looks at a checksum or at the chosen baseline, so neither can hide a zone.
+part zone_rules
+
 import ./borehole { Borehole, Interval }
 import ./histories { History, Origin }
 import ./layer { Layer }
-import ./median { is_median, median }
+import ./median { is_median, majority_is_median, median }
+import ./profile
 import ./units { Shift }
 
 pub const usual_advance: Shift = units.millimetre / 2

@@ -1,0 +1,103 @@
+// What follows for the zones, all the way from a borehole's readings.
+part of zones
+
+// One survey's steps since the first, and how far a level stands out in them.
+pub data Sighting { at: Size, steps: List<Shift?>, beyond: Shift }
+
+// A shear is marked if four surveys show it advancing past most of the ground around it. It doesn't
+// matter how far the probe leans in those, or what the others show.
+// - The first survey has to have read every depth, and the four are measured from it.
+pub proof fn a_shear_is_marked(
+  hole: Borehole,
+  advance: Shift,
+  level: Size,
+  way: Int,
+  seen: [Sighting; 4],
+) {
+  require level < hole.depths.size, way == 1 or way == -1
+  require every depth in hole.depths { profile.is_read(hole.surveys[0], depth) }
+  require every sighting in seen { is_true_of(sighting, hole, level) }
+  require every next in 1..4 {
+    seen[next].at > seen[next - 1].at
+      and way * (seen[next].beyond - seen[next - 1].beyond) >= advance
+  }
+
+  claim if find(hole, advance) returns found { is_in_zone(found, level) }
+
+  if find(hole, advance) returns _ {
+    record = History(hole)
+    history = standing_out(record, :first, hole.interval)[level]
+    prove every sighting in seen { history[sighting.at] == sighting.beyond } by {
+      shifts = record.shifts(:first)[sighting.at]
+      prove is_offset(shifts, sighting.steps, record.leans[0])
+      offset_keeps_standing(
+        shifts,
+        sighting.steps,
+        record.leans[0],
+        level,
+        hole.interval,
+        sighting.beyond,
+      )
+    }
+
+    prove is_move(history, seen[0].at, seen[1].at, way, advance)
+    prove is_move(history, seen[1].at, seen[2].at, way, advance)
+    prove is_move(history, seen[2].at, seen[3].at, way, advance)
+    prove has_three_advances(history, way, advance)
+  }
+}
+
+spec fn is_true_of(sighting: Sighting, hole: Borehole, level: Size) -> Bool {
+  sighting.at < hole.surveys.size
+    and sighting.steps.size == hole.depths.size
+    and stands_out(sighting.steps, level, hole.interval, sighting.beyond)
+    and every other, depth in hole.depths {
+      sighting.steps[other]
+        == profile.step_at(hole.surveys[0], hole.surveys[sighting.at], depth, hole.interval)
+    }
+}
+
+// The level has moved just this much further than most of its neighbours that were read.
+spec fn stands_out(steps: [Shift?], level: Size, interval: Interval, beyond: Shift) -> Bool {
+  if level >= steps.size { return false }
+  own = steps[level] else return false
+  around = steps_around(steps, level, interval)
+  2 * around.count(step => step == own - beyond) > around.size
+}
+
+spec fn is_offset(shifts: [Shift?], steps: [Shift?], offset: Int) -> Bool {
+  shifts.size == steps.size and every level, step in steps {
+    if step is some(known) {
+      shifts[level] is some(shift) and shift == known + offset
+    } else {
+      shifts[level] is none
+    }
+  }
+}
+
+proof fn offset_keeps_counts(shifts: [Shift?], steps: [Shift?], offset: Int, value: Int) {
+  require is_offset(shifts, steps, offset)
+  claim shifts.filter_map(other => other).size == steps.filter_map(other => other).size
+  claim shifts.filter_map(other => other).count(shift => shift == value + offset)
+    == steps.filter_map(other => other).count(step => step == value)
+}
+
+proof fn offset_keeps_standing(
+  shifts: [Shift?],
+  steps: [Shift?],
+  offset: Int,
+  level: Size,
+  interval: Interval,
+  beyond: Shift,
+) {
+  require is_offset(shifts, steps, offset), stands_out(steps, level, interval, beyond)
+  claim stands_out(shifts, level, interval, beyond)
+
+  near = neighbourhood(level, steps.size, interval)
+  offset_keeps_counts(
+    shifts[near.low..near.high + 1],
+    steps[near.low..near.high + 1],
+    offset,
+    (steps[level] else 0) - beyond,
+  )
+}
