@@ -1,7 +1,8 @@
 // How each interval has shifted through a borehole's whole record. These shifts are for finding
 // zones, and don't depend on the chosen baseline.
 import ./borehole { Borehole }
-import ./median { median }
+import ./lean { all_keep_shape, is_explained, less }
+import ./median { median, median_follows_offset }
 import ./profile
 import ./units { Shift }
 
@@ -24,6 +25,12 @@ pub type History {
 }
   claim @leans.size == @slants.size
   claim every by_level in @slants { by_level.size == @levels }
+  // If the ground has kept one shape, the leans account for every change.
+  claim every ground: List<Shift> {
+    if all_keep_shape(@slants, ground) {
+      every level in 0..@levels { is_explained(@slants, @leans, level) }
+    }
+  }
 
 pub fn History.new(hole: Borehole) -> History {
   claim result.levels == hole.depths.size and result.slants.size == hole.surveys.size
@@ -37,7 +44,7 @@ pub fn History.new(hole: Borehole) -> History {
 
   slants =
     hole.surveys.map(found => hole.depths.map(depth => profile.slant(found, depth, hole.interval)))
-  History { levels: hole.depths.size, leans: leans_of(slants, hole.depths.size), slants }
+  History { levels: hole.depths.size, leans: lean.of_each(slants, hole.depths.size), slants }
 }
 
 // For each survey, the shift at each level that it read.
@@ -73,9 +80,23 @@ fn History.start(self, level: Size, origin: Origin) -> Shift? {
     result is some(start) and start == slant - @leans[0]
   }
 
+  claim if is_explained(@slants, @leans, level) {
+    every at, by_level in @slants {
+      if by_level[level] is some(slant) { result is some(start) and start == slant - @leans[at] }
+    }
+  }
+
   var slants = List<Shift>(), leans = List<Shift>()
   for at, by_level in @slants {
     invariant leans.size == slants.size
+    invariant if is_explained(@slants, @leans, level) {
+      every one, first in @slants {
+        if first[level] is some(slant) {
+          every place in 0..slants.size { slants[place] - leans[place] == slant - @leans[one] }
+        }
+      }
+    }
+
     invariant if at > 0 and @slants[0][level] is some(first) {
       slants.first() == first and leans.first() == @leans[0]
     }
@@ -88,33 +109,9 @@ fn History.start(self, level: Size, origin: Origin) -> Shift? {
     }
   }
 
-  (try origin.among(slants)) - (try origin.among(leans))
-}
-
-// A survey's lean is its median difference from the shape that the ones before it give the hole. If
-// it shares no level with them, it waits for one that ties them together.
-fn leans_of(slants: [List<Shift?>], levels: Size) -> List<Shift> {
-  claim result.size == slants.size
-
-  var leans = List.filled(slants.size, 0), shape = List<Shift?>.filled(levels, none)
-  var waiting = List.filled_by(slants.size, at => at)
-  while not waiting.is_empty() {
-    at = waiting.remove(waiting.find_where(next => overlaps(slants[next], shape)) else 0)
-    lean = median(less(slants[at], shape).filter_map(shift => shift)) else 0
-    shape = List.filled_by(
-      levels,
-      level => shape[level] else slants[at][level].map(slant => slant - lean),
-    )
-    leans[at] = lean
+  proof if is_explained(@slants, @leans, level) and slants.size > 0 {
+    median_follows_offset(slants, leans, slants[0] - leans[0])
   }
 
-  leans
-}
-
-fn overlaps(slants: [Shift?], shape: [Shift?]) -> Bool {
-  any level, slant in slants { slant is not none and shape[level] is not none }
-}
-
-fn less(slants: [Shift?], starts: [Shift?]) -> List<Shift?> {
-  List.filled_by(slants.size, level => some((try slants[level]) - (try starts[level])))
+  (try origin.among(slants)) - (try origin.among(leans))
 }

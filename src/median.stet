@@ -10,10 +10,34 @@ pub proof fn majority_is_median(values: [Int], shared: Int, middle: Int) {
   claim middle == shared
 }
 
+pub spec fn halfway(in_order: [Int]) -> Int {
+  if in_order.is_empty() { return 0 }
+  (in_order[(in_order.size - 1) / 2] + in_order[in_order.size / 2]).floor_div(2)
+}
+
+pub proof fn median_follows_offset(moved: [Int], values: [Int], offset: Int) {
+  require values.size > 0,
+    moved.size == values.size,
+    every at, value in values { moved[at] == value + offset }
+  claim halfway(moved.sorted()) == halfway(values.sorted()) + offset
+
+  prove moved == values.map(value => value + offset)
+
+  in_order = values.sorted().map(value => value + offset)
+  prove is_permutation(in_order, moved)
+  prove every at in 1..in_order.size { in_order[at - 1] <= in_order[at] }
+  permutation_sorted(moved.sorted(), in_order, (one, other) => one < other)
+}
+
 // The middle value, or halfway between the middle two. A few wild values hardly move it.
 pub fn median(take values: List<Int>) -> Int? {
   claim (result is none) == (old values).is_empty()
   claim if result is some(middle) { is_median(middle, old values) }
+  claim if result is some(middle) {
+    (old values).any(value => value <= middle) and (old values).any(value => value >= middle)
+  }
+
+  claim if result is some(middle) { middle == halfway((old values).sorted()) }
 
   if values.is_empty() { return none }
   values.sort()

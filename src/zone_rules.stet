@@ -1,6 +1,53 @@
 // What follows for the zones, all the way from a borehole's readings.
 part of zones
 
+// A probe that leans the whole hole makes no zone, however its lean changes from one survey to the
+// next, and whichever readings are missing.
+pub proof fn a_lean_is_never_marked(
+  hole: Borehole,
+  advance: Shift,
+  ground: List<Shift>,
+  drift: [Shift],
+) {
+  require advance > 0, ground.size == hole.depths.size, drift.size == hole.surveys.size
+  require every at, found in hole.surveys {
+    every level, depth in hole.depths {
+      if profile.slant(found, depth, hole.interval) is some(slant) {
+        slant == ground[level] + drift[at]
+      }
+    }
+  }
+
+  claim if find(hole, advance) returns found { found.is_empty() }
+
+  if find(hole, advance) returns found and found.first() is some(zone) {
+    record = History(hole)
+    prove lean.all_keep_shape(record.slants, ground)
+    prove is_in_zone(found, zone.layer.low)
+    nothing_stands_out(record, :first, hole.interval, zone.layer.low)
+    nothing_stands_out(record, :median, hole.interval, zone.layer.low)
+  }
+}
+
+proof fn nothing_stands_out(record: History, origin: Origin, interval: Interval, level: Size) {
+  require level < record.levels
+  require every other in 0..record.levels { lean.is_explained(record.slants, record.leans, other) }
+
+  claim if standing_out(record, origin, interval) returns by_level {
+    every shift in by_level[level] { (shift else 0) == 0 }
+  }
+
+  if standing_out(record, origin, interval) returns by_level {
+    prove every at, shift in by_level[level] { (shift else 0) == 0 } by {
+      shifts = record.shifts(origin)[at]
+      prove every other in shifts { other is none or other == record.leans[at] }
+      around = steps_around(shifts, level, interval)
+      prove every other in around { other == record.leans[at] }
+      prove shift is none or around.size > 0
+    }
+  }
+}
+
 // One survey's steps since the first, and how far a level stands out in them.
 pub data Sighting { at: Size, steps: List<Shift?>, beyond: Shift }
 
