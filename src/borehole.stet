@@ -25,6 +25,17 @@ pub fn Borehole.new(
   given_interval: Interval? = none,
 ) -> Borehole {
   require surveys.any(found => not found.pairs.is_empty())
+  claim identical(result.surveys, old surveys)
+
+  // The levels run up from the bottom, an interval apart.
+  claim every level, depth in result.depths { depth == result.depths[0] - level * result.interval }
+
+  // No reading that's in step lies under the fixed bottom.
+  claim every found in old surveys {
+    every depth, _ in found.pairs {
+      depth <= result.depths[0] or depth % result.interval != result.depths[0] % result.interval
+    }
+  }
 
   interval = given_interval else usual_gap(surveys) else usual_interval
   recorded = surveys.flat_map(found => found.pairs.keys())
@@ -65,6 +76,9 @@ fn commonest(values: [Int]) -> Int? {
 
 // Returns none for a depth that's out of step with the rest.
 pub fn Borehole.level_at(self, depth: Depth) -> Size? {
+  // A reading is never given another depth's figures.
+  claim if result is some(level) { @depths.get(level) == depth }
+
   level = @nearest_level(depth)
   if @depths[level] == depth { level } else { none }
 }
@@ -77,6 +91,10 @@ pub fn Borehole.nearest_level(self, depth: Depth) -> Size {
 
 // Finds a survey by its name, or else the first that has this date.
 pub fn Borehole.find_survey(self, name: Str) -> Size? {
+  claim (result is not none)
+    == @surveys.any(found => found.name() == name or "{found.date}" == name)
+  claim if result is some(at) { @surveys[at].name() == name or "{@surveys[at].date}" == name }
+
   @surveys.find_where(found => found.name() == name)
     else @surveys.find_where(found => "{found.date}" == name)
 }

@@ -73,6 +73,29 @@ test "the named baseline and the probe's constant are used, and the file is left
   expect Fs.files["dam.csv"] == readings
 }
 
+test "each borehole is measured from the baseline that's named for it" {
+  run_as_written()
+  Fs.files["more.csv"] = copy readings.replace("BH-1", "BH-2").replace("203,-197", "303,-297").bytes
+  Env.arguments = ["dam.csv", "more.csv", "--baseline", "BH-2=2026-01-01"]
+  Stdin.after(1s, "nh\x0c")
+  Stdin.after(2s, "q")
+  expect main() == 0 and Stdout.out.contains("+3.0") and Stdout.out.contains("-5.0")
+}
+
+test "the limits and the interval that are given reach the warnings" {
+  run_as_written()
+  Fs.files["dam.csv"] = copy readings.replace("203,-197", "203,-191").bytes
+  Fs.files["more.csv"] =
+    copy "{readings.lines()[0]}\nBH-1,2025-01-01,1.5,3,3\nBH-1,2026-01-01,1.5,3,3".bytes
+  (option, mark) =
+    each(("--advance=0.1", "△"), ("--tolerance=1", "Odd"), ("--interval=250", "Missing"))
+  is_given = each(true, false)
+  Env.arguments = ["dam.csv", "more.csv"]
+  if is_given { Env.arguments.push(option) }
+  Stdin.after(1s, "q")
+  expect main() == 0 and Stdout.out.contains(mark) == is_given
+}
+
 test "a baseline that doesn't exist is refused" {
   run_as_written()
   Env.arguments = ["dam.csv", "--baseline", "2024-01-01"]
