@@ -1,11 +1,8 @@
-// A Session runs the view with no terminal.
 import ./analysis { Analysis }
 import ./demo
 import ./records { Records }
 import ./samples
-
-const home = "\x1b[H"
-const page_down = "\x1b[6~"
+import ./sessions { frame_after, home, page_down }
 
 const untidy = """
   borehole,date,depth,a0,a180
@@ -24,16 +21,9 @@ fn app_for(text: Str) -> App {
   App { viewers: found.finish().map(hole => Viewer(Analysis(hole))) }
 }
 
-fn frame_after(edit state: App, typed: Str, size: (Int, Int) = (80, 24)) -> tui.Frame {
-  var session = ui.Session.new(size)
-  session.send_keys(typed)
-  session.render((edit provider) => with ui.View = edit provider { show(edit state) })
-}
-
-// The screen's lines, with each run of spaces made one.
 fn lines_after(text: Str, typed: Str) -> List<Text> {
   var state = app_for(text)
-  frame_after(edit state, typed).text().lines().map(line => line.words().list().join(" "))
+  sessions.lines_after(edit state, typed)
 }
 
 fn demo_after(typed: Str) -> Text { lines_after(demo.readings(), typed).join("\n") }

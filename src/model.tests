@@ -1,0 +1,226 @@
+// Compares the figures on each page with a plain model, from a generated file to the screen. The
+// model shares no code with the program, and has to stay that way.
+import ./analysis { Analysis }
+import ./app { App }
+import ./borehole { Interval }
+import ./records { Records }
+import ./samples
+import ./sessions { frame_after, home, lines_after, page_down, squeezed }
+import ./viewer { Viewer }
+
+// A position among the five surveys, or among the five depths from the bottom up.
+type Place = Int where 0 <= it <= 4
+
+type Recorded = Int where -999 <= it <= 999
+
+// Most pairs are whole, so that plenty of figures are certain.
+data Cell { a0: Recorded, a180: Recorded, luck: u8 }
+
+fn Cell.is_whole(self) -> Bool { @luck % 8 != 1 }
+
+fn Cell.texts(self) -> (Text, Text) {
+  ("{@a0}.00", if @is_whole() { "{@a180}" } else { "ERR" })
+}
+
+table Spacing | millimetres: Interval {
+  close       | 250
+  usual       | 500
+  wide        | 1000
+}
+
+table Wait     | days: Int {
+  month        | 30
+  same_day     | 0
+  next_day     | 1
+  under_a_year | 334
+  about_a_year | 335
+}
+
+// The readings, and where the user goes. The bracket runs from `anchor` to `cursor`.
+data Model {
+  cells: [[Cell; 5]; 5],
+  waits: [Wait; 4],
+  spacing: Spacing,
+  baseline: Place,
+  overlay: Place,
+  at: Place,
+  anchor: Place,
+  cursor: Place,
+}
+
+fn Model.day(self, at: Int) -> Int { @waits[..at].sum(wait => wait.days) }
+
+fn Model.name(self, at: Int) -> Text { "{samples.day(@day(at))} s{at}" }
+
+fn Model.depth(self, level: Int) -> Text {
+  (F64((5 - level) * @spacing.millimetres) / 1000.0).to_fixed(2).trim_suffix("0")
+}
+
+fn Model.opened(self) -> App {
+  var file = "borehole,date,survey,depth,a0,a180\n"
+  for at, row in @cells {
+    for level, cell in row {
+      (a0, a180) = cell.texts()
+      file.add("A,{samples.day(@day(at))},s{at},{@depth(level)},{a0},{a180}\n")
+    }
+  }
+
+  var found = Records(25_000)
+  found.add_file(file)
+  var state = App { viewers: found.finish().map(hole => Viewer(Analysis(hole))) }
+  for keys in [
+    "{home}{"l".repeat(@overlay)} ",
+    "{home}{"l".repeat(@baseline)}b",
+    "{home}{"l".repeat(@at)}",
+    "{page_down}{"k".repeat(@anchor)}[",
+    "{page_down}{"k".repeat(@cursor)}]",
+  ] {
+    _ = lines_after(edit state, keys)
+  }
+
+  state
+}
+
+// `mark` is a question mark if it's uncertain.
+data Moved { millimetres: F64, mark: Text }
+
+fn Moved.text(self) -> Text {
+  digits = @millimetres.abs().to_fixed(1)
+  sign = if digits == "0.0" { "" } else if @millimetres < 0.0 { "-" } else { "+" }
+  "{sign}{digits}{@mark}"
+}
+
+fn Model.moved(self, from: Int, to: Int, low: Int, high: Int) -> Moved? {
+  var change = 0, missed = 0
+  for level in low..=high {
+    was = @cells[from][level]
+    now = @cells[to][level]
+    if was.is_whole() and now.is_whole() {
+      change += (now.a0 - now.a180) - (was.a0 - was.a180)
+    } else {
+      missed += 1
+    }
+  }
+
+  if missed > high - low { return none }
+  Moved {
+    millimetres: F64(change * @spacing.millimetres) / 50_000.0,
+    mark: if missed > 0 { "?" } else { "" },
+  }
+}
+
+fn Model.total(self, at: Int, level: Int) -> Text {
+  @moved(@baseline, at, 0, level)?.text() else "0.0?"
+}
+
+fn Model.step(self, at: Int, level: Int) -> Text {
+  @moved(@baseline, at, level, level)?.text() else "?"
+}
+
+fn Model.in_bracket(self, from: Int, to: Int) -> Moved? {
+  @moved(from, to, min(@anchor, @cursor), max(@anchor, @cursor))
+}
+
+fn Model.rate(self, from: Int, to: Int) -> Text? {
+  days = @day(to) - @day(from)
+  if days == 0 { return none }
+  moved = try @in_bracket(from, to)
+  yearly = Moved { ..moved, millimetres: moved.millimetres * 365.25 / F64(days) }
+  "{yearly.text()} mm/yr"
+}
+
+fn Model.rate_over(self, days: Int) -> Text? {
+  var from: Int = @at
+  while from > 0 and @day(@at) - @day(from) < days { from -= 1 }
+  @rate(from, @at)
+}
+
+// Nothing wraps or is cut short on a screen of this size.
+const roomy = (120, 30)
+
+test "every page names the baseline that its cursor and bracket are measured from" (model: Model) {
+  var state = model.opened()
+  span = "{model.depth(max(model.anchor, model.cursor))}–{model.depth(min(model.anchor, model.cursor) - 1)} m"
+  moved = model.in_bracket(model.baseline, model.at).map(sum => "{sum.text()} mm") else "not read"
+  rate = model.rate_over(335).map(yearly => ", {yearly}") else ""
+  under_cursor = "At {model.depth(model.cursor)} m: {model.total(model.at, model.cursor)} mm,"
+  for page in 1..=5 {
+    lines = lines_after(edit state, "{page}", roomy)
+    expect lines[0]
+      == "A (1/1) Survey {model.name(model.at)} ({model.at + 1}/5) Baseline {model.name(model.baseline)}"
+    expect lines.any(line => line.starts_with(under_cursor))
+    expect lines.has("Bracket {span}: {moved}{rate}")
+  }
+}
+
+test "the map has the model's figures, and shades only the certain ones" (model: Model) {
+  var state = model.opened()
+  for is_total in [true, false] {
+    zoomed = lines_after(edit state, "z", roomy)
+    shaded = lines_after(edit state, "z", roomy)
+    for level in 0..5 {
+      figures = List.filled_by(5, at => if is_total {
+        model.total(at, level)
+      } else {
+        model.step(at, level)
+      })
+
+      expect zoomed[7 - level].starts_with(model.depth(level))
+      expect zoomed[7 - level].ends_with(" {figures.join(" ")}")
+
+      glyphs = shaded[7 - level].char_list()
+      for column, glyph in glyphs.last_items(5 * 11) {
+        expect (glyph == '?') == figures[column / 11].ends_with("?")
+      }
+    }
+
+    _ = lines_after(edit state, "m")
+  }
+}
+
+test "the profiles have the model's figures, and its uncertain depths" (model: Model) {
+  var state = model.opened()
+  lines = lines_after(edit state, "2", roomy)
+  for at in [model.at, model.overlay] {
+    expect lines.any(line => line.ends_with("{model.name(at)} {model.total(at, model.cursor)}"))
+  }
+
+  // The legend takes the last quarter of each line.
+  alone = frame_after(edit state, "c", roomy).text().lines()
+  for level in 0..5 {
+    expect alone[6 - level].char_list().first_items(90).has('?')
+      == model.total(model.at, level).ends_with("?")
+  }
+}
+
+test "the rates are the model's, and their chart is uncertain where it is" (model: Model) {
+  var state = model.opened()
+  lines = lines_after(edit state, "3", roomy)
+  latest = model.rate_over(1) else "unknown"
+  past_year = model.rate_over(335) else "unknown"
+  overall = model.rate(model.baseline, model.at) else "unknown"
+  expect lines.has("Latest {latest} Past year {past_year} Overall {overall}")
+
+  // The cursor is a plus sign if it's certain. The scale takes the first nine columns.
+  is_certain = model.in_bracket(model.baseline, model.at)?.mark == ""
+  chart = frame_after(edit state, "", roomy).text().lines()[3..21]
+  expect chart.any(line => line.pad_end(9).char_list()[9..].has('+')) == is_certain
+}
+
+test "the table has the file's readings, and the model's figures" (model: Model) {
+  var state = model.opened()
+  lines = lines_after(edit state, "4", roomy)
+  for level, cell in model.cells[model.at] {
+    (a0, a180) = cell.texts()
+    (base_a0, base_a180) = model.cells[model.baseline][level].texts()
+    checksum = if cell.is_whole() {
+      "{if cell.a0 + cell.a180 > 0 { "+" } else { "" }}{cell.a0 + cell.a180}"
+    } else {
+      ""
+    }
+
+    row = "{model.depth(level)} {a0} {a180} {checksum} {base_a0} {base_a180}"
+    figures = "{model.step(model.at, level)} {model.total(model.at, level)}"
+    expect "{lines[7 - level]} ".starts_with("{squeezed(row)} {figures} ")
+  }
+}

@@ -1,0 +1,21 @@
+// A Session runs the view with no terminal.
+import extra/term_ui as ui
+import extra/tui
+import ./app { App }
+import ./view
+
+pub const home = "\x1b[H"
+pub const page_down = "\x1b[6~"
+
+pub fn frame_after(edit state: App, typed: Str, size: (Int, Int) = (80, 24)) -> tui.Frame {
+  var session = ui.Session.new(size)
+  session.send_keys(typed)
+  session.render((edit provider) => with ui.View = edit provider { view.show(edit state) })
+}
+
+// The screen's lines, with each run of spaces made one.
+pub fn lines_after(edit state: App, typed: Str, size: (Int, Int) = (80, 24)) -> List<Text> {
+  frame_after(edit state, typed, size).text().lines().map(line => squeezed(line))
+}
+
+pub fn squeezed(line: Str) -> Text { line.words().list().join(" ") }
