@@ -283,3 +283,17 @@ test "the rate's chart passes through zero at the named baseline" {
   expect chart[0].starts_with("+5 mm") and chart[10].starts_with("-5")
   expect chart[5].starts_with("0 ") and chart[5].contains("+")
 }
+
+test "a crowded map and a narrow warning never cut off a question mark" {
+  hole = samples.hole(20, 13, (at, level) => {
+    tilt = if level is 5 | 6 { 500 * at } else { 0 }
+    if (at, level) == (19, 5) { none } else { samples.pair(tilt, -tilt) }
+  })
+
+  var state = App { viewers: [Viewer(Analysis(hole))] }
+  expect sessions.lines_after(edit state, "z")[3].ends_with(" +340.0 +360.0 +190.0?")
+  for columns in 30..=80 {
+    warning = frame_after(edit state, "", (columns, 24)).text().lines()[20]
+    expect warning.starts_with("▲") and warning.count("+") == warning.count("?")
+  }
+}

@@ -1,0 +1,44 @@
+import /src/analysis { Analysis }
+import /src/samples { pair }
+import /src/viewer { Viewer }
+
+// The baseline is the middle survey. The first, which is overlaid, is at -4 mm across 3.0 m and has
+// a gap at 0.5 m. The last is at +3 mm across 1.5 m. Two depths share each row.
+fn chart(measure: Measure) -> List<Text> {
+  hole = samples.hole(3, 10, (at, level) => match (at, level) {
+    (0, 4) => pair(-200, 200)
+    (0, 9) => none
+    (2, 7) => pair(150, -150)
+    else => pair(0, 0)
+  })
+
+  var view = Viewer(Analysis(hole, baseline: 1))
+  view.go_to(0)
+  view.toggle_overlay()
+  view.go_to(2)
+  var frame = Frame.new((54, 6))
+  draw(edit frame, App { viewers: [view], measure })
+  frame.text().lines().map(line => "{line}")
+}
+
+test "each line is its own survey's displacement, from the fixed bottom up" {
+  expect chart(:total) == [
+    "   0.5     ?a      │     ⢸*    Displacement",
+    "   1.5     ⡇       ⢠⠤⠔⠒⠒⠊⠉     mm at 0.5 m",
+    "   2.5     ⠧⠤⢄⣀⣀⣀⡀ ⢸           *  2020-07-19      +3.0",
+    "   3.5           ⠈⠉⢹           a  2020-01-01     -4.0?",
+    "   4.5             ⢸",
+    "      -5 ──────────0────────── +5 mm",
+  ]
+}
+
+test "each line can be its own survey's shift per interval" {
+  expect chart(:step) == [
+    "   0.5             ⢸⠤⣀⣀⣀       Shift per interval",
+    "   1.5             ⢸⠤⠔⠒⠒⠋⠉     mm at 0.5 m",
+    "   2.5     ⠤⠤⢔⣒⣒⣒⡊⠉⢹           *  2020-07-19       0.0",
+    "   3.5           ⠈⠉⢹           a  2020-01-01         ?",
+    "   4.5             ⠸",
+    "      -5 ──────────0────────── +5 mm",
+  ]
+}
