@@ -39,6 +39,14 @@ test "a fault in the baseline is mentioned in the other surveys" {
   expect instrument(study, 1) == ["The baseline itself is suspect"]
 }
 
+test "it's the named baseline whose faults are mentioned, and not the first survey" {
+  var hole = shearing()
+  hole.surveys[1].pairs[2000] = pair(500, 0)
+  study = Analysis(hole)
+  expect instrument(study, 2).is_empty()
+  expect instrument(study.with_baseline(1), 2) == ["The baseline itself is suspect"]
+}
+
 test "a sudden slip is pointed out before it can count as a zone" {
   study = Analysis(samples.hole(2, 20, (at, level) => if at == 1 and level == 5 {
     pair(900, -900)

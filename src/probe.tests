@@ -25,6 +25,7 @@ test "checksums that have moved from the baseline's are an offset" {
 
 test "checksums that change along the hole are a drift" {
   expect doubts_about(level => pair(2 * level - 8, 3)) == [:drift(16 * unit)]
+  expect doubts_about(level => pair(14 - 2 * level, 3)) == [:drift(-16 * unit)]
 }
 
 test "a pair that disagrees with the rest is named" {
@@ -38,7 +39,9 @@ test "missing readings aren't an instrument error" {
 }
 
 test "the false lean is what an offset in one pass does to the top" {
-  hole = samples.hole(2, 80, (at, _) => pair(0, -40 * at))
-  top = Profile(hole, hole.surveys[0], hole.surveys[1]).totals[79]
+  interval = each(250, 500)
+  levels = 40_000 / interval
+  hole = samples.spaced_hole(interval, 2, levels, (at, _) => pair(0, -40 * at))
+  top = Profile(hole, hole.surveys[0], hole.surveys[1]).totals[levels - 1]
   expect top.shift == false_lean(hole, -40 * unit) and top.text() == "+32.0"
 }

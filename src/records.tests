@@ -25,6 +25,14 @@ test "columns are found by name, and readings are kept as they were written" {
   expect pair.a0.raw == "+08" and pair.a180.raw == " -007.50"
 }
 
+fn quoted(text: Str) -> Text { `"` + text.replace(`"`, `""`) + `"` }
+
+test "any text at all in a reading's cell is kept exactly" (a0: Text, a180: Text) {
+  found = read_one("{header}A,2024-01-01,1,{quoted(" {a0}")},{quoted(a180)}")
+  pair = found[0].surveys[0].pairs.get(1000) else panic("it has that depth")
+  expect pair.a0.raw == " {a0}" and pair.a180.raw == a180
+}
+
 test "surveys of one day are told apart by their labels, and keep their order" {
   found = read_one("survey,{header}morning,A,2024-01-01,1,5,-5\nevening,A,2024-01-01,1,6,-6\n")
   expect names(found[0].surveys) == ["2024-01-01 morning", "2024-01-01 evening"]

@@ -297,3 +297,19 @@ test "a crowded map and a narrow warning never cut off a question mark" {
     expect warning.starts_with("▲") and warning.count("+") == warning.count("?")
   }
 }
+
+test "a zone is marked on the depth axis and dated in the findings, whichever surveys are suspect" {
+  hole = samples.hole(5, 39, (at, level) => {
+    tilt = if level == 7 { 50 * at } else { 0 }
+    stray = if level == 30 { 100 } else { 0 }
+    samples.pair(stray + tilt, stray - tilt)
+  })
+
+  var state = App { viewers: [Viewer(Analysis(hole, each(0..5)))] }
+  for shown in [Page.map, :profiles] {
+    marked = sessions.lines_after(edit state, key_for(shown)).filter(line => line.contains(" ▲"))
+    expect marked.size == 1 and marked[0].starts_with("16.0 ▲")
+  }
+
+  expect sessions.lines_after(edit state, "5")[3].ends_with("confirmed {samples.day(300)}")
+}

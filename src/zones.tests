@@ -34,6 +34,15 @@ test "slow creep adds up, however often it's surveyed" {
   expect zones_in(80, (at, level) => tilted(shear, level, at)) == [Zone { layer: shear, since: 75 }]
 }
 
+test "a zone dates from the first of its intervals to be confirmed, in either direction" {
+  expect zones_in(
+    8,
+    (at, level) => tilted(shear, level, at * if level == shear.low { 13 } else { 25 }),
+  ) == [Zone { layer: shear, since: 3 }]
+  expect zones_in(7, (at, level) => tilted(shear, level, 25 * (at - 3).abs()))
+    == [Zone { layer: shear, since: 3 }]
+}
+
 test "one jump, a spike or a wobble isn't a zone" {
   tilts = each([0, 0, 900, 900, 900], [0, -900, 0, 900, 0], [0, 40, 0, 40, 0], [0, 24, 48, 72, 72])
   expect zones_in(5, (at, level) => tilted(shear, level, tilts[at])).is_empty()
@@ -41,6 +50,15 @@ test "one jump, a spike or a wobble isn't a zone" {
 
 test "a thick layer that leans evenly isn't narrow" {
   expect zones_in(6, (at, level) => tilted(Layer.between(10, 29), level, 100 * at)).is_empty()
+}
+
+test "a gap doesn't make the edge of a thick layer a zone" {
+  gap = each(0..40)
+  expect zones_in(6, (at, level) => if level == gap {
+    none
+  } else {
+    tilted(Layer.between(12, 27), level, 100 * at)
+  }).is_empty()
 }
 
 test "a probe that drifts over the years, or during each survey, makes no zone" {
