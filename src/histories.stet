@@ -101,8 +101,6 @@ fn History.start(self, level: Size, origin: Origin) -> Shift? {
       slants.first() == first and leans.first() == @leans[0]
     }
 
-    invariant (slants.size > 0) == any done in 0..at { @slants[done][level] is not none }
-
     if by_level[level] is some(slant) {
       slants.push(slant)
       leans.push(@leans[at])

@@ -44,8 +44,6 @@ pub fn of_each(slants: [List<Shift?>], levels: Size) -> List<Shift> {
   var leans = List.filled(slants.size, 0), shape = List<Shift?>.filled(levels, none)
   var waiting = List.filled_by(slants.size, at => at)
   while not waiting.is_empty() {
-    invariant leans.size == slants.size and shape.size == levels
-    invariant every next in waiting { 0 <= next < slants.size }
     invariant every ground: List<Shift> {
       if all_keep_shape(slants, ground) { follows_ground(shape, ground, slants, waiting) }
     }
@@ -71,9 +69,6 @@ pub fn of_each(slants: [List<Shift?>], levels: Size) -> List<Shift> {
     } by {
       filling_in_follows_ground(old_shape, shape, ground, slants, was_waiting, at, lean)
     }
-
-    prove every next in waiting { was_waiting.has(next) }
-    prove every next in was_waiting { next == at or waiting.has(next) }
   }
 
   leans

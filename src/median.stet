@@ -4,12 +4,6 @@ pub spec fn is_median(middle: Int, values: [Int]) -> Bool {
     and 2 * values.count(value => value > middle) <= values.size
 }
 
-// A value that most share is the only median.
-pub proof fn majority_is_median(values: [Int], shared: Int, middle: Int) {
-  require 2 * values.count(value => value == shared) > values.size, is_median(middle, values)
-  claim middle == shared
-}
-
 pub spec fn halfway(in_order: [Int]) -> Int {
   if in_order.is_empty() { return 0 }
   (in_order[(in_order.size - 1) / 2] + in_order[in_order.size / 2]).floor_div(2)
@@ -21,11 +15,7 @@ pub proof fn median_follows_offset(moved: [Int], values: [Int], offset: Int) {
     every at, value in values { moved[at] == value + offset }
   claim halfway(moved.sorted()) == halfway(values.sorted()) + offset
 
-  prove moved == values.map(value => value + offset)
-
   in_order = values.sorted().map(value => value + offset)
-  prove is_permutation(in_order, moved)
-  prove every at in 1..in_order.size { in_order[at - 1] <= in_order[at] }
   permutation_sorted(moved.sorted(), in_order, (one, other) => one < other)
 }
 

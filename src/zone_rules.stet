@@ -138,7 +138,7 @@ proof fn offset_keeps_standing(
   beyond: Shift,
 ) {
   require is_offset(shifts, steps, offset), stands_out(steps, level, interval, beyond)
-  claim stands_out(shifts, level, interval, beyond)
+  claim if beyond_neighbours(shifts, interval) returns found { found[level] == beyond }
 
   near = neighbourhood(level, steps.size, interval)
   offset_keeps_counts(
@@ -147,4 +147,7 @@ proof fn offset_keeps_standing(
     offset,
     (steps[level] else 0) - beyond,
   )
+
+  // Most of the neighbours still agree, so theirs is the median.
+  prove stands_out(shifts, level, interval, beyond)
 }

@@ -10,7 +10,7 @@ import ./borehole { Borehole, Interval }
 import ./histories { History, Origin }
 import ./layer { Layer }
 import ./lean
-import ./median { is_median, majority_is_median, median }
+import ./median { is_median, median }
 import ./profile
 import ./units { Shift }
 

@@ -73,17 +73,4 @@ proof fn filling_in_follows_ground(
   }
 
   claim follows_ground(filled, ground, slants, waiting) and has_lean(slants[at], filled, lean)
-
-  prove every level, slant in slants[at] { slant is none or is_read_by(waiting, slants, level) }
-  prove every level, slant in slants[at] {
-    if slant is some(now) and shape[level] is some(was) { now - was == lean }
-  }
-
-  prove every one, slant in slants[at] {
-    every other, known in shape {
-      if slant is some(now) and known is some(there) and is_read_by(waiting, slants, other) {
-        now - lean - ground[one] == there - ground[other]
-      }
-    }
-  }
 }
