@@ -8,7 +8,11 @@ import ./units { Depth, Shift }
 pub data Sum { shift: Shift, is_certain: Bool }
 
 // In millimetres.
-pub fn Sum.text(self) -> Text { marked(units.in_mm(@shift), @is_certain) }
+pub fn Sum.text(self) -> Text {
+  claim @is_certain or result.ends_with("?")
+
+  marked(units.in_mm(@shift), @is_certain)
+}
 
 // Every uncertain figure on the screen ends in a question mark.
 pub fn marked(number: F64, is_certain: Bool) -> Text {
