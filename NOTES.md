@@ -9,6 +9,9 @@
   hole), or half of a short hole, isn't narrow. It shows on every page, but gets no mark.
 - **Should a zone that has stopped lose its mark?** It keeps it, with its recent rate beside it.
   Zones are found from the whole record, even when an earlier survey is under the cursor.
+- **Should a badly faulty probe be able to add a zone?** An even lean can't. But a drift that grows
+  steeply along the hole, survey after survey, can mark up to 2.5 m at each end, and a very wrong
+  first survey can mark still ground near a real zone. Those marks stay, by rule 4.
 
 ## Rules that must always hold
 1. Displacement is this survey less the baseline named on the screen, at the same depths, summed
@@ -41,4 +44,8 @@
 - `--baseline DATE` applies to every borehole that isn't named, and is refused if one lacks it.
 - Where depths share a row of the map, it shows the one furthest from zero, or `?` if any is
   uncertain.
+- Where a chart's points share a character, an uncertain one shows, unless another survey's line or
+  the cursor is drawn over it.
+- A row of readings that's too wide loses whole cells, and is repeated in full under the cursor. A
+  control character in a reading is drawn as `?`, and a tab as spaces.
 - Nothing is saved. Baselines, overlays and brackets last until the program ends.

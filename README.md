@@ -46,18 +46,43 @@ quits. Movement warnings and doubts about the probe are side by side below every
 | `?` | The figure is summed through a missing reading, and leaves that interval out. |
 
 ## What's proved
-- Each interval's shift comes from the four readings at that very depth, in the survey and the
-  baseline. Displacement is their exact sum from the bottom up, and is never left over from an
-  earlier choice of baseline.
-- A displacement is uncertain just when a reading at or below it is missing from either survey.
-- A layer's movement is the sum inside its bracket, and is uncertain just when there's a gap there.
-- In an interval's history, any four surveys that show three advances are enough to find it,
-  whatever the others show, and nothing less is. Working out that history from the readings, and
-  making zones of the answers, are only tested.
-- No doubt and no choice of baseline drops a zone that was found, and every survey has as many
-  warnings as there are zones. What they say is only tested.
-- A reading keeps the text that it was given, and the table's cells for the survey hold that text.
+**Displacement**
+- The depths rise an interval apart, with no in-step reading under the bottom. Each interval's
+  shift comes from the four readings at that very depth, in the survey and the baseline.
+  Displacement is their exact sum from the bottom up.
+- No displacement or doubt is left over from an earlier choice of baseline.
 
-Only tested: reading the files, choosing the depths and the baseline, the checksum rules, rates,
-and all that puts figures, marks and warnings on the screen. Overflow and indexes are checked as
-the program runs.
+**Missing readings**
+- A displacement is uncertain just when a reading at or below it is missing from either survey.
+- A row of the map takes its depths' value that's furthest from zero, and is uncertain just when
+  any of them is. An uncertain figure's text has its `?`.
+
+**Zones**
+- An interval is in a zone just when it has advanced three times the same way beyond the median of
+  the intervals within 5 m, from either of its two starting points. That those are its first
+  reading and its median over time is only tested, but the next two rules hold from the readings on.
+- Still ground has no zone, however a probe leans each survey as a whole, and whatever is missing.
+- An interval is in a zone if four surveys show it advancing while most of those around it move
+  alike, whatever the other surveys show. That needs a first survey with no gap, which the four are
+  measured from. A zone under a faulty or patchy first survey is only tested.
+
+**Warnings**
+- No doubt and no choice of baseline drops a zone. In every survey, however suspect, the list of
+  movement warnings has a line for each zone and each sudden slip. What they say is only tested.
+
+**Raw readings**
+- A reading keeps the text that it was given. The table's cells hold that text, for the survey and
+  for the named baseline at the same depth. The program can only read files.
+
+**Rates**
+- A layer's movement is the sum inside its bracket, and is uncertain just when there's a gap there.
+- A rate takes that movement, and the days between its two surveys. "Overall" and the chart's values
+  are measured from the named baseline. Turning a rate into millimetres a year is only tested.
+
+## What's only tested
+No proof reaches the screen itself. Each page's displacements, rates and readings are compared with
+a plain model (src/model.tests), on generated files, baselines and brackets. The charts' lines, the
+marks and the layout have example tests. So do reading the files and options, choosing the interval
+and the baseline, the checksum rules, and the date on which a zone is confirmed.
+
+The proofs are about calls that return. Overflow and indexes are checked as the program runs.
