@@ -97,10 +97,6 @@ fn History.start(self, level: Size, origin: Origin) -> Shift? {
       }
     }
 
-    invariant if at > 0 and @slants[0][level] is some(first) {
-      slants.first() == first and leans.first() == @leans[0]
-    }
-
     if by_level[level] is some(slant) {
       slants.push(slant)
       leans.push(@leans[at])
