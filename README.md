@@ -62,9 +62,9 @@ quits. Movement warnings and doubts about the probe are side by side below every
   the intervals within 5 m, from either of its two starting points. That those are its first
   reading and its median over time is only tested, but the next two rules hold from the readings on.
 - Still ground has no zone, however a probe leans each survey as a whole, and whatever is missing.
-- An interval is in a zone if four surveys show it advancing while most of those around it move
-  alike, whatever the other surveys show. That needs a first survey with no gap, which the four are
-  measured from. A zone under a faulty or patchy first survey is only tested.
+- An interval is in a zone if four surveys show it advancing past its neighbours, and most of those
+  move exactly alike, whatever the other surveys show. That needs a first survey with no gap, which
+  the four are measured from. Finding a zone despite noise or a bad first survey is only tested.
 
 **Warnings**
 - No doubt and no choice of baseline drops a zone. In every survey, however suspect, the list of
