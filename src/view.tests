@@ -313,3 +313,13 @@ test "a zone is marked on the depth axis and dated in the findings, whichever su
 
   expect sessions.lines_after(edit state, "5")[3].ends_with("confirmed {samples.day(300)}")
 }
+
+test "readings that fall out of step part-way down don't move the fixed bottom up" {
+  var text = "borehole,date,depth,a0,a180\n"
+  for depth in ["0.5", "1.0", "1.5", "2.3", "2.8"] {
+    text.add("A,2025-01-01,{depth},0,0\n")
+    text.add("A,2026-01-01,{depth},{if depth == "2.3" { "900,-900" } else { "0,0" }}\n")
+  }
+
+  expect lines_after(text, "").any(line => line.starts_with("At 0.5 m: 0.0? mm, uncertain"))
+}
