@@ -30,11 +30,19 @@ pub fn Borehole.new(
   // The levels run up from the bottom, an interval apart.
   claim every level, depth in result.depths { depth == result.depths[0] - level * result.interval }
 
-  // No reading that's in step lies under the fixed bottom.
+  // They reach to within an interval of every reading, even one that's out of step. So none lies
+  // under the fixed bottom.
   claim every found in old surveys {
     every depth, _ in found.pairs {
-      depth <= result.depths[0] or depth % result.interval != result.depths[0] % result.interval
+      result.depths[result.depths.size - 1] - result.interval
+        < depth
+        < result.depths[0] + result.interval
     }
+  }
+
+  // The bottom is no deeper than the probe has been.
+  claim any found in old surveys {
+    any depth, _ in found.pairs { depth >= result.depths[0] }
   }
 
   interval = given_interval else usual_gap(surveys) else usual_interval
