@@ -31,8 +31,8 @@
 - The interval is a borehole's commonest gap between depths, unless `--interval` gives it. A depth
   that's out of step with it is shown raw and reported, but not summed.
 - A reading covers the interval below its depth, so a bracket on 22.0 and 22.5 is 22.0–23.0 m.
-- The fixed bottom is under the deepest in-step reading of any survey. A survey or a baseline that
-  stops short of it is uncertain throughout.
+- The fixed bottom is under the deepest reading of any survey, in step or not. A survey or a
+  baseline that stops short of it is uncertain throughout.
 - A gap below a bracket doesn't make the bracket uncertain, since it moves both ends alike.
 - Movement is positive toward A0, and is never corrected for a suspected error.
 - A thin layer that stays still while the ground around it keeps leaning is marked as a zone,

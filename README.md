@@ -47,7 +47,7 @@ quits. Movement warnings and doubts about the probe are side by side below every
 
 ## What's proved
 **Displacement**
-- The depths rise an interval apart, with no in-step reading under the bottom. Each interval's
+- The depths rise an interval apart, with no reading under the bottom. Each interval's
   shift comes from the four readings at that very depth, in the survey and the baseline.
   Displacement is their exact sum from the bottom up.
 - No displacement or doubt is left over from an earlier choice of baseline.

@@ -46,20 +46,34 @@ pub fn Borehole.new(
   }
 
   interval = given_interval else usual_gap(surveys) else usual_interval
-  recorded = surveys.flat_map(found => found.pairs.keys())
-  offset = commonest(recorded.map(depth => depth % interval))
-  in_step = recorded.filter(depth => depth % interval == offset)
-  top = in_step.min() else panic("some depth has the commonest offset")
-  bottom = in_step.max() else panic("some depth has the commonest offset")
-  Borehole { name, interval, depths: ladder(bottom, top, interval), surveys }
+  Borehole { name, interval, depths: ladder(recorded_depths(surveys), interval), surveys }
 }
 
-// No depth is left out, so one that every survey skipped still counts as missing.
-fn ladder(bottom: Depth, top: Depth, interval: Interval) -> List<Depth> {
-  require top <= bottom
-  claim result.size > 0 and top <= result[result.size - 1] < top + interval
-  claim every level, depth in result { depth == bottom - level * interval }
+fn recorded_depths(surveys: [Survey]) -> List<Depth> {
+  claim every found in surveys {
+    every depth, _ in found.pairs { result.has(depth) }
+  }
 
+  claim every depth in result {
+    any found in surveys { found.pairs.has(depth) }
+  }
+
+  surveys.flat_map(found => found.pairs.keys())
+}
+
+// No depth is left out, so one that every survey skipped, or read out of step, counts as missing.
+fn ladder(recorded: [Depth], interval: Interval) -> List<Depth> {
+  require not recorded.is_empty()
+  claim result.size > 0 and any depth in recorded { depth >= result[0] }
+  claim every level, depth in result { depth == result[0] - level * interval }
+  claim every depth in recorded {
+    result[result.size - 1] - interval < depth < result[0] + interval
+  }
+
+  offset = commonest(recorded.map(depth => depth % interval)) else panic("there's a reading")
+  top = recorded.min() else panic("there's a reading")
+  deepest = recorded.max() else panic("there's a reading")
+  bottom = deepest - (deepest - offset).floor_mod(interval)
   List.filled_by((bottom - top) / interval + 1, level => Depth(bottom - level * interval))
 }
 

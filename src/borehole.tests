@@ -16,6 +16,21 @@ test "a depth that's out of step isn't a level, even at the bottom" {
   expect hole.nearest_level(1300) == 2 and hole.nearest_level(9000) == 0
 }
 
+test "ground that was only read out of step still has its levels" {
+  expect Borehole("A", [survey_at([200, 1000, 1500, 2000, 2800])]).depths
+    == [2500, 2000, 1500, 1000, 500]
+}
+
+test "any depths at all make a borehole that uses some of them" (
+  first: Depth,
+  others: List<Depth>,
+) {
+  recorded = others + [first]
+  hole = Borehole("A", [survey_at(recorded)])
+  expect recorded.any(depth => hole.level_at(depth) is not none)
+  expect recorded.all(depth => hole.level_at(depth) == hole.depths.find(depth))
+}
+
 test "the interval can be given, and one reading has the usual one" {
   expect Borehole("A", [survey_at([1000, 2000])], 500).depths == [2000, 1500, 1000]
   expect Borehole("A", [survey_at([0])]).interval == 500
