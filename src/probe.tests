@@ -33,6 +33,11 @@ test "a pair that disagrees with the rest is named" {
   expect doubts_about(level => pair(if level == 2 { 34 } else { 3 }, 3)) == [:strays([5000])]
 }
 
+test "checksums that change only in the middle of the hole are named" {
+  expect doubts_about(level => pair(if 4 <= level <= 7 { 31 } else { 3 }, 3))
+    == [:strays([2500, 3000, 3500, 4000])]
+}
+
 test "missing readings aren't an instrument error" {
   expect doubts_about(_ => none).is_empty()
   expect doubts_about(level => if level < 11 { none } else { pair(3, 3) }).is_empty()
