@@ -38,6 +38,22 @@ test "checksums that change only in the middle of the hole are named" {
     == [:strays([2500, 3000, 3500, 4000])]
 }
 
+// The count of levels is odd, so the survey's median is never halfway between the two checksums.
+test "a probe that's off for three pairs or more is doubted, wherever that is" {
+  low = each(0..21)
+  high = each(low..21)
+  for error in [-30, -11, -10, 10, 11, 30] {
+    hole =
+      samples.hole(2, 21, (at, level) => pair(if low <= level <= high { at * error } else { 0 }, 0))
+    is_doubted = not doubts(hole.surveys[1], hole.surveys[0], usual_tolerance).is_empty()
+    expect is_doubted == (error.abs() > 10 and high - low >= 2)
+  }
+}
+
+test "checksums that scatter to both sides are only noise" {
+  expect doubts_about(level => pair(3 + [15, -15][level % 2], 3)).is_empty()
+}
+
 test "missing readings aren't an instrument error" {
   expect doubts_about(_ => none).is_empty()
   expect doubts_about(level => if level < 11 { none } else { pair(3, 3) }).is_empty()
