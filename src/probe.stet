@@ -13,6 +13,9 @@ pub const usual_tolerance: Sine = 40_000
 // One pair is noisier than the median of many.
 const tolerances_for_one_pair = 3
 
+// Noise seldom puts this many neighbouring pairs out the same way.
+const fewest_in_a_row = 3
+
 // A median of fewer is at the mercy of one bad pair.
 const fewest_for_median = 3
 
@@ -31,9 +34,27 @@ pub fn doubts(found: Survey, baseline: Survey, tolerance: Sine) -> List<Doubt> {
 
   if drift(sums) is some(change) and change.abs() > tolerance { signs.push(:drift(change)) }
 
-  strays = sums.filter(((_, sum)) => (sum - usual).abs() > tolerances_for_one_pair * tolerance)
-  if not strays.is_empty() { signs.push(:strays(strays.map(((depth, _)) => depth))) }
+  odd = strays(sums, usual, tolerance)
+  if not odd.is_empty() { signs.push(:strays(odd)) }
   signs
+}
+
+// A pair has to be far out by itself, or else be one of several in a row that are out the same way.
+fn strays(sums: [(Depth, Int)], usual: Int, tolerance: Sine) -> List<Depth> {
+  var depths = List<Depth>()
+  for run in sums.chunks_by(((_, sum)) => (sum > usual + tolerance, sum < usual - tolerance)) {
+    limit = if run.size >= fewest_in_a_row {
+      tolerance
+    } else {
+      tolerances_for_one_pair * tolerance
+    }
+
+    for (depth, sum) in run {
+      if (sum - usual).abs() > limit { depths.push(depth) }
+    }
+  }
+
+  depths
 }
 
 // Each whole pair's depth and checksum, from the top down.
