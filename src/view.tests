@@ -323,3 +323,22 @@ test "readings that fall out of step part-way down don't move the fixed bottom u
 
   expect lines_after(text, "").any(line => line.starts_with("At 0.5 m: 0.0? mm, uncertain"))
 }
+
+test "a warning whose rate starts at a suspect survey has that doubt beside it" {
+  hole = samples.hole(9, 21, (at, level) => {
+    tilt = if level == 5 { 50 * at } else { 0 }
+    samples.pair(tilt + if (at, level) == (4, 5) { 400 } else { 0 }, -tilt)
+  })
+
+  var state = App { viewers: [Viewer(Analysis(hole))] }
+  expect sessions.lines_after(edit state, "")[20]
+    == "▲ 8.0–8.5 m: +8.0 mm, 0.0 mm/yr ! Rate starts at suspect 2021-02-04"
+}
+
+test "a zone that a faulty probe made isn't given the all-clear once the probe is mended" {
+  hole =
+    samples.hole(10, 21, (at, level) => samples.pair(if at < 5 { 20 * at * level } else { 0 }, 0))
+  var state = App { viewers: [Viewer(Analysis(hole))] }
+  warning = sessions.lines_after(edit state, "")[20]
+  expect warning.starts_with("▲") and warning.ends_with("! 4 other surveys are suspect")
+}
