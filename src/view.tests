@@ -342,3 +342,31 @@ test "a zone that a faulty probe made isn't given the all-clear once the probe i
   warning = sessions.lines_after(edit state, "")[20]
   expect warning.starts_with("▲") and warning.ends_with("! 4 other surveys are suspect")
 }
+
+test "wherever the cursor and the baseline are, a faulty survey puts a doubt beside the warning" {
+  faulty = each(0..6)
+  hole = samples.hole(6, 9, (at, level) => {
+    tilt = if level == 5 { 50 * at } else { 0 }
+    samples.pair(tilt + if (at, level) == (faulty, 2) { 40 } else { 0 }, -tilt)
+  })
+
+  baseline = each(0..6)
+  var state = App { viewers: [Viewer(Analysis(hole, baseline))] }
+  for at in 0..6 {
+    state.viewer().go_to(at)
+    warning = sessions.lines_after(edit state, "")[20]
+    expect warning.starts_with("▲")
+
+    // Four surveys back is the last that's about a year older.
+    expect warning.cut_text(" ! ").1
+      == if faulty == at {
+        "Odd checksum at 3.5 m"
+      } else if faulty == baseline {
+        "The baseline itself is suspect"
+      } else if faulty == max(at - 4, 0) {
+        "Rate starts at suspect {samples.day(100 * faulty)}"
+      } else {
+        "1 other survey is suspect"
+      }
+  }
+}
