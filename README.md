@@ -68,7 +68,9 @@ quits. Movement warnings and doubts about the probe are side by side below every
 
 **Warnings**
 - No doubt and no choice of baseline drops a zone. In every survey, however suspect, the list of
-  movement warnings has a line for each zone and each sudden slip. What they say is only tested.
+  movement warnings has a line for each zone and each sudden slip.
+- The list of doubts beside it is empty just when no survey of the borehole is suspect.
+- What those lines say is only tested, as is showing the first three and a count of the rest.
 
 **Raw readings**
 - A reading keeps the text that it was given. The table's cells hold that text, for the survey and

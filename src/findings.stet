@@ -41,14 +41,31 @@ fn displacement(study: Analysis, at: Size, bracket: Layer) -> Text {
   "{bracket.span(hole)}: {moved.map(sum => "{sum.text()} mm") else "not read"}"
 }
 
-// An error in the baseline is in every displacement, so that's mentioned in every survey.
+// Other surveys' errors are mentioned too. The baseline's is in every displacement, last year's is
+// in each warning's rate, and any survey's can have made a zone.
 pub fn instrument(study: Analysis, at: Size) -> List<Text> {
   // Every doubt has its line, whatever has moved.
   claim result.size >= study.doubts[at].size
 
+  // There's nothing to say just when no survey of the borehole is suspect.
+  claim result.is_empty() == every doubts in study.doubts { doubts.is_empty() }
+
   var lines = study.doubts[at].map(doubt => describe(study, doubt))
   if at != study.baseline and study.is_suspect(study.baseline) {
     lines.push("The baseline itself is suspect")
+  }
+
+  surveys = study.hole.surveys
+  start = layer.rate_start(study.hole.value, surveys[at], layer.about_a_year)
+  if start != study.baseline
+      and surveys[start].date < surveys[at].date
+      and study.is_suspect(start) {
+    lines.push("Rate starts at suspect {surveys[start].name()}")
+  }
+
+  suspects = study.doubts.count(doubts => not doubts.is_empty())
+  if lines.is_empty() and suspects > 0 {
+    lines.push("{suspects.with_noun("other survey is", "other surveys are")} suspect")
   }
 
   lines

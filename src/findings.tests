@@ -13,7 +13,7 @@ test "a suspect survey has both warnings, and its displacement isn't corrected" 
   study = Analysis(shearing())
   expect movement(study, 4) == ["7.5–8.0 m: +4.4 mm, +4.0 mm/yr"]
   expect instrument(study, 4) == ["Offset +40 can fake 8.0 mm of lean"]
-  expect instrument(study, 3).is_empty()
+  expect instrument(study, 3) == ["1 other survey is suspect"]
 }
 
 test "another baseline changes the displacement, and keeps the warning and the rate" {
@@ -43,7 +43,7 @@ test "it's the named baseline whose faults are mentioned, and not the first surv
   var hole = shearing()
   hole.surveys[1].pairs[2000] = pair(500, 0)
   study = Analysis(hole)
-  expect instrument(study, 2).is_empty()
+  expect instrument(study, 2) == ["2 other surveys are suspect"]
   expect instrument(study.with_baseline(1), 2) == ["The baseline itself is suspect"]
 }
 

@@ -100,8 +100,11 @@ pub fn Layer.recent_rate(self, hole: Borehole, to: Survey, days: Int) -> Rate? {
     }
   }
 
-  start = hole.surveys.find_last_where(found => time.days_between(found.date, to.date) >= days)
-  @rate(hole, hole.surveys[start else 0], to)
+  @rate(hole, hole.surveys[rate_start(hole, to, days)], to)
+}
+
+pub fn rate_start(hole: Borehole, to: Survey, days: Int) -> Size {
+  hole.surveys.find_last_where(found => time.days_between(found.date, to.date) >= days) else 0
 }
 
 pub fn Rate.text(self) -> Text {
