@@ -370,3 +370,20 @@ test "wherever the cursor and the baseline are, a faulty survey puts a doubt bes
       }
   }
 }
+
+test "a hole that the probe can no longer get down isn't called still" {
+  hole = samples.hole(6, 21, (at, level) => match (at, level) {
+    (4, 10) => samples.pair(2000, -2000)
+    (5, 0..=10) => none
+    else => samples.pair(0, 0)
+  })
+
+  var state = App { viewers: [Viewer(Analysis(hole))] }
+  expect sessions.lines_after(edit state, "")[20].starts_with("Too few readings to judge 11 depths")
+}
+
+test "checksums aren't called sound when a survey or its baseline has none" {
+  hole = samples.hole(2, 3, (at, _) => if at == 1 { none } else { samples.pair(0, 0) })
+  var state = App { viewers: [Viewer(Analysis(hole))] }
+  expect sessions.lines_after(edit state, each("", "bh"))[20].ends_with("No checksums to compare")
+}
