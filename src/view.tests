@@ -387,3 +387,19 @@ test "checksums aren't called sound when a survey or its baseline has none" {
   var state = App { viewers: [Viewer(Analysis(hole))] }
   expect sessions.lines_after(edit state, each("", "bh"))[20].ends_with("No checksums to compare")
 }
+
+test "each all-clear is given just when there are the readings for it" (luck: [[u8; 2]; 5]) {
+  hole = samples.hole(5, 2, (at, level) => if luck[at][level] % 4 == 1 {
+    none
+  } else {
+    samples.pair(0, 0)
+  })
+
+  var state = App { viewers: [Viewer(Analysis(hole))] }
+  verdicts = sessions.lines_after(edit state, "")[20]
+  expect verdicts.starts_with("No narrow zone") == hole.depths.all(depth => {
+    hole.surveys[4].pairs.has(depth) and hole.surveys.count(found => found.pairs.has(depth)) >= 4
+  })
+
+  expect verdicts.contains("No sign of error") == [0, 4].all(at => hole.surveys[at].pairs.size > 0)
+}
