@@ -42,6 +42,7 @@
   the last one that's 335 days older or more, or else at the first.
 - Beside the warnings are this survey's doubts, and a line if the baseline or the start of the past
   year is suspect. If there are none, any other suspect surveys are counted.
+- A borehole is called still only if every depth was read by four surveys, including the latest.
 - A survey's name is its date and label. Those of one day keep the files' order.
 - `--baseline DATE` applies to every borehole that isn't named, and is refused if one lacks it.
 - Where depths share a row of the map, it shows the one furthest from zero, or `?` if any is

@@ -1,5 +1,6 @@
 // Puts into words what an analysis has found, as of one survey.
 import ./analysis { Analysis }
+import ./borehole { Borehole }
 import ./layer { Layer }
 import ./probe { Doubt }
 import ./survey { Survey }
@@ -27,6 +28,26 @@ pub fn unconfirmed(study: Analysis, at: Size) -> List<Text> {
   steps = study.profiles[at].steps
   layers = zones.unconfirmed(steps, study.hole.interval, study.settings.advance, study.zones)
   layers.reversed().map(levels => "Watch {displacement(study, at, levels)}")
+}
+
+// What to say in place of warnings. Ground that wasn't read isn't called still.
+pub fn no_movement(hole: Borehole) -> Text {
+  if hole.surveys.size < zones.fewest_surveys { return "Too few surveys to confirm a zone" }
+  unjudged = hole.depths.count(depth => not can_judge(hole, depth))
+  if unjudged == 0 { return "No narrow zone keeps shifting" }
+  "Too few readings to judge {unjudged.with_noun("depth", "depths")}"
+}
+
+// It takes enough readings to show a zone, and one of them has to be the latest survey's.
+fn can_judge(hole: Borehole, depth: Depth) -> Bool {
+  var readings = 0
+  for found in reverse hole.surveys {
+    if found.pairs.get(depth)?.difference() is not none { readings += 1 }
+    if readings == 0 { return false }
+    if readings == zones.fewest_surveys { return true }
+  }
+
+  false
 }
 
 // A layer's movement since the baseline, and its rate over the year before this survey.
@@ -70,6 +91,14 @@ pub fn instrument(study: Analysis, at: Size) -> List<Text> {
 
   lines
 }
+
+// What to say in place of doubts.
+pub fn no_doubts(study: Analysis, at: Size) -> Text {
+  can_compare = has_checksum(study.hole.surveys[at]) and has_checksum(study.baseline_survey())
+  if can_compare { "No sign of error in the checksums" } else { "No checksums to compare" }
+}
+
+fn has_checksum(found: Survey) -> Bool { found.pairs.any((_, pair) => pair.checksum() is not none) }
 
 pub fn describe(study: Analysis, doubt: Doubt) -> Text {
   constant = study.settings.constant

@@ -6,7 +6,6 @@ import ./styles
 import /src/analysis { Analysis }
 import /src/findings
 import /src/viewer { Viewer }
-import /src/zones
 
 const rows = 3
 
@@ -14,19 +13,12 @@ pub fn show(view: Viewer) {
   study = view.study.value
   var movement = movement_warnings(study, view.at)
   if movement.is_empty() {
-    has_enough = view.hole().surveys.size >= zones.fewest_surveys
-    verdict = if has_enough {
-      "No narrow zone keeps shifting"
-    } else {
-      "Too few surveys to confirm a zone"
-    }
-
-    movement.push((verdict, styles.faint))
+    movement.push((findings.no_movement(view.hole()), styles.faint))
   }
 
   var doubts = findings.instrument(study, view.at).map(line => ("! {line}", styles.instrument))
   if doubts.is_empty() {
-    doubts.push(("No sign of error in the checksums", styles.faint))
+    doubts.push((findings.no_doubts(study, view.at), styles.faint))
   }
 
   for line in findings.gaps(study, view.survey()) { doubts.push(("? {line}", styles.plain)) }
