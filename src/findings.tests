@@ -57,3 +57,19 @@ test "a sudden slip is pointed out before it can count as a zone" {
   expect movement(study, 1).is_empty() and unconfirmed(study, 1) == ["Watch 7.5–8.0 m: +18.0 mm"]
   expect unconfirmed(Analysis(shearing()), 4).is_empty()
 }
+
+// Two neighbouring intervals move by these many millimetres in each survey.
+fn two_intervals(lower: [Int], upper: [Int]) -> Borehole {
+  samples.hole(lower.size, 20, (at, level) => match level {
+    5 => pair(50 * lower[at], -50 * lower[at])
+    6 => pair(50 * upper[at], -50 * upper[at])
+    else => pair(0, 0)
+  })
+}
+
+test "a layer that's being squeezed out doesn't look as if it had stopped" {
+  zone = Analysis(two_intervals([0, 10, 20, 30], [0, -10, -20, -30]))
+  expect movement(zone, 3) == ["Bulge 7.0–8.0 m: 0.0 mm, 0.0 mm/yr"]
+  slip = Analysis(two_intervals([0, 18], [0, -18]))
+  expect unconfirmed(slip, 1) == ["Bulge 7.0–8.0 m: 0.0 mm"]
+}
