@@ -73,3 +73,22 @@ test "a layer that's being squeezed out doesn't look as if it had stopped" {
   slip = Analysis(two_intervals([0, 18], [0, -18]))
   expect unconfirmed(slip, 1) == ["Bulge 7.0–8.0 m: 0.0 mm"]
 }
+
+type Millimetres = Int where -40 <= it <= 40
+
+test "a warning's figures are at least half of any interval's, or it's called a bulge" (
+  later: [(Millimetres, Millimetres); 2],
+) {
+  lower: List<Int> = [0, 1, 2, 3, later[0].0, later[1].0]
+  upper: List<Int> = [0, 1, 2, 3, later[0].1, later[1].1]
+  for baseline in 0..6 {
+    // The last survey's past year starts at the second.
+    is_hidden = [baseline, 1].any(from => {
+      moves = [lower[5] - lower[from], upper[5] - upper[from]]
+      moves.any(moved => moved.abs() > 2 * moves.sum().abs())
+    })
+
+    warning = movement(Analysis(two_intervals(lower, upper), baseline), 5)[0]
+    expect warning.starts_with("Bulge") == is_hidden
+  }
+}
