@@ -37,6 +37,8 @@
 - Movement is positive toward A0, and is never corrected for a suspected error.
 - A thin layer that stays still while the ground around it keeps leaning is marked as a zone,
   since a shear under a drifting probe can give the same tilts.
+- A warning says "Bulge" if one interval has moved by `--advance` or more, and over twice as far as
+  the whole layer, since the baseline or (for a zone) over the past year.
 - A rate compares two surveys directly. "Latest" starts at the last one on an earlier day, and
   "Overall" runs between the baseline and this one. "Past year", which warnings use too, starts at
   the last one that's 335 days older or more, or else at the first.

@@ -42,6 +42,7 @@ quits. Movement warnings and doubts about the probe are side by side below every
 |-|-|
 | `▲` | The zone has advanced three times the same way, each by 0.5 mm or more per interval (`--advance`) beyond the median of the intervals within 5 m. |
 | `△` | In this survey a layer stands out by as much as three advances, but it hasn't kept shifting. |
+| `Bulge` | The layer's intervals have moved opposite ways, and mostly cancel in its figures. `m` shows each one. |
 | `!` | The survey's median checksum (`a0 + a180`) is over 10 (`--tolerance`) from the baseline's, or its top third's is from its bottom third's. Or three in a row are over 10 to one side of that median, or any one is over three times as far. |
 | `?` | The figure is summed through a missing reading, and leaves that interval out. |
 

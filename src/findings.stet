@@ -3,6 +3,7 @@ import ./analysis { Analysis }
 import ./borehole { Borehole }
 import ./layer { Layer }
 import ./probe { Doubt }
+import ./profile { step_at }
 import ./survey { Survey }
 import ./units { Depth }
 import ./zones
@@ -12,7 +13,23 @@ pub fn movement(study: Analysis, at: Size) -> List<Text> {
   // Every zone has its warning in every survey, however doubtful that survey is.
   claim result.size == study.zones.size
 
-  study.zones.reversed().map(zone => layer_summary(study, at, zone.layer))
+  study.zones.reversed().map(zone => zone_summary(study, at, zone.layer))
+}
+
+pub fn zone_summary(study: Analysis, at: Size, levels: Layer) -> Text {
+  last_year = layer.rate_start(study.hole.value, study.hole.surveys[at], layer.about_a_year)
+  is_bulge = [study.baseline, last_year].any(from => has_bulged(study, levels, from, at))
+  "{if is_bulge { "Bulge " } else { "" }}{layer_summary(study, at, levels)}"
+}
+
+// Intervals that move opposite ways cancel in a layer's figures, which would make it look still.
+fn has_bulged(study: Analysis, levels: Layer, from: Size, to: Size) -> Bool {
+  hole = study.hole.value
+  steps = hole.depths[levels.low..levels.high + 1].filter_map(
+    depth => step_at(hole.surveys[from], hole.surveys[to], depth, hole.interval)
+  )
+  net = steps.sum().abs()
+  steps.any(step => step.abs() >= study.settings.advance and step.abs() > 2 * net)
 }
 
 pub fn unconfirmed(study: Analysis, at: Size) -> List<Text> {
@@ -27,7 +44,10 @@ pub fn unconfirmed(study: Analysis, at: Size) -> List<Text> {
 
   steps = study.profiles[at].steps
   layers = zones.unconfirmed(steps, study.hole.interval, study.settings.advance, study.zones)
-  layers.reversed().map(levels => "Watch {displacement(study, at, levels)}")
+  layers.reversed().map(levels => {
+    kind = if has_bulged(study, levels, study.baseline, at) { "Bulge" } else { "Watch" }
+    "{kind} {displacement(study, at, levels)}"
+  })
 }
 
 // What to say in place of warnings. Ground that wasn't read isn't called still.

@@ -9,7 +9,7 @@ pub fn show(view: Viewer) {
   study = view.study.value
   surveys = view.hole().surveys
   zones = study.zones.reversed().map(zone => {
-    summary = findings.layer_summary(study, view.at, zone.layer)
+    summary = findings.zone_summary(study, view.at, zone.layer)
     "▲ {summary}, confirmed {surveys[zone.since].name()}"
   })
 
