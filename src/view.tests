@@ -403,3 +403,9 @@ test "each all-clear is given just when there are the readings for it" (luck: [[
 
   expect verdicts.contains("No sign of error") == [0, 4].all(at => hole.surveys[at].pairs.size > 0)
 }
+
+test "a reading with a hidden character in it doesn't look like another reading" {
+  (recorded, shown) = each(("12\u{200b}3", "12<U+200B>3"), ("\"12\n\"", "12<U+000A>"))
+  line = lines_after(untidy.replace("+0050", recorded), key_for(:readings))[3]
+  expect line.starts_with("0.5 {shown} -50.00 ")
+}
