@@ -1,8 +1,10 @@
+import unicode
 import ./analysis { Analysis }
 import ./demo
 import ./records { Records }
 import ./samples
 import ./sessions { frame_after, home, page_down }
+import ./survey { Pair, Reading }
 
 const untidy = """
   borehole,date,depth,a0,a180
@@ -408,4 +410,24 @@ test "a reading with a hidden character in it doesn't look like another reading"
   (recorded, shown) = each(("12\u{200b}3", "12<U+200B>3"), ("\"12\n\"", "12<U+000A>"))
   line = lines_after(untidy.replace("+0050", recorded), key_for(:readings))[3]
   expect line.starts_with("0.5 {shown} -50.00 ")
+}
+
+fn expect_shown(c: Char) {
+  var hole = samples.hole(1, 1, (_, _) => samples.pair(0, 0))
+  hole.surveys[0].pairs[500] = Pair { ..samples.pair(0, 0), a0: Reading("1{c}2", 25_000) }
+  var state = App { viewers: [Viewer(Analysis(hole))], page: :readings }
+  line = sessions.lines_after(edit state, "")[3]
+  is_unseen = (c.is_space() and c != ' ') or unicode.is_default_ignorable(c)
+
+  // The survey is its own baseline, so the reading is there twice.
+  expect line.count(" 1<U+{Int(c).hex(4).upper_ascii()}>2 ") == 2
+    or (line.count(" 1{c}2 ") == 2 and not is_unseen)
+}
+
+test "any character of a reading can be seen, as itself or by its code" (c: Char) {
+  expect_shown(c)
+}
+
+test "so can each control character, space and mark of direction" {
+  expect_shown(Char.of(u32(each(0, 0x2000) + each(0..0x100))) else panic("it's a character"))
 }
