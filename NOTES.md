@@ -52,5 +52,5 @@
 - Where a chart's points share a character, an uncertain one shows, unless another survey's line or
   the cursor is drawn over it.
 - A row of readings that's too wide loses whole cells, and is repeated in full under the cursor. A
-  control character in a reading is drawn as `?`, and a tab as spaces.
+  character in a reading that can't be seen is shown by its code, as `<U+0009>` for a tab.
 - Nothing is saved. Baselines, overlays and brackets last until the program ends.

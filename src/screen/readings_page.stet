@@ -1,4 +1,5 @@
 // A survey's readings as they were recorded, beside the baseline's and what follows from them.
+import unicode
 import extra/term_ui as ui
 import extra/tui
 import ./styles
@@ -15,7 +16,7 @@ const widest_column = 20
 
 pub fn show(view: Viewer) {
   depths = view.rows()
-  rows = depths.map(depth => cells(view, depth))
+  rows = depths.map(depth => cells(view, depth).map(cell => visible(cell)))
   widths = column_widths(rows)
   selected = depths.partition_point(depth => depth < view.depth)
 
@@ -38,6 +39,22 @@ pub fn show(view: Viewer) {
     }
   })
 }
+
+// A character that the screen would drop, replace or leave blank is given by its code.
+fn visible(cell: Str) -> Text {
+  var shown = ""
+  for c in cell.chars {
+    if unicode.is_printable(c) and not unicode.is_default_ignorable(c) {
+      shown.push_char(c)
+    } else {
+      shown.add("<U+{Int(c).hex(4).upper_ascii()}>")
+    }
+  }
+
+  shown
+}
+
+expect visible(" −12,5° é?") == " −12,5° é?"
 
 fn column_widths(rows: [List<Text>]) -> List<Int> {
   var widths: List<Int> = titles.map(title => max(title.size, 5))
