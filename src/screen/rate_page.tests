@@ -40,3 +40,16 @@ test "the chart runs in question marks to an uncertain survey" {
     "       0 ┄⢀⠖⠉⠁┄┄┄┄┄┄┄┄┄┄┄┄┄┄┄┄",
   ]
 }
+
+// The labels down the left, for a layer that has moved this far.
+fn labels(millimetres: Int, gain: Int = 0, rows: Int = 7) -> List<Text> {
+  hole = samples.hole(2, 1, (at, _) => pair(50 * millimetres * at, -50 * millimetres * at))
+  var frame = Frame.new((margin + 21, rows))
+  draw_chart(edit frame, Viewer(Analysis(hole)), gain)
+  lines = frame.text().lines()[..rows - 2].map(line => "{line.first_bytes(margin).trim()}")
+  lines.filter(label => not label.is_empty())
+}
+
+test "the scale keeps its unit when zero is in the top row" {
+  expect labels(-300) == ["0 mm", "-500"]
+}
