@@ -53,3 +53,9 @@ fn labels(millimetres: Int, gain: Int = 0, rows: Int = 7) -> List<Text> {
 test "the scale keeps its unit when zero is in the top row" {
   expect labels(-300) == ["0 mm", "-500"]
 }
+
+test "every scale has its unit, its zero and another figure" {
+  found = labels(each(-300, -20, -3, 0, 3, 20, 300), each(0, 3, 9), each(4..12))
+  expect found.size >= 2 and found[0].ends_with(" mm")
+  expect found.count(label => label.starts_with("0")) == 1
+}
