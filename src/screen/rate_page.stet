@@ -108,9 +108,10 @@ fn draw_scale(edit frame: Frame, upward: Scale, width: Int) {
   last_row = upward.dots / dots_down - 1
   zero = last_row - upward.zero() / dots_down
   frame.put(margin, zero, "┄".repeat(width), styles.faint)
-  frame.put(0, 0, "{upward.high_label()} mm".pad_start(margin - 1), styles.plain)
+  top_label = if zero == 0 { "0" } else { upward.high_label() }
+  frame.put(0, 0, "{top_label} mm".pad_start(margin - 1), styles.plain)
   frame.put(0, last_row, upward.low_label().pad_start(margin - 1), styles.plain)
-  frame.put(0, zero, "0".pad_start(margin - 1), styles.plain)
+  if zero > 0 { frame.put(0, zero, "0".pad_start(margin - 1), styles.plain) }
 }
 
 fn draw_years(edit frame: Frame, row: Int, view: Viewer, width: Int) {
