@@ -178,8 +178,9 @@ fn troubled() -> App {
   App { viewers: [Viewer(Analysis(hole))] }
 }
 
+const every_key = "12345\tkjhlnpb y[]wecmz+-"
+
 test "no keys take a warning, a doubt or the baseline's name off the screen" (choices: List<u8>) {
-  every_key = "12345\tkjhlnpb y[]wecmz+-"
   var state = troubled()
   for choice in choices.first_items(30) {
     typed = "{Char(every_key[choice % every_key.size])}"
@@ -430,4 +431,30 @@ test "any character of a reading can be seen, as itself or by its code" (c: Char
 
 test "so can each control character, space and mark of direction" {
   expect_shown(Char.of(u32(each(0, 0x2000) + each(0..0x100))) else panic("it's a character"))
+}
+
+// Most depths are in step, and most readings can be used.
+data Row { hole: Bool, survey: u8, place: u8, a0: i16, a180: i16 }
+
+fn Row.text(self) -> Text {
+  depth = Int(@place % 16) * 500 + if @place % 7 == 6 { 130 } else { 0 }
+  "{@hole},{samples.day(Int(@survey % 6) * 170)},{units.metres(depth)},{@a0},{@a180}"
+}
+
+test "any keys work on a ragged file, at any size" (
+  first: Row,
+  others: List<Row>,
+  presses: List<(u8, u8, u8)>,
+) {
+  rows = Map.of(others + [first], row => (Row { ..row, a0: 0, a180: 0 }.text(), row.text()))
+  var state = app_for("borehole,date,depth,a0,a180\n{rows.values().join("\n")}")
+  for (choice, columns, height) in presses.first_items(20) {
+    typed = "{Char(every_key[choice % every_key.size])}"
+    _ = frame_after(edit state, typed, (columns % 100, height % 40))
+    expect state.viewer().rows().has(state.viewer().depth)
+  }
+
+  screen = frame_after(edit state, "").text()
+  expect screen.contains("Baseline {state.viewer().study.baseline_survey().name()}")
+  expect screen.lines()[20].starts_with("▲") == (state.viewer().study.zones.size > 0)
 }
