@@ -433,6 +433,16 @@ test "so can each control character, space and mark of direction" {
   expect_shown(Char.of(u32(each(0, 0x2000) + each(0..0x100))) else panic("it's a character"))
 }
 
+test "a bulge is named in the findings as well as in the warnings" {
+  hole = samples.hole(4, 21, (at, level) => {
+    tilt = 50 * at * (Int(level == 5) - Int(level == 6))
+    samples.pair(tilt, -tilt)
+  })
+
+  var state = App { viewers: [Viewer(Analysis(hole))] }
+  expect frame_after(edit state, "5").text().count("▲ Bulge 7.5–8.5 m: 0.0 mm, 0.0 mm/yr") == 2
+}
+
 // Most depths are in step, and most readings can be used.
 data Row { hole: Bool, survey: u8, place: u8, a0: i16, a180: i16 }
 
