@@ -2,16 +2,29 @@
 
 ## Open questions for the owner
 - **What do the team's files look like?** SPEC.md gives no format, so the program reads CSV with
-  one axis, depths in metres and readings of 25,000 × the sine of the tilt.
+  one axis, depths in metres and readings of 25,000 × the sine of the tilt. A 2 ft probe's depths,
+  rounded to millimetres, would mostly be out of step, and leave the hole uncertain.
 - **What counts as narrow, as shifting, and as a suspect pair?** SPEC.md gives no figures. Those
   in README.md are the programmer's, and the dam's engineer should confirm them.
 - **Should a thick moving layer be warned of too?** One over 5 m thick (2.5 m at an end of the
-  hole), or half of a short hole, isn't narrow. It shows on every page, but gets no mark.
+  hole), or half of a short hole, isn't narrow. It shows on every page, but gets no mark: 5.5 m
+  of ground can move by 300 mm beside "No narrow zone keeps shifting".
+- **Should a sudden slip stay listed in later surveys?** It's listed only for the survey under the
+  cursor. If it blocks the probe, the next survey has gaps and "Too few readings", but no `△`.
+- **Which three warnings should be below the pages?** Zones come first, from the top down, and the
+  rest are counted and left to Findings. So stopped zones, or false slips from three odd pairs, can
+  push a real slip there. The panel could grow instead, at the charts' expense.
+- **Should a survey's checksums have a limit of their own?** An offset is judged against the
+  baseline. So if the baseline's probe was evenly off, every other survey gets the `!`.
+- **Should one deeper survey move the fixed bottom?** It does, as does a mistyped depth, and then
+  every displacement is uncertain. The bottom could be the baseline's, or be named by an option.
 - **Should a zone that has stopped lose its mark?** It keeps it, with its recent rate beside it.
-  Zones are found from the whole record, even when an earlier survey is under the cursor.
+  Zones are found from the whole record, even when an earlier survey is under the cursor. So a
+  layer that swings by 1.5 mm with the seasons can be marked for good.
 - **Should a badly faulty probe be able to add a zone?** An even lean can't. But a drift that grows
-  steeply along the hole, survey after survey, can mark up to 2.5 m at each end, and a very wrong
-  first survey can mark still ground near a real zone. Those marks stay, by rule 4.
+  to 30 units from each depth to the next can mark up to 2.5 m at each end. So can noise of 20 units
+  anywhere, over a long record, and a very wrong first survey near a real zone. Those marks stay, by
+  rule 4, with a doubt beside them.
 
 ## Rules that must always hold
 1. Displacement is this survey less the baseline named on the screen, at the same depths, summed
@@ -41,16 +54,20 @@
   the whole layer, since the baseline or (for a zone) over the past year.
 - A rate compares two surveys directly. "Latest" starts at the last one on an earlier day, and
   "Overall" runs between the baseline and this one. "Past year", which warnings use too, starts at
-  the last one that's 335 days older or more, or else at the first.
+  the last one that's 335 days older or more, or else at the first. If that survey missed the
+  whole layer, there's no rate.
 - Beside the warnings are this survey's doubts, and a line if the baseline or the start of the past
   year is suspect. If there are none, any other suspect surveys are counted.
 - A borehole is called still only if every depth was read by four surveys, including the latest.
 - A survey's name is its date and label. Those of one day keep the files' order.
 - `--baseline DATE` applies to every borehole that isn't named, and is refused if one lacks it.
+  Of two choices for the same borehole, the last counts. A choice is split at its first `=`.
 - Where depths share a row of the map, it shows the one furthest from zero, or `?` if any is
   uncertain.
 - Where a chart's points share a character, an uncertain one shows, unless another survey's line or
   the cursor is drawn over it.
+- A narrow column of the map shows `!` before `B`, and that before `o`. Where surveys share a column
+  of the Rate chart's time axis, it has the latest `!` or `?`.
 - A row of readings that's too wide loses whole cells, and is repeated in full under the cursor. A
   character in a reading that can't be seen is shown by its code, as `<U+0009>` for a tab.
 - Nothing is saved. Baselines, overlays and brackets last until the program ends.

@@ -85,7 +85,8 @@ quits. Movement warnings and doubts about the probe are side by side below every
 ## What's only tested
 No proof reaches the screen itself. Each page's displacements, rates and readings are compared with
 a plain model (src/model.tests), on generated files, baselines and brackets. The charts' lines, the
-marks and the layout have example tests. So do reading the files and options, choosing the interval
-and the baseline, the checksum rules, and the date on which a zone is confirmed.
+marks and the layout have example tests. So do reading the files and options, choosing the baseline,
+the interval and which depths are in step, the checksum rules, the date on which a zone is
+confirmed, and when a borehole is called still.
 
 The proofs are about calls that return. Overflow and indexes are checked as the program runs.
