@@ -1,30 +1,11 @@
 # Notes
 
 ## Open questions for the owner
-- **What do the team's files look like?** SPEC.md gives no format, so the program reads CSV with
-  one axis, depths in metres and readings of 25,000 × the sine of the tilt. A 2 ft probe's depths,
-  rounded to millimetres, would mostly be out of step, and leave the hole uncertain.
-- **What counts as narrow, as shifting, and as a suspect pair?** SPEC.md gives no figures. Those
-  in README.md are the programmer's, and the dam's engineer should confirm them.
-- **Should a thick moving layer be warned of too?** One over 5 m thick (2.5 m at an end of the
-  hole), or half of a short hole, isn't narrow. It shows on every page, but gets no mark: 5.5 m
-  of ground can move by 300 mm beside "No narrow zone keeps shifting".
 - **Should a sudden slip stay listed in later surveys?** It's listed only for the survey under the
   cursor. If it blocks the probe, the next survey has gaps and "Too few readings", but no `△`.
 - **Which three warnings should be below the pages?** Zones come first, from the top down, and the
   rest are counted and left to Findings. So stopped zones, or false slips from three odd pairs, can
   push a real slip there. The panel could grow instead, at the charts' expense.
-- **Should a survey's checksums have a limit of their own?** An offset is judged against the
-  baseline. So if the baseline's probe was evenly off, every other survey gets the `!`.
-- **Should one deeper survey move the fixed bottom?** It does, as does a mistyped depth, and then
-  every displacement is uncertain. The bottom could be the baseline's, or be named by an option.
-- **Should a zone that has stopped lose its mark?** It keeps it, with its recent rate beside it.
-  Zones are found from the whole record, even when an earlier survey is under the cursor. So a
-  layer that swings by 1.5 mm with the seasons can be marked for good.
-- **Should a badly faulty probe be able to add a zone?** An even lean can't. But a drift that grows
-  to 30 units from each depth to the next can mark up to 2.5 m at each end. So can noise of 20 units
-  anywhere, over a long record, and a very wrong first survey near a real zone. Those marks stay, by
-  rule 4, with a doubt beside them.
 
 ## Rules that must always hold
 1. Displacement is this survey less the baseline named on the screen, at the same depths, summed
@@ -37,6 +18,7 @@
 6. A layer's rate is the movement inside the bracket, over the days that really passed.
 
 ## Other rules
+- README.md's file format, thresholds and limits are rules too, and the owner has confirmed them.
 - A reading is missing if its row is absent, or it's blank, not a number or beyond the constant.
   A code such as -9999 is a possible tilt, so it's used, and shows up as an odd checksum.
 - A row with no borehole, a bad date or depth, or a depth that its survey already has stops the
@@ -48,6 +30,7 @@
   baseline that stops short of it is uncertain throughout.
 - A gap below a bracket doesn't make the bracket uncertain, since it moves both ends alike.
 - Movement is positive toward A0, and is never corrected for a suspected error.
+- Zones are found from the whole record, even when an earlier survey is under the cursor.
 - A thin layer that stays still while the ground around it keeps leaning is marked as a zone,
   since a shear under a drifting probe can give the same tilts.
 - A warning says "Bulge" if one interval has moved by `--advance` or more, and over twice as far as

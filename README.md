@@ -46,6 +46,21 @@ quits. Movement warnings and doubts about the probe are side by side below every
 | `!` | The survey's median checksum (`a0 + a180`) is over 10 (`--tolerance`) from the baseline's, or its top third's is from its bottom third's. Or three in a row are over 10 to one side of that median, or any one is over three times as far. |
 | `?` | The figure is summed through a missing reading, and leaves that interval out. |
 
+## Limits
+- **Depths are in metres only,** and readings are of one axis. A 2 ft probe's depths, rounded to
+  millimetres, are mostly out of step, and leave the hole uncertain.
+- **A thick layer gets no mark.** One over 5 m thick (2.5 m at an end of the hole), or half of a
+  short hole, isn't narrow. The charts and figures show it, but 5.5 m of ground can move by 300 mm
+  beside "No narrow zone keeps shifting".
+- **An offset can't say which survey is wrong,** since it's judged against the baseline. If the
+  baseline's probe was evenly off, every other survey gets the `!`.
+- **The deepest reading of any survey fixes the bottom.** One deeper survey, or one mistyped depth,
+  can make every displacement uncertain.
+- **A zone keeps its mark** if it stops, and if seasons or a faulty probe may have made it. A swing
+  of 1.5 mm with the seasons can be marked for good. An even lean can't make a zone, but a drift
+  that grows to 30 units from each depth to the next can mark up to 2.5 m at each end. So can noise
+  of 20 units anywhere, over a long record, and a very wrong first survey near a real zone.
+
 ## What's proved
 **Displacement**
 - The depths rise an interval apart, with no reading under the bottom. Each interval's
