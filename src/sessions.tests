@@ -18,4 +18,15 @@ pub fn lines_after(edit state: App, typed: Str, size: (Int, Int) = (80, 24)) -> 
   frame_after(edit state, typed, size).text().lines().map(line => squeezed(line))
 }
 
+// The heading of the Movement column, and then its lines.
+pub fn movement_after(edit state: App, typed: Str) -> List<Text> {
+  frame_after(edit state, typed)
+    .text()
+    .lines()[19..23]
+    .map(
+      line => squeezed(line.char_list().first_items(40).map(c => "{c}").join("").replace("─", ""))
+    )
+    .filter(line => not line.is_empty())
+}
+
 pub fn squeezed(line: Str) -> Text { line.words().list().join(" ") }
