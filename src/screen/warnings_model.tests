@@ -1,0 +1,109 @@
+// Compares the movement warnings with a plain model, from a generated file to the screen. The model
+// shares no code with the program, and has to stay that way.
+import /src/analysis { Analysis }
+import /src/app { App }
+import /src/records { Records }
+import /src/samples
+import /src/sessions { lines_after, movement_after }
+import /src/viewer { Viewer }
+
+// Row n is at n half-metres. Only these move or are missed, so most of any row's neighbours are
+// still, and it stands out by just what it has moved.
+const moving_rows: List<Int> = [10, 11, 12, 14, 15, 17, 19, 21]
+const deepest_row = 31
+
+// A position among the six surveys.
+type Place = Int where 0 <= it <= 5
+
+// The range is small, so that ties are common.
+type Millimetres = Int where -3 <= it <= 3
+
+data Cell { moved: Millimetres, luck: u8 }
+
+fn Cell.is_read(self) -> Bool { @luck % 8 is not 1 | 2 }
+
+fn Cell.readings(self) -> Text? {
+  match @luck % 8 {
+    1 => none
+    2 => "{50 * @moved},ERR"
+    3 => "{100 + 50 * @moved},{100 - 50 * @moved}"
+    else => "{50 * @moved},{-50 * @moved}"
+  }
+}
+
+table Wait     | days: Int {
+  half_a_year  | 180
+  same_day     | 0
+  next_day     | 1
+  under_a_year | 334
+  about_a_year | 335
+}
+
+data Model { cells: [[Cell; 8]; 6], waits: [Wait; 5], baseline: Place }
+
+fn Model.cell(self, at: Int, row: Int) -> Cell {
+  moving_rows.find(row).map(column => @cells[at][column]) else Cell { moved: 0, luck: 0 }
+}
+
+fn Model.day(self, at: Int) -> Int { @waits[..at].sum(wait => wait.days) }
+
+fn depth(row: Int) -> Text { (F64(row) / 2.0).to_fixed(1) }
+
+fn Model.opened(self) -> App {
+  var file = "borehole,date,survey,depth,a0,a180\n"
+  for at in 0..6 {
+    for row in 1..=deepest_row {
+      readings = @cell(at, row).readings() else continue
+      file.add("A,{samples.day(@day(at))},s{at},{depth(row)},{readings}\n")
+    }
+  }
+
+  var found = Records(25_000)
+  found.add_file(file)
+  var state = App { viewers: found.finish().map(hole => Viewer(Analysis(hole))) }
+  state.viewer().go_to(@baseline)
+  _ = lines_after(edit state, "b")
+  state
+}
+
+// The lines of Findings that have this mark. The screen is tall enough for them all.
+fn in_findings(edit state: App, mark: Str) -> List<Text> {
+  lines_after(edit state, "5", (80, 50))[2..44].filter(line => line.starts_with(mark))
+}
+
+// The rows of the span that a warning names.
+fn rows_in(warning: Str) -> List<Int> {
+  span = warning.words().first_where(word => word.contains("–")) else panic("it has a span")
+  ends = span.split_text("–").map(end => end.to_float() else panic("it's a depth"))
+  moving_rows.filter(row => ends[0] <= F64(row) / 2.0 < ends[1])
+}
+
+fn Model.recent_movement(self, at: Int, row: Int) -> Int {
+  readers = List.filled_by(at + 1, one => one).filter(one => @cell(one, row).is_read())
+  end = readers.last() else return 0
+  start = readers.filter(one => @day(one) + 335 <= @day(end)).max() else readers[0]
+  (@cell(end, row).moved - @cell(start, row).moved).abs()
+}
+
+test "the three warnings that have moved most lately are shown, and the rest counted" (
+  model: Model,
+) {
+  var state = model.opened()
+  for at in 0..6 {
+    state.viewer().go_to(at)
+    var left = in_findings(edit state, "▲")
+    expect left.map(zone => rows_in(zone)).is_sorted()
+    left += in_findings(edit state, "△")
+
+    column = movement_after(edit state, "{at % 5 + 1}")
+    for line in 1..=min(left.size, 3) {
+      moves = left.map(warning => rows_in(warning).sum(row => model.recent_movement(at, row)))
+      first = moves.find_where(moved => moved == moves.max()) else panic("one is the largest")
+      expect column[line] == left[first]
+      _ = left.remove(first)
+    }
+
+    expect column[0]
+      == if left.is_empty() { "Movement" } else { "Movement ({left.size} more in Findings)" }
+  }
+}
