@@ -3,9 +3,6 @@
 ## Open questions for the owner
 - **Should a sudden slip stay listed in later surveys?** It's listed only for the survey under the
   cursor. If it blocks the probe, the next survey has gaps and "Too few readings", but no `△`.
-- **Which three warnings should be below the pages?** Zones come first, from the top down, and the
-  rest are counted and left to Findings. So stopped zones, or false slips from three odd pairs, can
-  push a real slip there. The panel could grow instead, at the charts' expense.
 
 ## Rules that must always hold
 1. Displacement is this survey less the baseline named on the screen, at the same depths, summed
@@ -16,6 +13,8 @@
 4. Doubt about the probe is shown beside a movement warning, and never takes it away.
 5. Raw readings appear exactly as they were recorded, and the files are never changed.
 6. A layer's rate is the movement inside the bracket, over the days that really passed.
+7. Every movement warning is shown or counted, and none is left to Findings while one with less
+   recent movement is shown, whatever the doubts.
 
 ## Other rules
 - README.md's file format, thresholds and limits are rules too, and the owner has confirmed them.
@@ -39,6 +38,11 @@
   "Overall" runs between the baseline and this one. "Past year", which warnings use too, starts at
   the last one that's 335 days older or more, or else at the first. If that survey missed the
   whole layer, there's no rate.
+- An interval's recent movement ends at the last survey that read it, up to the cursor. It starts at
+  the last that read it 335 days or more before that, or else the first that read it. It's zero if
+  none has read it yet. A warning's is the sum of its intervals', each without its sign.
+- Findings lists zones and then slips, each from the top down. That order also settles a tie in
+  recent movement.
 - Beside the warnings are this survey's doubts, and a line if the baseline or the start of the past
   year is suspect. If there are none, any other suspect surveys are counted.
 - A borehole is called still only if every depth was read by four surveys, including the latest.

@@ -28,7 +28,11 @@ A borehole's baseline is its earliest survey, unless you name another or press `
 
 ## Pages and keys
 The arrows move through depth and time, `n` goes to the next borehole, `?` lists every key and `q`
-quits. Movement warnings and doubts about the probe are side by side below every page.
+quits. Movement warnings and doubts about the probe are side by side below every page. Each side
+has three lines, and counts the rest, which are in Findings.
+
+The warnings that have moved most lately come first. That goes by each interval's movement, either
+way, in about the year up to its last reading. Doubts and the baseline play no part in it.
 
 | Key | Page | |
 |-|-|-|

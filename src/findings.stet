@@ -6,17 +6,17 @@ import ./probe { Doubt }
 import ./profile { step_at }
 import ./survey { Survey }
 import ./units { Depth }
+import ./warning { Warning }
 import ./zones
 
-// From the top down.
-pub fn movement(study: Analysis, at: Size) -> List<Text> {
-  // Every zone has its warning in every survey, however doubtful that survey is.
-  claim result.size == study.zones.size
-
-  study.zones.reversed().map(zone => zone_summary(study, at, zone.layer))
+pub fn movement(study: Analysis, at: Size, about: Warning) -> Text {
+  match about {
+    :zone(zone) => "▲ {zone_summary(study, at, zone.layer)}"
+    :slip(slip) => "△ {slip_summary(study, at, slip)}"
+  }
 }
 
-pub fn zone_summary(study: Analysis, at: Size, levels: Layer) -> Text {
+fn zone_summary(study: Analysis, at: Size, levels: Layer) -> Text {
   last_year = layer.rate_start(study.hole.value, study.hole.surveys[at], layer.about_a_year)
   is_bulge = [study.baseline, last_year].any(from => has_bulged(study, levels, from, at))
   "{if is_bulge { "Bulge " } else { "" }}{layer_summary(study, at, levels)}"
@@ -32,22 +32,9 @@ fn has_bulged(study: Analysis, levels: Layer, from: Size, to: Size) -> Bool {
   steps.any(step => step.abs() >= study.settings.advance and step.abs() > 2 * net)
 }
 
-pub fn unconfirmed(study: Analysis, at: Size) -> List<Text> {
-  // Every sudden slip has its warning too, however doubtful the survey that shows it.
-  spec slips = zones.unconfirmed(
-    study.profiles[at].steps,
-    study.hole.interval,
-    study.settings.advance,
-    study.zones,
-  )
-  claim result.size == slips.size
-
-  steps = study.profiles[at].steps
-  layers = zones.unconfirmed(steps, study.hole.interval, study.settings.advance, study.zones)
-  layers.reversed().map(levels => {
-    kind = if has_bulged(study, levels, study.baseline, at) { "Bulge" } else { "Watch" }
-    "{kind} {displacement(study, at, levels)}"
-  })
+fn slip_summary(study: Analysis, at: Size, levels: Layer) -> Text {
+  kind = if has_bulged(study, levels, study.baseline, at) { "Bulge" } else { "Watch" }
+  "{kind} {displacement(study, at, levels)}"
 }
 
 // What to say in place of warnings. Ground that wasn't read isn't called still.
@@ -62,7 +49,7 @@ pub fn no_movement(hole: Borehole) -> Text {
 fn can_judge(hole: Borehole, depth: Depth) -> Bool {
   var readings = 0
   for found in reverse hole.surveys {
-    if found.pairs.get(depth)?.difference() is not none { readings += 1 }
+    if found.has_read(depth) { readings += 1 }
     if readings == 0 { return false }
     if readings == zones.fewest_surveys { return true }
   }
@@ -135,7 +122,7 @@ pub fn describe(study: Analysis, doubt: Doubt) -> Text {
 // The readings that this survey lacks, and those that it has but that can't be matched.
 pub fn gaps(study: Analysis, found: Survey) -> List<Text> {
   hole = study.hole.value
-  unread = hole.depths.filter(depth => found.pairs.get(depth)?.difference() is none)
+  unread = hole.depths.filter(depth => not found.has_read(depth))
   unmatched = found.pairs.keys().filter(depth => hole.level_at(depth) is none)
   var lines = List<Text>()
   if not unread.is_empty() { lines.push("Missing at {some_depths(unread)}") }

@@ -9,17 +9,21 @@ fn shearing() -> Borehole {
   })
 }
 
+fn warnings(study: Analysis, at: Size) -> List<Text> {
+  warning.ranked(study, at).map(about => movement(study, at, about))
+}
+
 test "a suspect survey has both warnings, and its displacement isn't corrected" {
   study = Analysis(shearing())
-  expect movement(study, 4) == ["7.5–8.0 m: +4.4 mm, +4.0 mm/yr"]
+  expect warnings(study, 4) == ["▲ 7.5–8.0 m: +4.4 mm, +4.0 mm/yr"]
   expect instrument(study, 4) == ["Offset +40 can fake 8.0 mm of lean"]
   expect instrument(study, 3) == ["1 other survey is suspect"]
 }
 
 test "another baseline changes the displacement, and keeps the warning and the rate" {
   study = Analysis(shearing())
-  expect movement(study, 3) == ["7.5–8.0 m: +3.0 mm, +3.7 mm/yr"]
-  expect movement(study.with_baseline(3), 3) == ["7.5–8.0 m: 0.0 mm, +3.7 mm/yr"]
+  expect warnings(study, 3) == ["▲ 7.5–8.0 m: +3.0 mm, +3.7 mm/yr"]
+  expect warnings(study.with_baseline(3), 3) == ["▲ 7.5–8.0 m: 0.0 mm, +3.7 mm/yr"]
 }
 
 test "a survey that missed the zone still warns of it" {
@@ -27,7 +31,7 @@ test "a survey that missed the zone still warns of it" {
   _ = hole.surveys[4].pairs.swap_remove(7500)
   hole.surveys[4].pairs[7600] = pair(40, 0)
   study = Analysis(hole)
-  expect movement(study, 4) == ["7.5–8.0 m: not read"]
+  expect warnings(study, 4) == ["▲ 7.5–8.0 m: not read"]
   expect gaps(study, hole.surveys[4]) == ["Missing at 7.5 m", "Out of step and unused at 7.6 m"]
 }
 
@@ -54,8 +58,8 @@ test "a sudden slip is pointed out before it can count as a zone" {
     pair(0, 0)
   }))
 
-  expect movement(study, 1).is_empty() and unconfirmed(study, 1) == ["Watch 7.5–8.0 m: +18.0 mm"]
-  expect unconfirmed(Analysis(shearing()), 4).is_empty()
+  expect warnings(study, 1) == ["△ Watch 7.5–8.0 m: +18.0 mm"]
+  expect warning.slips(Analysis(shearing()), 4).is_empty()
 }
 
 // Two neighbouring intervals move by these many millimetres in each survey.
@@ -69,9 +73,9 @@ fn two_intervals(lower: [Int], upper: [Int]) -> Borehole {
 
 test "a layer that's being squeezed out doesn't look as if it had stopped" {
   zone = Analysis(two_intervals([0, 10, 20, 30], [0, -10, -20, -30]))
-  expect movement(zone, 3) == ["Bulge 7.0–8.0 m: 0.0 mm, 0.0 mm/yr"]
+  expect warnings(zone, 3) == ["▲ Bulge 7.0–8.0 m: 0.0 mm, 0.0 mm/yr"]
   slip = Analysis(two_intervals([0, 18], [0, -18]))
-  expect unconfirmed(slip, 1) == ["Bulge 7.0–8.0 m: 0.0 mm"]
+  expect warnings(slip, 1) == ["△ Bulge 7.0–8.0 m: 0.0 mm"]
 }
 
 type Millimetres = Int where -40 <= it <= 40
@@ -88,7 +92,7 @@ test "a warning's figures are at least half of any interval's, or it's called a 
       moves.any(moved => moved.abs() > 2 * moves.sum().abs())
     })
 
-    warning = movement(Analysis(two_intervals(lower, upper), baseline), 5)[0]
-    expect warning.starts_with("Bulge") == is_hidden
+    line = warnings(Analysis(two_intervals(lower, upper), baseline), 5)[0]
+    expect line.starts_with("▲ Bulge") == is_hidden
   }
 }

@@ -1,9 +1,9 @@
 // The movement across a layer of ground, and its rate.
 import time { Date }
-import ./borehole { Borehole }
+import ./borehole { Borehole, Interval }
 import ./profile { Sum, step_at }
 import ./survey { Survey }
-import ./units
+import ./units { Depth, Shift }
 
 const days_in_year = 365.25
 
@@ -112,4 +112,24 @@ pub fn Rate.text(self) -> Text {
 
   yearly = units.in_mm(@moved.shift) * days_in_year / F64(@days)
   "{profile.marked(yearly, @moved.is_certain)} mm/yr"
+}
+
+// How much the layer has moved lately, as of one survey. Its intervals count without their signs,
+// so that a bulge doesn't cancel.
+pub fn Layer.recent_movement(self, hole: Borehole, at: Size) -> Shift {
+  hole.depths[@low..@high + 1].sum(
+    depth => recent_step(hole.surveys[..at + 1], depth, hole.interval).abs()
+  )
+}
+
+// One interval's movement in the year up to its last reading. Surveys that missed it are passed
+// over, so that ground which has blocked the probe doesn't count as still.
+fn recent_step(surveys: [Survey], depth: Depth, interval: Interval) -> Shift {
+  to = surveys.last_where(found => found.has_read(depth)) else return 0
+  from = surveys.last_where(found => {
+    time.days_between(found.date, to.date) >= about_a_year and found.has_read(depth)
+  })
+    else surveys.first_where(found => found.has_read(depth))
+    else panic("one has read it")
+  step_at(from, to, depth, interval) else panic("both have read it")
 }

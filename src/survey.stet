@@ -30,6 +30,8 @@ pub fn Survey.name(self) -> Text {
   if @label.is_empty() { "{@date}" } else { "{@date} {@label}" }
 }
 
+pub fn Survey.has_read(self, depth: Depth) -> Bool { @pairs.get(depth)?.difference() is not none }
+
 test "a reading that can't be used is missing, and not zero" {
   recorded = each("", " ", "ERR", "NaN", "inf", "12,5", "99999", "1e999")
   pair = Pair { a0: Reading("10", 25_000), a180: Reading(recorded, 25_000) }

@@ -3,17 +3,18 @@ import extra/term_ui as ui
 import extra/tui { Style }
 import /src/findings
 import /src/viewer { Viewer }
+import /src/warning
 import ./styles
 
 pub fn show(view: Viewer) {
   study = view.study.value
   surveys = view.hole().surveys
   zones = study.zones.reversed().map(zone => {
-    summary = findings.zone_summary(study, view.at, zone.layer)
-    "▲ {summary}, confirmed {surveys[zone.since].name()}"
+    "{findings.movement(study, view.at, :zone(zone))}, confirmed {surveys[zone.since].name()}"
   })
 
-  watched = findings.unconfirmed(study, view.at).map(line => "△ {line}")
+  watched =
+    warning.slips(study, view.at).map(slip => findings.movement(study, view.at, :slip(slip)))
 
   var doubts = List<Text>(), gaps = List<Text>()
   for at, found in reverse surveys {

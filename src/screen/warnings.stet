@@ -6,6 +6,7 @@ import ./styles
 import /src/analysis { Analysis }
 import /src/findings
 import /src/viewer { Viewer }
+import /src/warning { Warning }
 
 const rows = 3
 
@@ -30,11 +31,18 @@ pub fn show(view: Viewer) {
 }
 
 fn movement_warnings(study: Analysis, at: Size) -> List<(Text, Style)> {
-  // The column has a line for each zone and for each sudden slip.
-  claim result.size == study.zones.size + findings.unconfirmed(study, at).size
+  // The column has a line for each warning, in order of recent movement.
+  claim result.size == warning.ranked(study, at).size
+  claim every row, about in warning.ranked(study, at) {
+    result[row].0 == findings.movement(study, at, about)
+  }
 
-  findings.movement(study, at).map(line => ("▲ {line}", styles.movement))
-    + findings.unconfirmed(study, at).map(line => ("△ {line}", styles.strong))
+  warning.ranked(study, at).map(about => (findings.movement(study, at, about), style_of(about)))
+}
+
+table style_of(about: Warning) -> Style {
+  :zone(_) => styles.movement
+  :slip(_) => styles.strong
 }
 
 fn column(title: Str, lines: [(Text, Style)]) {
