@@ -112,3 +112,51 @@ test "a bulge's intervals don't cancel in the order" {
   expect movement_after(edit state, "")
     == ["Movement", "△ Bulge 20.0–21.0 m: 0.0 mm", "△ Watch 3.0–3.5 m: -5.0 mm"]
 }
+
+fn blocked_for_two_years() -> App {
+  yearly_from(2021, (year, depth) => match (year, depth) {
+    (2022, 20_000) => moved(30)
+    (2023 | 2024, 20_000..=40_000) => none
+    else => moved(0)
+  })
+}
+
+test "a slip that blocks the probe stays listed, and the gap stays uncertain" {
+  var state = blocked_for_two_years()
+  expect movement_after(edit state, each("h", "hh"))
+    == ["Movement", "△ Watch 20.0–20.5 m: was +30.0 mm"]
+
+  lines = lines_after(edit state, "5")
+  expect lines[3..5]
+    == ["Other sharp shifts: 1", "△ Watch 20.0–20.5 m: was +30.0 mm, last read 2022-01-01"]
+  expect lines.any(line => line.starts_with("At 0.5 m: 0.0? mm"))
+}
+
+test "a slip isn't listed before it's seen, once it's read again, or against its own survey" {
+  var state = blocked_for_two_years()
+  expect lines_after(edit state, each("hhhh5", "5", "hhhbll5")).all(line => not line.contains("△"))
+}
+
+test "a slip that's only partly read again is kept beside the new one" {
+  var state = yearly_from(2023, (year, depth) => match (year, depth) {
+    (2024, 20_000 | 20_500) => moved(10)
+    (2025, 20_000) => moved(12)
+    (2025, 20_500..=40_000) => none
+    else => moved(0)
+  })
+
+  expect movement_after(edit state, "")
+    == ["Movement", "△ Watch 20.0–21.0 m: was +20.0 mm", "△ Watch 20.0–20.5 m: +12.0 mm"]
+}
+
+test "a kept bulge is still called one, and has a doubt beside it if its survey was suspect" {
+  var state = yearly_from(2022, (year, depth) => match (year, depth) {
+    (2023, 20_000) => (1000, 0)
+    (2023, 20_500) => moved(-10)
+    (2024 | 2025, 20_000..=40_000) => none
+    else => moved(0)
+  })
+
+  expect lines_after(edit state, "")[20]
+    == "△ Bulge 20.0–21.0 m: was 0.0 mm ! 1 other survey is suspect"
+}
