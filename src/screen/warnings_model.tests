@@ -107,3 +107,42 @@ test "the three warnings that have moved most lately are shown, and the rest cou
       == if left.is_empty() { "Movement" } else { "Movement ({left.size} more in Findings)" }
   }
 }
+
+fn Model.step(self, at: Int, row: Int) -> Int { @cell(at, row).moved - @cell(@baseline, row).moved }
+
+// The rows of each slip that one survey shows. Three advances are 1.5 mm.
+fn Model.slips(self, at: Int, in_zones: [Int]) -> List<List<Int>> {
+  var runs = List<List<Int>>()
+  for row in moving_rows {
+    if not @cell(at, row).is_read() or not @cell(@baseline, row).is_read() { continue }
+    if in_zones.has(row) or @step(at, row).abs() < 2 { continue }
+    if not runs.any(run => run.has(row - 1)) { runs.push([]) }
+    runs[runs.size - 1].push(row)
+  }
+
+  runs
+}
+
+fn Model.slip_line(self, at: Int, seen: Int, rows: [Int]) -> Text {
+  net = rows.sum(row => @step(seen, row))
+  kind = if rows.any(row => @step(seen, row).abs() > 2 * net.abs()) { "Bulge" } else { "Watch" }
+  start = "△ {kind} {depth(rows[0])}–{depth(rows[0] + rows.size)} m:"
+  figure = "{if net > 0 { "+" } else { "" }}{net}.0 mm"
+  if seen == at { return "{start} {figure}" }
+  "{start} was {figure}, last read {samples.day(@day(seen))} s{seen}"
+}
+
+test "a slip is listed from its survey until one reads its whole layer again" (model: Model) {
+  var state = model.opened()
+  in_zones = in_findings(edit state, "▲").flat_map(zone => rows_in(zone))
+  var kept = List<(Int, List<Int>)>()
+  for at in 0..6 {
+    kept.retain(((_, rows)) => rows.any(row => not model.cell(at, row).is_read()))
+    kept.sort_by(((seen, rows)) => (rows[0], seen))
+    kept = model.slips(at, in_zones).map(rows => (at, rows)) + kept
+
+    state.viewer().go_to(at)
+    expect in_findings(edit state, "△")
+      == kept.map(((seen, rows)) => model.slip_line(at, seen, rows))
+  }
+}
