@@ -1,9 +1,5 @@
 # Notes
 
-## Open questions for the owner
-- **Should a sudden slip stay listed in later surveys?** It's listed only for the survey under the
-  cursor. If it blocks the probe, the next survey has gaps and "Too few readings", but no `△`.
-
 ## Rules that must always hold
 1. Displacement is this survey less the baseline named on the screen, at the same depths, summed
    upward from the fixed bottom. No reading is ever borrowed from another depth.
@@ -15,6 +11,8 @@
 6. A layer's rate is the movement inside the bracket, over the days that really passed.
 7. Every movement warning is shown or counted, and none is left to Findings while one with less
    recent movement is shown, whatever the doubts.
+8. A slip that a survey shows against the named baseline stays listed until its whole layer has
+   been read again.
 
 ## Other rules
 - README.md's file format, thresholds and limits are rules too, and the owner has confirmed them.
@@ -41,8 +39,10 @@
 - An interval's recent movement ends at the last survey that read it, up to the cursor. It starts at
   the last that read it 335 days or more before that, or else the first that read it. It's zero if
   none has read it yet. A warning's is the sum of its intervals', each without its sign.
-- Findings lists zones and then slips, each from the top down. That order also settles a tie in
-  recent movement.
+- Findings lists zones, then this survey's slips, then kept slips. Each kind goes down by the top
+  of its layer, and then the older is first. That order also settles a tie in recent movement.
+- It takes one survey, with both readings at every interval of the layer, to end a kept slip. Two
+  that each read a part of it don't.
 - Beside the warnings are this survey's doubts, and a line if the baseline or the start of the past
   year is suspect. If there are none, any other suspect surveys are counted.
 - A borehole is called still only if every depth was read by four surveys, including the latest.

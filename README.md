@@ -40,12 +40,13 @@ way, in about the year up to its last reading. Doubts and the baseline play no p
 | `2` | Profiles | Displacement against depth. Space overlays a survey, and `y` one from each year. |
 | `3` | Rate | A layer's movement over time. To bracket one, press `[`, move, and press `]`. |
 | `4` | Readings | The readings as they were recorded, beside the baseline's. |
-| `5` | Findings | Every zone, suspect survey and gap. Here Up, Down, Home and End scroll. |
+| `5` | Findings | Every zone, slip, suspect survey and gap. Here Up, Down, Home and End scroll. |
 
 | Mark | Meaning |
 |-|-|
 | `▲` | The zone has advanced three times the same way, each by 0.5 mm or more per interval (`--advance`) beyond the median of the intervals within 5 m. |
 | `△` | In this survey a layer stands out by as much as three advances, but it hasn't kept shifting. |
+| `was` | An earlier survey showed this slip, and none since, up to the cursor, has read its whole layer. The figure is that survey's, and Findings names it. |
 | `Bulge` | The layer's intervals have moved opposite ways, and mostly cancel in its figures. `m` shows each one. |
 | `!` | The survey's median checksum (`a0 + a180`) is over 10 (`--tolerance`) from the baseline's, or its top third's is from its bottom third's. Or three in a row are over 10 to one side of that median, or any one is over three times as far. |
 | `?` | The figure is summed through a missing reading, and leaves that interval out. |

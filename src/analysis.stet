@@ -1,5 +1,6 @@
 // All that's worked out about one borehole, for one choice of baseline.
 import ./borehole { Borehole }
+import ./layer { Layer, is_all_read }
 import ./probe { Doubt }
 import ./profile { Measure, Profile }
 import ./survey { Survey }
@@ -12,7 +13,7 @@ pub data Settings {
   tolerance: Sine = probe.usual_tolerance,
 }
 
-// `profiles` and `doubts` have an item for each survey.
+// `profiles`, `doubts` and `unread_slips` have an item for each survey.
 pub type Analysis {
   pub readonly hole: Frozen<Borehole>,
   pub readonly settings: Settings,
@@ -20,6 +21,7 @@ pub type Analysis {
   pub readonly baseline: Size,
   pub readonly profiles: List<Profile>,
   pub readonly doubts: List<List<Doubt>>,
+  pub readonly unread_slips: List<List<Layer>>,
 }
   claim @baseline < @hole.surveys.size and @profiles.size == @hole.surveys.size
   // No profile is ever left over from another baseline.
@@ -30,6 +32,23 @@ pub type Analysis {
   claim @doubts.size == @hole.surveys.size
   claim every at, found in @hole.surveys {
     @doubts[at] == probe.doubts(found, @hole.surveys[@baseline], @settings.tolerance)
+  }
+  // Nor is a slip. The unread ones are those whose layers the next survey didn't read in full.
+  claim @unread_slips.size == @hole.surveys.size
+  claim every at, moved in @profiles {
+    every levels in @unread_slips[at] {
+      zones.unconfirmed(moved.steps, @hole.interval, @settings.advance, @zones).has(levels)
+    }
+  }
+  claim every at in 0..@profiles.size - 1 {
+    every levels in zones.unconfirmed(
+      @profiles[at].steps,
+      @hole.interval,
+      @settings.advance,
+      @zones,
+    ) {
+      @unread_slips[at].has(levels) == not is_all_read(@hole.value, levels, @hole.surveys[at + 1])
+    }
   }
 
 pub fn Analysis.new(
@@ -70,7 +89,40 @@ fn measured(
   reference = hole.surveys[baseline]
   profiles = hole.surveys.map(current => Profile(hole.value, reference, current))
   doubts = hole.surveys.map(current => probe.doubts(current, reference, settings.tolerance))
-  Analysis { hole, settings, zones: found, baseline, profiles, doubts }
+  unread_slips = List.filled_by(profiles.size, at => {
+    missed_by_next(hole.value, at, profiles[at].steps, settings.advance, found)
+  })
+
+  Analysis { hole, settings, zones: found, baseline, profiles, doubts, unread_slips }
+}
+
+// The slips in one survey whose layers the next didn't read in full.
+fn missed_by_next(
+  hole: Borehole,
+  at: Size,
+  steps: [Shift?],
+  advance: Shift,
+  known: [Zone],
+) -> List<Layer> {
+  spec slips = zones.unconfirmed(steps, hole.interval, advance, known)
+  claim every levels in result { slips.has(levels) }
+  claim if hole.surveys.get(at + 1) is some(following) {
+    every levels in slips {
+      result.has(levels) == not is_all_read(hole, levels, following)
+    }
+  }
+
+  next = hole.surveys.get(at + 1) else return []
+
+  // Finding slips is slow, and most surveys miss nothing that the one before them read.
+  if every level, step in steps { step is none or next.has_read(hole.depths[level]) } { return [] }
+  zones.unconfirmed(steps, hole.interval, advance, known)
+    .filter(levels => not levels.is_read_in(hole, next))
+}
+
+// The slips that one survey shows against the baseline.
+pub fn Analysis.slips_in(self, at: Size) -> List<Layer> {
+  zones.unconfirmed(@profiles[at].steps, @hole.interval, @settings.advance, @zones)
 }
 
 pub fn Analysis.baseline_survey(self) -> read Survey {

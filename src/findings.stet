@@ -6,7 +6,7 @@ import ./probe { Doubt }
 import ./profile { step_at }
 import ./survey { Survey }
 import ./units { Depth }
-import ./warning { Warning }
+import ./warning { Slip, Warning }
 import ./zones
 
 pub fn movement(study: Analysis, at: Size, about: Warning) -> Text {
@@ -32,9 +32,11 @@ fn has_bulged(study: Analysis, levels: Layer, from: Size, to: Size) -> Bool {
   steps.any(step => step.abs() >= study.settings.advance and step.abs() > 2 * net)
 }
 
-fn slip_summary(study: Analysis, at: Size, levels: Layer) -> Text {
-  kind = if has_bulged(study, levels, study.baseline, at) { "Bulge" } else { "Watch" }
-  "{kind} {displacement(study, at, levels)}"
+fn slip_summary(study: Analysis, at: Size, slip: Slip) -> Text {
+  kind = if has_bulged(study, slip.layer, study.baseline, slip.seen) { "Bulge" } else { "Watch" }
+  tense = if slip.seen == at { "" } else { "was " }
+  moved = displacement(study, slip.seen, slip.layer)
+  "{kind} {slip.layer.span(study.hole.value)}: {tense}{moved}"
 }
 
 // What to say in place of warnings. Ground that wasn't read isn't called still.
@@ -60,13 +62,14 @@ fn can_judge(hole: Borehole, depth: Depth) -> Bool {
 // A layer's movement since the baseline, and its rate over the year before this survey.
 pub fn layer_summary(study: Analysis, at: Size, bracket: Layer) -> Text {
   rate = bracket.recent_rate(study.hole.value, study.hole.surveys[at], layer.about_a_year)
-  displacement(study, at, bracket) + (rate.map(yearly => ", {yearly.text()}") else "")
+  "{bracket.span(study.hole.value)}: {displacement(study, at, bracket)}"
+    + (rate.map(yearly => ", {yearly.text()}") else "")
 }
 
 fn displacement(study: Analysis, at: Size, bracket: Layer) -> Text {
   hole = study.hole.value
   moved = bracket.movement(hole, study.baseline_survey(), hole.surveys[at])
-  "{bracket.span(hole)}: {moved.map(sum => "{sum.text()} mm") else "not read"}"
+  moved.map(sum => "{sum.text()} mm") else "not read"
 }
 
 // Other surveys' errors are mentioned too. The baseline's is in every displacement, last year's is

@@ -46,6 +46,19 @@ pub fn Layer.span(self, hole: Borehole) -> Text {
   "{units.metres(hole.depths[@high])}–{units.metres(hole.depths[@low] + hole.interval)} m"
 }
 
+// The survey has both readings at every one of the layer's depths.
+pub spec fn is_all_read(hole: Borehole, levels: Layer, found: Survey) -> Bool {
+  every level, depth in hole.depths {
+    if levels.low <= level <= levels.high { profile.is_read(found, depth) }
+  }
+}
+
+pub fn Layer.is_read_in(self, hole: Borehole, found: Survey) -> Bool {
+  claim result == is_all_read(hole, self, found)
+
+  hole.depths[@low..@high + 1].all(depth => found.has_read(depth))
+}
+
 // How far the layer's top has moved past its bottom. Returns none if no depth in it was read in
 // both surveys.
 pub fn Layer.movement(self, hole: Borehole, from: Survey, to: Survey) -> Sum? {

@@ -375,14 +375,16 @@ test "wherever the cursor and the baseline are, a faulty survey puts a doubt bes
 }
 
 test "a hole that the probe can no longer get down isn't called still" {
+  (tilt, verdict) =
+    each((0, "Too few readings to judge 11 depths"), (2000, "△ Watch 5.5–6.0 m: was +40.0 mm"))
   hole = samples.hole(6, 21, (at, level) => match (at, level) {
-    (4, 10) => samples.pair(2000, -2000)
+    (4, 10) => samples.pair(tilt, -tilt)
     (5, 0..=10) => none
     else => samples.pair(0, 0)
   })
 
   var state = App { viewers: [Viewer(Analysis(hole))] }
-  expect sessions.lines_after(edit state, "")[20].starts_with("Too few readings to judge 11 depths")
+  expect sessions.lines_after(edit state, "")[20].starts_with(verdict)
 }
 
 test "checksums aren't called sound when a survey or its baseline has none" {

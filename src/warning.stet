@@ -1,32 +1,72 @@
 // Which movement warnings there are as of one survey, and their order.
 import ./analysis { Analysis }
-import ./layer { Layer }
+import ./borehole { Borehole }
+import ./layer { Layer, is_all_read }
 import ./zones { Zone }
 
-pub type Warning = zone(Zone) | slip(Layer)
+// `seen` is the survey that shows it.
+pub data Slip { layer: Layer, seen: Size }
+
+pub type Warning = zone(Zone) | slip(Slip)
 
 fn Warning.layer(self) -> Layer {
   match self {
     :zone(zone) => zone.layer
-    :slip(levels) => levels
+    :slip(slip) => slip.layer
   }
 }
 
-// From the top down.
-pub fn slips(study: Analysis, at: Size) -> List<Layer> {
-  // Every sudden slip is listed, however doubtful the survey that shows it.
-  claim is_permutation(
-    result,
-    zones.unconfirmed(
-      study.profiles[at].steps,
-      study.hole.interval,
-      study.settings.advance,
-      study.zones,
-    ),
-  )
+// This survey's slips, and then those that are kept from earlier ones. Each kind is from the top
+// down, and then the older first.
+pub fn slips(study: Analysis, at: Size) -> List<Slip> {
+  require at < study.hole.surveys.size
 
-  steps = study.profiles[at].steps
-  zones.unconfirmed(steps, study.hole.interval, study.settings.advance, study.zones).reversed()
+  // A slip stays listed until a survey reads its whole layer again, however doubtful either is.
+  claim every seen in 0..=at {
+    every levels in study.slips_in(seen) {
+      result.has(Slip { layer: levels, seen }) == stays_unread(study.hole.value, levels, seen, at)
+    }
+  }
+
+  // Nothing else is listed.
+  claim every slip in result {
+    slip.seen <= at and study.slips_in(slip.seen).has(slip.layer)
+  }
+
+  var listed = List<Slip>()
+  for seen in 0..at + 1 {
+    invariant every slip: Slip {
+      listed.has(slip) == (slip.seen < seen and still_listed(study, slip.seen, at).has(slip.layer))
+    }
+
+    listed += still_listed(study, seen, at).map(levels => Slip { layer: levels, seen })
+  }
+
+  listed.sorted_by(slip => (slip.seen != at, -slip.layer.high, slip.seen))
+}
+
+// The slips in survey `seen` that no later one, up to `at`, has read in full.
+fn still_listed(study: Analysis, seen: Size, at: Size) -> List<Layer> {
+  require seen <= at < study.hole.surveys.size
+  claim every levels in result { study.slips_in(seen).has(levels) }
+  claim every levels in study.slips_in(seen) {
+    result.has(levels) == stays_unread(study.hole.value, levels, seen, at)
+  }
+
+  if seen == at { return study.slips_in(at) }
+  study.unread_slips[seen].filter(levels => not is_read_again(study.hole.value, levels, seen, at))
+}
+
+fn is_read_again(hole: Borehole, levels: Layer, seen: Size, at: Size) -> Bool {
+  claim result == not stays_unread(hole, levels, seen, at)
+
+  hole.surveys[seen + 1..at + 1].any(later => levels.is_read_in(hole, later))
+}
+
+spec fn stays_unread(hole: Borehole, levels: Layer, seen: Int, at: Int) -> Bool {
+  every later, found in hole.surveys {
+    if seen < later <= at { not is_all_read(hole, levels, found) }
+  }
 }
 
 // The largest recent movement comes first. Ties keep the order that they have in Findings.

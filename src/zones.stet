@@ -86,6 +86,7 @@ pub fn unconfirmed(
   advance: Shift,
   known: [Zone],
 ) -> List<Layer> {
+  claim every slip in result { slip.high < steps.size }
   claim every level in 0..steps.size {
     (any slip in result { slip.has(level) })
       == (beyond_neighbours(steps, interval)[level] is some(shift)

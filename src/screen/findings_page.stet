@@ -13,8 +13,10 @@ pub fn show(view: Viewer) {
     "{findings.movement(study, view.at, :zone(zone))}, confirmed {surveys[zone.since].name()}"
   })
 
-  watched =
-    warning.slips(study, view.at).map(slip => findings.movement(study, view.at, :slip(slip)))
+  watched = warning.slips(study, view.at).map(slip => {
+    line = findings.movement(study, view.at, :slip(slip))
+    if slip.seen == view.at { line } else { "{line}, last read {surveys[slip.seen].name()}" }
+  })
 
   var doubts = List<Text>(), gaps = List<Text>()
   for at, found in reverse surveys {
@@ -26,7 +28,7 @@ pub fn show(view: Viewer) {
   }
 
   lines = section("Narrow zones that have kept shifting", zones, styles.movement)
-    + section("Other sharp shifts in this survey", watched, styles.strong)
+    + section("Other sharp shifts", watched, styles.strong)
     + section("Suspected instrument errors", doubts, styles.instrument)
     + section("Gaps in the readings", gaps, styles.plain)
   ui.scroll_list(view.hole().name, lines.size, at => ui.text(lines[at].0, style: lines[at].1))

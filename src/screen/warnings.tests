@@ -42,7 +42,7 @@ test "odd pairs near the top don't crowd out a real slip" {
   lines = lines_after(edit state, "5")
   expect lines[20].ends_with("! Odd checksum at 3 depths, 3.0–15.0 m")
   expect lines[3..8] == [
-    "Other sharp shifts in this survey: 4",
+    "Other sharp shifts: 4",
     "△ Watch 3.0–3.5 m: +2.0 mm",
     "△ Watch 9.0–9.5 m: +2.0 mm",
     "△ Watch 15.0–15.5 m: +2.0 mm",

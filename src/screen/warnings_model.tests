@@ -99,7 +99,7 @@ test "the three warnings that have moved most lately are shown, and the rest cou
     for line in 1..=min(left.size, 3) {
       moves = left.map(warning => rows_in(warning).sum(row => model.recent_movement(at, row)))
       first = moves.find_where(moved => moved == moves.max()) else panic("one is the largest")
-      expect column[line] == left[first]
+      expect column[line] == left[first].cut_text(", last read").0
       _ = left.remove(first)
     }
 
