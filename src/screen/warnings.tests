@@ -1,5 +1,6 @@
 import /src/app { App }
 import /src/records { Records }
+import /src/samples
 import /src/sessions { lines_after, movement_after }
 import /src/units
 
@@ -159,4 +160,52 @@ test "a kept bulge is still called one, and has a doubt beside it if its survey 
 
   expect lines_after(edit state, "")[20]
     == "△ Bulge 20.0–21.0 m: was 0.0 mm ! 1 other survey is suspect"
+}
+
+fn heading(title: Str, lines: Int) -> Text {
+  if lines <= 3 { " {title} ─" } else { " {title} ({lines - 3} more in Findings) ─" }
+}
+
+test "any mix of zones, slips and kept slips is shown or counted" {
+  (zones, slips, kept) = (each(0..=4), each(0..=4), each(0..=4))
+  hole = samples.hole(4, 60, (at, level) => {
+    place = level / 5
+    if level % 5 != 2 or place >= zones + slips + kept { return samples.pair(0, 0) }
+    if place >= zones + slips and at == 3 { return none }
+    tilt = if place < zones { 50 * at } else if at >= 2 { 500 } else { 0 }
+    samples.pair(tilt, -tilt)
+  })
+
+  var state = App { viewers: [Viewer(Analysis(hole))] }
+  lines = lines_after(edit state, "")
+  expect lines[19].contains(heading("Movement", zones + slips + kept))
+  expect lines[20..23].count(line => line.starts_with("▲") or line.starts_with("△"))
+    == min(zones + slips + kept, 3)
+}
+
+type Trouble = offset | drift | odd_pair | odd_baseline | missing | out_of_step
+
+test "any mix of doubts and gaps is shown or counted" {
+  var troubles = List<Trouble>()
+  for trouble in Trouble.all {
+    if each(false, true) { troubles.push(trouble) }
+  }
+
+  var hole = samples.hole(2, 30, (at, level) => {
+    offset = if troubles.has(:offset) { 20 } else { 0 }
+    drift = if troubles.has(:drift) { 6 * (level / 10 - 1) } else { 0 }
+    samples.pair(at * (offset + drift), 0)
+  })
+
+  if troubles.has(:odd_pair) { hole.surveys[1].pairs[7000] = samples.pair(50, 50) }
+  if troubles.has(:odd_baseline) { hole.surveys[0].pairs[7000] = samples.pair(50, 50) }
+  if troubles.has(:missing) { _ = hole.surveys[1].pairs.swap_remove(8000) }
+  if troubles.has(:out_of_step) { hole.surveys[1].pairs[8100] = samples.pair(10, 0) }
+
+  // With no doubt, the all-clear takes a line.
+  count = troubles.size + Int(troubles.all(trouble => trouble is :missing | :out_of_step))
+  var state = App { viewers: [Viewer(Analysis(hole))] }
+  lines = sessions.frame_after(edit state, "").text().lines()
+  expect lines[19].contains(heading("Instrument", count))
+  expect lines[20..23].count(line => line.trim_end().char_count() > 40) == min(count, 3)
 }
