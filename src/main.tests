@@ -2,6 +2,7 @@
 import sockets { FakeSignals }
 import system { FakeDisk, FakeEnv, FakeLog, FakeStdin, FakeStdout }
 import unix { FakeTerminal }
+import extra/tui
 
 const readings = """
   borehole,date,depth,a0,a180
@@ -73,6 +74,27 @@ test "the named baseline and the probe's constant are used, and the file is left
   expect Fs.files["dam.csv"] == readings
 }
 
+test "the decimals count in readings that are sines" {
+  run_as_written()
+  var file = "borehole,date,depth,a0,a180\n"
+  for depth in 500..=40_000 by 500 {
+    file.add("A,2024-01-01,{units.metres(depth)},0,0\n")
+    file.add("A,2025-01-01,{units.metres(depth)},")
+    file.add(if depth == 500 { "0.004,-0.004\n" } else { "0,0\n" })
+  }
+
+  Fs.files["dam.csv"] = file.into_bytes()
+  Env.arguments = ["dam.csv", "--constant", "1"]
+  Stdin.after(1s, "q")
+  expect main() == 0
+
+  // The output is played up to the screen's last line, since quitting clears it.
+  var pane = tui.Pane.new(80, 24, 0)
+  _ = pane.push(Stdout.out.cut_bytes("q quit").0)
+  drawn = pane.frame(0).text()
+  expect drawn.contains("At 0.5 m: +2.0 mm") and drawn.contains("△ Watch 0.5–1.0 m: +2.0 mm")
+}
+
 test "each borehole is measured from the baseline that's named for it" {
   run_as_written()
   Fs.files["more.csv"] = copy readings.replace("BH-1", "BH-2").replace("203,-197", "303,-297").bytes
@@ -119,6 +141,8 @@ test "the usual limits are the ones that the help gives" {
   }
 
   expect settings_from(given) == Settings {}
+  expect settings_from(Options { ..given, constant: 1, tolerance: 0.0004 })
+    == Settings { constant: 1 }
 }
 
 test "a file with only a header has nothing to show" {

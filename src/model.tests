@@ -12,14 +12,23 @@ import ./viewer { Viewer }
 type Place = Int where 0 <= it <= 4
 
 type Recorded = Int where -999 <= it <= 999
+type Decimals = Int where 0 <= it <= 99
 
 // Most pairs are whole, so that plenty of figures are certain.
-data Cell { a0: Recorded, a180: Recorded, luck: u8 }
+data Cell { a0: Recorded, a180: Recorded, decimals: (Decimals, Decimals), luck: u8 }
 
 fn Cell.is_whole(self) -> Bool { @luck % 8 != 1 }
 
+// These two are in hundredths.
+fn Cell.difference(self) -> Int { 100 * (@a0 - @a180) + @decimals.0 - @decimals.1 }
+
+fn Cell.checksum(self) -> Int { 100 * (@a0 + @a180) + @decimals.0 + @decimals.1 }
+
+fn with_decimals(hundredths: Int) -> Text { (F64(hundredths) / 100.0).to_fixed(2) }
+
 fn Cell.texts(self) -> (Text, Text) {
-  ("{@a0}.00", if @is_whole() { "{@a180}" } else { "ERR" })
+  a180 = if @is_whole() { with_decimals(100 * @a180 + @decimals.1) } else { "ERR" }
+  (with_decimals(100 * @a0 + @decimals.0), a180)
 }
 
 table Spacing | millimetres: Interval {
@@ -96,7 +105,7 @@ fn Model.moved(self, from: Int, to: Int, low: Int, high: Int) -> Moved? {
     was = @cells[from][level]
     now = @cells[to][level]
     if was.is_whole() and now.is_whole() {
-      change += (now.a0 - now.a180) - (was.a0 - was.a180)
+      change += now.difference() - was.difference()
     } else {
       missed += 1
     }
@@ -104,7 +113,7 @@ fn Model.moved(self, from: Int, to: Int, low: Int, high: Int) -> Moved? {
 
   if missed > high - low { return none }
   Moved {
-    millimetres: F64(change * @spacing.millimetres) / 50_000.0,
+    millimetres: F64(change * @spacing.millimetres) / 5_000_000.0,
     mark: if missed > 0 { "?" } else { "" },
   }
 }
@@ -214,7 +223,8 @@ test "the table has the file's readings, and the model's figures" (model: Model)
     (a0, a180) = cell.texts()
     (base_a0, base_a180) = model.cells[model.baseline][level].texts()
     checksum = if cell.is_whole() {
-      "{if cell.a0 + cell.a180 > 0 { "+" } else { "" }}{cell.a0 + cell.a180}"
+      sign = if cell.checksum() > 0 { "+" } else { "" }
+      "{sign}{with_decimals(cell.checksum()).without_trailing_zeros()}"
     } else {
       ""
     }

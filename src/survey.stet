@@ -42,3 +42,9 @@ test "a pair separates the tilt from the probe's offset" {
   pair = Pair { a0: Reading("+0103 ", 25_000), a180: Reading("-97.0", 25_000) }
   expect pair.difference() == 200 * 4000 and pair.checksum() == 6 * 4000
 }
+
+test "every decimal of a reading counts, whatever the constant" (sine: Sine, constant: Constant) {
+  scaled = sine.abs() * constant
+  digits = "{scaled / 100_000_000}.{(scaled % 100_000_000).zero_pad(8)}"
+  expect Reading(if sine < 0 { "-{digits}" } else { digits }, constant).sine == sine
+}
