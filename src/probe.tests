@@ -50,6 +50,40 @@ test "a probe that's off for three pairs or more is doubted, wherever that is" {
   }
 }
 
+// These are on both sides of each limit.
+const errors: List<Int> = [-31, -30, -11, -10, 0, 10, 11, 30, 31]
+
+test "a pair is odd just when it's over 30 out, or one of three in a row over 10 to one side" {
+  (first, second) = (each(errors), each(errors))
+  baseline = samples.survey_at([500])
+  for third in errors {
+    for fourth in errors {
+      // The other pairs are sound, so the median checksum is 6.
+      out: List<Int> = [first, second, third, fourth]
+      hole = samples.hole(1, 12, (_, level) => pair(3 + (out.get(7 - level) else 0), 3))
+      odd = [0, 1, 2, 3]
+        .filter(
+          at => out[at].abs() > 30 or any start in max(at - 2, 0)..=min(at, 1) {
+            out[start..start + 3].all(error => error > 10)
+              or out[start..start + 3].all(error => error < -10)
+          }
+        )
+        .map(at => hole.depths[7 - at])
+
+      expected: List<Doubt> = if odd.is_empty() { [] } else { [:strays(odd)] }
+      expect doubts(hole.surveys[0], baseline, usual_tolerance) == expected
+    }
+  }
+}
+
+test "an offset or a drift has to be over the tolerance too, either way" {
+  error = each(errors)
+  expect doubts_about(_ => pair(3 + error, 3)).has(:offset(error * unit)) == (error.abs() > 10)
+  expect doubts_about(level => pair(if level >= 8 { 3 + error } else { 3 }, 3))
+      .has(:drift(error * unit))
+    == (error.abs() > 10)
+}
+
 test "checksums that scatter to both sides are only noise" {
   expect doubts_about(level => pair(3 + [15, -15][level % 2], 3)).is_empty()
 }

@@ -209,3 +209,15 @@ test "any mix of doubts and gaps is shown or counted" {
   expect lines[19].contains(heading("Instrument", count))
   expect lines[20..23].count(line => line.trim_end().char_count() > 40) == min(count, 3)
 }
+
+test "three checksums in a row are odd only if each is over the tolerance" {
+  (middle, verdict) =
+    each((10, "No sign of error in the checksums"), (11, "! Odd checksum at 3 depths, 20.0–21.0 m"))
+  var state = yearly_from(2024, (year, depth) => match (year, depth) {
+    (2025, 20_000 | 21_000) => (11, 0)
+    (2025, 20_500) => (middle, 0)
+    else => moved(0)
+  })
+
+  expect lines_after(edit state, "")[20].ends_with(verdict)
+}
