@@ -40,3 +40,21 @@ test "there's no rate over no time" {
   expect middle.recent_rate(hole, hole.surveys[0], 1) is none
   expect middle.recent_rate(hole, hole.surveys[5], 1)?.since == hole.surveys[3].date
 }
+
+// One interval's recent movement in millimetres, from each survey's day and what it found.
+fn recent(record: [(Int, Int?)]) -> F64 {
+  var hole =
+    samples.hole(record.size, 1, (at, _) => record[at].1.map(mm => samples.pair(50 * mm, -50 * mm)))
+  for at, (day, _) in record { hole.surveys[at].date = samples.day(day) }
+  units.in_mm(Layer.between(0, 0).recent_movement(hole, record.size - 1))
+}
+
+test "recent movement starts 335 days back or more, or else at the first reading" {
+  expect recent([(0, 0), (100, 1), (101, 3), (435, 7)]) == 6.0
+  expect recent([(0, none), (400, 7), (401, 3), (402, 1)]) == 6.0
+}
+
+test "recent movement passes over the surveys that missed the interval" {
+  expect recent([(0, 0), (50, 1), (100, none), (400, 3), (500, 7), (2000, none)]) == 6.0
+  expect recent([(0, none), (400, none)]) == 0.0 and recent([(0, none), (400, 5)]) == 0.0
+}

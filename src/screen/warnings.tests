@@ -150,6 +150,22 @@ test "a slip that's only partly read again is kept beside the new one" {
     == ["Movement", "△ Watch 20.0–21.0 m: was +20.0 mm", "△ Watch 20.0–20.5 m: +12.0 mm"]
 }
 
+test "kept slips go by their tops and then their age, and two part readings don't end one" {
+  var state = yearly_from(2021, (year, depth) => match (year, depth) {
+    (2022, 20_000..=21_500) | (2023, 20_000..=21_000) | (2024, 20_500) => moved(10)
+    (2025, 21_500) => moved(0)
+    (2023..=2025, 20_000..=21_500) => none
+    else => moved(0)
+  })
+
+  expect lines_after(edit state, "5")[3..7] == [
+    "Other sharp shifts: 3",
+    "△ Watch 20.0–22.0 m: was +40.0 mm, last read 2022-01-01",
+    "△ Watch 20.0–21.5 m: was +30.0 mm, last read 2023-01-01",
+    "△ Watch 20.5–21.0 m: was +10.0 mm, last read 2024-01-01",
+  ]
+}
+
 test "a kept bulge is still called one, and has a doubt beside it if its survey was suspect" {
   var state = yearly_from(2022, (year, depth) => match (year, depth) {
     (2023, 20_000) => (1000, 0)
