@@ -5,6 +5,7 @@ import ./records { Records }
 import ./samples
 import ./sessions { frame_after, home, page_down }
 import ./survey { Pair, Reading }
+import ./warning
 
 const untidy = """
   borehole,date,depth,a0,a180
@@ -468,5 +469,12 @@ test "any keys work on a ragged file, at any size" (
 
   screen = frame_after(edit state, "").text()
   expect screen.contains("Baseline {state.viewer().study.baseline_survey().name()}")
-  expect screen.lines()[20].starts_with("▲") == (state.viewer().study.zones.size > 0)
+
+  // A zone is first unless a slip has more recent movement than every zone.
+  (study, at) = (state.viewer().study, state.viewer().at)
+  moves =
+    warning.slips(study.value, at).map(slip => slip.layer.recent_movement(study.hole.value, at))
+  expect screen.lines()[20].starts_with("▲") == study.zones.any(
+    zone => zone.layer.recent_movement(study.hole.value, at) >= (moves.max() else 0)
+  )
 }
