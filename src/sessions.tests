@@ -19,14 +19,11 @@ pub fn lines_after(edit state: App, typed: Str, size: (Int, Int) = (80, 24)) -> 
 }
 
 // The heading of the Movement column, and then its lines.
-pub fn movement_after(edit state: App, typed: Str) -> List<Text> {
-  frame_after(edit state, typed)
-    .text()
-    .lines()[19..23]
-    .map(
-      line => squeezed(line.char_list().first_items(40).map(c => "{c}").join("").replace("─", ""))
-    )
-    .filter(line => not line.is_empty())
+pub fn movement_after(edit state: App, typed: Str, columns: Size = 80) -> List<Text> {
+  screen = frame_after(edit state, typed, (columns, 24)).text().replace("─", " ")
+  halves =
+    screen.lines()[19..23].map(line => line.chars.map(c => "{c}").first_items(columns / 2).join(""))
+  halves.map(half => squeezed(half)).filter(half => not half.is_empty())
 }
 
 pub fn squeezed(line: Str) -> Text { line.words().list().join(" ") }

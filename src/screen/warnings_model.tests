@@ -1,5 +1,6 @@
 // Compares the movement warnings with a plain model, from a generated file to the screen. The model
 // shares no code with the program, and has to stay that way.
+import random
 import /src/analysis { Analysis }
 import /src/app { App }
 import /src/records { Records }
@@ -85,9 +86,7 @@ fn Model.recent_movement(self, at: Int, row: Int) -> Int {
   (@cell(end, row).moved - @cell(start, row).moved).abs()
 }
 
-test "the three warnings that have moved most lately are shown, and the rest counted" (
-  model: Model,
-) {
+fn expect_order(model: Model) {
   var state = model.opened()
   for at in 0..6 {
     state.viewer().go_to(at)
@@ -95,11 +94,12 @@ test "the three warnings that have moved most lately are shown, and the rest cou
     expect left.map(zone => rows_in(zone)).is_sorted()
     left += in_findings(edit state, "△")
 
-    column = movement_after(edit state, "{at % 5 + 1}")
+    // No line is cut short at this width.
+    column = movement_after(edit state, "{at % 5 + 1}", columns: 120)
     for line in 1..=min(left.size, 3) {
       moves = left.map(warning => rows_in(warning).sum(row => model.recent_movement(at, row)))
       first = moves.find_where(moved => moved == moves.max()) else panic("one is the largest")
-      expect column[line] == left[first].cut_text(", last read").0
+      expect column[line] == left[first].cut_text(", confirmed").0.cut_text(", last read").0
       _ = left.remove(first)
     }
 
@@ -132,7 +132,7 @@ fn Model.slip_line(self, at: Int, seen: Int, rows: [Int]) -> Text {
   "{start} was {figure}, last read {samples.day(@day(seen))} s{seen}"
 }
 
-test "a slip is listed from its survey until one reads its whole layer again" (model: Model) {
+fn expect_slips(model: Model) {
   var state = model.opened()
   in_zones = in_findings(edit state, "▲").flat_map(zone => rows_in(zone))
   var kept = List<(Int, List<Int>)>()
@@ -145,4 +145,34 @@ test "a slip is listed from its survey until one reads its whole layer again" (m
     expect in_findings(edit state, "△")
       == kept.map(((seen, rows)) => model.slip_line(at, seen, rows))
   }
+}
+
+test "the three warnings that have moved most lately are shown, and the rest counted" (
+  model: Model,
+) {
+  expect_order(model)
+}
+
+test "a slip is listed from its survey until one reads its whole layer again" (model: Model) {
+  expect_slips(model)
+}
+
+// Most cells of a generated model are still, so it seldom has a zone, or kept slips that overlap.
+test "the order and the slips are the model's when every cell is drawn evenly" {
+  var rng = random.new(u64(each(0..40)))
+  var model = Model {
+    cells: [[Cell { moved: 0, luck: 0 }; 8]; 6],
+    waits: [Wait.same_day; 5],
+    baseline: Place(rng.below(6)),
+  }
+
+  for edit wait in model.waits { wait = Wait.all[rng.below(Wait.all.size)] }
+  for edit cells in model.cells {
+    for edit cell in cells {
+      cell = Cell { moved: Millimetres(rng.below(7) - 3), luck: u8(rng.below(8)) }
+    }
+  }
+
+  expect_order(model)
+  expect_slips(model)
 }
