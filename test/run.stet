@@ -7,13 +7,15 @@ import tasks
 import time { Date }
 import extra/tui
 
-// Twenty years of weekly surveys of a 100 m hole. One interval moves 0.02 mm a week.
+// Twenty years of weekly surveys of a 100 m hole. One interval moves 0.02 mm a week. Another slips
+// 18 mm after ten years, and is never read again.
 fn readings() -> Text {
   var text = "borehole,date,depth,a0,a180\n"
   for week in 0..=1000 {
     date = Date { year: 2000, month: 1, day: 1 }.plus_days(7 * week) else panic("it's a date")
     for step in 1..=200 {
-      tilt = if step == 50 { week } else { 0 }
+      if step == 10 and week > 500 { continue }
+      tilt = if step == 50 { week } else if (step, week) == (10, 500) { 900 } else { 0 }
       text.add("BH-1,{date},{F64(step) / 2.0},+0{tilt},{-tilt}\n")
     }
   }
@@ -44,6 +46,7 @@ fn main() {
   terminal = Exec.stream(child, :input) else panic("it has no terminal")
   var screen = tui.Pane.new(80, 24, 0)
   wait_for(terminal, edit screen, "25.0–25.5 m: +20.0 mm, +1.0 mm/yr")
+  wait_for(terminal, edit screen, "5.0–5.5 m: was +18.0 mm")
   for (keys, shown) in [
     ("2y", "mm at 25.0 m"),
     ("3w", "Latest +1.0 mm/yr"),
