@@ -90,7 +90,11 @@ way, in about the year up to its last reading. Doubts and the baseline play no p
 **Warnings**
 - No doubt and no choice of baseline drops a zone. In every survey, however suspect, the list of
   movement warnings has a line for each zone and each sudden slip.
-- The list of doubts beside it is empty just when no survey of the borehole is suspect.
+- A slip that a survey shows against the named baseline is listed until a later survey, up to the
+  cursor, has both readings at every depth of its layer. No other slip is listed.
+- No warning comes after one with less recent movement. Working that movement out is only tested,
+  as is the order of ties.
+- The list of doubts beside them is empty just when no survey of the borehole is suspect.
 - What those lines say is only tested, as is showing the first three and a count of the rest.
 
 **Raw readings**
@@ -104,9 +108,10 @@ way, in about the year up to its last reading. Doubts and the baseline play no p
 
 ## What's only tested
 No proof reaches the screen itself. Each page's displacements, rates and readings are compared with
-a plain model (src/model.tests), on generated files, baselines and brackets. The charts' lines, the
-marks and the layout have example tests. So do reading the files and options, choosing the baseline,
-the interval and which depths are in step, the checksum rules, the date on which a zone is
-confirmed, and when a borehole is called still.
+a plain model (src/model.tests), on generated files, baselines and brackets. The slips' lines and
+the warnings' order and count are compared with another (src/screen/warnings_model.tests). The
+charts' lines, the marks and the layout have example tests. So do reading the files and options,
+choosing the baseline, the interval and which depths are in step, the checksum rules, the date on
+which a zone is confirmed, and when a borehole is called still.
 
 The proofs are about calls that return. Overflow and indexes are checked as the program runs.
