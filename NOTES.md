@@ -1,5 +1,10 @@
 # Notes
 
+## Open questions
+- Should surveys from before the baseline raise an alarm that later ones keep? They do, since the
+  ticket goes through all the surveys up to the cursor. So after `b` on a survey with a gap in the
+  range, an earlier survey's Red or Amber stays for good, as no figure can then be certain.
+
 ## Rules that must always hold
 1. Displacement is this survey less the baseline named on the screen, at the same depths, summed
    upward from the fixed bottom. No reading is ever borrowed from another depth.
@@ -13,6 +18,10 @@
    recent movement is shown, whatever the doubts.
 8. A slip that a survey shows against the named baseline stays listed until its whole layer has
    been read again.
+9. No borehole is called Clear unless all its triggers have certain figures under amber.
+10. From one survey to the next, only a certain figure lowers an alarm, and doubt about the probe
+    never changes a level.
+11. An alarm never displaces a movement warning or a doubt.
 
 ## Other rules
 - README.md's file format, thresholds and limits are rules too, and the owner has confirmed them.
@@ -57,4 +66,15 @@
   of the Rate chart's time axis, it has the latest `!` or `?`.
 - A row of readings that's too wide loses whole cells, and is repeated in full under the cursor. A
   character in a reading that can't be seen is shown by its code, as `<U+0009>` for a tab.
+- The file of triggers needs all six columns, which are found by name, as the readings' are. Its
+  depths are in whole millimetres, and its levels are read to nine decimal places.
+- A trigger for `*` has to fit every borehole. If its range has no depth in one of them, or passes
+  its fixed bottom, the program stops and names that borehole.
+- A trigger's line gives the ground that its depths cover, as a bracket does, so 0 to 20.2 is
+  0.5–20.5 m. With no figure it has no `!`, and Findings still names the two surveys.
+- A figure's share of its red level is taken before rounding.
+- The Dam page keeps the heading, the trigger's line, Movement and Instrument of the current
+  borehole, as of its cursor. An entry counts its movement warnings if it has more than one.
+- On the Dam page `k` and `j` are Up and Down, and PgUp and PgDn move by five entries. They stop at
+  the ends. Tab reaches the page after Findings.
 - Nothing is saved. Baselines, overlays and brackets last until the program ends.
