@@ -24,6 +24,7 @@ pub table Severity | title: Str {
 pub data Figure { moved: Sum, depth: Depth, days: Days? }
 
 const days_in_four_years = 1461
+const whole_share = 1_000_000_000_000_000_000
 
 // The figure's size as a fraction, so that a rate is compared without rounding.
 fn Figure.size(self) -> (i128, i128) {
@@ -34,6 +35,13 @@ fn Figure.size(self) -> (i128, i128) {
 fn Figure.reaches(self, limit: Shift) -> Bool {
   (numerator, denominator) = @size()
   numerator >= limit * denominator
+}
+
+// The figure's size as a share of the red level, in parts of `whole_share`. It's rounded only once,
+// so equal shares tie.
+pub fn Trigger.share(self, figure: Figure?) -> i128 {
+  (numerator, denominator) = figure?.size() else return 0
+  numerator * whole_share / (@red * denominator)
 }
 
 pub fn Trigger.figure(self, hole: Borehole, from: Survey, to: Survey) -> Figure? {

@@ -60,3 +60,18 @@ test "a level is reached exactly, either way, whether or not the figure is certa
 }
 
 expect over(0, 0).severity(none) == :unknown
+
+test "equal shares of the red level tie, whether they're movements or rates" {
+  (days, size) = (Days(each(1, 28, 30, 366)), each(1, 7, 1_000_003))
+  total = Figure { moved: Sum { shift: 1461 * size, is_certain: true }, depth: 500, days: none }
+  rate = Figure { moved: Sum { shift: -12 * days * size, is_certain: false }, depth: 500, days }
+  expect over(0, 0).share(total)
+    == Trigger { ..over(0, 0, days), red: 150 * millimetre }.share(rate)
+}
+
+test "the largest movement in a day has its share of the smallest level" {
+  // Two kilometres of casing turn from flat one way to flat the other.
+  moved = Sum { shift: 2 * 2_010_000 * millimetre, is_certain: true }
+  expect Trigger { ..over(0, 0, 1), amber: 1, red: 1 }.share(Figure { moved, depth: 0, days: 1 })
+    > 0
+}
