@@ -41,6 +41,12 @@ pub fn runs(is_marked: [Bool]) -> List<Layer> {
   found
 }
 
+// The depths from `top` to `bottom`, leaving out `bottom`. Returns none if the hole has none there.
+pub fn within(hole: Borehole, top: Int, bottom: Int) -> Layer? {
+  low = try hole.depths.find_where(depth => top <= depth < bottom)
+  Layer.between(low, try hole.depths.find_last_where(depth => top <= depth < bottom))
+}
+
 // The ground that its readings cover, which ends an interval below the deepest.
 pub fn Layer.span(self, hole: Borehole) -> Text {
   "{units.metres(hole.depths[@high])}–{units.metres(hole.depths[@low] + hole.interval)} m"

@@ -37,9 +37,13 @@ pub type Records { constant: Constant, boreholes: Map<Text, Map<(Date, Text), Su
 pub fn Records.new(constant: Constant) -> Records { Records { constant } }
 
 pub fn Records.add_file(edit self, text: Str) {
+  for_each_row(text, required_columns, row => @add_row(row))
+}
+
+pub fn for_each_row<E>(text: Str, columns: [Text], handle: fn(csv.Reader) fails E) {
   var reader = csv.named_reader(text, ',')
   reader.rename_columns(name => name.trim().lower_ascii())
-  for name in required_columns {
+  for name in columns {
     if not reader.names.has(name) {
       fail BadLine { line: reader.line, problem: :missing_column(name) }
     }
@@ -47,11 +51,11 @@ pub fn Records.add_file(edit self, text: Str) {
 
   while reader.next() {
     // Spreadsheets write an empty row as a line of commas.
-    if not reader.row.all(value => value.is_blank()) { @add_row(reader) }
+    if not reader.row.all(value => value.is_blank()) { handle(reader) }
   }
 }
 
-fn cell(row: csv.Reader, column: Str) -> Text {
+pub fn cell(row: csv.Reader, column: Str) -> Text {
   row.get(column) else panic("the header has every required column")
 }
 

@@ -15,7 +15,7 @@ pub const usual_constant: Constant = 25_000
 pub type Shift = Int
 pub const millimetre: Shift = 1_000_000_000
 
-type Metres = Decimal(3)
+pub type Metres = Decimal(3)
 
 pub fn parse_metres(text: Str) -> Depth? {
   length = try Metres.read(text.trim())
