@@ -1,9 +1,11 @@
 // All that's worked out about one borehole, for one choice of baseline.
+import ./alarm { Alarm }
 import ./borehole { Borehole }
 import ./layer { Layer, is_all_read }
 import ./probe { Doubt }
 import ./profile { Measure, Profile }
 import ./survey { Survey }
+import ./trigger { Trigger }
 import ./units { Constant, Depth, Shift, Sine }
 import ./zones { Zone }
 
@@ -13,7 +15,8 @@ pub data Settings {
   tolerance: Sine = probe.usual_tolerance,
 }
 
-// `profiles`, `doubts` and `unread_slips` have an item for each survey.
+// `profiles`, `doubts` and `unread_slips` have an item for each survey. `alarms` has one for each
+// trigger, which has one for each survey.
 pub type Analysis {
   pub readonly hole: Frozen<Borehole>,
   pub readonly settings: Settings,
@@ -22,6 +25,8 @@ pub type Analysis {
   pub readonly profiles: List<Profile>,
   pub readonly doubts: List<List<Doubt>>,
   pub readonly unread_slips: List<List<Layer>>,
+  pub readonly triggers: List<Trigger>,
+  pub readonly alarms: List<List<Alarm>>,
 }
   claim @baseline < @hole.surveys.size and @profiles.size == @hole.surveys.size
   // No profile is ever left over from another baseline.
@@ -55,6 +60,7 @@ pub fn Analysis.new(
   take hole: Borehole,
   baseline: Size = 0,
   settings: Settings = Settings {},
+  triggers: [Trigger] = [],
 ) -> Analysis {
   require baseline < hole.surveys.size
   claim result.baseline == baseline and result.settings == settings
@@ -64,7 +70,7 @@ pub fn Analysis.new(
   claim result.zones == zones.find(old hole, settings.advance)
 
   found = zones.find(hole, settings.advance)
-  measured(Frozen.of(hole), settings, found, baseline)
+  measured(Frozen.of(hole), settings, found, triggers, baseline)
 }
 
 pub fn Analysis.with_baseline(self, baseline: Size) -> Analysis {
@@ -75,13 +81,14 @@ pub fn Analysis.with_baseline(self, baseline: Size) -> Analysis {
   // A later baseline doesn't wipe out a warning.
   claim result.zones == @zones
 
-  measured(@hole, @settings, copy @zones, baseline)
+  measured(@hole, @settings, copy @zones, @triggers, baseline)
 }
 
 fn measured(
   hole: Frozen<Borehole>,
   settings: Settings,
   take found: List<Zone>,
+  triggers: [Trigger],
   baseline: Size,
 ) -> Analysis {
   require baseline < hole.surveys.size
@@ -93,7 +100,18 @@ fn measured(
     missed_by_next(hole.value, at, profiles[at].steps, settings.advance, found)
   })
 
-  Analysis { hole, settings, zones: found, baseline, profiles, doubts, unread_slips }
+  alarms = triggers.map(watch => alarm.history(hole.value, baseline, watch))
+  Analysis {
+    hole,
+    settings,
+    zones: found,
+    baseline,
+    profiles,
+    doubts,
+    unread_slips,
+    triggers,
+    alarms,
+  }
 }
 
 // The slips in one survey whose layers the next didn't read in full.
@@ -123,6 +141,11 @@ fn missed_by_next(
 // The slips that one survey shows against the baseline.
 pub fn Analysis.slips_in(self, at: Size) -> List<Layer> {
   zones.unconfirmed(@profiles[at].steps, @hole.interval, @settings.advance, @zones)
+}
+
+// Each trigger's alarm as of one survey, worst first.
+pub fn Analysis.alarms_at(self, at: Size) -> List<Alarm> {
+  alarm.worst_first(@alarms.map(history => history[at]))
 }
 
 pub fn Analysis.baseline_survey(self) -> read Survey {

@@ -26,6 +26,9 @@ pub data App {
 
 pub fn App.viewer(self) -> edit Viewer { @viewers[@current] }
 
+// A file of triggers has to have one, so this says whether there was such a file.
+pub fn App.has_triggers(self) -> Bool { @viewers.any(view => not view.study.triggers.is_empty()) }
+
 pub fn App.move_to_borehole(edit self, count: Int) {
   @current = (@current + count).floor_mod(@viewers.size)
   @gain = 0

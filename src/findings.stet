@@ -1,7 +1,8 @@
 // Puts into words what an analysis has found, as of one survey.
+import ./alarm { Alarm }
 import ./analysis { Analysis }
 import ./borehole { Borehole }
-import ./layer { Layer }
+import ./layer { Layer, Rate }
 import ./probe { Doubt }
 import ./profile { step_at }
 import ./survey { Survey }
@@ -70,6 +71,17 @@ fn displacement(study: Analysis, at: Size, bracket: Layer) -> Text {
   hole = study.hole.value
   moved = bracket.movement(hole, study.baseline_survey(), hole.surveys[at])
   moved.map(sum => "{sum.text()} mm") else "not read"
+}
+
+pub fn alarm_summary(study: Analysis, at: Size, about: Alarm) -> Text {
+  start = "{about.severity.title} {about.trigger.layer.span(study.hole.value)}:"
+  figure = about.figure else return "{start} no figure"
+  tense = if about.seen == at { "" } else { "was " }
+  since = study.hole.surveys[about.from].date
+  amount = figure.days.map(days => Rate { moved: figure.moved, since, days }.text())
+    else "{figure.moved.text()} mm"
+  doubt = if study.is_suspect(about.from) or study.is_suspect(about.seen) { " !" } else { "" }
+  "{start} {tense}{amount} at {units.metres(figure.depth)} m{doubt}"
 }
 
 // Other surveys' errors are mentioned too. The baseline's is in every displacement, last year's is

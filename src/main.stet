@@ -9,9 +9,11 @@ import extra/term_ui as ui
 import ./analysis { Analysis, Settings }
 import ./app { App }
 import ./baselines
-import ./borehole { Interval }
+import ./borehole { Borehole, Interval }
 import ./demo
+import ./plan
 import ./records { Records }
+import ./trigger { Trigger }
 import ./units { Constant }
 import ./view
 import ./viewer { Viewer }
@@ -26,6 +28,7 @@ type Millimetres = Decimal(3) where 0 < it <= 1000
 data Options {
   files: List<cli.File>,  // a CSV file of readings
   demo: Bool,  // show made-up boreholes, in place of files
+  alarms: cli.File?,  // a CSV file of triggers: borehole, top, bottom, days, amber and red
   baseline: List<Text>,  // DATE or BOREHOLE=DATE, if not the earliest survey
   constant: Constant = units.usual_constant,  // a reading is N times the sine of the tilt
   interval: Interval?,  // the distance between readings, if not the commonest
@@ -35,6 +38,7 @@ data Options {
 
 Options is cli.Cli {
   files as "FILE",
+  alarms as "--alarms FILE",
   baseline as "--baseline SURVEY",
   interval as "--interval MM",
   advance as "--advance MM",
@@ -60,6 +64,17 @@ fn read_files(options: Options) -> Records {
   found
 }
 
+fn read_triggers(options: Options, holes: [Borehole]) -> List<List<Trigger>> {
+  file = options.alarms else return holes.map(_ => List<Trigger>())
+  text = io.read_text(file.path()) catch e { fail Failure { message: "{e}" } }
+  by_hole = plan.read(text, holes) catch e { fail Failure { message: "{file}: {e}" } }
+  if by_hole.all(triggers => triggers.is_empty()) {
+    fail Failure { message: "{file}: there are no triggers" }
+  }
+
+  by_hole
+}
+
 fn settings_from(options: Options) -> Settings {
   var settings = Settings { constant: options.constant }
   if options.advance is some(mm) { settings.advance = mm.units * units.millimetre / 1000 }
@@ -80,8 +95,12 @@ fn load(options: Options, settings: Settings) -> App {
     fail Failure { message: "--baseline: {e}" }
   }
 
+  triggers = read_triggers(options, holes)
   var viewers = List<Viewer>()
-  for at, hole in take holes { viewers.push(Viewer(Analysis(hole, chosen[at], settings))) }
+  for at, hole in take holes {
+    viewers.push(Viewer(Analysis(hole, chosen[at], settings, triggers[at])))
+  }
+
   App { viewers }
 }
 

@@ -3,6 +3,7 @@ import sockets { FakeSignals }
 import system { FakeDisk, FakeEnv, FakeLog, FakeStdin, FakeStdout }
 import unix { FakeTerminal }
 import extra/tui
+import ./sites
 
 const readings = """
   borehole,date,depth,a0,a180
@@ -74,6 +75,13 @@ test "the named baseline and the probe's constant are used, and the file is left
   expect Fs.files["dam.csv"] == readings
 }
 
+// Plays the output up to the screen's last line, since quitting clears it.
+fn first_screen() -> Text {
+  var pane = tui.Pane.new(80, 24, 0)
+  _ = pane.push(Stdout.out.cut_bytes("q quit").0)
+  pane.frame(0).text()
+}
+
 test "the decimals count in readings that are sines" {
   run_as_written()
   var file = "borehole,date,depth,a0,a180\n"
@@ -88,10 +96,7 @@ test "the decimals count in readings that are sines" {
   Stdin.after(1s, "q")
   expect main() == 0
 
-  // The output is played up to the screen's last line, since quitting clears it.
-  var pane = tui.Pane.new(80, 24, 0)
-  _ = pane.push(Stdout.out.cut_bytes("q quit").0)
-  drawn = pane.frame(0).text()
+  drawn = first_screen()
   expect drawn.contains("At 0.5 m: +2.0 mm") and drawn.contains("△ Watch 0.5–1.0 m: +2.0 mm")
 }
 
@@ -134,6 +139,7 @@ test "the usual limits are the ones that the help gives" {
   given = Options {
     files: [],
     demo: true,
+    alarms: none,
     baseline: [],
     interval: none,
     advance: 0.5,
@@ -149,4 +155,49 @@ test "a file with only a header has nothing to show" {
   run_as_written()
   Fs.files["dam.csv"] = copy readings.lines()[0].bytes
   expect main() == 1 and Log.lines == ["borehole: there are no readings to show"]
+}
+
+fn give_triggers(rows: Str) {
+  Fs.files["dam.csv"] = copy "{sites.readings_header}{sites.thick_layer()}".bytes
+  Fs.files["alarms.csv"] = copy "{sites.triggers_header}{rows}".bytes
+  Env.arguments = ["dam.csv", "--alarms", "alarms.csv"]
+}
+
+test "a mistake in a trigger is reported with its place" {
+  run_as_written()
+  (row, reason) = each(
+    ("BX,,,,25,50", "there's no borehole BX"),
+    ("BH,20,20,,25,50", "borehole BH has no depth in this range"),
+    ("BH,20,41,,25,50", "the range passes borehole BH's fixed bottom, at 40.5 m"),
+    ("BH,,,0,25,50", "0 isn't a whole number of days above zero"),
+    ("BH,,,,50,25", "the levels have to be numbers, with amber above zero and no more than red"),
+    ("BH,,,,,50", "the levels have to be numbers, with amber above zero and no more than red"),
+  )
+
+  give_triggers("{row}\n*,,,,25,50")
+  expect main() == 1
+  expect Log.lines.map(line => line.replace(`"`, "")) == ["borehole: alarms.csv: line 2: {reason}"]
+}
+
+test "a file without triggers is refused, and so is one that's empty or missing" {
+  run_as_written()
+  give_triggers(each("", ",,,,,\n"))
+  expect main() == 1 and Log.lines == ["borehole: alarms.csv: there are no triggers"]
+  Fs.files["alarms.csv"] = []
+  expect main() == 1 and Log.lines[1].contains("alarms.csv")
+  Env.arguments = ["dam.csv", "--alarms", "other.csv"]
+  expect main() == 1 and Log.lines[2].contains("other.csv")
+}
+
+test "a trigger may cover the whole hole and have equal levels, and follows the named baseline" {
+  run_as_written()
+  give_triggers("BH,0,40.5,,50,50")
+  (baseline, line) = each(
+    ("2024-01-01", "Red 0.5–40.5 m: +56.0 mm at 20.0 m"),
+    ("2025-01-01", "Clear 0.5–40.5 m: 0.0 mm at 40.0 m"),
+  )
+
+  Env.arguments.push("--baseline={baseline}")
+  Stdin.after(1s, "q")
+  expect main() == 0 and first_screen().lines()[18].trim() == line
 }

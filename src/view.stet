@@ -20,9 +20,15 @@ pub fn show(edit state: App) {
 
   heading(state)
   page_tabs(state.page)
-  ui.column(height: :fill, () => page(state))
-  ui.text(under_cursor(state.viewer()))
-  bracket_line(state.viewer())
+
+  // On a short screen all of these give way, so that an alarm can't push the warnings off it.
+  ui.column(height: :fill, () => {
+    ui.column(height: :fill, () => page(state))
+    ui.text(under_cursor(state.viewer()))
+    bracket_line(state.viewer())
+    if state.has_triggers() { alarm_line(state.viewer()) }
+  })
+
   warnings.show(state.viewer())
   ui.label(
     "? help  q quit  ↑↓←→ move  n next borehole  {keys.hint(state.page)}",
@@ -92,6 +98,11 @@ fn under_cursor(view: Viewer) -> Text {
 
   own = steps[level] else panic("there's no gap up to here")
   "{total}, with {units.signed(units.in_mm(own))} mm in this interval"
+}
+
+fn alarm_line(view: Viewer) {
+  (line, style) = warnings.alarm_line(view.study.value, view.at)
+  ui.text(line, style: style)
 }
 
 fn bracket_line(view: Viewer) {

@@ -30,6 +30,15 @@ pub fn show(view: Viewer) {
   })
 }
 
+// The worst trigger as of one survey, and a count of the others that aren't Clear.
+pub fn alarm_line(study: Analysis, at: Size) -> (Text, Style) {
+  alarms = study.alarms_at(at)
+  worst = alarms.first() else return ("No trigger", styles.faint)
+  others = alarms[1..].count(other => other.severity != :clear)
+  count = if others == 0 { "" } else { " ({others} more in Findings)" }
+  ("{findings.alarm_summary(study, at, worst)}{count}", styles.of_alarm(worst.severity))
+}
+
 fn movement_warnings(study: Analysis, at: Size) -> List<(Text, Style)> {
   // The column has a line for each warning, in order of recent movement.
   claim result.size == warning.ranked(study, at).size

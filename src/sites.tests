@@ -1,0 +1,52 @@
+// Files of readings and triggers for tests of alarms. Each hole is read every 0.5 m down to 40 m.
+import ./analysis { Analysis }
+import ./app { App }
+import ./plan
+import ./records { Records }
+import ./units
+import ./viewer { Viewer }
+
+pub const readings_header = "borehole,date,depth,a0,a180\n"
+pub const triggers_header = "borehole,top,bottom,days,amber,red\n"
+
+// The rows of one survey. `read` is given a depth in millimetres, and returns the two readings.
+pub fn survey(name: Str, date: Str, read: fn(Int) -> (Int, Int)?) -> Text {
+  var rows = ""
+  for depth in 500..=40_000 by 500 {
+    (a0, a180) = read(depth) else continue
+    rows.add("{name},{date},{units.metres(depth)},{a0},{a180}\n")
+  }
+
+  rows
+}
+
+// A survey on 1 January of each year up to 2025. `read` is given a year and a depth.
+pub fn yearly(name: Str, first: Int, read: fn(Int, Int) -> (Int, Int)?) -> Text {
+  var rows = ""
+  for year in first..=2025 {
+    rows.add(survey(name, "{year}-01-01", depth => read(year, depth)))
+  }
+
+  rows
+}
+
+pub fn moved(millimetres: Int) -> (Int, Int) { (50 * millimetres, -50 * millimetres) }
+
+// Seven metres of ground, which isn't narrow, moves by 56 mm.
+pub fn thick_layer() -> Text {
+  yearly(
+    "BH",
+    2024,
+    (year, depth) => moved(if year == 2025 and 20_000 <= depth <= 26_500 { 4 } else { 0 }),
+  )
+}
+
+pub fn opened(readings: Str, triggers: Str = "*,,,,25,50") -> App {
+  var found = Records(25_000)
+  found.add_file("{readings_header}{readings}")
+  holes = found.finish()
+  by_hole = plan.read("{triggers_header}{triggers}", holes)
+  App {
+    viewers: List.filled_by(holes.size, at => Viewer(Analysis(holes[at], triggers: by_hole[at]))),
+  }
+}
