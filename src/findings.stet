@@ -84,6 +84,14 @@ pub fn alarm_summary(study: Analysis, at: Size, about: Alarm) -> Text {
   "{start} {tense}{amount} at {units.metres(figure.depth)} m{doubt}"
 }
 
+// The trigger's levels, and the two surveys that its figure compares.
+pub fn alarm_details(hole: Borehole, about: Alarm) -> Text {
+  (amber, red) = (units.exact_mm(about.trigger.amber), units.exact_mm(about.trigger.red))
+  unit = if about.trigger.days is none { "mm" } else { "mm/yr" }
+  "amber {amber} and red {red} {unit}, "
+    + "from {hole.surveys[about.from].name()} to {hole.surveys[about.seen].name()}"
+}
+
 // Other surveys' errors are mentioned too. The baseline's is in every displacement, last year's is
 // in each warning's rate, and any survey's can have made a zone.
 pub fn instrument(study: Analysis, at: Size) -> List<Text> {

@@ -4,14 +4,11 @@ import ./borehole { Borehole }
 import ./layer { Layer }
 import ./records { cell }
 import ./trigger { Days, Trigger }
-import ./units { Metres, Shift }
+import ./units { Metres, Millimetres, Shift }
 
 const columns: List<Text> = ["borehole", "top", "bottom", "days", "amber", "red"]
 
 type Whole = Decimal(0)
-
-// Its units are a Shift's.
-type Millimetres = Decimal(9)
 
 pub type Problem =
   | no_borehole(Text)

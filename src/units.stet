@@ -17,6 +17,9 @@ pub const millimetre: Shift = 1_000_000_000
 
 pub type Metres = Decimal(3)
 
+// Its units are a Shift's.
+pub type Millimetres = Decimal(9)
+
 pub fn parse_metres(text: Str) -> Depth? {
   length = try Metres.read(text.trim())
   Depth.of(length.units)
@@ -29,6 +32,8 @@ pub fn metres(depth: Int) -> Text {
 }
 
 pub fn in_mm(shift: Shift) -> F64 { F64(shift) / F64(millimetre) }
+
+pub fn exact_mm(shift: Shift) -> Text { Millimetres.units(shift).text().without_trailing_zeros() }
 
 // A number to one decimal place, with its sign unless it rounds to zero.
 pub fn signed(number: F64) -> Text {
@@ -52,6 +57,7 @@ pub fn as_reading(sine: Int, constant: Constant) -> Text {
 expect parse_metres(" 12.50") == 12_500 and parse_metres("2000") == 2_000_000
 expect parse_metres(each("", "-0.5", "2000.001", "1.0005", "deep")) is none
 expect metres(12_000) == "12.0" and metres(12_250) == "12.25" and metres(0) == "0.0"
+expect exact_mm(100 * millimetre) == "100" and exact_mm(millimetre / 40) == "0.025"
 expect signed(1.26) == "+1.3" and signed(-1.26) == "-1.3" and signed(-0.04) == "0.0"
 expect sine_of(-12_500.0, 25_000) == -full_sine / 2 and sine_of(25_001.0, 25_000) is none
 expect as_reading(40_000, 25_000) == "+10" and as_reading(-40_000, 1) == "-0.0004"

@@ -55,7 +55,7 @@ fn page(state: App) {
     :profiles => ui.canvas((edit frame) => profiles_page.draw(edit frame, state))
     :rate => rate_page.show(state)
     :readings => readings_page.show(view)
-    :findings => findings_page.show(view)
+    :findings => findings_page.show(view, state.has_triggers())
   }
 }
 

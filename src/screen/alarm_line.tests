@@ -46,6 +46,18 @@ test "a rate doesn't depend on the baseline, and the first survey has none" {
   expect line_after(edit state, home) == "Unknown 20.0–22.0 m: no figure (1 more in Findings)"
 }
 
+test "Findings begins with every trigger, worst first, with its levels and its two surveys" {
+  var state = speeding_up()
+  expect lines_after(edit state, "5")[2..8] == [
+    "Triggers: 2",
+    "Red 20.0–22.0 m: +85.2 mm/yr at 20.0 m",
+    "amber 20 and red 60 mm/yr, from 2024-12-02 to 2025-01-01",
+    "Clear 20.0–22.0 m: +10.0 mm/yr at 20.0 m",
+    "amber 20 and red 60 mm/yr, from 2024-01-01 to 2025-01-01",
+    "Narrow zones that have kept shifting: 0",
+  ]
+}
+
 fn blocked_after(shift: Int) -> App {
   opened(yearly("BH", 2021, (year, depth) => match (year, depth) {
     (2022, 20_000) => moved(shift)
@@ -59,6 +71,10 @@ test "a slip that blocks the probe keeps its alarm, beside its warning" {
   expect line_after(edit state, "") == "Clear 0.5–40.5 m: 0.0 mm at 40.0 m"
   expect line_after(edit state, each("h", "hh")) == "Red 0.5–40.5 m: was +60.0 mm at 20.0 m"
   expect movement_after(edit state, "") == ["Movement", "△ Watch 20.0–20.5 m: was +60.0 mm"]
+  expect lines_after(edit state, "5")[3..5] == [
+    "Red 0.5–40.5 m: was +60.0 mm at 20.0 m",
+    "amber 25 and red 50 mm, from 2021-01-01 to 2022-01-01",
+  ]
 }
 
 test "a blocked hole that had no alarm isn't Clear" {
@@ -101,8 +117,10 @@ test "a borehole without a trigger says so, unless none has one" {
   readings = sites.thick_layer() + sites.thick_layer().replace("BH", "Toe")
   var state = opened(readings, "Toe,,,,25,50"), plain = opened(readings, "")
   expect line_after(edit state, "") == "No trigger"
+  expect lines_after(edit state, "5")[2] == "Triggers: 0"
   expect line_after(edit state, "n").starts_with("Red")
   expect line_after(edit plain, "").starts_with("At 0.5 m")
+  expect lines_after(edit plain, "5")[2].starts_with("Narrow zones")
 }
 
 // The lines from the heading of Movement down.

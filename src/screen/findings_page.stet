@@ -6,7 +6,7 @@ import /src/viewer { Viewer }
 import /src/warning
 import ./styles
 
-pub fn show(view: Viewer) {
+pub fn show(view: Viewer, has_triggers: Bool) {
   study = view.study.value
   surveys = view.hole().surveys
   zones = study.zones.reversed().map(zone => {
@@ -27,11 +27,24 @@ pub fn show(view: Viewer) {
     for gap in findings.gaps(study, found) { gaps.push("? {found.name()}: {gap}") }
   }
 
-  lines = section("Narrow zones that have kept shifting", zones, styles.movement)
+  var lines = if has_triggers { triggers(view) } else { [] }
+  lines += section("Narrow zones that have kept shifting", zones, styles.movement)
     + section("Other sharp shifts", watched, styles.strong)
     + section("Suspected instrument errors", doubts, styles.instrument)
     + section("Gaps in the readings", gaps, styles.plain)
   ui.scroll_list(view.hole().name, lines.size, at => ui.text(lines[at].0, style: lines[at].1))
+}
+
+fn triggers(view: Viewer) -> List<(Text, Style)> {
+  alarms = view.study.alarms_at(view.at)
+  var lines: List<(Text, Style)> = [("Triggers: {alarms.size}", styles.strong)]
+  for about in alarms {
+    summary = findings.alarm_summary(view.study.value, view.at, about)
+    details = findings.alarm_details(view.hole(), about)
+    lines.push(("{summary}\n  {details}", styles.of_alarm(about.severity)))
+  }
+
+  lines
 }
 
 fn section(title: Str, items: [Text], style: Style) -> List<(Text, Style)> {
