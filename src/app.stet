@@ -1,4 +1,5 @@
 // The state of the whole program.
+import ./dam
 import ./profile { Measure }
 import ./viewer { Viewer }
 
@@ -33,6 +34,9 @@ pub fn App.move_to_borehole(edit self, count: Int) {
   @current = (@current + count).floor_mod(@viewers.size)
   @gain = 0
 }
+
+// The boreholes' positions, worst first.
+pub fn App.entries(self) -> List<Size> { dam.order(@viewers.map(view => view.standing)) }
 
 pub fn App.switch_measure(edit self) {
   @measure = if @measure == :total { :step } else { :total }

@@ -41,6 +41,21 @@ pub fn thick_layer() -> Text {
   )
 }
 
+// Boreholes A to G have each moved at 20 m, and D's latest survey stops short of the bottom.
+pub fn seven_holes() -> Text {
+  [("A", 5), ("B", 2), ("C", 8), ("D", 0), ("E", 30), ("F", 90), ("G", -60)]
+    .map(((name, shift)) => {
+      yearly(name, 2024, (year, depth) => match (year, depth) {
+        (2025, 20_000) => moved(shift)
+        (2025, 40_000) if name == "D" => none
+        else => moved(0)
+      })
+    })
+    .join("")
+}
+
+pub const five_triggers = "A,,,,25,50\nD,,,,25,50\nE,,,,25,50\nG,,,,25,50\nF,,,,40,80"
+
 pub fn opened(readings: Str, triggers: Str = "*,,,,25,50") -> App {
   var found = Records(25_000)
   found.add_file("{readings_header}{readings}")

@@ -1,6 +1,7 @@
 // Where the user is in one borehole. This module knows nothing about the screen.
 import ./analysis { Analysis }
 import ./borehole { Borehole }
+import ./dam { Standing }
 import ./layer { Layer }
 import ./profile { Profile }
 import ./survey { Survey }
@@ -10,9 +11,11 @@ import ./units { Depth }
 pub type Bracket = open(Size) | closed(Layer)
 
 // `at` is the position of the survey under the cursor. `depth` is a level's, unless the cursor is
-// on a reading that's out of step.
+// on a reading that's out of step. `standing` is kept, as it's too slow to work out for every
+// borehole at every key.
 pub type Viewer {
   pub readonly study: Frozen<Analysis>,
+  pub readonly standing: Standing,
   pub readonly at: Size,
   pub readonly depth: Depth,
   pub readonly overlays: List<Size> = [],
@@ -25,7 +28,7 @@ pub fn Viewer.new(take study: Analysis) -> Viewer {
   at = study.hole.surveys.size - 1
   level = study.zones.last()?.layer.high else (study.hole.depths.size - 1)
   depth = study.hole.depths[level]
-  Viewer { study: Frozen.of(study), at, depth }
+  Viewer { standing: Standing(study), study: Frozen.of(study), at, depth }
 }
 
 pub fn Viewer.hole(self) -> read Borehole { @study.hole.value }
@@ -71,6 +74,7 @@ pub fn Viewer.use_as_baseline(edit self) {
   claim @study.baseline == @at and @study.zones == old @study.zones
 
   @study = Frozen.of(@study.with_baseline(@at))
+  @standing = Standing(@study.value)
 }
 
 pub fn Viewer.toggle_overlay(edit self) {

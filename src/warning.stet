@@ -9,7 +9,7 @@ pub data Slip { layer: Layer, seen: Size }
 
 pub type Warning = zone(Zone) | slip(Slip)
 
-fn Warning.layer(self) -> Layer {
+pub fn Warning.layer(self) -> Layer {
   match self {
     :zone(zone) => zone.layer
     :slip(slip) => slip.layer

@@ -1,0 +1,33 @@
+// Compares the boreholes, each as of its latest survey.
+import ./analysis { Analysis }
+import ./trigger { Severity }
+import ./warning
+
+// `severity` is the worst trigger's, and is none without one. `size` orders those that are alike in
+// that: it's that trigger's share of its red level, or else the first warning's recent movement.
+pub data Standing { severity: Severity?, size: i128 }
+
+pub fn Standing.new(study: Analysis) -> Standing {
+  latest = study.hole.surveys.size - 1
+  if study.alarms_at(latest).first() is some(worst) {
+    return Standing { severity: worst.severity, size: worst.share() }
+  }
+
+  first = warning.ranked(study, latest).first() else return Standing { severity: none, size: 0 }
+  Standing { severity: none, size: first.layer().recent_movement(study.hole.value, latest) }
+}
+
+table rank(severity: Severity?) -> Int {
+  some(:red)     => 0
+  some(:amber)   => 1
+  some(:unknown) => 2
+  none           => 3
+  some(:clear)   => 4
+}
+
+// The boreholes' positions, worst first. Ties keep their order.
+pub fn order(standings: [Standing]) -> List<Size> {
+  List
+    .filled_by(standings.size, at => Size(at))
+    .sorted_by(at => (rank(standings[at].severity), -standings[at].size))
+}
