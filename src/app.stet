@@ -9,6 +9,7 @@ pub table Page | title: Str {
   rate         | "Rate"
   readings     | "Readings"
   findings     | "Findings"
+  dam          | "Dam"
 }
 
 // How many round numbers the scale has been narrowed by, for when one wild survey dwarfs the rest.
@@ -37,6 +38,10 @@ pub fn App.move_to_borehole(edit self, count: Int) {
 
 // The boreholes' positions, worst first.
 pub fn App.entries(self) -> List<Size> { dam.order(@viewers.map(view => view.standing)) }
+
+pub fn App.current_entry(self) -> Size {
+  @entries().find(@current) else panic("every borehole has an entry")
+}
 
 pub fn App.switch_measure(edit self) {
   @measure = if @measure == :total { :step } else { :total }

@@ -5,7 +5,7 @@ import ./app { App, Page }
 const rows_in_page = 10
 
 pub const help: List<(Text, Text)> = [
-  ("1-5 Tab", "choose a page"),
+  ("1-6 Tab", "choose a page"),
   ("↑ ↓ PgUp PgDn", "move through depth (also k and j)"),
   ("← → Home End", "move through time (also h and l)"),
   ("n p", "next or previous borehole"),
@@ -28,6 +28,7 @@ pub table hint(page: Page) -> Str {
   :rate     => "[ ] bracket  w next zone"
   :readings => "e next suspect  b baseline"
   :findings => "e next suspect  w next zone"
+  :dam      => "b baseline"
 }
 
 // Returns false if the key means nothing.

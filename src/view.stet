@@ -4,6 +4,7 @@ import extra/tui { Run }
 import ./app { App, Page }
 import ./findings
 import ./keys
+import ./screen/dam_page
 import ./screen/findings_page
 import ./screen/map_page
 import ./screen/profiles_page
@@ -24,7 +25,7 @@ pub fn show(edit state: App) {
   // On a short screen all of these give way, so that an alarm can't push the warnings off it.
   ui.column(height: :fill, () => {
     ui.column(height: :fill, () => page(state))
-    ui.text(under_cursor(state.viewer()))
+    if state.page != :dam { ui.text(under_cursor(state.viewer())) }
     bracket_line(state.viewer())
     if state.has_triggers() { alarm_line(state.viewer()) }
   })
@@ -56,6 +57,7 @@ fn page(state: App) {
     :rate => rate_page.show(state)
     :readings => readings_page.show(view)
     :findings => findings_page.show(view, state.has_triggers())
+    :dam => dam_page.show(state)
   }
 }
 

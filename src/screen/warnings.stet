@@ -11,23 +11,30 @@ import /src/warning { Warning }
 const rows = 3
 
 pub fn show(view: Viewer) {
-  study = view.study.value
-  var movement = movement_warnings(study, view.at)
-  if movement.is_empty() {
-    movement.push((findings.no_movement(view.hole()), styles.faint))
-  }
-
-  var doubts = findings.instrument(study, view.at).map(line => ("! {line}", styles.instrument))
-  if doubts.is_empty() {
-    doubts.push((findings.no_doubts(study, view.at), styles.faint))
-  }
-
-  for line in findings.gaps(study, view.survey()) { doubts.push(("? {line}", styles.plain)) }
-
   ui.row(height: :fixed(rows + 1), gap: 1, () => {
-    column("Movement", movement)
-    column("Instrument", doubts)
+    column("Movement", movement_lines(view.study.value, view.at))
+    column("Instrument", instrument_lines(view.study.value, view.at))
   })
+}
+
+pub fn movement_lines(study: Analysis, at: Size) -> List<(Text, Style)> {
+  var movement = movement_warnings(study, at)
+  if movement.is_empty() {
+    movement.push((findings.no_movement(study.hole.value), styles.faint))
+  }
+
+  movement
+}
+
+pub fn instrument_lines(study: Analysis, at: Size) -> List<(Text, Style)> {
+  var doubts = findings.instrument(study, at).map(line => ("! {line}", styles.instrument))
+  if doubts.is_empty() { doubts.push((findings.no_doubts(study, at), styles.faint)) }
+
+  for line in findings.gaps(study, study.hole.surveys[at]) {
+    doubts.push(("? {line}", styles.plain))
+  }
+
+  doubts
 }
 
 // The worst trigger as of one survey, and a count of the others that aren't Clear.
