@@ -26,6 +26,17 @@ pub data App {
   shows_help: Bool = false,
 }
 
+// With triggers, it starts on the Dam page's first entry.
+pub fn App.new(take viewers: List<Viewer>) -> App {
+  var state = App { viewers }
+  if state.has_triggers() {
+    state.page = :dam
+    state.go_to_entry(0)
+  }
+
+  state
+}
+
 pub fn App.viewer(self) -> edit Viewer { @viewers[@current] }
 
 // A file of triggers has to have one, so this says whether there was such a file.
@@ -41,6 +52,20 @@ pub fn App.entries(self) -> List<Size> { dam.order(@viewers.map(view => view.sta
 
 pub fn App.current_entry(self) -> Size {
   @entries().find(@current) else panic("every borehole has an entry")
+}
+
+pub fn App.go_to_entry(edit self, entry: Size) {
+  chosen = @entries()[entry]
+  if chosen != @current { @move_to_borehole(chosen - @current) }
+}
+
+pub fn App.move_to_entry(edit self, count: Int) {
+  @go_to_entry((@current_entry() + count).clamp(0, @viewers.size - 1))
+}
+
+pub fn App.open_entry(edit self) {
+  @page = :map
+  @viewer().go_to(@viewer().hole().surveys.size - 1)
 }
 
 pub fn App.switch_measure(edit self) {

@@ -3,11 +3,13 @@ import extra/tui { Key }
 import ./app { App, Page }
 
 const rows_in_page = 10
+const entries_in_page = 5
 
 pub const help: List<(Text, Text)> = [
   ("1-6 Tab", "choose a page"),
-  ("↑ ↓ PgUp PgDn", "move through depth (also k and j)"),
+  ("↑ ↓ PgUp PgDn", "move through depth or entries (also k j)"),
   ("← → Home End", "move through time (also h and l)"),
+  ("Enter", "on the Dam page, open this borehole's Map"),
   ("n p", "next or previous borehole"),
   ("b", "make this survey the baseline"),
   ("Space", "overlay this survey, or take it off"),
@@ -28,11 +30,12 @@ pub table hint(page: Page) -> Str {
   :rate     => "[ ] bracket  w next zone"
   :readings => "e next suspect  b baseline"
   :findings => "e next suspect  w next zone"
-  :dam      => "b baseline"
+  :dam      => "Enter open its Map"
 }
 
 // Returns false if the key means nothing.
 pub fn press(edit state: App, key: Key) -> Bool {
+  if state.page == :dam and press_on_dam(edit state, key) { return true }
   match key {
     :up | :char('k') => state.viewer().move_down(-1)
     :down | :char('j') => state.viewer().move_down(1)
@@ -60,6 +63,19 @@ pub fn press(edit state: App, key: Key) -> Bool {
     :tab => state.page = Page.all[(Int(state.page) + 1) % Page.all.size]
     :char(typed) if typed.to_digit(10) is some(number) and Page.all.get(number - 1) is some(page) =>
       state.page = page
+    else => return false
+  }
+
+  true
+}
+
+fn press_on_dam(edit state: App, key: Key) -> Bool {
+  match key {
+    :up | :char('k') => state.move_to_entry(-1)
+    :down | :char('j') => state.move_to_entry(1)
+    :page_up => state.move_to_entry(-entries_in_page)
+    :page_down => state.move_to_entry(entries_in_page)
+    :enter => state.open_entry()
     else => return false
   }
 

@@ -101,7 +101,7 @@ fn load(options: Options, settings: Settings) -> App {
     viewers.push(Viewer(Analysis(hole, chosen[at], settings, triggers[at])))
   }
 
-  App { viewers }
+  App(viewers)
 }
 
 // Takes over the terminal, runs the view until it ends, and then puts the terminal back.

@@ -5,6 +5,9 @@ import ./app { App }
 import ./view
 
 pub const home = "\x1b[H"
+pub const up = "\x1b[A"
+pub const down = "\x1b[B"
+pub const page_up = "\x1b[5~"
 pub const page_down = "\x1b[6~"
 
 pub fn frame_after(edit state: App, typed: Str, size: (Int, Int) = (80, 24)) -> tui.Frame {

@@ -61,7 +61,5 @@ pub fn opened(readings: Str, triggers: Str = "*,,,,25,50") -> App {
   found.add_file("{readings_header}{readings}")
   holes = found.finish()
   by_hole = plan.read("{triggers_header}{triggers}", holes)
-  App {
-    viewers: List.filled_by(holes.size, at => Viewer(Analysis(holes[at], triggers: by_hole[at]))),
-  }
+  App(List.filled_by(holes.size, at => Viewer(Analysis(holes[at], triggers: by_hole[at]))))
 }

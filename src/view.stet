@@ -24,7 +24,7 @@ pub fn show(edit state: App) {
 
   // On a short screen all of these give way, so that an alarm can't push the warnings off it.
   ui.column(height: :fill, () => {
-    ui.column(height: :fill, () => page(state))
+    ui.column(height: :fill, () => page(edit state))
     if state.page != :dam { ui.text(under_cursor(state.viewer())) }
     bracket_line(state.viewer())
     if state.has_triggers() { alarm_line(state.viewer()) }
@@ -44,12 +44,14 @@ fn help_dialog(edit state: App) {
     ui.separator()
     ui.label("▲ keeps shifting   △ sharp shift   ! suspect probe")
     ui.label("? summed through a missing reading   × off the scale")
+    ui.label("Red, Amber: a trigger of --alarms has reached that level")
+    ui.label("Clear: certainly under amber   Unknown: may not be")
     if ui.is_pressed(:escape) or ui.is_pressed(:char('?')) { state.shows_help = false }
     if ui.is_pressed(:char('q')) { ui.quit() }
   })
 }
 
-fn page(state: App) {
+fn page(edit state: App) {
   view = state.viewer()
   match state.page {
     :map => ui.canvas((edit frame) => map_page.draw(edit frame, state))
@@ -57,7 +59,7 @@ fn page(state: App) {
     :rate => rate_page.show(state)
     :readings => readings_page.show(view)
     :findings => findings_page.show(view, state.has_triggers())
-    :dam => dam_page.show(state)
+    :dam => dam_page.show(edit state)
   }
 }
 

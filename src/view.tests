@@ -179,7 +179,7 @@ fn troubled() -> App {
   App { viewers: [Viewer(Analysis(hole))] }
 }
 
-const every_key = "123456\tkjhlnpb y[]wecmz+-"
+const every_key = "123456\tkjhlnpb y[]wecmz+-\r"
 
 test "no keys take a warning, a doubt or the baseline's name off the screen" (choices: List<u8>) {
   var state = troubled()

@@ -116,9 +116,9 @@ test "the line is in its level's color" {
 test "a borehole without a trigger says so, unless none has one" {
   readings = sites.thick_layer() + sites.thick_layer().replace("BH", "Toe")
   var state = opened(readings, "Toe,,,,25,50"), plain = opened(readings, "")
-  expect line_after(edit state, "") == "No trigger"
+  expect line_after(edit state, "").starts_with("Red")
+  expect line_after(edit state, "n") == "No trigger"
   expect lines_after(edit state, "5")[2] == "Triggers: 0"
-  expect line_after(edit state, "n").starts_with("Red")
   expect line_after(edit plain, "").starts_with("At 0.5 m")
   expect lines_after(edit plain, "5")[2].starts_with("Narrow zones")
 }
@@ -138,7 +138,7 @@ test "alarms take nothing from the warnings and doubts, at any size" {
   })
 
   var state = opened(readings, "*,,,,25,50\n".repeat(30)), plain = opened(readings, "")
-  typed = each("1", "5", "3[]")
+  typed = each("1", "5", "6", "3[]")
   for columns in [30, 80, 200] {
     for rows in 0..=24 {
       expect warnings_of(edit state, typed, (columns, rows))

@@ -11,12 +11,14 @@ import ./warnings
 const middle_edge = "  │ "
 const last_edge = "  └ "
 
-pub fn show(state: App) {
+pub fn show(edit state: App) {
   counts(state.viewers)
   entries = state.entries()
-  _ = ui.list("dam", entries.size, state.current_entry(), takes_focus: false, at => {
+  clicked = ui.list("dam", entries.size, state.current_entry(), takes_focus: false, at => {
     entry(state.viewers[entries[at]], entries[at] == state.current)
   })
+
+  state.go_to_entry(clicked)
 }
 
 fn counts(viewers: [Viewer]) {
@@ -54,7 +56,7 @@ fn row(edge: Str, line: (Text, Style)) {
 fn side_by_side(left: (Text, Style), right: (Text, Style)) {
   ui.with_size(height: :fit, (width, _) => {
     used = tui.display_width(last_edge + left.0)
-    gap = max(width.ceil_div(2) - used, 2)
+    gap = max(width.ceil_div(2) - used, 1)
     if used + gap + tui.display_width(right.0) > width {
       row(middle_edge, left)
       return row(last_edge, right)

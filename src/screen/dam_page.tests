@@ -1,10 +1,12 @@
-import /src/sessions { frame_after, home, lines_after }
+import /src/sessions { down, frame_after, home, lines_after, page_down, page_up, up }
 import /src/sites { five_triggers, moved, opened, seven_holes, yearly }
 
 // The page's lines, without the scroll bar.
 fn page_after(edit state: App, typed: Str, size: (Int, Int) = (80, 24)) -> List<Text> {
   lines = lines_after(edit state, typed, size)
-  lines[2..size.1 - 6].map(line => Text(line.trim_suffix("┃").trim()))
+  lines[2..size.1 - if state.has_triggers() { 6 } else { 5 }].map(
+    line => Text(line.trim_suffix("┃").trim())
+  )
 }
 
 fn names_in(page: [Text]) -> Text {
@@ -15,7 +17,7 @@ test "the page counts the boreholes at each level, and lists them worst first" {
   var state = opened(seven_holes(), five_triggers)
   page = page_after(edit state, "6", (80, 30))
   expect page[0] == "2 Red, 1 Amber, 1 Unknown, 1 Clear, 2 with no trigger"
-  expect names_in(page) == "G, F, E, D, C, B, > A"
+  expect names_in(page) == "> G, F, E, D, C, B, A"
   expect page[10..22] == [
     "D Survey 2025-01-01 Baseline 2024-01-01",
     "│ Unknown 0.5–40.5 m: 0.0? mm at 39.5 m",
@@ -26,7 +28,7 @@ test "the page counts the boreholes at each level, and lists them worst first" {
     "B Survey 2025-01-01 Baseline 2024-01-01",
     "│ No trigger",
     "└ △ Watch 20.0–20.5 m: +2.0 mm No sign of error in the checksums",
-    "> A Survey 2025-01-01 Baseline 2024-01-01",
+    "A Survey 2025-01-01 Baseline 2024-01-01",
     "│ Clear 0.5–40.5 m: +5.0 mm at 20.0 m",
     "└ △ Watch 20.0–20.5 m: +5.0 mm No sign of error in the checksums",
   ]
@@ -88,4 +90,73 @@ test "an entry's trigger is in its level's color" {
       run.text.starts_with(severity.title) and run.style.color == styles.of_alarm(severity).color
     })
   }
+}
+
+test "with triggers it starts on the first entry, and Enter opens a borehole's Map" {
+  var state = opened(seven_holes(), five_triggers)
+  expect names_in(page_after(edit state, "")) == "> G, F, E, D, C"
+  expect lines_after(edit state, "{down}\r")[0].starts_with("F (6/7) Survey 2025-01-01")
+  expect state.page == :map
+
+  page = page_after(edit state, "{home}6")
+  expect page[4..6]
+    == ["> F Survey 2025-01-01 Baseline 2024-01-01", "│ Red 0.5–40.5 m: +90.0 mm at 20.0 m"]
+  expect state.viewer().at == 0
+  expect lines_after(edit state, "\r")[0].starts_with("F (6/7) Survey 2025-01-01")
+}
+
+test "without triggers it starts on the first borehole's Map, and Enter means nothing elsewhere" {
+  var state = opened(seven_holes(), "")
+  expect state.page == :map and state.current == 0
+  _ = lines_after(edit state, "2{home}\r")
+  expect state.page == :profiles and state.viewer().at == 0
+}
+
+test "Up and Down go through the entries and stop at the ends, while n keeps the files' order" {
+  var state = opened(seven_holes(), five_triggers)
+  for (typed, name) in [
+    (Text(up), "G"),
+    (Text(down), "F"),
+    ("jj", "D"),
+    ("k", "E"),
+    ("n", "F"),
+    (Text(page_down), "A"),
+    (Text(down), "A"),
+    (Text(page_up), "F"),
+  ] {
+    expect names_in(page_after(edit state, typed)).contains("> {name}")
+    expect state.viewer().hole().name == name
+  }
+
+  expect state.viewers.all(view => view.depth == 500)
+}
+
+test "the current entry is always in sight, whole, as the list scrolls" {
+  var state = opened(seven_holes(), each(five_triggers, ""))
+  _ = lines_after(edit state, "6")
+  for presses in 0..14 {
+    var walking = copy state
+    page = page_after(edit walking, down.repeat(min(presses, 7)) + up.repeat(max(presses - 7, 0)))
+    row = page.find_where(line => line.starts_with("> {walking.viewer().hole().name} "))
+      else panic("it has an entry")
+    expect page[row + 2].starts_with("└")
+  }
+}
+
+test "a borehole stays the current one when a new baseline moves its entry" {
+  var state = opened(seven_holes(), five_triggers)
+  expect names_in(page_after(edit state, "b", (80, 30))) == "F, E, D, C, B, A, > G"
+}
+
+test "a click chooses an entry" {
+  var state = opened(seven_holes(), five_triggers)
+  expect names_in(page_after(edit state, "\x1b[<0;5;10M\x1b[<0;5;10m")) == "G, F, > E, D, C"
+}
+
+test "the help fits, and explains the page and the levels" {
+  var state = opened(sites.thick_layer())
+  screen = frame_after(edit state, "?").text()
+  expect screen.contains(
+    each("1-6 Tab", "(also k j)", "this borehole's Map", "Unknown: may not be")
+  )
 }
