@@ -57,8 +57,13 @@ pub fn seven_holes() -> Text {
 pub const five_triggers = "A,,,,25,50\nD,,,,25,50\nE,,,,25,50\nG,,,,25,50\nF,,,,40,80"
 
 pub fn opened(readings: Str, triggers: Str = "*,,,,25,50") -> App {
+  from_files("{readings_header}{readings}", triggers)
+}
+
+// The readings have a header of their own.
+pub fn from_files(readings: Str, triggers: Str) -> App {
   var found = Records(25_000)
-  found.add_file("{readings_header}{readings}")
+  found.add_file(readings)
   holes = found.finish()
   by_hole = plan.read("{triggers_header}{triggers}", holes)
   App(List.filled_by(holes.size, at => Viewer(Analysis(holes[at], triggers: by_hole[at]))))
