@@ -2,7 +2,6 @@
 import exec
 import io
 import net
-import settings
 import tasks
 import time { Date }
 import extra/tui
@@ -23,16 +22,35 @@ fn readings() -> Text {
   text
 }
 
+// Twenty years of monthly surveys of forty such holes. Hole n moves n / 50 mm a month at 25 m.
+fn whole_dam() -> Text {
+  var text = "borehole,date,depth,a0,a180\n"
+  for hole in 1..=40 {
+    for month in 0..240 {
+      date = Date { year: 2000, month: 1, day: 1 }.plus_months(month) else panic("it's a date")
+      for step in 1..=200 {
+        tilt = if step == 50 { hole * month } else { 0 }
+        text.add("BH-{hole},{date},{F64(step) / 2.0},{tilt},{-tilt}\n")
+      }
+    }
+  }
+
+  text
+}
+
 // Plays the program's output on `screen`, which is a terminal emulator, until that shows `text`.
-fn wait_for(terminal: net.Conn, edit screen: tui.Pane, text: Str) {
+fn wait_for(terminal: net.Conn, edit screen: tui.Pane, text: Str, patience: Duration = 10s) {
   while not screen.frame(0).text().contains(text) {
-    output = tasks.limit_waits(10s, () => terminal.next()) catch _ { none }
+    output = tasks.limit_waits(patience, () => terminal.next()) catch _ { none }
     _ = screen.push(output else panic("it didn't show {text}, but {screen.frame(0).text()}"))
   }
 }
 
-fn main() {
-  program = settings.program("PROGRAM") else panic("PROGRAM isn't set")
+// Starts the program, lets `use` type into it, and then quits it.
+fn play<E>(arguments: [Text], use: fn(net.Conn) fails E) {
+  program = Env.get("PROGRAM") else panic("PROGRAM isn't set")
+  var words: List<Text> = ["{program}"]
+  words.extend(arguments)
   options = exec.Start {
     input: :terminal,
     output: :terminal,
@@ -41,9 +59,17 @@ fn main() {
     input_permit: exec.any_input(),
   }
 
-  io.save("dam.csv", readings())
-  :started(child) = exec.start("{program} dam.csv", options) else panic("it didn't start")
+  :started(child) = exec.start(exec.any_command(words), options) else panic("it didn't start")
   terminal = Exec.stream(child, :input) else panic("it has no terminal")
+  use(terminal)
+  terminal.add("q".bytes)
+
+  // Read to the end, since it can't end while the terminal's buffer is full.
+  while tasks.limit_waits(10s, () => terminal.next()) is not none {}
+  if not exec.wait_for_end(child) is :exited(0) { panic("it didn't end cleanly") }
+}
+
+fn one_long_record(terminal: net.Conn) {
   var screen = tui.Pane.new(80, 24, 0)
   wait_for(terminal, edit screen, "25.0–25.5 m: +20.0 mm, +1.0 mm/yr")
   wait_for(terminal, edit screen, "5.0–5.5 m: was +18.0 mm")
@@ -57,10 +83,31 @@ fn main() {
     terminal.add(keys.bytes)
     wait_for(terminal, edit screen, shown)
   }
+}
 
-  terminal.add("q".bytes)
+fn many_boreholes(terminal: net.Conn) {
+  var screen = tui.Pane.new(80, 24, 0)
+  wait_for(terminal, edit screen, "20 Red, 10 Amber, 0 Unknown, 10 Clear", patience: 60s)
+  wait_for(terminal, edit screen, "│ Red 0.5–100.5 m: +191.2 mm at 25.0 m")
 
-  // Read to the end, since it can't end while the terminal's buffer is full.
-  while tasks.limit_waits(10s, () => terminal.next()) is not none {}
-  if not exec.wait_for_end(child) is :exited(0) { panic("it didn't end cleanly") }
+  began = Clock.monotonic()
+  for hole in reverse 1..40 {
+    terminal.add("\x1b[B".bytes)
+    wait_for(terminal, edit screen, "> BH-{hole} ")
+  }
+
+  // Each key takes a few milliseconds. This leaves room for a slow machine.
+  if Clock.monotonic() - began > 5s { panic("the keys were slow") }
+  terminal.add("b\r".bytes)
+  wait_for(terminal, edit screen, "At 25.0 m: 0.0 mm")
+  wait_for(terminal, edit screen, "Clear 20.0–30.0 m: +0.2 mm/yr at 25.0 m")
+}
+
+fn main() {
+  io.save("dam.csv", readings())
+  play(["dam.csv"], one_long_record)
+
+  io.save("dam.csv", whole_dam())
+  io.save("alarms.csv", "borehole,top,bottom,days,amber,red\n*,,,,50,100\n*,20,30,335,20,60\n")
+  play(["dam.csv", "--alarms", "alarms.csv"], many_boreholes)
 }
