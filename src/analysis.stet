@@ -55,6 +55,11 @@ pub type Analysis {
       @unread_slips[at].has(levels) == not is_all_read(@hole.value, levels, @hole.surveys[at + 1])
     }
   }
+  // Nor is an alarm, and none depends on the doubts or on their tolerance.
+  claim @alarms.size == @triggers.size
+  claim every order, watch in @triggers {
+    @alarms[order] == alarm.history(@hole.value, @baseline, watch)
+  }
 
 pub fn Analysis.new(
   take hole: Borehole,
@@ -64,7 +69,7 @@ pub fn Analysis.new(
 ) -> Analysis {
   require baseline < hole.surveys.size
   claim result.baseline == baseline and result.settings == settings
-  claim identical(result.hole.value, old hole)
+  claim identical(result.hole.value, old hole) and result.triggers == triggers
 
   // Every zone that's found is kept, whatever the doubts about the probe.
   claim result.zones == zones.find(old hole, settings.advance)
@@ -76,7 +81,7 @@ pub fn Analysis.new(
 pub fn Analysis.with_baseline(self, baseline: Size) -> Analysis {
   require baseline < @hole.surveys.size
   claim result.baseline == baseline and identical(result.hole, @hole)
-  claim result.settings == @settings
+  claim result.settings == @settings and result.triggers == @triggers
 
   // A later baseline doesn't wipe out a warning.
   claim result.zones == @zones
@@ -145,6 +150,14 @@ pub fn Analysis.slips_in(self, at: Size) -> List<Layer> {
 
 // Each trigger's alarm as of one survey, worst first.
 pub fn Analysis.alarms_at(self, at: Size) -> List<Alarm> {
+  require at < @hole.surveys.size
+  claim result.size == @triggers.size
+
+  // If the worst is Clear, every trigger has a certain figure under amber.
+  claim if result.first()?.severity == :clear {
+    every watch in @triggers { alarm.is_safe(@hole.value, @baseline, watch, at) }
+  }
+
   alarm.worst_first(@alarms.map(history => history[at]))
 }
 

@@ -1,4 +1,5 @@
 // Compares the boreholes, each as of its latest survey.
+import ./alarm
 import ./analysis { Analysis }
 import ./trigger { Severity }
 import ./warning
@@ -8,6 +9,15 @@ import ./warning
 pub data Standing { severity: Severity?, size: i128 }
 
 pub fn Standing.new(study: Analysis) -> Standing {
+  claim (result.severity is none) == study.triggers.is_empty()
+
+  // No borehole is called Clear unless all its triggers have certain figures under amber.
+  claim if result.severity == :clear {
+    every watch in study.triggers {
+      alarm.is_safe(study.hole.value, study.baseline, watch, study.hole.surveys.size - 1)
+    }
+  }
+
   latest = study.hole.surveys.size - 1
   if study.alarms_at(latest).first() is some(worst) {
     return Standing { severity: worst.severity, size: worst.share() }
@@ -27,7 +37,14 @@ table rank(severity: Severity?) -> Int {
 
 // The boreholes' positions, worst first. Ties keep their order.
 pub fn order(standings: [Standing]) -> List<Size> {
-  List
-    .filled_by(standings.size, at => Size(at))
-    .sorted_by(at => (rank(standings[at].severity), -standings[at].size))
+  // Every borehole has one entry, and none comes after one at a better level.
+  claim result.size == standings.size and every at in 0..standings.size { result.has(at) }
+  claim every place, at in result {
+    every earlier in 0..place {
+      rank(standings[result[earlier]].severity) <= rank(standings[at].severity)
+    }
+  }
+
+  positions = List.filled_by(standings.size, at => Size(at))
+  positions.sorted_by(at => (rank(standings[at].severity), -standings[at].size))
 }

@@ -43,6 +43,12 @@ pub fn runs(is_marked: [Bool]) -> List<Layer> {
 
 // The depths from `top` to `bottom`, leaving out `bottom`. Returns none if the hole has none there.
 pub fn within(hole: Borehole, top: Int, bottom: Int) -> Layer? {
+  claim if every level, depth in hole.depths { depth == hole.depths[0] - level * hole.interval } {
+    every level, depth in hole.depths {
+      (result is some(found) and found.has(level)) == (top <= depth < bottom)
+    }
+  }
+
   low = try hole.depths.find_where(depth => top <= depth < bottom)
   Layer.between(low, try hole.depths.find_last_where(depth => top <= depth < bottom))
 }
@@ -104,7 +110,7 @@ pub fn Layer.rate(self, hole: Borehole, from: Survey, to: Survey) -> Rate? {
   Rate { moved: try @movement(hole, from, to), since: from.date, days }
 }
 
-spec fn is_older_by(found: Survey, than: Survey, days: Int) -> Bool {
+pub spec fn is_older_by(found: Survey, than: Survey, days: Int) -> Bool {
   time.days_between(found.date, than.date) >= days
 }
 

@@ -22,6 +22,7 @@ pub type Viewer {
   pub readonly bracket: Bracket? = none,
 }
   claim @at < @study.hole.surveys.size
+  claim @standing == Standing(@study.value)
 
 // It starts at the latest survey, on the shallowest zone if there is one.
 pub fn Viewer.new(take study: Analysis) -> Viewer {
