@@ -35,13 +35,23 @@ table rank(severity: Severity?) -> Int {
   some(:clear)   => 4
 }
 
+spec fn is_worse(one: Severity?, other: Severity?) -> Bool {
+  one != other and match one {
+    some(:red) => true
+    some(:amber) => other != :red
+    some(:unknown) => other is none | some(:clear)
+    none => other == :clear
+    some(:clear) => false
+  }
+}
+
 // The boreholes' positions, worst first. Ties keep their order.
 pub fn order(standings: [Standing]) -> List<Size> {
   // Every borehole has one entry, and none comes after one at a better level.
   claim result.size == standings.size and every at in 0..standings.size { result.has(at) }
   claim every place, at in result {
     every earlier in 0..place {
-      rank(standings[result[earlier]].severity) <= rank(standings[at].severity)
+      not is_worse(standings[at].severity, standings[result[earlier]].severity)
     }
   }
 
