@@ -67,7 +67,7 @@
 - A row of readings that's too wide loses whole cells, and is repeated in full under the cursor. A
   character in a reading that can't be seen is shown by its code, as `<U+0009>` for a tab.
 - The file of triggers needs all six columns, which are found by name, as the readings' are. Its
-  depths are in whole millimetres, and its levels are read to nine decimal places.
+  depths are in whole millimetres. Its levels are rounded to nine places, and go to 9,000 km.
 - A trigger for `*` has to fit every borehole. If its range has no depth in one of them, or passes
   its fixed bottom, the program stops and names that borehole.
 - A trigger's line gives the ground that its depths cover, as a bracket does, so 0 to 20.2 is
@@ -76,5 +76,5 @@
 - The Dam page keeps the heading, the trigger's line, Movement and Instrument of the current
   borehole, as of its cursor. An entry counts its movement warnings if it has more than one.
 - On the Dam page `k` and `j` are Up and Down, and PgUp and PgDn move by five entries. They stop at
-  the ends. Tab reaches the page after Findings.
+  the ends. A click chooses an entry too. Tab reaches the page after Findings.
 - Nothing is saved. Baselines, overlays and brackets last until the program ends.

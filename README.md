@@ -26,6 +26,41 @@ the same day. This shows the top 3.0 mm from where it was:
 
 A borehole's baseline is its earliest survey, unless you name another or press `b`.
 
+## Alarms
+`--alarms FILE` checks the response plan's levels, from a CSV file with a trigger in each row:
+
+    borehole,top,bottom,days,amber,red
+    *,,,,25,50
+    BH-1,20,22,28,20,60
+
+- `*` means every borehole. The range is the depths from `top` to `bottom` metres, leaving out
+  `bottom`. A blank means the hole's end.
+- With `days` blank, the levels are in mm since the named baseline, and follow `b`. Otherwise
+  they're in mm/yr since the last survey that's at least `days` older, or else the first.
+- The program stops, with the file and line, on an unknown borehole, a range that has no depth or
+  passes the fixed bottom, `days` that isn't a whole number above zero, or levels without
+  0 < amber ≤ red. It refuses a file without triggers.
+
+Movement is summed upward from the range's bottom. The figure is the sum furthest from zero at any
+depth that both surveys read, the deepest on a tie. It's uncertain if either missed any of the
+range. There's none if they share no depth there, or if a rate's surveys are on one day.
+
+| Level | |
+|-|-|
+| Red, Amber | The figure's size, before rounding, reaches that level, even if it's uncertain. |
+| Unknown | There's no figure, or it's under amber but uncertain. |
+| Clear | It's under amber, and certain. |
+
+Going through the surveys up to the cursor, only a certain figure lowers Red or Amber. Until then
+the trigger keeps the line of the last survey that reached that level, with "was" before the figure.
+
+Every page shows the borehole's worst trigger, above Movement and Instrument:
+
+    Red 20.0–22.0 m: +85.2 mm/yr at 20.0 m ! (2 more in Findings)
+
+The `!` says that one of its two surveys is suspect, and the count is of other triggers that aren't
+Clear. Worst goes by level, then by the figure's share of its red level, then by the file's order.
+
 ## Pages and keys
 The arrows move through depth and time, `n` goes to the next borehole, `?` lists every key and `q`
 quits. Movement warnings and doubts about the probe are side by side below every page. Each side
@@ -40,13 +75,18 @@ way, in about the year up to its last reading. Doubts and the baseline play no p
 | `2` | Profiles | Displacement against depth. Space overlays a survey, and `y` one from each year. |
 | `3` | Rate | A layer's movement over time. To bracket one, press `[`, move, and press `]`. |
 | `4` | Readings | The readings as they were recorded, beside the baseline's. |
-| `5` | Findings | Every zone, slip, suspect survey and gap. Here Up, Down, Home and End scroll. |
+| `5` | Findings | Every trigger, zone, slip, suspect survey and gap. Here Up, Down, Home and End scroll. |
+| `6` | Dam | Every borehole as of its latest survey. Up and Down choose one, and Enter opens its Map. |
+
+With `--alarms`, the program starts on the Dam page. Each entry has the borehole's worst trigger,
+and the first lines of Movement and Instrument. They go worst first. Those with no trigger come
+between Unknown and Clear, by their first warning's recent movement. Ties keep the order of `n`.
 
 | Mark | Meaning |
 |-|-|
 | `▲` | The zone has advanced three times the same way, each by 0.5 mm or more per interval (`--advance`) beyond the median of the intervals within 5 m. |
 | `△` | In this survey a layer stands out by as much as three advances, but it hasn't kept shifting. |
-| `was` | An earlier survey showed this slip, and none since, up to the cursor, has read its whole layer. The figure is that survey's, and Findings names it. |
+| `was` | An earlier survey showed this slip, and none since, up to the cursor, has read its whole layer. The figure is that survey's, and Findings names it. For a trigger, see Alarms. |
 | `Bulge` | The layer's intervals have moved opposite ways, and mostly cancel in its figures. `m` shows each one. |
 | `!` | The survey's median checksum (`a0 + a180`) is over 10 (`--tolerance`) from the baseline's, or its top third's is from its bottom third's. Or three in a row are over 10 to one side of that median, or any one is over three times as far. |
 | `?` | The figure is summed through a missing reading, and leaves that interval out. |
@@ -56,7 +96,9 @@ way, in about the year up to its last reading. Doubts and the baseline play no p
   millimetres, are mostly out of step, and leave the hole uncertain.
 - **A thick layer gets no mark.** One over 5 m thick (2.5 m at an end of the hole), or half of a
   short hole, isn't narrow. The charts and figures show it, but 5.5 m of ground can move by 300 mm
-  beside "No narrow zone keeps shifting".
+  beside "No narrow zone keeps shifting". Give such ground a trigger.
+- **A new baseline resets triggers in mm.** After `b` on a whole latest survey, they're all Clear.
+  Rates don't change.
 - **An offset can't say which survey is wrong,** since it's judged against the baseline. If the
   baseline's probe was evenly off, every other survey gets the `!`.
 - **The deepest reading of any survey fixes the bottom.** One deeper survey, or one mistyped depth,
@@ -106,11 +148,26 @@ way, in about the year up to its last reading. Doubts and the baseline play no p
 - A rate takes that movement, and the days between its two surveys. "Overall" and the chart's values
   are measured from the named baseline. Turning a rate into millimetres a year is only tested.
 
+**Alarms**
+- A trigger's figure is the sum furthest from zero, and the deepest on a tie. It's from the named
+  baseline, or for a rate from the last survey that's old enough, or else the first. It's certain
+  just when both surveys read all of the range.
+- A figure is Red or Amber just when its exact size reaches that level.
+- A survey's own level stands, unless it would lower Red or Amber without a certain figure. Then
+  the alarm before it is kept. The alarms are worked out without the doubts, and none is left over
+  from an earlier choice of baseline.
+- A borehole's level is Clear, as of the cursor or in the Dam page's count, only if every one of its
+  triggers has a certain figure under amber in that very survey.
+- The Dam page's list has every borehole once, and none follows one at a better level.
+- Reading the triggers, their shares of red, ties, the order within a level on the Dam page, and
+  what the lines say are only tested. So is that an alarm never displaces a warning or a doubt.
+
 ## What's only tested
 No proof reaches the screen itself. Each page's displacements, rates and readings are compared with
 a plain model (src/model.tests), on generated files, baselines and brackets. The slips' lines and
-the warnings' order and count are compared with another (src/screen/warnings_model.tests). The
-charts' lines, the marks and the layout have example tests. So do reading the files and options,
+the warnings' order and count are compared with another (src/screen/warnings_model.tests), and
+the triggers' lines and their order on the Dam page with a third (src/screen/alarms_model.tests).
+The charts' lines, the marks and the layout have example tests. So do reading the files and options,
 choosing the baseline, the interval and which depths are in step, the checksum rules, the date on
 which a zone is confirmed, and when a borehole is called still.
 
