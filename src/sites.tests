@@ -60,11 +60,12 @@ pub fn opened(readings: Str, triggers: Str = "*,,,,25,50") -> App {
   from_files("{readings_header}{readings}", triggers)
 }
 
-// The readings have a header of their own.
+// The readings have a header of their own. The interval is given, since the commonest gap is
+// wider if enough rows are absent.
 pub fn from_files(readings: Str, triggers: Str) -> App {
   var found = Records(25_000)
   found.add_file(readings)
-  holes = found.finish()
+  holes = found.finish(interval: 500)
   by_hole = plan.read("{triggers_header}{triggers}", holes)
   App(List.filled_by(holes.size, at => Viewer(Analysis(holes[at], triggers: by_hole[at]))))
 }
