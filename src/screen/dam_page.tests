@@ -160,3 +160,10 @@ test "the help fits, and explains the page and the levels" {
     each("1-6 Tab", "(also k j)", "this borehole's Map", "Unknown: may not be")
   )
 }
+
+test "the list doesn't take Home or Tab for itself" {
+  var state = opened(seven_holes(), five_triggers)
+  expect lines_after(edit state, "{down}{home}")[0].starts_with("F (6/7) Survey 2024-01-01")
+  _ = lines_after(edit state, "\t")
+  expect state.page == :map
+}
