@@ -1,14 +1,13 @@
 # Notes
 
 ## Open questions
-- Should surveys from before the baseline raise an alarm that later ones keep? They do, since the
-  ticket goes through all the surveys up to the cursor. So after `b` on a survey with a gap in the
-  range, an earlier survey's Red or Amber stays for good, as no figure can then be certain.
+None.
 
 ## Rules that must always hold
 1. Displacement is this survey less the baseline named on the screen, at the same depths, summed
-   upward from the fixed bottom. No reading is ever borrowed from another depth.
-2. A figure that is summed through a missing reading never looks certain.
+   upward from the fixed bottom. If `--bottom` gives that, it's the one named on the screen. No
+   reading is ever borrowed from another depth.
+2. A figure that is summed through a missing reading never looks certain, whatever the bottom.
 3. A narrow zone that keeps shifting is marked, and a probe that leans the whole hole isn't
    taken for one.
 4. Doubt about the probe is shown beside a movement warning, and never takes it away.
@@ -22,6 +21,7 @@
 10. From one survey to the next, only a certain figure lowers an alarm, and doubt about the probe
     never changes a level.
 11. An alarm never displaces a movement warning or a doubt.
+12. `--bottom` changes no figure or line of a borehole that it doesn't name.
 
 ## Other rules
 - README.md's file format, thresholds and limits are rules too, and the owner has confirmed them.
@@ -32,8 +32,14 @@
 - The interval is a borehole's commonest gap between depths, unless `--interval` gives it. A depth
   that's out of step with it is shown raw and reported, but not summed.
 - A reading covers the interval below its depth, so a bracket on 22.0 and 22.5 is 22.0–23.0 m.
-- The fixed bottom is under the deepest reading of any survey, in step or not. A survey or a
-  baseline that stops short of it is uncertain throughout.
+- Unless `--bottom` names it, the fixed bottom is under the deepest reading of any survey, in step
+  or not. A survey or a baseline that stops short of the fixed bottom is uncertain throughout.
+- Every `--bottom` has to be valid, even one that a later one replaces. It's split at its last `=`.
+  A bottom that's named is shown, even if the borehole would have ended there anyway.
+- A reading at or under a named bottom is never missing or out of step. Readings marks it "below the
+  bottom", unless its checksum or the baseline's is odd. Only there can the cursor go to it.
+- If a heading or an entry with a named bottom is too wide, its gaps narrow. If it still is, the
+  baseline and the bottom go to the next row together.
 - A gap below a bracket doesn't make the bracket uncertain, since it moves both ends alike.
 - Movement is positive toward A0, and is never corrected for a suspected error.
 - Zones are found from the whole record, even when an earlier survey is under the cursor.
