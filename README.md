@@ -99,6 +99,9 @@ between Unknown and Clear, by their first warning's recent movement. Ties keep t
   beside "No narrow zone keeps shifting". Give such ground a trigger.
 - **A new baseline resets triggers in mm.** After `b` on a whole latest survey, they're all Clear.
   Rates don't change.
+- **A survey from before the baseline can raise an alarm** that later ones keep. If the baseline has
+  a gap in the range, no figure in mm is certain, so that Red or Amber stays for good. The cure is a
+  baseline which read the whole range.
 - **An offset can't say which survey is wrong,** since it's judged against the baseline. If the
   baseline's probe was evenly off, every other survey gets the `!`.
 - **The deepest reading of any survey fixes the bottom.** One deeper survey, or one mistyped depth,

@@ -96,6 +96,17 @@ test "a gap in the range lets an alarm rise but not fall, and one below it doesn
   expect line_after(edit narrow, "") == "Amber 5.0–15.0 m: +30.0 mm at 10.0 m"
 }
 
+test "an alarm from before the baseline is kept, unless the baseline read the whole range" {
+  var state = opened(yearly("BH", 2022, (year, depth) => match (year, depth) {
+    (2023..=2025, 10_000) => moved(60)
+    (2023, 30_000) => none
+    else => moved(0)
+  }))
+
+  expect line_after(edit state, "hhbll") == "Red 0.5–40.5 m: was -60.0? mm at 10.0 m"
+  expect line_after(edit state, "hbl") == "Clear 0.5–40.5 m: 0.0 mm at 40.0 m"
+}
+
 fn offset_probe() -> Text { yearly("BH", 2024, (year, _) => (80 * (year - 2024), 0)) }
 
 test "a suspect survey keeps its alarm, with the doubt beside it" {
