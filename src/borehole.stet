@@ -15,7 +15,8 @@ pub data Borehole {
   name: Text,
   interval: Interval,
   depths: List<Depth>,
-  surveys: List<Survey>,  // Oldest first.
+  surveys: List<Survey>,          // Oldest first.
+  is_bottom_named: Bool = false,  // If so, the surveys may have readings under it.
 } where depths.size > 0 and surveys.size > 0
 
 // Without `given_interval`, it's taken from the readings.
@@ -96,7 +97,23 @@ fn commonest(values: [Int]) -> Int? {
   counts.entry_list().min_by(entry => (-entry.value, entry.key))?.key
 }
 
-// Returns none for a depth that's out of step with the rest.
+// The foot of the deepest interval. It may be deeper than any reading can be.
+pub fn Borehole.fixed_bottom(self) -> Int { @depths[0] + @interval }
+
+// The level whose interval ends at this depth.
+pub fn Borehole.level_standing_on(self, foot: Int) -> Size? {
+  @depths.find_where(depth => depth + @interval == foot)
+}
+
+// Drops the levels under this one. The surveys keep all their readings.
+pub fn Borehole.end_at(edit self, level: Size) {
+  require level < @depths.size
+
+  @depths = copy @depths[level..]
+  @is_bottom_named = true
+}
+
+// Returns none for a depth that's out of step with the rest, or under the fixed bottom.
 pub fn Borehole.level_at(self, depth: Depth) -> Size? {
   // A reading is never given another depth's figures.
   claim if result is some(level) { @depths.get(level) == depth }

@@ -62,7 +62,7 @@ fn trigger_in(row: csv.Reader, hole: Borehole) -> Trigger {
 }
 
 fn range_in(row: csv.Reader, hole: Borehole) -> Layer {
-  fixed_bottom = hole.depths[0] + hole.interval
+  fixed_bottom = hole.fixed_bottom()
   top = depth_in(row, "top") else 0
   bottom = depth_in(row, "bottom") else fixed_bottom
   if bottom > fixed_bottom {
