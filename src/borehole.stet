@@ -100,6 +100,8 @@ fn commonest(values: [Int]) -> Int? {
 // The foot of the deepest interval. It may be deeper than any reading can be.
 pub fn Borehole.fixed_bottom(self) -> Int { @depths[0] + @interval }
 
+pub fn Borehole.is_below_bottom(self, depth: Depth) -> Bool { depth >= @fixed_bottom() }
+
 // The level whose interval ends at this depth.
 pub fn Borehole.level_standing_on(self, foot: Int) -> Size? {
   @depths.find_where(depth => depth + @interval == foot)

@@ -146,7 +146,10 @@ pub fn describe(study: Analysis, doubt: Doubt) -> Text {
 pub fn gaps(study: Analysis, found: Survey) -> List<Text> {
   hole = study.hole.value
   unread = hole.depths.filter(depth => not found.has_read(depth))
-  unmatched = found.pairs.keys().filter(depth => hole.level_at(depth) is none)
+  unmatched = found.pairs.keys().filter(depth => {
+    hole.level_at(depth) is none and not hole.is_below_bottom(depth)
+  })
+
   var lines = List<Text>()
   if not unread.is_empty() { lines.push("Missing at {some_depths(unread)}") }
   if not unmatched.is_empty() {

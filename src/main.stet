@@ -10,6 +10,7 @@ import ./analysis { Analysis, Settings }
 import ./app { App }
 import ./baselines
 import ./borehole { Borehole, Interval }
+import ./bottoms
 import ./demo
 import ./plan
 import ./records { Records }
@@ -30,6 +31,7 @@ data Options {
   demo: Bool,  // show made-up boreholes, in place of files
   alarms: cli.File?,  // a CSV file of triggers: borehole, top, bottom, days, amber and red
   baseline: List<Text>,  // DATE or BOREHOLE=DATE, if not the earliest survey
+  bottom: List<Text>,  // sum upward from this foot of an interval
   constant: Constant = units.usual_constant,  // a reading is N times the sine of the tilt
   interval: Interval?,  // the distance between readings, if not the commonest
   advance: Millimetres?,  // three shifts this large make a zone, if not 0.5
@@ -40,6 +42,7 @@ Options is cli.Cli {
   files as "FILE",
   alarms as "--alarms FILE",
   baseline as "--baseline SURVEY",
+  bottom as "--bottom BOREHOLE=METRES",
   interval as "--interval MM",
   advance as "--advance MM",
   tolerance as "--tolerance N"
@@ -89,8 +92,9 @@ fn settings_from(options: Options) -> Settings {
 }
 
 fn load(options: Options, settings: Settings) -> App {
-  holes = read_files(options).finish(options.interval)
+  var holes = read_files(options).finish(options.interval)
   if holes.is_empty() { fail Failure { message: "there are no readings to show" } }
+  bottoms.apply(edit holes, options.bottom) catch e { fail Failure { message: "--bottom: {e}" } }
   chosen = baselines.choose(holes, options.baseline) catch e {
     fail Failure { message: "--baseline: {e}" }
   }

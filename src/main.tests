@@ -141,6 +141,7 @@ test "the usual limits are the ones that the help gives" {
     demo: true,
     alarms: none,
     baseline: [],
+    bottom: [],
     interval: none,
     advance: 0.5,
     tolerance: 10.0,
@@ -200,4 +201,47 @@ test "a trigger may cover the whole hole and have equal levels, and follows the 
   Env.arguments.push("--baseline={baseline}")
   Stdin.after(1s, "q")
   expect main() == 0 and first_screen().lines()[18].trim() == line
+}
+
+fn give_bottom(choice: Str, triggers: Str = "*,,,,25,50") {
+  give_triggers(triggers)
+  Fs.files["dam.csv"] = copy "{sites.readings_header}{sites.silted([0, 0, 0, 0])}".bytes
+  Env.arguments += ["--bottom", choice]
+}
+
+test "a bottom that makes no sense is refused" {
+  run_as_written()
+  (choice, reason) = each(
+    ("39.5", "39.5 isn't BOREHOLE=METRES"),
+    ("BX=39.5", "there's no borehole BX"),
+    ("BH=deep", "borehole BH has no interval whose foot is at deep m"),
+    ("BH=39.2", "borehole BH has no interval whose foot is at 39.2 m"),
+    ("BH=41", "borehole BH has no interval whose foot is at 41 m"),
+    ("BH=0.5", "borehole BH has no interval whose foot is at 0.5 m"),
+  )
+
+  give_bottom(choice)
+  expect main() == 1
+  expect Log.lines.map(line => line.replace(`"`, "")) == ["borehole: --bottom: {reason}"]
+}
+
+test "the foot of any interval can be the bottom, and the last that's given counts" {
+  run_as_written()
+  (choice, line) = each(
+    ("BH=1", "Clear 0.5–1.0 m: 0.0 mm at 0.5 m"),
+    ("BH=40.5", "Unknown 0.5–40.5 m: 0.0? mm at 39.0 m"),
+  )
+
+  give_bottom(each(choice, "BH=20"))
+  Env.arguments += ["--bottom", choice]
+  Stdin.after(1s, "q")
+  expect main() == 0 and first_screen().lines()[18].trim() == line
+}
+
+test "a trigger that passes a named bottom is refused" {
+  run_as_written()
+  give_bottom("BH=39.5", "BH,30,40,,25,50")
+  expect main() == 1
+  expect Log.lines
+    == ["borehole: alarms.csv: line 2: the range passes borehole BH's fixed bottom, at 39.5 m"]
 }

@@ -1,6 +1,7 @@
 // Files of readings and triggers for tests of alarms. Each hole is read every 0.5 m down to 40 m.
 import ./analysis { Analysis }
 import ./app { App }
+import ./bottoms
 import ./plan
 import ./records { Records }
 import ./units
@@ -56,16 +57,27 @@ pub fn seven_holes() -> Text {
 
 pub const five_triggers = "A,,,,25,50\nD,,,,25,50\nE,,,,25,50\nG,,,,25,50\nF,,,,40,80"
 
-pub fn opened(readings: Str, triggers: Str = "*,,,,25,50") -> App {
-  from_files("{readings_header}{readings}", triggers)
+// `shifts` has how far 20 m has moved in each year up to 2025. The surveys of 2024 and 2025 stop at
+// 39 m, unless they're the first.
+pub fn silted(shifts: [Int], name: Str = "BH") -> Text {
+  first = 2026 - shifts.size
+  yearly(name, first, (year, depth) => {
+    if year >= 2024 and year > first and depth > 39_000 { return none }
+    moved(if depth == 20_000 { shifts[year - first] } else { 0 })
+  })
+}
+
+pub fn opened(readings: Str, triggers: Str = "*,,,,25,50", bottom: [Text] = []) -> App {
+  from_files("{readings_header}{readings}", triggers, bottom)
 }
 
 // The readings have a header of their own. The interval is given, since the commonest gap is
 // wider if enough rows are absent.
-pub fn from_files(readings: Str, triggers: Str) -> App {
+pub fn from_files(readings: Str, triggers: Str, bottom: [Text] = []) -> App {
   var found = Records(25_000)
   found.add_file(readings)
-  holes = found.finish(interval: 500)
+  var holes = found.finish(interval: 500)
+  bottoms.apply(edit holes, bottom)
   by_hole = plan.read("{triggers_header}{triggers}", holes)
   App(List.filled_by(holes.size, at => Viewer(Analysis(holes[at], triggers: by_hole[at]))))
 }

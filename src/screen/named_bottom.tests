@@ -1,0 +1,67 @@
+// What the pages show of a borehole whose fixed bottom is named.
+import /src/app { App }
+import /src/sessions { lines_after, movement_after, page_down }
+import /src/sites { moved, opened, silted, yearly }
+
+fn line_after(edit state: App, typed: Str) -> Text { lines_after(edit state, typed)[18] }
+
+test "a survey that reaches the named bottom has missed nothing" {
+  var plain = opened(silted([0, 10])), state = opened(silted([0, 10]), bottom: ["BH=39.5"])
+  expect line_after(edit plain, "") == "Unknown 0.5–40.5 m: +10.0? mm at 20.0 m"
+  expect line_after(edit state, "") == "Clear 0.5–39.5 m: +10.0 mm at 20.0 m"
+  expect lines_after(edit state, "1").has("At 0.5 m: +10.0 mm, with 0.0 mm in this interval")
+  expect lines_after(edit state, "5").has("Gaps in the readings: 0")
+}
+
+test "a survey that stops short of the named bottom is still uncertain" {
+  var state = opened(silted([0, 10]), bottom: ["BH=40"])
+  expect line_after(edit state, "") == "Unknown 0.5–40.0 m: +10.0? mm at 20.0 m"
+  expect lines_after(edit state, "")[21] == "? Missing at 39.5 m"
+}
+
+test "a gap above the named bottom makes everything summed through it uncertain" {
+  readings = silted([0, 10]).replace("BH,2025-01-01,30.0,0,0\n", "")
+  var state = opened(readings, bottom: ["BH=39.5"])
+  expect line_after(edit state, "") == "Unknown 0.5–39.5 m: +10.0? mm at 20.0 m"
+  lines = lines_after(edit state, "4{page_down.repeat(6)}")
+  expect lines[21] == "? Missing at 30.0 m"
+  expect lines.has("30.0 0 0 ? 0.0? missing") and lines.has("30.5 0 0 0 0 0 0.0 0.0")
+}
+
+fn mistyped() -> App {
+  readings =
+    yearly("BH", 2022, (year, depth) => moved(if depth == 20_000 { 2 * (year - 2022) } else { 0 }))
+  opened("{readings}BH,2022-01-01,400.0,0,0\n", bottom: ["BH=40.5"])
+}
+
+test "a named bottom leaves a mistyped depth out of the figures and the charts" {
+  var state = mistyped()
+  expect line_after(edit state, "") == "Clear 0.5–40.5 m: +6.0 mm at 20.0 m"
+  expect movement_after(edit state, "") == ["Movement", "▲ 20.0–20.5 m: +6.0 mm, +2.0 mm/yr"]
+
+  // A screen this tall has a row for each depth, after the heading and the tabs.
+  depths = lines_after(edit state, each("1", "2"), (80, 120))[2..]
+    .filter_map(line => line.cut(' ').0.to_float())
+    .filter(depth => depth > 0.0)
+  expect depths.size == 80 and depths.last() == 40.0
+}
+
+test "only the ground above the named bottom has to be read for it to be called still" {
+  readings = silted([0, 0, 0, 0])
+  var plain = opened(readings), state = opened(readings, bottom: ["BH=39.5"])
+  expect movement_after(edit plain, "")[1] == "Too few readings to judge 2 depths"
+  expect movement_after(edit state, "")[1] == "No narrow zone keeps shifting"
+  expect line_after(edit state, "") == "Clear 0.5–39.5 m: 0.0 mm at 39.0 m"
+}
+
+test "the bottom stays when the baseline changes" {
+  var state = opened(silted([0, 10, 40]), bottom: ["BH=39.5"])
+  expect line_after(edit state, "hbl") == "Amber 0.5–39.5 m: +30.0 mm at 20.0 m"
+}
+
+test "an offset's false lean is summed from the named bottom too" {
+  var state = opened(yearly("BH", 2024, (year, _) => (80 * (year - 2024), 0)), "", ["BH=30.5"])
+  lines = lines_after(edit state, "")
+  expect lines[18] == "At 0.5 m: +48.0 mm, with +0.8 mm in this interval"
+  expect lines[20].ends_with("! Offset +80 can fake 48.0 mm of lean")
+}
