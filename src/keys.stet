@@ -35,7 +35,15 @@ pub table hint(page: Page) -> Str {
 
 // Returns false if the key means nothing.
 pub fn press(edit state: App, key: Key) -> Bool {
-  if state.page == :dam and press_on_dam(edit state, key) { return true }
+  is_known =
+    (state.page == :dam and press_on_dam(edit state, key)) or press_anywhere(edit state, key)
+
+  // No other page shows what's under a named bottom, so there the cursor would be out of sight.
+  if state.page != :readings { state.viewer().keep_above_bottom() }
+  is_known
+}
+
+fn press_anywhere(edit state: App, key: Key) -> Bool {
   match key {
     :up | :char('k') => state.viewer().move_down(-1)
     :down | :char('j') => state.viewer().move_down(1)

@@ -87,6 +87,7 @@ fn page_tabs(current: Page) {
 
 fn under_cursor(view: Viewer) -> Text {
   place = "At {units.metres(view.depth)} m"
+  if view.hole().is_below_bottom(view.depth) { return "{place}: below the fixed bottom" }
   level = view.hole().level_at(view.depth) else return "{place}: out of step with the other depths"
   steps = view.profile().steps
   total = "{place}: {view.profile().totals[level].text()} mm"

@@ -11,8 +11,8 @@ import ./units { Depth }
 pub type Bracket = open(Size) | closed(Layer)
 
 // `at` is the position of the survey under the cursor. `depth` is a level's, unless the cursor is
-// on a reading that's out of step. `standing` is kept, as it's too slow to work out for every
-// borehole at every key.
+// on a reading that's out of step or below the bottom. `standing` is kept, as it's too slow to work
+// out for every borehole at every key.
 pub type Viewer {
   pub readonly study: Frozen<Analysis>,
   pub readonly standing: Standing,
@@ -58,6 +58,12 @@ pub fn Viewer.move_down(edit self, count: Int) {
   rows = @rows()
   row = rows.partition_point(depth => depth < @depth)
   @depth = rows[(row + count).clamp(0, rows.size - 1)]
+}
+
+pub fn Viewer.keep_above_bottom(edit self) {
+  if not @hole().is_below_bottom(@depth) { return }
+  @depth = @rows().last_where(depth => not @hole().is_below_bottom(depth))
+    else panic("the deepest level is above the bottom")
 }
 
 pub fn Viewer.move_later(edit self, count: Int) {

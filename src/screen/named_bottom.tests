@@ -1,6 +1,6 @@
 // What the pages show of a borehole whose fixed bottom is named.
 import /src/app { App }
-import /src/sessions { lines_after, movement_after, page_down }
+import /src/sessions { down, home, lines_after, movement_after, page_down }
 import /src/sites { moved, opened, silted, yearly }
 
 fn line_after(edit state: App, typed: Str) -> Text { lines_after(edit state, typed)[18] }
@@ -64,4 +64,52 @@ test "an offset's false lean is summed from the named bottom too" {
   lines = lines_after(edit state, "")
   expect lines[18] == "At 0.5 m: +48.0 mm, with +0.8 mm in this interval"
   expect lines[20].ends_with("! Offset +80 can fake 48.0 mm of lean")
+}
+
+fn to_the_foot() -> Text { page_down.repeat(9) }
+
+test "Readings has a survey's deeper readings, with no Shift or Total" {
+  var state = opened(silted([0, 10]), bottom: ["BH=39.5"]), other = mistyped()
+  expect lines_after(edit state, "4{home}{to_the_foot()}")[14..18] == [
+    "39.0 0 0 0 0 0 0.0 0.0",
+    "39.5 0 0 0 0 0 below the bottom",
+    "40.0 0 0 0 0 0 below the bottom",
+    "At 40.0 m: below the fixed bottom",
+  ]
+
+  expect lines_after(edit state, "l")[16..18]
+    == ["39.0 0 0 0 0 0 0.0 0.0", "At 39.0 m: 0.0 mm, with 0.0 mm in this interval"]
+  expect lines_after(edit other, "4{home}{to_the_foot()}")[16] == "400.0 0 0 0 0 0 below the bottom"
+}
+
+test "a deeper reading is never a gap, but its checksum is still judged" {
+  readings = silted([0, 0]).replace("2024-01-01,39.5,0,0", "2024-01-01,39.5,+090,0")
+    + "BH,2025-01-01,39.2,0,0\nBH,2025-01-01,39.5,0,0\nBH,2025-01-01,39.7,0,0\nBH,2025-01-01,40,ERR,0\n"
+  var state = opened(readings, bottom: ["BH=39.5"])
+  lines = lines_after(edit state, "4{to_the_foot()}")
+  expect lines[13..17] == [
+    "39.2 0 0 0 out of step",
+    "39.5 0 0 0 +090 0 odd in baseline",
+    "39.7 0 0 0 below the bottom",
+    "40.0 ERR 0 0 0 below the bottom",
+  ]
+
+  expect lines[21..23] == ["? Out of step and unused at 39.2 m", ""]
+  earlier = lines_after(edit state, "h")
+  expect earlier[15] == "39.5 +090 0 +90 +090 0 odd checksum"
+  expect earlier[20].ends_with("! Odd checksum at 39.5 m")
+}
+
+test "on the other pages the cursor stops at the named bottom" {
+  var state = opened(silted([0, 10]), bottom: ["BH=30"])
+  page = each("1", "2", "3")
+  typed = each("{page}{to_the_foot()}", "4{to_the_foot()}{page}")
+  expect lines_after(edit state, typed)[17].starts_with("At 29.5 m: 0.0 mm")
+  expect lines_after(edit state, "k")[17].starts_with("At 29.0 m: 0.0 mm")
+}
+
+test "a cursor that was left on a deeper reading comes up when its Map is opened" {
+  var state = opened(silted([0, 10], "A") + silted([0, 10], "B"), bottom: ["B=30"])
+  expect lines_after(edit state, "4n{to_the_foot()}")[17] == "At 39.0 m: below the fixed bottom"
+  expect lines_after(edit state, each("n6{down}\r", "n1n"))[17].starts_with("At 29.5 m: 0.0 mm")
 }

@@ -14,6 +14,9 @@ const titles: List<Text> = [
 // A longer cell, such as a remark in place of a reading, widens only its own row.
 const widest_column = 20
 
+// The one remark that isn't about a fault.
+const below_bottom = "below the bottom"
+
 pub fn show(view: Viewer) {
   depths = view.rows()
   rows = depths.map(depth => cells(view, depth).map(cell => visible(cell)))
@@ -25,7 +28,12 @@ pub fn show(view: Viewer) {
     first = (selected - height / 2).clamp(0, max(depths.size - height, 0))
     for at in first..min(first + height, depths.size) {
       remark = note(view, depths[at])
-      var style = if remark.is_empty() { styles.plain } else { styles.instrument }
+      var style = if remark.is_empty() or remark == below_bottom {
+        styles.plain
+      } else {
+        styles.instrument
+      }
+
       style.reverse = at == selected
       ui.label("{fitted(rows[at], widths, width)} {remark}", style: style)
     }
@@ -128,9 +136,16 @@ fn recorded(found: Survey, depth: Depth) -> (Text, Text) {
 }
 
 fn note(view: Viewer, depth: Depth) -> Text {
+  if view.hole().is_below_bottom(depth) { return deeper_note(view, depth) }
   level = view.hole().level_at(depth) else return "out of step"
   if view.survey().pairs.get(depth)?.difference() is none { return "missing" }
   if view.study.is_stray(view.at, depth) { return "odd checksum" }
   if view.profile().steps[level] is none { return "not in baseline" }
   if view.study.is_stray(view.study.baseline, depth) { "odd in baseline" } else { "" }
+}
+
+// Nothing under a named bottom is summed, but its checksums are still judged.
+fn deeper_note(view: Viewer, depth: Depth) -> Text {
+  if view.study.is_stray(view.at, depth) { return "odd checksum" }
+  if view.study.is_stray(view.study.baseline, depth) { "odd in baseline" } else { below_bottom }
 }
