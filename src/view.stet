@@ -11,6 +11,7 @@ import ./screen/profiles_page
 import ./screen/rate_page
 import ./screen/readings_page
 import ./screen/styles
+import ./screen/title { Phrase }
 import ./screen/warnings
 import ./units
 import ./viewer { Viewer }
@@ -63,16 +64,20 @@ fn page(edit state: App) {
   }
 }
 
-// It wraps, so that the baseline's name is never cut off.
 fn heading(state: App) {
   view = state.viewer()
-  ui.styled_text([
+  hole: Phrase = [
     Run { text: view.hole().name, style: styles.strong },
-    Run { text: " ({state.current + 1}/{state.viewers.size})   Survey " },
+    Run { text: " ({state.current + 1}/{state.viewers.size})" },
+  ]
+
+  survey: Phrase = [
+    Run { text: "Survey " },
     Run { text: view.survey().name(), style: styles.strong },
-    Run { text: " ({view.at + 1}/{view.hole().surveys.size})   Baseline " },
-    Run { text: view.study.baseline_survey().name(), style: styles.strong },
-  ])
+    Run { text: " ({view.at + 1}/{view.hole().surveys.size})" },
+  ]
+
+  title.show(view.study.value, [hole, survey], title.origin(view.study.value, styles.strong))
 }
 
 fn page_tabs(current: Page) {

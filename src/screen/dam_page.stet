@@ -5,6 +5,7 @@ import /src/app { App }
 import /src/trigger { Severity }
 import /src/viewer { Viewer }
 import ./styles
+import ./title { Phrase }
 import ./warnings
 
 // They close an entry, so that the trigger's line below the page isn't read as part of the last.
@@ -37,13 +38,17 @@ fn entry(view: Viewer, is_current: Bool) {
   study = view.study.value
   latest = view.hole().surveys.size - 1
   movement = warnings.movement_lines(study, latest)
-  ui.styled_text([
-    Run { text: if is_current { "> " } else { "  " } },
-    Run { text: view.hole().name, style: styles.strong },
-    Run { text: "   Survey {view.hole().surveys[latest].name()}" },
-    Run { text: "   Baseline {study.baseline_survey().name()}" },
-    Run { text: if movement.size > 1 { "   {movement.size} warnings" } else { "" } },
-  ])
+  start: List<Phrase> = [
+    [
+      Run { text: if is_current { "> " } else { "  " } },
+      Run { text: view.hole().name, style: styles.strong },
+    ],
+    [Run { text: "Survey {view.hole().surveys[latest].name()}" }],
+  ]
+
+  var rest = title.origin(study, styles.plain)
+  if movement.size > 1 { rest.push([Run { text: "{movement.size} warnings" }]) }
+  title.show(study, start, rest, middle_edge)
   row(middle_edge, warnings.alarm_line(study, latest))
   side_by_side(movement[0], warnings.instrument_lines(study, latest)[0])
 }
