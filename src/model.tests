@@ -3,6 +3,7 @@
 import ./analysis { Analysis }
 import ./app { App }
 import ./borehole { Interval }
+import ./bottoms
 import ./records { Records }
 import ./samples
 import ./sessions { frame_after, home, lines_after, page_down, squeezed }
@@ -45,7 +46,8 @@ table Wait     | days: Int {
   about_a_year | 335
 }
 
-// The readings, and where the user goes. The bracket runs from `anchor` to `cursor`.
+// The readings, and where the user goes. The bracket runs from `anchor` to `cursor`. If the bottom
+// is named, it's the foot of `lowest`.
 data Model {
   cells: [[Cell; 5]; 5],
   waits: [Wait; 4],
@@ -55,6 +57,18 @@ data Model {
   at: Place,
   anchor: Place,
   cursor: Place,
+  lowest: Place,
+  is_bottom_named: Bool,
+}
+
+// Every model is tried with a named bottom and without one.
+fn Model.either_way(self) -> Model {
+  if each(false, true) {
+    anchor = max(@anchor, @lowest)
+    return Model { ..self, is_bottom_named: true, anchor, cursor: max(@cursor, @lowest) }
+  }
+
+  Model { ..self, is_bottom_named: false, lowest: 0 }
 }
 
 fn Model.day(self, at: Int) -> Int { @waits[..at].sum(wait => wait.days) }
@@ -76,13 +90,15 @@ fn Model.opened(self) -> App {
 
   var found = Records(25_000)
   found.add_file(file)
-  var state = App { viewers: found.finish().map(hole => Viewer(Analysis(hole))) }
+  var holes = found.finish()
+  if @is_bottom_named { bottoms.apply(edit holes, ["A={@depth(@lowest - 1)}"]) }
+  var state = App { viewers: holes.map(hole => Viewer(Analysis(hole))) }
   for keys in [
     "{home}{"l".repeat(@overlay)} ",
     "{home}{"l".repeat(@baseline)}b",
     "{home}{"l".repeat(@at)}",
-    "{page_down}{"k".repeat(@anchor)}[",
-    "{page_down}{"k".repeat(@cursor)}]",
+    "{page_down}{"k".repeat(@anchor - @lowest)}[",
+    "{page_down}{"k".repeat(@cursor - @lowest)}]",
   ] {
     _ = lines_after(edit state, keys)
   }
@@ -119,7 +135,7 @@ fn Model.moved(self, from: Int, to: Int, low: Int, high: Int) -> Moved? {
 }
 
 fn Model.total(self, at: Int, level: Int) -> Text {
-  @moved(@baseline, at, 0, level)?.text() else "0.0?"
+  @moved(@baseline, at, @lowest, level)?.text() else "0.0?"
 }
 
 fn Model.step(self, at: Int, level: Int) -> Text {
@@ -147,27 +163,30 @@ fn Model.rate_over(self, days: Int) -> Text? {
 // Nothing wraps or is cut short on a screen of this size.
 const roomy = (120, 30)
 
-test "every page names the baseline that its cursor and bracket are measured from" (model: Model) {
+test "every page names the baseline that its cursor and bracket are measured from" (drawn: Model) {
+  model = drawn.either_way()
   var state = model.opened()
   span = "{model.depth(max(model.anchor, model.cursor))}–{model.depth(min(model.anchor, model.cursor) - 1)} m"
   moved = model.in_bracket(model.baseline, model.at).map(sum => "{sum.text()} mm") else "not read"
   rate = model.rate_over(335).map(yearly => ", {yearly}") else ""
   under_cursor = "At {model.depth(model.cursor)} m: {model.total(model.at, model.cursor)} mm,"
+  bottom = if model.is_bottom_named { " Bottom {model.depth(model.lowest - 1)} m" } else { "" }
   for page in 1..=5 {
     lines = lines_after(edit state, "{page}", roomy)
     expect lines[0]
-      == "A (1/1) Survey {model.name(model.at)} ({model.at + 1}/5) Baseline {model.name(model.baseline)}"
+      == "A (1/1) Survey {model.name(model.at)} ({model.at + 1}/5) Baseline {model.name(model.baseline)}{bottom}"
     expect lines.any(line => line.starts_with(under_cursor))
     expect lines.has("Bracket {span}: {moved}{rate}")
   }
 }
 
-test "the map has the model's figures, and shades only the certain ones" (model: Model) {
+test "the map has the model's figures, and shades only the certain ones" (drawn: Model) {
+  model = drawn.either_way()
   var state = model.opened()
   for is_total in [true, false] {
     zoomed = lines_after(edit state, "z", roomy)
     shaded = lines_after(edit state, "z", roomy)
-    for level in 0..5 {
+    for level in model.lowest..5 {
       figures = List.filled_by(5, at => if is_total {
         model.total(at, level)
       } else {
@@ -187,7 +206,8 @@ test "the map has the model's figures, and shades only the certain ones" (model:
   }
 }
 
-test "the profiles have the model's figures, and its uncertain depths" (model: Model) {
+test "the profiles have the model's figures, and its uncertain depths" (drawn: Model) {
+  model = drawn.either_way()
   var state = model.opened()
   lines = lines_after(edit state, "2", roomy)
   for at in [model.at, model.overlay] {
@@ -196,13 +216,14 @@ test "the profiles have the model's figures, and its uncertain depths" (model: M
 
   // The legend takes the last quarter of each line.
   alone = frame_after(edit state, "c", roomy).text().lines()
-  for level in 0..5 {
+  for level in model.lowest..5 {
     expect alone[6 - level].char_list().first_items(90).has('?')
       == model.total(model.at, level).ends_with("?")
   }
 }
 
-test "the rates are the model's, and their chart is uncertain where it is" (model: Model) {
+test "the rates are the model's, and their chart is uncertain where it is" (drawn: Model) {
+  model = drawn.either_way()
   var state = model.opened()
   lines = lines_after(edit state, "3", roomy)
   latest = model.rate_over(1) else "unknown"
@@ -216,7 +237,8 @@ test "the rates are the model's, and their chart is uncertain where it is" (mode
   expect chart.any(line => line.pad_end(9).char_list()[9..].has('+')) == is_certain
 }
 
-test "the table has the file's readings, and the model's figures" (model: Model) {
+test "the table has the file's readings, and the model's figures" (drawn: Model) {
+  model = drawn.either_way()
   var state = model.opened()
   lines = lines_after(edit state, "4", roomy)
   for level, cell in model.cells[model.at] {
@@ -230,6 +252,12 @@ test "the table has the file's readings, and the model's figures" (model: Model)
     }
 
     row = "{model.depth(level)} {a0} {a180} {checksum} {base_a0} {base_a180}"
+    if level < model.lowest {
+      expect lines[7 - level].strip_prefix("{squeezed(row)} ")
+        is some("below the bottom" | "odd checksum" | "odd in baseline")
+      continue
+    }
+
     figures = "{model.step(model.at, level)} {model.total(model.at, level)}"
     expect "{lines[7 - level]} ".starts_with("{squeezed(row)} {figures} ")
   }
