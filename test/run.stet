@@ -103,6 +103,24 @@ fn many_boreholes(terminal: net.Conn) {
   wait_for(terminal, edit screen, "Clear 20.0–30.0 m: +0.2 mm/yr at 25.0 m")
 }
 
+// Every hole ends above the depth that moves, except the first.
+fn named_bottoms(terminal: net.Conn) {
+  var screen = tui.Pane.new(80, 24, 0)
+  wait_for(terminal, edit screen, "0 Red, 0 Amber, 0 Unknown, 40 Clear", patience: 60s)
+  wait_for(terminal, edit screen, "│ Clear 0.5–25.5 m: +4.8 mm at 25.0 m")
+  for hole in 2..=40 {
+    terminal.add("\x1b[B".bytes)
+    wait_for(
+      terminal,
+      edit screen,
+      "> BH-{hole}   Survey 2019-12-01   Baseline 2000-01-01   Bottom 25.0 m",
+    )
+  }
+
+  terminal.add("4{"\x1b[6~".repeat(20)}".bytes)
+  wait_for(terminal, edit screen, "At 100.0 m: below the fixed bottom")
+}
+
 fn main() {
   io.save("dam.csv", readings())
   play(["dam.csv"], one_long_record)
@@ -110,4 +128,8 @@ fn main() {
   io.save("dam.csv", whole_dam())
   io.save("alarms.csv", "borehole,top,bottom,days,amber,red\n*,,,,50,100\n*,20,30,335,20,60\n")
   play(["dam.csv", "--alarms", "alarms.csv"], many_boreholes)
+
+  io.save("alarms.csv", "borehole,top,bottom,days,amber,red\n*,,,,50,100\n")
+  bottoms = List.filled_by(40, at => "--bottom=BH-{at + 1}={if at == 0 { 25.5 } else { 25.0 }}")
+  play(["dam.csv", "--alarms", "alarms.csv"] + bottoms, named_bottoms)
 }

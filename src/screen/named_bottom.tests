@@ -1,6 +1,7 @@
 // What the pages show of a borehole whose fixed bottom is named.
+import random
 import /src/app { App }
-import /src/sessions { down, home, lines_after, movement_after, page_down }
+import /src/sessions { down, frame_after, home, lines_after, movement_after, page_down }
 import /src/sites { moved, opened, silted, yearly }
 
 fn line_after(edit state: App, typed: Str) -> Text { lines_after(edit state, typed)[18] }
@@ -112,4 +113,32 @@ test "a cursor that was left on a deeper reading comes up when its Map is opened
   var state = opened(silted([0, 10], "A") + silted([0, 10], "B"), bottom: ["B=30"])
   expect lines_after(edit state, "4n{to_the_foot()}")[17] == "At 39.0 m: below the fixed bottom"
   expect lines_after(edit state, each("n6{down}\r", "n1n"))[17].starts_with("At 29.5 m: 0.0 mm")
+}
+
+// Six surveys with sound checksums, in which a few depths creep and a few rows are absent. The
+// first is whole, so that a file which is cut short ends just where it's cut.
+fn restless(seed: u64, bottom: Int) -> Text {
+  yearly("BH", 2020, (year, depth) => {
+    var rng = random.new(seed * 1_000_000_000 + u64(year * 100_000 + depth))
+    if depth >= bottom or (year > 2020 and rng.below(100) == 0) { return none }
+    moved(if depth % 4500 == 0 { (year - 2020) * rng.below(9) } else { 0 })
+  })
+}
+
+test "apart from Readings and the bottom's name, it's as if the file had ended there" {
+  seed = u64(each(0..12))
+  var rng = random.new(seed)
+  bottom = 1000 + 500 * rng.below(79)
+  triggers = "*,,,,25,50\n*,,,300,10,20"
+  var cut = opened(restless(seed, bottom), triggers)
+  var named = opened(restless(seed, 40_500), triggers, ["BH={F64(bottom) / 1000.0}"])
+  name = "   Bottom {(F64(bottom) / 1000.0).to_fixed(1)} m"
+  keys = ["1", "2", "3", "5", "6", "h", "l", "j", "k", "b", "[", "]", "w", "y", "m", "z", page_down]
+  for _ in 0..60 {
+    typed = keys[rng.below(keys.size)]
+    shown = frame_after(edit named, typed).text()
+    expect shown.contains(name)
+    expect shown.lines().map(line => Text(line.replace(name, "").trim_end()))
+      == frame_after(edit cut, typed).text().lines().map(line => Text(line.trim_end()))
+  }
 }
