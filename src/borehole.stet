@@ -110,6 +110,9 @@ pub fn Borehole.level_standing_on(self, foot: Int) -> Size? {
 // Drops the levels under this one. The surveys keep all their readings.
 pub fn Borehole.end_at(edit self, level: Size) {
   require level < @depths.size
+  claim @is_bottom_named and @fixed_bottom() == (old @depths)[level] + @interval
+  claim @depths == (old @depths)[level..]
+  claim @name == old @name and @interval == old @interval and identical(@surveys, old @surveys)
 
   @depths = copy @depths[level..]
   @is_bottom_named = true

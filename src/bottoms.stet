@@ -17,16 +17,51 @@ pub BadChoice is Shown {
 // A choice is BOREHOLE=METRES. Of two for one borehole the last counts, though it may be the
 // deeper.
 pub fn apply(edit holes: List<Borehole>, choices: [Text]) {
+  claim holes.size == (old holes).size
+
+  // A borehole that no choice names is left as it was.
+  claim every at, hole in old holes {
+    if not choices.any(choice => names(choice, hole)) { identical(holes[at], hole) }
+  }
+
+  // No reading is lost, and no depth above the bottom.
+  claim every at, hole in old holes {
+    identical(holes[at].surveys, hole.surveys)
+      and holes[at].interval == hole.interval
+      and holes[at].depths.size <= hole.depths.size
+      and holes[at].depths == hole.depths[hole.depths.size - holes[at].depths.size..]
+  }
+
+  // The bottom never moves without being named, and is then where a choice for that borehole says.
+  claim every at, hole in old holes {
+    identical(holes[at], hole)
+      or (holes[at].is_bottom_named
+        and choices.any(choice => names(choice, hole) and gives(choice, holes[at].fixed_bottom())))
+  }
+
   chosen = choices.map(choice => locate(holes, choice))
   for at in 0..holes.size {
     if chosen.last_where(found => found.hole == at) is some(last) { holes[at].end_at(last.level) }
   }
 }
 
+spec fn names(choice: Str, hole: Borehole) -> Bool { choice.cut_last('=').0 == hole.name }
+
+spec fn gives(choice: Str, bottom: Int) -> Bool {
+  choice.cut_last('=').1 is some(metres) and Metres.read(metres.trim())?.units == bottom
+}
+
 // A borehole's position, and the level that's to be its deepest.
 data Place { hole: Size, level: Size }
 
 fn locate(holes: [Borehole], choice: Str) -> Place {
+  claim if succeeds {
+    holes.get(result.hole) is some(found)
+      and names(choice, found)
+      and found.depths.get(result.level) is some(depth)
+      and gives(choice, depth + found.interval)
+  }
+
   (name, some(metres)) = choice.cut_last('=') else fail BadChoice.no_equals(choice)
   hole = holes.find_where(found => found.name == name) else fail BadChoice.no_borehole(name)
   foot = Metres.read(metres.trim()) else fail BadChoice.no_foot(name, metres)
