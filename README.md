@@ -26,6 +26,22 @@ the same day. This shows the top 3.0 mm from where it was:
 
 A borehole's baseline is its earliest survey, unless you name another or press `b`.
 
+## Naming the bottom
+Displacement is summed upward from the fixed bottom, which is under the deepest reading of any
+survey. If silt stops the probe short, or a depth was mistyped, sum from higher up:
+
+    tmp/main --demo --bottom Crest=39.5
+
+- The depth has to be the foot of one of the borehole's intervals. With readings every 0.5 m, this
+  sums upward from the one at 39.0. Repeat the option for other boreholes. Of two for one borehole,
+  the last counts.
+- The borehole is treated as if it ended there, on every page and with any baseline. A survey that
+  gets that far has missed nothing below it. Triggers end there too.
+- Every page says `Bottom 39.5 m` beside the baseline's name, and so does the Dam page's entry.
+- Readings still has a survey's deeper readings, with no Shift or Total. The interval and the
+  checksums are still judged from all the readings.
+- The program stops if a choice has no `=`, names an unknown borehole or gives any other depth.
+
 ## Alarms
 `--alarms FILE` checks the response plan's levels, from a CSV file with a trigger in each row:
 
@@ -34,7 +50,7 @@ A borehole's baseline is its earliest survey, unless you name another or press `
     BH-1,20,22,28,20,60
 
 - `*` means every borehole. The range is the depths from `top` to `bottom` metres, leaving out
-  `bottom`. A blank means the hole's end.
+  `bottom`. A blank means the hole's top, or its fixed bottom.
 - With `days` blank, the levels are in mm since the named baseline, and follow `b`. Otherwise
   they're in mm/yr since the last survey that's at least `days` older, or else the first.
 - The program stops, with the file and line, on an unknown borehole, a range that has no depth or
@@ -105,7 +121,9 @@ between Unknown and Clear, by their first warning's recent movement. Ties keep t
 - **An offset can't say which survey is wrong,** since it's judged against the baseline. If the
   baseline's probe was evenly off, every other survey gets the `!`.
 - **The deepest reading of any survey fixes the bottom.** One deeper survey, or one mistyped depth,
-  can make every displacement uncertain.
+  can make every displacement uncertain, until `--bottom` names a higher one.
+- **Ground under a named bottom is taken to be still.** Movement there is in no figure, and raises
+  no warning or alarm, even if it's what stopped the probe.
 - **A zone keeps its mark** if it stops, and if seasons or a faulty probe may have made it. A swing
   of 1.5 mm with the seasons can be marked for good. An even lean can't make a zone, but a drift
   that grows to 30 units from each depth to the next can mark up to 2.5 m at each end. So can noise
@@ -113,13 +131,17 @@ between Unknown and Clear, by their first warning's recent movement. Ties keep t
 
 ## What's proved
 **Displacement**
-- The depths rise an interval apart, with no reading under the bottom. Each interval's
-  shift comes from the four readings at that very depth, in the survey and the baseline.
+- The depths rise an interval apart, with no reading under the bottom unless that's named. Each
+  interval's shift comes from the four readings at that very depth, in the survey and the baseline.
   Displacement is their exact sum from the bottom up.
+- `--bottom` leaves alone a borehole that it doesn't name. If it moves a bottom, that's to a depth
+  given for that borehole, and every reading and every depth above it is kept. That the last choice
+  takes effect, that bad ones are refused, and the bottom's name on the screen are only tested.
 - No displacement or doubt is left over from an earlier choice of baseline.
 
 **Missing readings**
-- A displacement is uncertain just when a reading at or below it is missing from either survey.
+- A displacement is uncertain just when a reading at or below it, and above the fixed bottom, is
+  missing from either survey.
 - A row of the map takes its depths' value that's furthest from zero, and is uncertain just when
   any of them is. An uncertain figure's text has its `?`.
 
@@ -167,9 +189,10 @@ between Unknown and Clear, by their first warning's recent movement. Ties keep t
 
 ## What's only tested
 No proof reaches the screen itself. Each page's displacements, rates and readings are compared with
-a plain model (src/model.tests), on generated files, baselines and brackets. The slips' lines and
-the warnings' order and count are compared with another (src/screen/warnings_model.tests), and
-the triggers' lines and their order on the Dam page with a third (src/screen/alarms_model.tests).
+a plain model (src/model.tests), on generated files, baselines, bottoms and brackets. The slips'
+lines and the warnings' order and count are compared with another (src/screen/warnings_model.tests),
+and the triggers' lines and their order on the Dam page with a third (src/screen/alarms_model.tests).
+A borehole with a named bottom is compared with a file that ends there, on every page but Readings.
 The charts' lines, the marks and the layout have example tests. So do reading the files and options,
 choosing the baseline, the interval and which depths are in step, the checksum rules, the date on
 which a zone is confirmed, and when a borehole is called still.

@@ -31,7 +31,7 @@ data Options {
   demo: Bool,  // show made-up boreholes, in place of files
   alarms: cli.File?,  // a CSV file of triggers: borehole, top, bottom, days, amber and red
   baseline: List<Text>,  // DATE or BOREHOLE=DATE, if not the earliest survey
-  bottom: List<Text>,  // sum upward from this foot of an interval
+  bottom: List<Text>,  // the fixed bottom, if not under the deepest reading
   constant: Constant = units.usual_constant,  // a reading is N times the sine of the tilt
   interval: Interval?,  // the distance between readings, if not the commonest
   advance: Millimetres?,  // three shifts this large make a zone, if not 0.5
