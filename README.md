@@ -130,10 +130,15 @@ between Unknown and Clear, by their first warning's recent movement. Ties keep t
   of 20 units anywhere, over a long record, and a very wrong first survey near a real zone.
 
 ## What's proved
+The rules about movement cover only the ground above the fixed bottom. They start from each
+reading's sine, rounded to eight places. Getting that from its text is only tested, as is printing a
+figure in millimetres.
+
 **Displacement**
-- The depths rise an interval apart, with no reading under the bottom unless that's named. Each
-  interval's shift comes from the four readings at that very depth, in the survey and the baseline.
-  Displacement is their exact sum from the bottom up.
+- Each interval's shift comes from the four readings at that very depth, in the survey and the
+  baseline. Displacement is the exact sum of those shifts, from the bottom up.
+- The intervals follow one another with none left out. No reading lies under the fixed bottom,
+  unless you name a higher one.
 - `--bottom` leaves alone a borehole that it doesn't name. If it moves a bottom, that's to a depth
   given for that borehole, and every reading and every depth above it is kept. That the last choice
   takes effect, that bad ones are refused, and the bottom's name on the screen are only tested.
@@ -146,22 +151,27 @@ between Unknown and Clear, by their first warning's recent movement. Ties keep t
   any of them is. An uncertain figure's text has its `?`.
 
 **Zones**
-- An interval is in a zone just when it has advanced three times the same way beyond the median of
-  the intervals within 5 m, from either of its two starting points. That those are its first
-  reading and its median over time is only tested, but the next two rules hold from the readings on.
-- Still ground has no zone, however a probe leans each survey as a whole, and whatever is missing.
-- An interval is in a zone if four surveys show it advancing past its neighbours, and most of those
-  move exactly alike, whatever the other surveys show. That needs a first survey with no gap, which
-  the four are measured from. Finding a zone despite noise or a bad first survey is only tested.
+- An interval is in a zone just when it has advanced three times the same way, beyond the median of
+  the intervals that were read within 5 m. The position that it's measured from is only tested.
+- Still ground has no zone if the probe's only error is an even lean, however that changes between
+  surveys, and whatever is missing.
+- An interval is in a zone if four surveys show it making three advances past its neighbours, and
+  most of those neighbours move exactly alike. No other survey can hide it. The four are measured
+  from the first survey, which has to have no gap. Finding a zone despite noise or a bad first
+  survey is only tested.
+- These rules are about single intervals. It isn't proved that a zone or a slip covers the whole
+  layer that moved. Near an end of the hole, a gap or another moving layer, it may cover a part or
+  none, and so understate the movement (REVIEWS.md). Bracket the layer to see all of it.
 
 **Warnings**
 - No doubt and no choice of baseline drops a zone. In every survey, however suspect, the list of
-  movement warnings has a line for each zone and each sudden slip.
+  movement warnings has a line for each zone (`▲`) and each slip (`△`). A slip is found only at
+  depths that the baseline read too.
 - A slip that a survey shows against the named baseline is listed until a later survey, up to the
   cursor, has both readings at every depth of its layer. No other slip is listed.
 - No warning comes after one with less recent movement. Working that movement out is only tested,
   as is the order of ties.
-- The list of doubts beside them is empty just when no survey of the borehole is suspect.
+- The list of doubts about the probe is empty just when no survey of the borehole is suspect.
 - What those lines say is only tested, as is showing the first three and a count of the rest.
 
 **Raw readings**
@@ -178,12 +188,13 @@ between Unknown and Clear, by their first warning's recent movement. Ties keep t
   baseline, or for a rate from the last survey that's old enough, or else the first. It's certain
   just when both surveys read all of the range.
 - A figure is Red or Amber just when its exact size reaches that level.
-- A survey's own level stands, unless it would lower Red or Amber without a certain figure. Then
-  the alarm before it is kept. The alarms are worked out without the doubts, and none is left over
-  from an earlier choice of baseline.
+- From one survey to the next, only a certain figure lowers Red or Amber. Apart from that, each
+  survey gets the level of its own figure.
+- No doubt changes an alarm, and no alarm is left over from an earlier choice of baseline.
 - A borehole's level is Clear, as of the cursor or in the Dam page's count, only if every one of its
   triggers has a certain figure under amber in that very survey.
-- The Dam page's list has every borehole once, and none follows one at a better level.
+- The Dam page lists every borehole once, worst level first. That a borehole which isn't Clear takes
+  the level of its worst trigger is only tested.
 - Reading the triggers, their shares of red, ties, the order within a level on the Dam page, and
   what the lines say are only tested. So is that an alarm never displaces a warning or a doubt.
 
