@@ -142,3 +142,50 @@ test "apart from Readings and the bottom's name, it's as if the file had ended t
       == frame_after(edit cut, typed).text().lines().map(line => Text(line.trim_end()))
   }
 }
+
+test "a zone that has blocked the casing keeps its warning under a named bottom" {
+  readings = yearly("BH", 2021, (year, depth) => match (year, depth) {
+    (2025, 30_000..=40_000) => none
+    (_, 30_000) => moved(20 * (year - 2021))
+    else => moved(0)
+  })
+
+  var state = opened(readings, bottom: ["BH=30"])
+  expect lines_after(edit state, "").any(line => line.starts_with("└ ▲ 30.0–30.5 m: not read"))
+  expect movement_after(edit state, "") == ["Movement", "▲ 30.0–30.5 m: not read"]
+  expect line_after(edit state, "") == "Clear 0.5–30.0 m: 0.0 mm at 29.5 m"
+  expect lines_after(edit state, "5").has("▲ 30.0–30.5 m: not read, confirmed 2024-01-01")
+  expect movement_after(edit state, "h") == ["Movement", "▲ 30.0–30.5 m: +60.0 mm, +20.0 mm/yr"]
+
+  map = lines_after(edit state, "1w")[..19]
+  expect map.all(line => not line.contains("▲") and not line.contains("Bracket"))
+  expect map[17].starts_with("At 0.5 m")
+}
+
+test "a zone across a named bottom has its whole figure, but is bracketed only above it" {
+  readings = yearly("BH", 2022, (year, depth) => match depth {
+    29_500 => moved(5 * (year - 2022))
+    30_000 => moved(20 * (year - 2022))
+    else => moved(0)
+  })
+
+  var state = opened(readings, bottom: ["BH=30"])
+  expect movement_after(edit state, "") == ["Movement", "▲ 29.5–30.5 m: +75.0 mm, +24.9 mm/yr"]
+  expect line_after(edit state, "") == "Clear 0.5–30.0 m: +15.0 mm at 29.5 m"
+  expect lines_after(edit state, "1")[17].starts_with("At 29.5 m")
+
+  marked = lines_after(edit state, "z")[..19].filter(line => line.contains("▲"))
+  expect marked.size == 1 and marked[0].starts_with("29.5 ▲")
+  expect lines_after(edit state, each("w", "ww")).has("Bracket 29.5–30.0 m: +15.0 mm, +5.0 mm/yr")
+}
+
+test "a slip that has blocked the casing is kept under a named bottom" {
+  readings = yearly("BH", 2022, (year, depth) => match (year, depth) {
+    (2024 | 2025, 30_000..=40_000) => none
+    (2023, 30_000) => moved(60)
+    else => moved(0)
+  })
+
+  var state = opened(readings, bottom: ["BH=30"])
+  expect movement_after(edit state, "") == ["Movement", "△ Watch 30.0–30.5 m: was +60.0 mm"]
+}
