@@ -143,6 +143,26 @@ test "apart from Readings and the bottom's name, it's as if the file had ended t
   }
 }
 
+// Every zone and slip, as Findings and then Movement give them.
+fn warnings_after(edit state: App, typed: Str) -> List<Text> {
+  lines_after(edit state, "{typed}5", (80, 50))[..44]
+      .filter(line => line.starts_with("▲") or line.starts_with("△"))
+    + movement_after(edit state, "").filter(line => line.contains("–") or line.contains("Movement"))
+}
+
+test "no bottom removes, changes or reorders a warning, in any survey and against any baseline" {
+  seed = u64(each(0..24))
+  var rng = random.new(seed)
+  readings = restless(seed, 40_500)
+  var plain = opened(readings, "")
+  var named = opened(readings, "", ["BH={F64(2 + rng.below(80)) / 2.0}"])
+  for _ in 0..12 {
+    typed = ["h", "h", "l", "b"][rng.below(4)]
+    expect warnings_after(edit named, typed) == warnings_after(edit plain, typed)
+    expect named.viewer().standing == plain.viewer().standing
+  }
+}
+
 test "a zone that has blocked the casing keeps its warning under a named bottom" {
   readings = yearly("BH", 2021, (year, depth) => match (year, depth) {
     (2025, 30_000..=40_000) => none
