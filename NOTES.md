@@ -22,6 +22,7 @@ None.
     never changes a level.
 11. An alarm never displaces a movement warning or a doubt.
 12. `--bottom` changes no figure or line of a borehole that it doesn't name.
+13. Naming a bottom never removes or changes a movement warning.
 
 ## Other rules
 - README.md's file format, thresholds and limits are rules too, and the owner has confirmed them.
@@ -61,6 +62,7 @@ None.
 - Beside the warnings are this survey's doubts, and a line if the baseline or the start of the past
   year is suspect. If there are none, any other suspect surveys are counted.
 - A borehole is called still only if every depth was read by four surveys, including the latest.
+  Depths under a named bottom needn't have been.
 - A survey's name is its date and label. Those of one day keep the files' order.
 - `--baseline DATE` applies to every borehole that isn't named, and is refused if one lacks it.
   Of two choices for the same borehole, the last counts. A choice is split at its first `=`.

@@ -35,8 +35,10 @@ survey. If silt stops the probe short, or a depth was mistyped, sum from higher 
 - The depth has to be the foot of one of the borehole's intervals. With readings every 0.5 m, this
   sums upward from the one at 39.0. Repeat the option for other boreholes. Of two for one borehole,
   the last counts.
-- The borehole is treated as if it ended there, on every page and with any baseline. A survey that
-  gets that far has missed nothing below it. Triggers end there too.
+- Displacements, triggers, charts, gaps and brackets end there, with any baseline. A survey that
+  gets that far has missed nothing below it.
+- Movement, Findings and the Dam page have the same zones and slips as without the option, with the
+  same figures and order. `w` brackets only the part of a zone that's above the bottom.
 - Every page says `Bottom 39.5 m` beside the baseline's name, and so does the Dam page's entry.
 - Readings still has a survey's deeper readings, with no Shift or Total. The interval and the
   checksums are still judged from all the readings.
@@ -122,8 +124,8 @@ between Unknown and Clear, by their first warning's recent movement. Ties keep t
   baseline's probe was evenly off, every other survey gets the `!`.
 - **The deepest reading of any survey fixes the bottom.** One deeper survey, or one mistyped depth,
   can make every displacement uncertain, until `--bottom` names a higher one.
-- **Ground under a named bottom is taken to be still.** Movement there is in no figure, and raises
-  no warning or alarm, even if it's what stopped the probe.
+- **Ground under a named bottom is taken to be still.** Movement there keeps its warning, but is in
+  no displacement and raises no alarm, even if it's what stopped the probe.
 - **A zone keeps its mark** if it stops, and if seasons or a faulty probe may have made it. A swing
   of 1.5 mm with the seasons can be marked for good. An even lean can't make a zone, but a drift
   that grows to 30 units from each depth to the next can mark up to 2.5 m at each end. So can noise

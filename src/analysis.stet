@@ -17,8 +17,12 @@ pub data Settings {
 
 // `profiles`, `doubts` and `unread_slips` have an item for each survey. `alarms` has one for each
 // trigger, which has one for each survey.
+//
+// `hole` ends at a named bottom, and `whole` doesn't. Zones and slips are found in `whole`, and
+// their layers count its levels.
 pub type Analysis {
   pub readonly hole: Frozen<Borehole>,
+  pub readonly whole: Frozen<Borehole>,
   pub readonly settings: Settings,
   pub readonly zones: List<Zone>,
   pub readonly baseline: Size,
@@ -29,6 +33,7 @@ pub type Analysis {
   pub readonly alarms: List<List<Alarm>>,
 }
   claim @baseline < @hole.surveys.size and @profiles.size == @hole.surveys.size
+  claim identical(@whole.value, @hole.whole())
   // No profile is ever left over from another baseline.
   claim every at, found in @hole.surveys {
     @profiles[at] == Profile(@hole.value, @hole.surveys[@baseline], found)
@@ -40,19 +45,14 @@ pub type Analysis {
   }
   // Nor is a slip. The unread ones are those whose layers the next survey didn't read in full.
   claim @unread_slips.size == @hole.surveys.size
-  claim every at, moved in @profiles {
-    every levels in @unread_slips[at] {
-      zones.unconfirmed(moved.steps, @hole.interval, @settings.advance, @zones).has(levels)
+  claim every at, unread in @unread_slips {
+    every levels in unread {
+      slips_shown(@whole.value, @baseline, at, @settings, @zones).has(levels)
     }
   }
   claim every at in 0..@profiles.size - 1 {
-    every levels in zones.unconfirmed(
-      @profiles[at].steps,
-      @hole.interval,
-      @settings.advance,
-      @zones,
-    ) {
-      @unread_slips[at].has(levels) == not is_all_read(@hole.value, levels, @hole.surveys[at + 1])
+    every levels in slips_shown(@whole.value, @baseline, at, @settings, @zones) {
+      @unread_slips[at].has(levels) == not is_all_read(@whole.value, levels, @whole.surveys[at + 1])
     }
   }
   // Nor is an alarm, and none depends on the doubts or on their tolerance.
@@ -72,10 +72,13 @@ pub fn Analysis.new(
   claim identical(result.hole.value, old hole) and result.triggers == triggers
 
   // Every zone that's found is kept, whatever the doubts about the probe.
-  claim result.zones == zones.find(old hole, settings.advance)
+  claim result.zones == zones.find(result.whole.value, settings.advance)
 
-  found = zones.find(hole, settings.advance)
-  measured(Frozen.of(hole), settings, found, triggers, baseline)
+  ended = Frozen.of(hole)
+  is_whole = not ended.is_bottom_named and ended.cut_off.is_empty()
+  whole = if is_whole { ended } else { Frozen.of(ended.whole()) }
+  found = zones.find(whole.value, settings.advance)
+  measured(ended, whole, settings, found, triggers, baseline)
 }
 
 pub fn Analysis.with_baseline(self, baseline: Size) -> Analysis {
@@ -86,28 +89,31 @@ pub fn Analysis.with_baseline(self, baseline: Size) -> Analysis {
   // A later baseline doesn't wipe out a warning.
   claim result.zones == @zones
 
-  measured(@hole, @settings, copy @zones, @triggers, baseline)
+  measured(@hole, @whole, @settings, copy @zones, @triggers, baseline)
 }
 
 fn measured(
   hole: Frozen<Borehole>,
+  whole: Frozen<Borehole>,
   settings: Settings,
   take found: List<Zone>,
   triggers: [Trigger],
   baseline: Size,
 ) -> Analysis {
   require baseline < hole.surveys.size
+  proved require identical(whole.value, hole.whole())
 
   reference = hole.surveys[baseline]
   profiles = hole.surveys.map(current => Profile(hole.value, reference, current))
   doubts = hole.surveys.map(current => probe.doubts(current, reference, settings.tolerance))
   unread_slips = List.filled_by(profiles.size, at => {
-    missed_by_next(hole.value, at, profiles[at].steps, settings.advance, found)
+    missed_by_next(whole.value, baseline, at, settings, found)
   })
 
   alarms = triggers.map(watch => alarm.history(hole.value, baseline, watch))
   Analysis {
     hole,
+    whole,
     settings,
     zones: found,
     baseline,
@@ -122,12 +128,12 @@ fn measured(
 // The slips in one survey whose layers the next didn't read in full.
 fn missed_by_next(
   hole: Borehole,
+  baseline: Size,
   at: Size,
-  steps: [Shift?],
-  advance: Shift,
+  settings: Settings,
   known: [Zone],
 ) -> List<Layer> {
-  spec slips = zones.unconfirmed(steps, hole.interval, advance, known)
+  spec slips = slips_shown(hole, baseline, at, settings, known)
   claim every levels in result { slips.has(levels) }
   claim if hole.surveys.get(at + 1) is some(following) {
     every levels in slips {
@@ -138,14 +144,37 @@ fn missed_by_next(
   next = hole.surveys.get(at + 1) else return []
 
   // Finding slips is slow, and most surveys miss nothing that the one before them read.
-  if every level, step in steps { step is none or next.has_read(hole.depths[level]) } { return [] }
-  zones.unconfirmed(steps, hole.interval, advance, known)
+  if hole.depths.all(depth => next.has_read(depth) or not hole.surveys[at].has_read(depth)) {
+    return []
+  }
+
+  slips_shown(hole, baseline, at, settings, known)
     .filter(levels => not levels.is_read_in(hole, next))
+}
+
+fn slips_shown(
+  hole: Borehole,
+  baseline: Size,
+  at: Size,
+  settings: Settings,
+  known: [Zone],
+) -> List<Layer> {
+  moved = Profile(hole, hole.surveys[baseline], hole.surveys[at])
+  zones.unconfirmed(moved.steps, hole.interval, settings.advance, known)
 }
 
 // The slips that one survey shows against the baseline.
 pub fn Analysis.slips_in(self, at: Size) -> List<Layer> {
-  zones.unconfirmed(@profiles[at].steps, @hole.interval, @settings.advance, @zones)
+  slips_shown(@whole.value, @baseline, at, @settings, @zones)
+}
+
+// The parts of the zones that the charts and brackets reach, as levels of `hole`, deepest first.
+pub fn Analysis.zones_above_bottom(self) -> List<Layer> {
+  cut = @hole.cut_off.size
+  @zones.filter_map(zone => {
+    high = try Size.of(zone.layer.high - cut)
+    Layer { low: max(zone.layer.low - cut, 0), high }
+  })
 }
 
 // Each trigger's alarm as of one survey, worst first.

@@ -17,6 +17,7 @@ pub data Borehole {
   depths: List<Depth>,
   surveys: List<Survey>,          // Oldest first.
   is_bottom_named: Bool = false,  // If so, the surveys may have readings under it.
+  cut_off: List<Depth> = [],      // The depths that a named bottom took away, deepest first.
 } where depths.size > 0 and surveys.size > 0
 
 // Without `given_interval`, it's taken from the readings.
@@ -113,9 +114,16 @@ pub fn Borehole.end_at(edit self, level: Size) {
   claim @is_bottom_named and @fixed_bottom() == (old @depths)[level] + @interval
   claim @depths == (old @depths)[level..]
   claim @name == old @name and @interval == old @interval and identical(@surveys, old @surveys)
+  claim @cut_off + @depths == old @cut_off + old @depths
 
+  @cut_off.extend(@depths[..level])
   @depths = copy @depths[level..]
   @is_bottom_named = true
+}
+
+// The borehole as it would be if no bottom had been named.
+pub fn Borehole.whole(self) -> Borehole {
+  Borehole { name: @name, interval: @interval, depths: @cut_off + @depths, surveys: @surveys }
 }
 
 // Returns none for a depth that's out of step with the rest, or under the fixed bottom.

@@ -32,6 +32,9 @@ pub fn apply(edit holes: List<Borehole>, choices: [Text]) {
       and holes[at].depths == hole.depths[hole.depths.size - holes[at].depths.size..]
   }
 
+  // Movement warnings come from the whole borehole, which no choice changes.
+  claim every at, hole in old holes { identical(holes[at].whole(), hole.whole()) }
+
   // The bottom never moves without being named, and is then where a choice for that borehole says.
   claim every at, hole in old holes {
     identical(holes[at], hole)

@@ -20,12 +20,12 @@ pub fn movement(study: Analysis, at: Size, about: Warning) -> Text {
 fn zone_summary(study: Analysis, at: Size, levels: Layer) -> Text {
   last_year = layer.rate_start(study.hole.value, study.hole.surveys[at], layer.about_a_year)
   is_bulge = [study.baseline, last_year].any(from => has_bulged(study, levels, from, at))
-  "{if is_bulge { "Bulge " } else { "" }}{layer_summary(study, at, levels)}"
+  "{if is_bulge { "Bulge " } else { "" }}{layer_summary(study.whole.value, study.baseline, at, levels)}"
 }
 
 // Intervals that move opposite ways cancel in a layer's figures, which would make it look still.
 fn has_bulged(study: Analysis, levels: Layer, from: Size, to: Size) -> Bool {
-  hole = study.hole.value
+  hole = study.whole.value
   steps = hole.depths[levels.low..levels.high + 1].filter_map(
     depth => step_at(hole.surveys[from], hole.surveys[to], depth, hole.interval)
   )
@@ -36,8 +36,8 @@ fn has_bulged(study: Analysis, levels: Layer, from: Size, to: Size) -> Bool {
 fn slip_summary(study: Analysis, at: Size, slip: Slip) -> Text {
   kind = if has_bulged(study, slip.layer, study.baseline, slip.seen) { "Bulge" } else { "Watch" }
   tense = if slip.seen == at { "" } else { "was " }
-  moved = displacement(study, slip.seen, slip.layer)
-  "{kind} {slip.layer.span(study.hole.value)}: {tense}{moved}"
+  moved = displacement(study.whole.value, study.baseline, slip.seen, slip.layer)
+  "{kind} {slip.layer.span(study.whole.value)}: {tense}{moved}"
 }
 
 // What to say in place of warnings. Ground that wasn't read isn't called still.
@@ -61,15 +61,14 @@ fn can_judge(hole: Borehole, depth: Depth) -> Bool {
 }
 
 // A layer's movement since the baseline, and its rate over the year before this survey.
-pub fn layer_summary(study: Analysis, at: Size, bracket: Layer) -> Text {
-  rate = bracket.recent_rate(study.hole.value, study.hole.surveys[at], layer.about_a_year)
-  "{bracket.span(study.hole.value)}: {displacement(study, at, bracket)}"
+pub fn layer_summary(hole: Borehole, baseline: Size, at: Size, levels: Layer) -> Text {
+  rate = levels.recent_rate(hole, hole.surveys[at], layer.about_a_year)
+  "{levels.span(hole)}: {displacement(hole, baseline, at, levels)}"
     + (rate.map(yearly => ", {yearly.text()}") else "")
 }
 
-fn displacement(study: Analysis, at: Size, bracket: Layer) -> Text {
-  hole = study.hole.value
-  moved = bracket.movement(hole, study.baseline_survey(), hole.surveys[at])
+fn displacement(hole: Borehole, baseline: Size, at: Size, levels: Layer) -> Text {
+  moved = levels.movement(hole, hole.surveys[baseline], hole.surveys[at])
   moved.map(sum => "{sum.text()} mm") else "not read"
 }
 

@@ -117,7 +117,7 @@ fn alarm_line(view: Viewer) {
 
 fn bracket_line(view: Viewer) {
   if view.bracket is none { return }
-  summary = findings.layer_summary(view.study.value, view.at, view.chosen_layer())
+  summary = findings.layer_summary(view.hole(), view.study.baseline, view.at, view.chosen_layer())
   hint = if view.bracket is some(:open(_)) { "  (move, then press ])" } else { "" }
   ui.text("Bracket {summary}{hint}", style: styles.bracket)
 }

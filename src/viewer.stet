@@ -27,7 +27,7 @@ pub type Viewer {
 // It starts at the latest survey, on the shallowest zone if there is one.
 pub fn Viewer.new(take study: Analysis) -> Viewer {
   at = study.hole.surveys.size - 1
-  level = study.zones.last()?.layer.high else (study.hole.depths.size - 1)
+  level = study.zones_above_bottom().last()?.high else (study.hole.depths.size - 1)
   depth = study.hole.depths[level]
   Viewer { standing: Standing(study), study: Frozen.of(study), at, depth }
 }
@@ -117,9 +117,9 @@ pub fn Viewer.close_bracket(edit self) { @bracket = :closed(@chosen_layer()) }
 // again.
 pub fn Viewer.bracket_next_zone(edit self) {
   level = @level()
-  below =
-    @study.zones.last_where(zone => zone.layer.low <= level and @bracket != :closed(zone.layer))
-  next = below?.layer else @study.zones.last()?.layer else return
+  zones = @study.zones_above_bottom()
+  below = zones.last_where(zone => zone.low <= level and @bracket != :closed(zone))
+  next = below else zones.last() else return
   @bracket = :closed(next)
   @depth = @hole().depths[next.high]
 }

@@ -24,7 +24,7 @@ pub fn slips(study: Analysis, at: Size) -> List<Slip> {
   // A slip stays listed until a survey reads its whole layer again, however doubtful either is.
   claim every seen in 0..=at {
     every levels in study.slips_in(seen) {
-      result.has(Slip { layer: levels, seen }) == stays_unread(study.hole.value, levels, seen, at)
+      result.has(Slip { layer: levels, seen }) == stays_unread(study.whole.value, levels, seen, at)
     }
   }
 
@@ -50,11 +50,11 @@ fn still_listed(study: Analysis, seen: Size, at: Size) -> List<Layer> {
   require seen <= at < study.hole.surveys.size
   claim every levels in result { study.slips_in(seen).has(levels) }
   claim every levels in study.slips_in(seen) {
-    result.has(levels) == stays_unread(study.hole.value, levels, seen, at)
+    result.has(levels) == stays_unread(study.whole.value, levels, seen, at)
   }
 
   if seen == at { return study.slips_in(at) }
-  study.unread_slips[seen].filter(levels => not is_read_again(study.hole.value, levels, seen, at))
+  study.unread_slips[seen].filter(levels => not is_read_again(study.whole.value, levels, seen, at))
 }
 
 fn is_read_again(hole: Borehole, levels: Layer, seen: Size, at: Size) -> Bool {
@@ -79,12 +79,12 @@ pub fn ranked(study: Analysis, at: Size) -> List<Warning> {
   // Wherever the list is cut, nothing that's left out has moved more lately than what's shown.
   claim every place, warning in result {
     every earlier in 0..place {
-      result[earlier].layer().recent_movement(study.hole.value, at)
-        >= warning.layer().recent_movement(study.hole.value, at)
+      result[earlier].layer().recent_movement(study.whole.value, at)
+        >= warning.layer().recent_movement(study.whole.value, at)
     }
   }
 
   listed = study.zones.reversed().map(zone => Warning.zone(zone))
     + slips(study, at).map(slip => Warning.slip(slip))
-  listed.sorted_by(warning => -warning.layer().recent_movement(study.hole.value, at))
+  listed.sorted_by(warning => -warning.layer().recent_movement(study.whole.value, at))
 }

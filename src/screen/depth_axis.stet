@@ -25,6 +25,7 @@ pub fn DepthAxis.levels_in(self, row: Int) -> Layer {
 }
 
 pub fn DepthAxis.draw(self, edit frame: Frame, first_row: Int, view: Viewer) {
+  zones = view.study.zones_above_bottom()
   for row in 0..@rows {
     levels = @levels_in(row)
     has_cursor = levels.has(view.level())
@@ -35,7 +36,7 @@ pub fn DepthAxis.draw(self, edit frame: Frame, first_row: Int, view: Viewer) {
       frame.put(width - 3, first_row + row, "[", styles.bracket)
     }
 
-    if view.study.zones.any(zone => zone.layer.overlaps(levels)) {
+    if zones.any(zone => zone.overlaps(levels)) {
       frame.put(width - 2, first_row + row, "▲", styles.movement)
     }
   }

@@ -125,21 +125,34 @@ fn restless(seed: u64, bottom: Int) -> Text {
   })
 }
 
-test "apart from Readings and the bottom's name, it's as if the file had ended there" {
+fn shown_after(edit state: App, typed: Str, without: Str) -> List<Text> {
+  frame_after(edit state, typed)
+    .text()
+    .lines()
+    .map(line => Text(line.replace(without, "").trim_end()))
+}
+
+test "apart from Readings, the bottom's name and deeper warnings, it's as if the file ended there" {
   seed = u64(each(0..12))
   var rng = random.new(seed)
   bottom = 1000 + 500 * rng.below(79)
   triggers = "*,,,,25,50\n*,,,300,10,20"
+  choice = "BH={F64(bottom) / 1000.0}"
+  still_below = yearly("BH", 2020, (_, depth) => if depth >= bottom { moved(0) } else { none })
   var cut = opened(restless(seed, bottom), triggers)
-  var named = opened(restless(seed, 40_500), triggers, ["BH={F64(bottom) / 1000.0}"])
+  var over_still = opened(restless(seed, bottom) + still_below, triggers, [choice])
+  var over_moving = opened(restless(seed, 40_500), triggers, [choice])
   name = "   Bottom {(F64(bottom) / 1000.0).to_fixed(1)} m"
   keys = ["1", "2", "3", "5", "6", "h", "l", "j", "k", "b", "[", "]", "w", "y", "m", "z", page_down]
   for _ in 0..60 {
     typed = keys[rng.below(keys.size)]
-    shown = frame_after(edit named, typed).text()
-    expect shown.contains(name)
-    expect shown.lines().map(line => Text(line.replace(name, "").trim_end()))
-      == frame_after(edit cut, typed).text().lines().map(line => Text(line.trim_end()))
+    expected = shown_after(edit cut, typed, name)
+    expect shown_after(edit over_still, typed, name) == expected
+
+    // The warnings start on the twentieth row, except on the two pages that list them.
+    shown = shown_after(edit over_moving, typed, name)
+    expect frame_after(edit over_moving, "").text().contains(name)
+    if cut.page is not :findings | :dam { expect shown[..19] == expected[..19] }
   }
 }
 
