@@ -1,0 +1,61 @@
+// The warnings of narrow layers whose neighbours don't show them plainly.
+import /src/app { App }
+import /src/sessions { lines_after, movement_after }
+import /src/sites { moved, opened, yearly }
+
+// `read` is given the years since 2022, and a depth.
+fn four_years(read: fn(Int, Int) -> (Int, Int)?) -> App {
+  opened(yearly("BH", 2022, (year, depth) => read(year - 2022, depth)))
+}
+
+fn movement(take state: App) -> List<Text> { copy movement_after(edit state, "")[1..] }
+
+// Each depth from a layer's first to its last moves 2 mm a year.
+fn creeping(layers: [(Int, Int)]) -> App {
+  four_years((years, depth) => {
+    moved(if layers.any(((first, last)) => first <= depth <= last) { 2 * years } else { 0 })
+  })
+}
+
+test "a layer at or near an end of the hole is marked whole" {
+  expect movement(creeping([(35_500, 39_000)])) == ["▲ 35.5–39.5 m: +48.0 mm, +16.0 mm/yr"]
+  expect movement(creeping([(1000, 5500)])) == ["▲ 1.0–6.0 m: +60.0 mm, +20.0 mm/yr"]
+  expect movement(creeping([(37_500, 40_000)])) == ["▲ 37.5–40.5 m: +36.0 mm, +12.0 mm/yr"]
+}
+
+test "two layers close by are marked whole, and the ground between them isn't" {
+  expect movement(creeping([(20_000, 22_500), (25_000, 27_500)]))
+    == ["▲ 20.0–23.0 m: +36.0 mm, +12.0 mm/yr", "▲ 25.0–28.0 m: +36.0 mm, +12.0 mm/yr"]
+  expect movement(creeping([(3000, 3000), (6000, 6000)]))
+    == ["▲ 3.0–3.5 m: +6.0 mm, +2.0 mm/yr", "▲ 6.0–6.5 m: +6.0 mm, +2.0 mm/yr"]
+}
+
+test "a missing reading beside a layer doesn't shrink its warning" {
+  gap = each(25_000, 27_000)
+  state = four_years((years, depth) => {
+    if depth == gap { return none }
+    moved(if 20_000 <= depth <= 24_500 { 10 * years } else { 0 })
+  })
+
+  expect movement(state) == ["▲ 20.0–25.0 m: +300.0 mm, +99.8 mm/yr"]
+}
+
+test "a slip at the end of a short survey is marked whole" {
+  state = four_years((years, depth) => match (years, depth) {
+    (3, 20_000..=23_500) => moved(10)
+    (3, 24_000..=40_000) => none
+    else => moved(0)
+  })
+
+  expect movement(state) == ["△ Watch 20.0–24.0 m: +80.0 mm"]
+}
+
+test "a thick layer gets no mark" {
+  thick = each((20_000, 25_000), (15_000, 24_500), (500, 5500))
+  expect movement(creeping([thick])) == ["No narrow zone keeps shifting"]
+}
+
+test "an error that grows over half of a still hole gets no mark" {
+  state = four_years((years, depth) => (if depth <= 19_500 { 80 * years } else { 0 }, 0))
+  expect movement(state) == ["No narrow zone keeps shifting"]
+}
