@@ -45,7 +45,11 @@ None.
 - Movement is positive toward A0, and is never corrected for a suspected error.
 - Zones are found from the whole record, even when an earlier survey is under the cursor.
 - A thin layer that stays still while the ground around it keeps leaning is marked as a zone,
-  since a shear under a drifting probe can give the same tilts.
+  since a shear under a drifting probe can give the same tilts. Between narrow layers it isn't.
+- A survey's still ground is the shift that it read nearest to its median, and the smaller on a tie.
+  Unless over 5 m in a row is within an advance of that median, unread depths count in it as zero.
+- A narrow layer's thickness includes the gaps inside it. One interval that touches a thick layer is
+  only its edge, and is judged by its neighbours.
 - A warning says "Bulge" if one interval has moved by `--advance` or more, and over twice as far as
   the whole layer, since the baseline or (for a zone) over the past year.
 - A rate compares two surveys directly. "Latest" starts at the last one on an earlier day, and

@@ -102,18 +102,25 @@ between Unknown and Clear, by their first warning's recent movement. Ties keep t
 
 | Mark | Meaning |
 |-|-|
-| `▲` | The zone has advanced three times the same way, each by 0.5 mm or more per interval (`--advance`) beyond the median of the intervals within 5 m. |
+| `▲` | The zone has advanced three times the same way, each by 0.5 mm or more per interval (`--advance`) beyond the median of the intervals within 5 m, or as a narrow layer past the still ground. |
 | `△` | In this survey a layer stands out by as much as three advances, but it hasn't kept shifting. |
 | `was` | An earlier survey showed this slip, and none since, up to the cursor, has read its whole layer. The figure is that survey's, and Findings names it. For a trigger, see Alarms. |
 | `Bulge` | The layer's intervals have moved opposite ways, and mostly cancel in its figures. `m` shows each one. |
 | `!` | The survey's median checksum (`a0 + a180`) is over 10 (`--tolerance`) from the baseline's, or its top third's is from its bottom third's. Or three in a row are over 10 to one side of that median, or any one is over three times as far. |
 | `?` | The figure is summed through a missing reading, and leaves that interval out. |
 
+Near an end, a gap or another layer, most of an interval's neighbours may have moved too. So each
+survey is also set against its **still ground**, which is the median of all its intervals. A **narrow
+layer** is up to 5 m that has all moved one way past that, by an advance or more, with an edge as
+sharp. Thicker ground counts as two layers if it breaks at just one place, by a step of an advance or
+a gap of two readings or more. Other ground within 5 m of a narrow layer isn't judged by its
+neighbours, unless it's three advances from the still ground.
+
 ## Limits
 - **Depths are in metres only,** and readings are of one axis. A 2 ft probe's depths, rounded to
   millimetres, are mostly out of step, and leave the hole uncertain.
-- **A thick layer gets no mark.** One over 5 m thick (2.5 m at an end of the hole), or half of a
-  short hole, isn't narrow. The charts and figures show it, but 5.5 m of ground can move by 300 mm
+- **A thick layer gets no mark.** One over 5 m thick, or half of a short hole,
+  isn't narrow. The charts and figures show it, but 5.5 m of ground can move by 300 mm
   beside "No narrow zone keeps shifting". Give such ground a trigger.
 - **A new baseline resets triggers in mm.** After `b` on a whole latest survey, they're all Clear.
   Rates don't change.

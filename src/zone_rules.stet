@@ -24,20 +24,42 @@ pub proof fn a_lean_is_never_marked(
     record = History(hole)
     prove lean.all_keep_shape(record.slants, ground)
     prove is_in_zone(found, zone.layer.low)
-    nothing_stands_out(record, :first, hole.interval, zone.layer.low)
-    nothing_stands_out(record, :median, hole.interval, zone.layer.low)
+    nothing_is_measured(record, hole.interval, advance, zone.layer.low)
   }
 }
 
-proof fn nothing_stands_out(record: History, origin: Origin, interval: Interval, level: Size) {
+proof fn nothing_is_measured(record: History, interval: Interval, advance: Shift, level: Size) {
   require level < record.levels
   require every other in 0..record.levels { lean.is_explained(record.slants, record.leans, other) }
 
-  claim if standing_out(record, origin, interval) returns by_level {
+  claim if measures(record, interval, advance) returns measured {
+    every by_level in measured {
+      every shift in by_level[level] { (shift else 0) == 0 }
+    }
+  }
+
+  if measures(record, interval, advance) returns _ {
+    contrasts = contrasts_in(record, interval, advance)
+    nothing_stands_out(record, :first, contrasts, interval, level)
+    nothing_stands_out(record, :median, contrasts, interval, level)
+  }
+}
+
+proof fn nothing_stands_out(
+  record: History,
+  origin: Origin,
+  contrasts: [Contrast],
+  interval: Interval,
+  level: Size,
+) {
+  require level < record.levels
+  require every other in 0..record.levels { lean.is_explained(record.slants, record.leans, other) }
+
+  claim if standing_out(record, origin, contrasts, interval) returns by_level {
     every shift in by_level[level] { (shift else 0) == 0 }
   }
 
-  if standing_out(record, origin, interval) returns by_level {
+  if standing_out(record, origin, contrasts, interval) returns by_level {
     prove every at, shift in by_level[level] { (shift else 0) == 0 } by {
       shifts = record.shifts(origin)[at]
       prove every other in shifts { other is none or other == record.leans[at] }
@@ -54,6 +76,7 @@ pub data Sighting { at: Size, steps: List<Shift?>, beyond: Shift }
 // A shear is marked if four surveys show it advancing past most of the ground around it. It doesn't
 // matter how far the probe leans in those, or what the others show.
 // - The first survey has to have read every depth, and the four are measured from it.
+// - In none of them is it still ground beside a narrow layer.
 pub proof fn a_shear_is_marked(
   hole: Borehole,
   advance: Shift,
@@ -64,6 +87,10 @@ pub proof fn a_shear_is_marked(
   require level < hole.depths.size, way == 1 or way == -1
   require every depth in hole.depths { profile.is_read(hole.surveys[0], depth) }
   require every sighting in seen { is_true_of(sighting, hole, level) }
+  require every sighting in seen {
+    not contrasts_in(History(hole), hole.interval, advance)[sighting.at].is_bystander[level]
+  }
+
   require every next in 1..4 {
     seen[next].at > seen[next - 1].at
       and way * (seen[next].beyond - seen[next - 1].beyond) >= advance
@@ -73,7 +100,7 @@ pub proof fn a_shear_is_marked(
 
   if find(hole, advance) returns _ {
     record = History(hole)
-    history = standing_out(record, :first, hole.interval)[level]
+    history = measures(record, hole.interval, advance)[0][level]
     prove every sighting in seen { history[sighting.at] == sighting.beyond } by {
       shifts = record.shifts(:first)[sighting.at]
       prove is_offset(shifts, sighting.steps, record.leans[0])

@@ -1,7 +1,8 @@
 // Finds narrow zones that keep shifting.
 //
 // A drifting probe tilts neighbouring intervals alike, while a shear moves a few and leaves the
-// rest. So each interval is judged by how far it has moved beyond those around it.
+// rest. So each interval is judged by how far it has moved beyond those around it. Where most of
+// those have moved too, a narrow layer still stands out from the hole's still ground.
 //
 // Nothing here looks at a checksum or at the chosen baseline, so neither can hide a zone.
 part zone_rules
@@ -11,6 +12,7 @@ import ./histories { History, Origin }
 import ./layer { Layer }
 import ./lean
 import ./median { is_median, median }
+import ./narrow { Contrast, neighbourhood }
 import ./profile
 import ./units { Shift }
 
@@ -18,9 +20,6 @@ pub const usual_advance: Shift = units.millimetre / 2
 
 // Three advances take four surveys.
 pub const fewest_surveys = 4
-
-// In millimetres. Movement that's spread evenly over more than this isn't narrow.
-const thickest_zone = 5000
 
 // `since` is the survey that completed the third advance.
 pub data Zone { layer: Layer, since: Size }
@@ -58,19 +57,16 @@ pub fn find(hole: Borehole, advance: Shift) -> List<Zone> {
   // Every interval that keeps shifting is in a zone, and no other is.
   claim every zone in result { zone.layer.high < hole.depths.size }
   claim every level in 0..hole.depths.size {
-    is_in_zone(result, level)
-      == (keeps_shifting(standing_out(History(hole), :first, hole.interval)[level], advance)
-        or keeps_shifting(standing_out(History(hole), :median, hole.interval)[level], advance))
+    is_in_zone(result, level) == any by_level in measures(History(hole), hole.interval, advance) {
+      keeps_shifting(by_level[level], advance)
+    }
   }
 
-  // Errors in the first survey can mask a zone that's measured from there, and errors in many
-  // later ones can mask one that's measured from the median. So it's looked for both ways.
-  record = History(hole)
-  one_way =
-    standing_out(record, :first, hole.interval).map(history => confirmation(history, advance))
-  other_way =
-    standing_out(record, :median, hole.interval).map(history => confirmation(history, advance))
-  since = List.filled_by(hole.depths.size, level => earlier(one_way[level], other_way[level]))
+  measured = measures(History(hole), hole.interval, advance)
+  since = List.filled_by(hole.depths.size, level => {
+    measured.filter_map(by_level => confirmation(by_level[level], advance)).min()
+  })
+
   layer.runs(since.map(at => at is not none)).map(levels => Zone {
     layer: levels,
     since: since[levels.low..levels.high + 1].filter_map(at => at).min()
@@ -87,33 +83,85 @@ pub fn unconfirmed(
   known: [Zone],
 ) -> List<Layer> {
   claim every slip in result { slip.high < steps.size }
+  spec seen = Contrast(steps, interval, advance)
   claim every level in 0..steps.size {
     (any slip in result { slip.has(level) })
-      == (beyond_neighbours(steps, interval)[level] is some(shift)
-        and shift.abs() >= 3 * advance
-        and not is_in_zone(known, level))
+      == (not is_in_zone(known, level)
+        and (is_slip(seen.past_still[level], advance)
+          or (is_slip(beyond_neighbours(steps, interval)[level], advance)
+            and not seen.is_bystander[level])))
   }
 
-  beyond = beyond_neighbours(steps, interval)
+  contrast = Contrast(steps, interval, advance)
+  measured = [among_neighbours(steps, contrast, interval), contrast.past_still]
   layer.runs(List.filled_by(steps.size, level => {
-    beyond[level] is some(shift)
-      and shift.abs() >= 3 * advance
+    measured.any(shifts => is_slip(shifts[level], advance))
       and not known.any(zone => zone.layer.has(level))
   }))
 }
 
+fn is_slip(shift: Shift?, advance: Shift) -> Bool {
+  shift is some(known) and known.abs() >= 3 * advance
+}
+
+// The ways in which a level can stand out. Each has an item for each level, which has one for each
+// survey.
+//
+// Errors in the first survey can mask a zone that's measured from there, and errors in many later
+// ones can mask one that's measured from the median. So it's looked for both ways.
+fn measures(record: History, interval: Interval, advance: Shift) -> [List<List<Shift?>>; 3] {
+  contrasts = contrasts_in(record, interval, advance)
+  [
+    standing_out(record, :first, contrasts, interval),
+    standing_out(record, :median, contrasts, interval),
+    past_still(contrasts, record.levels),
+  ]
+}
+
+fn contrasts_in(record: History, interval: Interval, advance: Shift) -> List<Contrast> {
+  record.shifts(:first).map(steps => Contrast(steps, interval, advance))
+}
+
 // For each level, how far it has moved beyond its neighbours in each survey.
-fn standing_out(record: History, origin: Origin, interval: Interval) -> List<List<Shift?>> {
+fn standing_out(
+  record: History,
+  origin: Origin,
+  contrasts: [Contrast],
+  interval: Interval,
+) -> List<List<Shift?>> {
+  require contrasts.size == record.slants.size
+  require every contrast in contrasts { contrast.is_bystander.size == record.levels }
   claim result.size == record.levels
   claim every history in result { history.size == record.slants.size }
   claim every level, history in result {
     every at, shift in history {
-      shift == beyond_neighbours(record.shifts(origin)[at], interval)[level]
+      shift
+        == if contrasts[at].is_bystander[level] {
+          none
+        } else {
+          beyond_neighbours(record.shifts(origin)[at], interval)[level]
+        }
     }
   }
 
-  by_survey = record.shifts(origin).map(steps => beyond_neighbours(steps, interval))
+  steps = record.shifts(origin)
+  by_survey = List.filled_by(steps.size, at => among_neighbours(steps[at], contrasts[at], interval))
   List.filled_by(record.levels, level => by_survey.map(shifts => shifts[level]))
+}
+
+// For each level, how far it has moved past the still ground in each survey.
+fn past_still(contrasts: [Contrast], levels: Size) -> List<List<Shift?>> {
+  List.filled_by(levels, level => contrasts.map(contrast => contrast.past_still[level]))
+}
+
+// A bystander is left out, or it would be the odd one among neighbours that have moved.
+fn among_neighbours(steps: [Shift?], contrast: Contrast, interval: Interval) -> List<Shift?> {
+  beyond = beyond_neighbours(steps, interval)
+  List.filled_by(steps.size, level => if contrast.is_bystander[level] {
+    none
+  } else {
+    beyond[level]
+  })
 }
 
 // The survey that shows that a level keeps shifting, in either direction.
@@ -150,21 +198,6 @@ fn beyond_neighbours(steps: [Shift?], interval: Interval) -> List<Shift?> {
 spec fn steps_around(steps: [Shift?], level: Size, interval: Interval) -> [Shift] {
   near = neighbourhood(level, steps.size, interval)
   steps[near.low..near.high + 1].filter_map(other => other)
-}
-
-// It's cut short at an end of the hole. If it slid inward, still ground beside a thick moving layer
-// would be the odd one out.
-fn neighbourhood(level: Size, levels: Size, interval: Interval) -> Layer {
-  require level < levels
-  claim result.high < levels
-
-  // Whatever the interval, two levels are neighbours just when under 5 m of ground is between them.
-  claim every other in 0..levels {
-    result.has(other) == (((other - level).abs() - 1) * interval < 5000)
-  }
-
-  reach = thickest_zone.ceil_div(interval)
-  Layer { low: max(level - reach, 0), high: min(level + reach, levels - 1) }
 }
 
 // At the edge of a thick layer the steps may split evenly, and then a level goes with its own side.

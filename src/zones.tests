@@ -12,8 +12,15 @@ fn tilted(moving: Layer, level: Int, tilt: Int) -> Pair {
   if moving.has(level) { pair(tilt, -tilt) } else { pair(0, 0) }
 }
 
-test "a zone of up to 5 m, or 2.5 m at an end, is marked at its third advance either way" {
-  moving = each(shear, Layer.between(0, 4), Layer.between(10, 19), Layer.between(35, 39))
+test "a zone of up to 5 m is marked at its third advance either way" {
+  moving = each(
+    shear,
+    Layer.between(0, 4),
+    Layer.between(10, 19),
+    Layer.between(35, 39),
+    Layer.between(0, 9),
+    Layer.between(30, 39),
+  )
   speed = each(25, -25)
   expect zones_in(6, (at, level) => tilted(moving, level, speed * at))
     == [Zone { layer: moving, since: 3 }]

@@ -59,3 +59,33 @@ test "an error that grows over half of a still hole gets no mark" {
   state = four_years((years, depth) => (if depth <= 19_500 { 80 * years } else { 0 }, 0))
   expect movement(state) == ["No narrow zone keeps shifting"]
 }
+
+test "two narrow layers that touch share a warning, and one that touches a thick layer has its own" {
+  (last, line) = each(
+    (27_500, "▲ 20.0–28.0 m: +96.0 mm, +31.9 mm/yr"),
+    (31_500, "▲ 20.0–24.0 m: +24.0 mm, +8.0 mm/yr"),
+  )
+  state = four_years((years, depth) => {
+    moved(
+      if depth < 20_000 or depth > last { 0 } else if depth < 24_000 { years } else { 3 * years }
+    )
+  })
+
+  expect movement(state) == [line]
+}
+
+test "an interval that's half in a thick layer isn't a narrow one" {
+  edge = each(14_500, 25_000)
+  state = four_years((years, depth) => {
+    moved(if depth == edge { years } else if 15_000 <= depth <= 24_500 { 2 * years } else { 0 })
+  })
+
+  expect movement(state) == ["No narrow zone keeps shifting"]
+}
+
+test "the ends of a gradual drift aren't narrow layers, even in a short hole" {
+  deepest = each(8000, 40_000)
+  state =
+    four_years((years, depth) => if depth > deepest { none } else { (9 * years * depth / 500, 0) })
+  expect movement(state) == ["No narrow zone keeps shifting"]
+}

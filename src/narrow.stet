@@ -1,0 +1,153 @@
+// Picks out the narrow layers in one survey, by how far they've moved past its still ground.
+//
+// An interval's neighbours can't always show that. Near an end of the hole, a gap or another layer,
+// most of them may have moved too.
+import ./borehole { Interval }
+import ./layer { Layer }
+import ./median { median }
+import ./units { Shift }
+
+// In millimetres. Movement that's spread evenly over more than this isn't narrow.
+const thickest_zone = 5000
+
+// Each list has an item for each level.
+pub data Contrast {
+  past_still: List<Shift?>,  // It's none unless the level is still, or in a narrow layer.
+  is_bystander: List<Bool>,  // It has hardly moved, and a narrow layer is among its neighbours.
+}
+
+pub fn Contrast.new(steps: [Shift?], interval: Interval, advance: Shift) -> Contrast {
+  spec ground = still_ground(steps, interval, advance)
+  claim result.past_still.size == steps.size and result.is_bystander.size == steps.size
+  claim every level, shift in result.past_still {
+    if shift is some(past) { steps[level] is some(step) and past == step - ground }
+  }
+
+  claim every level, step in steps {
+    if result.is_bystander[level] { step is some(own) and (own - ground).abs() < 3 * advance }
+  }
+
+  still = still_ground(steps, interval, advance)
+  shifts = steps.map(step => step.map(own => own - still))
+  var is_inside = List.filled(steps.size, false), is_near = List.filled(steps.size, false)
+  for found in layers(shifts, interval, advance) {
+    near = surroundings(found, steps.size, interval)
+    is_inside[found.low..found.high + 1].fill(true)
+    is_near[near.low..near.high + 1].fill(true)
+  }
+
+  Contrast {
+    past_still: List.filled_by(steps.size, level => {
+      shift = try shifts[level]
+      if is_inside[level] or shift.abs() < advance { some(shift) } else { none }
+    }),
+    is_bystander: List.filled_by(steps.size, level => {
+      is_near[level]
+        and not is_inside[level]
+        and shifts[level] is some(shift)
+        and shift.abs() < 3 * advance
+    }),
+  }
+}
+
+// The step of ground that hasn't moved, which isn't zero if the probe leans. It's the median, but
+// in a short survey that may be a narrow layer's. So unless thicker ground shares it, the levels
+// that weren't read count as unmoved.
+fn still_ground(steps: [Shift?], interval: Interval, advance: Shift) -> Shift {
+  // It's a step that was read, so an even lean leaves nothing past it.
+  claim if any step in steps { step is not none } {
+    any step in steps { step == result }
+  }
+
+  known = steps.filter_map(step => step)
+  var middle = median(known) else return 0
+  is_shared = steps.map(step => step is some(own) and (own - middle).abs() < advance)
+  if layer.runs(is_shared).all(run => is_narrow(run, interval)) {
+    middle = median(steps.map(step => step else 0)) else panic("a step was read")
+  }
+
+  known.min_by(step => ((step - middle).abs(), step.abs())) else panic("a step was read")
+}
+
+fn is_narrow(levels: Layer, interval: Interval) -> Bool {
+  (levels.high - levels.low + 1) * interval <= thickest_zone
+}
+
+// A level that was read, and how far it has moved past the still ground.
+data Point { level: Size, shift: Shift }
+
+fn extent(points: [Point]) -> Layer {
+  Layer.between(points[0].level, points[points.size - 1].level)
+}
+
+// A narrow layer has all moved one way by an advance or more. It has a sharp edge, unlike the ends
+// of a gradual drift. One with two such edges is listed twice.
+fn layers(shifts: [Shift?], interval: Interval, advance: Shift) -> List<Layer> {
+  var points = List<Point>(), found = List<Layer>(), start = 0
+  for level, shift in shifts {
+    if shift is some(known) { points.push(Point { level, shift: known }) }
+  }
+
+  for stretch in points.chunks_by(point => (point.shift >= advance, point.shift <= -advance)) {
+    end = start + stretch.size
+    if stretch[0].shift.abs() >= advance {
+      (lower, upper) = end_layers(stretch, interval, advance)
+      if start > 0 and is_sharp_under(points, start, advance) { found.push(lower) }
+      if end < points.size and is_sharp_under(points, end, advance) { found.push(upper) }
+    }
+
+    start = end
+  }
+
+  found.filter(levels => is_narrow(levels, interval))
+}
+
+fn is_sharp_under(points: [Point], at: Int, advance: Shift) -> Bool {
+  (points[at].shift - points[at - 1].shift).abs() >= advance
+}
+
+// The layers at the foot and the top of a stretch that has moved one way. They're the same, unless
+// it's thick and breaks at just one place.
+fn end_layers(stretch: [Point], interval: Interval, advance: Shift) -> (Layer, Layer) {
+  whole = extent(stretch)
+  if is_narrow(whole, interval) { return (whole, whole) }
+
+  var breaks = List<Size>()
+  for at in 1..stretch.size {
+    if is_gap_under(stretch, at) or is_sharp_under(stretch, at, advance) { breaks.push(at) }
+  }
+
+  // One interval that touches a thick layer is only its edge.
+  [split] = breaks else return (whole, whole)
+  if min(split, stretch.size - split) == 1 and not is_gap_under(stretch, split) {
+    return (whole, whole)
+  }
+
+  (extent(stretch[..split]), extent(stretch[split..]))
+}
+
+// One missing reading doesn't count, or it would make narrow layers of a thick one.
+fn is_gap_under(points: [Point], at: Int) -> Bool { points[at].level - points[at - 1].level > 2 }
+
+// A layer and all its levels' neighbours.
+pub fn surroundings(around: Layer, levels: Size, interval: Interval) -> Layer {
+  Layer {
+    low: neighbourhood(around.low, levels, interval).low,
+    high: neighbourhood(around.high, levels, interval).high,
+  }
+}
+
+// It's cut short at an end of the hole. If it slid inward, still ground beside a thick moving layer
+// would be the odd one out.
+pub fn neighbourhood(level: Size, levels: Size, interval: Interval) -> Layer {
+  require level < levels
+  claim result.high < levels
+
+  // Whatever the interval, two levels are neighbours just when under 5 m of ground is between them.
+  claim every other in 0..levels {
+    result.has(other) == (((other - level).abs() - 1) * interval < 5000)
+  }
+
+  reach = thickest_zone.ceil_div(interval)
+  Layer { low: max(level - reach, 0), high: min(level + reach, levels - 1) }
+}
