@@ -89,3 +89,32 @@ test "the ends of a gradual drift aren't narrow layers, even in a short hole" {
     four_years((years, depth) => if depth > deepest { none } else { (9 * years * depth / 500, 0) })
   expect movement(state) == ["No narrow zone keeps shifting"]
 }
+
+// Three metres move from `top` down, and in 2025 the probe is knocked on its way up through them.
+fn knocked(top: Int, shifts: [Int], error: Int) -> App {
+  four_years((years, depth) => {
+    if years == 3 and depth < top { return (error, 0) }
+    moved(if top <= depth < top + 3000 { shifts[years] } else { 0 })
+  })
+}
+
+test "a probe error above a layer neither removes its warning nor makes a zone a Watch" {
+  (shifts, line) = each(
+    ([0, 0, 2, 2], "△ Watch 20.0–23.0 m: +12.0 mm"),
+    ([0, 1, 2, 3], "▲ 20.0–23.0 m: +18.0 mm, +6.0 mm/yr"),
+  )
+
+  var state = knocked(20_000, shifts, 80)
+  expect lines_after(edit state, "")[20] == "{line} ! Checksums drift +80 up the hole"
+  expect movement(state) == [line]
+}
+
+test "nor does one over nearly all of the hole" {
+  expect movement(knocked(36_000, [0, 0, 2, 2], 80)) == ["△ Watch 36.0–39.0 m: +12.0 mm"]
+  expect movement(knocked(36_000, [0, 1, 2, 3], 80)) == ["▲ 36.0–39.0 m: +18.0 mm, +6.0 mm/yr"]
+}
+
+test "an error that's marked too doesn't cancel the figure of the slip under it" {
+  expect movement(knocked(3000, [0, 0, 0, 2], -200))
+    == ["△ Watch 3.0–6.0 m: +12.0 mm", "△ Watch 0.5–3.0 m: -10.0 mm"]
+}
