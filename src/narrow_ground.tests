@@ -8,13 +8,16 @@ import ./samples
 // In each survey it tilts by `speed` units more than in the last.
 data Shear { layer: Layer, speed: Int }
 
-// The first survey is whole, and the others miss `unread`. Each pass of a survey may be offset.
+// The first survey is whole, and the others miss `unread`. Each pass of a survey may be offset,
+// and its first may be out by one of `knocks` at the levels that are `knocked`.
 data Ground {
   interval: Interval,
   levels: Size,
   shears: List<Shear> = [],
   unread: List<Layer> = [],
   offsets: [(Int, Int); 4] = [(0, 0); 4],
+  knocked: Layer? = none,
+  knocks: [Int; 4] = [0; 4],
 }
 
 fn Ground.hole(self) -> Borehole {
@@ -22,7 +25,8 @@ fn Ground.hole(self) -> Borehole {
     if at > 0 and @unread.any(gap => gap.has(level)) { return none }
     tilt =
       7 * level + at * @shears.sum(shear => if shear.layer.has(level) { shear.speed } else { 0 })
-    samples.pair(@offsets[at].0 + tilt, @offsets[at].1 - tilt)
+    knock = if @knocked is some(levels) and levels.has(level) { @knocks[at] } else { 0 }
+    samples.pair(@offsets[at].0 + knock + tilt, @offsets[at].1 - tilt)
   })
 }
 
@@ -112,4 +116,47 @@ test "so are two with only unread ground between them" {
   (lower, upper) = (ground.shears[0].layer, ground.shears[1].layer)
   ground.unread.push(Layer.between(lower.high + 1, upper.low - 1))
   if lower.low > 0 and upper.high < ground.levels - 1 { expect_just_the_shears(ground) }
+}
+
+// How far the marked layer that has all of the shear has moved its way, by the last survey.
+fn warned_of(hole: Borehole, marked: [Layer], shear: Shear) -> Int {
+  levels = marked.first_where(
+    levels => levels.has(shear.layer.low) and levels.has(shear.layer.high)
+  ) else return 0
+  moved = levels.movement(hole, hole.surveys[0], hole.surveys[3]) else panic("the shear was read")
+  moved.shift * shear.speed.sign()
+}
+
+// It's on one side of the first layer, and leaves sound still ground on the other.
+fn Ground.knock(edit self, edit rng: random.Rng) {
+  shear = @shears[0]
+  (under, over) = (shear.layer.low, @levels - 1 - shear.layer.high)
+  if min(under, over) == 0 { return }
+  is_over = rng.below(2) == 0
+  last = up_to(edit rng, (if is_over { over } else { under }) - 1)
+  first = min(last, [0, 0, 1, 3][rng.below(4)])
+  @knocked = if is_over {
+    Layer.between(shear.layer.high + 1 + first, shear.layer.high + 1 + last)
+  } else {
+    Layer.between(under - 1 - first, under - 1 - last)
+  }
+
+  // Some errors fake just the layer's tilt, or just its opposite.
+  size = [40, 80, 2 * shear.speed, 6 * shear.speed, 2000][rng.below(5)].abs()
+  error = max(size, 40) * [1, -1][rng.below(2)]
+  times = [[0, 0, 0, 1], [0, 0, 1, 0], [0, 1, 1, 1], [0, 1, 2, 3], [1, 0, 0, 0]][rng.below(5)]
+  for at in 0..4 { @knocks[at] = error * times[at] }
+}
+
+test "no error that the checksums show on one side of a layer hides or shrinks its warning" {
+  var rng = random.new(u64(each(0..1000)))
+  var ground = any_ground(edit rng, none)
+  ground.knock(edit rng)
+  for _ in 0..rng.below(4) { ground.miss(rng.below(ground.levels)) }
+
+  (hole, shear) = (ground.hole(), ground.shears[0])
+  (zones, slips) = marks(hole)
+  for marked in [zones, slips] {
+    expect warned_of(hole, marked, shear) >= warned_of(hole, [shear.layer], shear)
+  }
 }
