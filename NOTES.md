@@ -9,7 +9,7 @@ None.
    reading is ever borrowed from another depth.
 2. A figure that is summed through a missing reading never looks certain, whatever the bottom.
 3. A narrow zone that keeps shifting is marked, and a probe that leans the whole hole isn't
-   taken for one.
+   taken for one, whatever is missing.
 4. Doubt about the probe is shown beside a movement warning, and never takes it away.
 5. Raw readings appear exactly as they were recorded, and the files are never changed.
 6. A layer's rate is the movement inside the bracket, over the days that really passed.
@@ -23,6 +23,8 @@ None.
 11. An alarm never displaces a movement warning or a doubt.
 12. `--bottom` changes no figure or line of a borehole that it doesn't name.
 13. Naming a bottom never removes or changes a movement warning.
+14. In a mostly still hole, a gap or a suspected probe error outside a narrow, even layer doesn't
+    hide or shrink its warning, while sound readings show it moving past still ground.
 
 ## Other rules
 - README.md's file format, thresholds and limits are rules too, and the owner has confirmed them.
@@ -50,6 +52,10 @@ None.
   Unless over 5 m in a row is within an advance of that median, unread depths count in it as zero.
 - A narrow layer's thickness includes the gaps inside it. One interval that touches a thick layer is
   only its edge, and is judged by its neighbours.
+- A pair isn't sound if its checksum has changed at that depth by over three tolerances, or by over
+  one for three in a row. That's since the baseline for a slip, and its first reading for a zone.
+- Neighbouring marks are one warning, unless its sound and unsound parts moved opposite ways. Then
+  each part is one. A zone's interval is taken as it was in the survey that confirmed it.
 - A warning says "Bulge" if one interval has moved by `--advance` or more, and over twice as far as
   the whole layer, since the baseline or (for a zone) over the past year.
 - A rate compares two surveys directly. "Latest" starts at the last one on an earlier day, and

@@ -116,6 +116,10 @@ sharp. Thicker ground counts as two layers if it breaks at just one place, by a 
 a gap of two readings or more. Other ground within 5 m of a narrow layer isn't judged by its
 neighbours, unless it's three advances from the still ground.
 
+Narrow layers are then looked for again, without the pairs whose checksums have changed. That only
+adds marks, and corrects no figure. If such pairs are marked too, and would cancel the figure of a
+sound layer beside them, they get a warning of their own.
+
 ## Limits
 - **Depths are in metres only,** and readings are of one axis. A 2 ft probe's depths, rounded to
   millimetres, are mostly out of step, and leave the hole uncertain.

@@ -72,12 +72,12 @@ pub fn Analysis.new(
   claim identical(result.hole.value, old hole) and result.triggers == triggers
 
   // Every zone that's found is kept, whatever the doubts about the probe.
-  claim result.zones == zones.find(result.whole.value, settings.advance)
+  claim result.zones == zones.find(result.whole.value, settings.advance, settings.tolerance)
 
   ended = Frozen.of(hole)
   is_whole = not ended.is_bottom_named and ended.cut_off.is_empty()
   whole = if is_whole { ended } else { Frozen.of(ended.whole()) }
-  found = zones.find(whole.value, settings.advance)
+  found = zones.find(whole.value, settings.advance, settings.tolerance)
   measured(ended, whole, settings, found, triggers, baseline)
 }
 
@@ -160,7 +160,9 @@ fn slips_shown(
   known: [Zone],
 ) -> List<Layer> {
   moved = Profile(hole, hole.surveys[baseline], hole.surveys[at])
-  zones.unconfirmed(moved.steps, hole.interval, settings.advance, known)
+  expected = probe.first_checksums(hole, hole.surveys[baseline..baseline + 1])
+  is_suspect = probe.suspect_levels(hole, hole.surveys[at], expected, settings.tolerance)
+  zones.unconfirmed(moved.steps, is_suspect, hole.interval, settings.advance, known)
 }
 
 // The slips that one survey shows against the baseline.

@@ -21,8 +21,9 @@ pub fn Layer.has(self, level: Int) -> Bool { @low <= level <= @high }
 
 pub fn Layer.overlaps(self, other: Layer) -> Bool { @low <= other.high and other.low <= @high }
 
-// Joins neighbouring levels that are marked into layers, deepest first.
-pub fn runs(is_marked: [Bool]) -> List<Layer> {
+// Joins neighbouring levels that are marked into layers, deepest first. Each of `cuts` is a
+// level that isn't joined to the one below.
+pub fn runs(is_marked: [Bool], cuts: Set<Size> = Set()) -> List<Layer> {
   claim every run in result { run.high < is_marked.size }
   claim every level in 0..is_marked.size {
     is_marked[level] == any run in result { run.has(level) }
@@ -31,7 +32,7 @@ pub fn runs(is_marked: [Bool]) -> List<Layer> {
   var found = List<Layer>()
   for level, is_in_run in is_marked {
     if not is_in_run { continue }
-    if found.last() is some(below) and below.high == level - 1 {
+    if found.last() is some(below) and below.high == level - 1 and not cuts.has(level) {
       found[found.size - 1] = Layer { low: below.low, high: level }
     } else {
       found.push(Layer { low: level, high: level })

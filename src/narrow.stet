@@ -13,7 +13,7 @@ const thickest_zone = 5000
 // Each list has an item for each level.
 pub data Contrast {
   past_still: List<Shift?>,  // It's none unless the level is still, or in a narrow layer.
-  is_bystander: List<Bool>,  // It has hardly moved, and a narrow layer is among its neighbours.
+  is_bystander: List<Bool>,  // It has hardly moved, and lies beside a narrow layer.
 }
 
 pub fn Contrast.new(steps: [Shift?], interval: Interval, advance: Shift) -> Contrast {
@@ -33,7 +33,8 @@ pub fn Contrast.new(steps: [Shift?], interval: Interval, advance: Shift) -> Cont
   for found in layers(shifts, interval, advance) {
     near = surroundings(found, steps.size, interval)
     is_inside[found.low..found.high + 1].fill(true)
-    is_near[near.low..near.high + 1].fill(true)
+    is_near[near.low..found.low].fill(true)
+    is_near[found.high + 1..near.high + 1].fill(true)
   }
 
   Contrast {
@@ -42,10 +43,7 @@ pub fn Contrast.new(steps: [Shift?], interval: Interval, advance: Shift) -> Cont
       if is_inside[level] or shift.abs() < advance { some(shift) } else { none }
     }),
     is_bystander: List.filled_by(steps.size, level => {
-      is_near[level]
-        and not is_inside[level]
-        and shifts[level] is some(shift)
-        and shift.abs() < 3 * advance
+      is_near[level] and shifts[level] is some(shift) and shift.abs() < 3 * advance
     }),
   }
 }

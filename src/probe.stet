@@ -39,6 +39,35 @@ pub fn doubts(found: Survey, baseline: Survey, tolerance: Sine) -> List<Doubt> {
   signs
 }
 
+// For each level, its checksum in the first of these surveys that has one.
+pub fn first_checksums(hole: Borehole, surveys: [Survey]) -> List<Int?> {
+  hole.depths.map(depth => {
+    first = try surveys.first_where(found => found.has_read(depth))
+    first.pairs.get(depth)?.checksum()
+  })
+}
+
+// For each level, whether its checksum has strayed from the one that's expected there. Unlike a
+// doubt, this says which part of the hole is wrong even if that's most of it.
+pub fn suspect_levels(
+  hole: Borehole,
+  found: Survey,
+  expected: [Int?],
+  tolerance: Sine,
+) -> List<Bool> {
+  claim result.size == hole.depths.size
+
+  var changes = List<(Depth, Int)>(), is_suspect = List.filled(hole.depths.size, false)
+  for level, depth in hole.depths {
+    if found.pairs.get(depth)?.checksum() is some(now) and expected[level] is some(was) {
+      changes.push((depth, now - was))
+    }
+  }
+
+  for depth in strays(changes, 0, tolerance) { is_suspect[hole.nearest_level(depth)] = true }
+  is_suspect
+}
+
 // A pair has to be far out by itself, or else be one of several in a row that are out the same way.
 fn strays(sums: [(Depth, Int)], usual: Int, tolerance: Sine) -> List<Depth> {
   var depths = List<Depth>()

@@ -4,7 +4,8 @@
 // rest. So each interval is judged by how far it has moved beyond those around it. Where most of
 // those have moved too, a narrow layer still stands out from the hole's still ground.
 //
-// Nothing here looks at a checksum or at the chosen baseline, so neither can hide a zone.
+// Narrow layers are looked for again without the pairs whose checksums are suspect, which can only
+// add marks. The chosen baseline plays no part in a zone.
 part zone_rules
 
 import ./borehole { Borehole, Interval }
@@ -13,8 +14,9 @@ import ./layer { Layer }
 import ./lean
 import ./median { is_median, median }
 import ./narrow { Contrast, neighbourhood }
+import ./probe
 import ./profile
-import ./units { Shift }
+import ./units { Shift, Sine }
 
 pub const usual_advance: Shift = units.millimetre / 2
 
@@ -53,21 +55,56 @@ spec fn is_move(history: [Shift?], from: Int, to: Int, way: Int, advance: Shift)
 
 // Returns the zones, deepest first. An interval is in one once it has advanced three times the
 // same way, by at least `advance` each time.
-pub fn find(hole: Borehole, advance: Shift) -> List<Zone> {
-  // Every interval that keeps shifting is in a zone, and no other is.
+pub fn find(hole: Borehole, advance: Shift, tolerance: Sine = probe.usual_tolerance) -> List<Zone> {
+  // Every interval that keeps shifting is in a zone, and no other is. The checksums play no part in
+  // `measures`, so no doubt takes an interval out of one.
   claim every zone in result { zone.layer.high < hole.depths.size }
   claim every level in 0..hole.depths.size {
-    is_in_zone(result, level) == any by_level in measures(History(hole), hole.interval, advance) {
-      keeps_shifting(by_level[level], advance)
-    }
+    is_in_zone(result, level)
+      == ((any by_level in measures(History(hole), hole.interval, advance) {
+        keeps_shifting(by_level[level], advance)
+      })
+        or keeps_shifting(
+          sound_measure(History(hole), suspects_in(hole, tolerance), hole.interval, advance)[level],
+          advance,
+        ))
   }
 
-  measured = measures(History(hole), hole.interval, advance)
+  record = History(hole)
+  suspects = suspects_in(hole, tolerance)
+  by_tilts = measures(record, hole.interval, advance)
+  soundly = sound_measure(record, suspects, hole.interval, advance)
+    .map(history => confirmation(history, advance))
   since = List.filled_by(hole.depths.size, level => {
-    measured.filter_map(by_level => confirmation(by_level[level], advance)).min()
+    earlier(
+      by_tilts.filter_map(by_level => confirmation(by_level[level], advance)).min(),
+      soundly[level],
+    )
   })
 
-  layer.runs(since.map(at => at is not none)).map(levels => Zone {
+  gathered(since, soundly, record, suspects)
+}
+
+// Joins the confirmed levels into zones. Each is taken as it was when sound pairs confirmed it, or
+// else when any did, so that a wild survey can't split a zone that the others show.
+fn gathered(
+  since: [Size?],
+  soundly: [Size?],
+  record: History,
+  suspects: [List<Bool>],
+) -> List<Zone> {
+  claim every zone in result { zone.layer.high < since.size }
+  claim every level, at in since { is_in_zone(result, level) == (at is not none) }
+
+  shifts = record.shifts(:first)
+  var steps = List<Shift?>.filled(since.size, none), is_suspect = List.filled(since.size, false)
+  for level in 0..since.size {
+    at = soundly[level] else since[level] else continue
+    steps[level] = shifts[at][level].map(shift => shift - record.leans[at])
+    is_suspect[level] = suspects[at][level]
+  }
+
+  joined(since.map(at => at is not none), steps, is_suspect).map(levels => Zone {
     layer: levels,
     since: since[levels.low..levels.high + 1].filter_map(at => at).min()
       else panic("every level in a run has a date"),
@@ -78,34 +115,67 @@ pub fn find(hole: Borehole, advance: Shift) -> List<Zone> {
 // sudden slip may matter long before there are enough surveys to say that it keeps shifting.
 pub fn unconfirmed(
   steps: [Shift?],
+  is_suspect: [Bool],
   interval: Interval,
   advance: Shift,
   known: [Zone],
 ) -> List<Layer> {
-  claim every slip in result { slip.high < steps.size }
   spec seen = Contrast(steps, interval, advance)
+  claim every slip in result { slip.high < steps.size }
   claim every level in 0..steps.size {
     (any slip in result { slip.has(level) })
       == (not is_in_zone(known, level)
-        and (is_slip(seen.past_still[level], advance)
-          or (is_slip(beyond_neighbours(steps, interval)[level], advance)
-            and not seen.is_bystander[level])))
+        and ((is_slip(beyond_neighbours(steps, interval)[level], advance)
+            and not seen.is_bystander[level])
+          or is_slip(seen.past_still[level], advance)
+          or is_slip(
+            sound_contrast(steps, is_suspect, interval, advance).past_still[level],
+            advance,
+          )))
   }
 
   contrast = Contrast(steps, interval, advance)
-  measured = [among_neighbours(steps, contrast, interval), contrast.past_still]
-  layer.runs(List.filled_by(steps.size, level => {
+  measured = [
+    among_neighbours(steps, contrast, interval),
+    contrast.past_still,
+    sound_contrast(steps, is_suspect, interval, advance).past_still,
+  ]
+
+  is_marked = List.filled_by(steps.size, level => {
     measured.any(shifts => is_slip(shifts[level], advance))
       and not known.any(zone => zone.layer.has(level))
-  }))
+  })
+
+  joined(is_marked, steps, is_suspect)
+}
+
+// Joins marked levels into layers. Sound and suspect parts that have moved opposite ways are kept
+// apart, or an error would cancel real movement in their figure.
+fn joined(is_marked: [Bool], steps: [Shift?], is_suspect: [Bool]) -> List<Layer> {
+  claim every run in result { run.high < is_marked.size }
+  claim every level in 0..is_marked.size {
+    is_marked[level] == any run in result { run.has(level) }
+  }
+
+  var cuts = Set<Size>()
+  for run in layer.runs(is_marked) {
+    levels = List.filled_by(run.high - run.low + 1, above => Size(run.low + above))
+    parts = levels.chunks_by(level => is_suspect[level])
+    moves = parts.map(some_levels => some_levels.filter_map(level => steps[level]).sum())
+    if moves.any(moved => moved > 0) and moves.any(moved => moved < 0) {
+      cuts.extend(parts.map(some_levels => some_levels[0]))
+    }
+  }
+
+  layer.runs(is_marked, cuts)
 }
 
 fn is_slip(shift: Shift?, advance: Shift) -> Bool {
   shift is some(known) and known.abs() >= 3 * advance
 }
 
-// The ways in which a level can stand out. Each has an item for each level, which has one for each
-// survey.
+// The ways in which the tilts alone can make a level stand out. Each has an item for each level,
+// which has one for each survey.
 //
 // Errors in the first survey can mask a zone that's measured from there, and errors in many later
 // ones can mask one that's measured from the median. So it's looked for both ways.
@@ -116,6 +186,35 @@ fn measures(record: History, interval: Interval, advance: Shift) -> [List<List<S
     standing_out(record, :median, contrasts, interval),
     past_still(contrasts, record.levels),
   ]
+}
+
+// One more way, since a layer may not stand out from ground that a faulty probe has tilted.
+fn sound_measure(
+  record: History,
+  suspects: [List<Bool>],
+  interval: Interval,
+  advance: Shift,
+) -> List<List<Shift?>> {
+  steps = record.shifts(:first)
+  contrasts =
+    List.filled_by(steps.size, at => sound_contrast(steps[at], suspects[at], interval, advance))
+  past_still(contrasts, record.levels)
+}
+
+// For each survey, which levels' checksums have strayed from their first.
+fn suspects_in(hole: Borehole, tolerance: Sine) -> List<List<Bool>> {
+  expected = probe.first_checksums(hole, hole.surveys)
+  hole.surveys.map(found => probe.suspect_levels(hole, found, expected, tolerance))
+}
+
+fn sound_contrast(
+  steps: [Shift?],
+  is_suspect: [Bool],
+  interval: Interval,
+  advance: Shift,
+) -> Contrast {
+  sound = List.filled_by(steps.size, level => if is_suspect[level] { none } else { steps[level] })
+  Contrast(sound, interval, advance)
 }
 
 fn contrasts_in(record: History, interval: Interval, advance: Shift) -> List<Contrast> {

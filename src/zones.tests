@@ -101,13 +101,25 @@ test "no offset of the probe makes a zone in still ground, whatever was missed" 
   expect find(hole, usual_advance).is_empty()
 }
 
-test "surveys of nonsense among good ones never hide a zone" (nonsense: [(Error, Error)?; 40]) {
+fn expect_zone_despite(nonsense: [(Error, Error)?]) {
   found = zones_in(8, (at, level) => {
     if at % 2 == 0 { return tilted(shear, level, 25 * at / 2) }
     nonsense[(level + at) % 40].map(((a0, a180)) => pair(a0, a180))
   })
 
   expect found.any(zone => zone.layer.has(shear.low) and zone.layer.has(shear.high))
+}
+
+test "surveys of nonsense among good ones never hide a zone" (nonsense: [(Error, Error)?; 40]) {
+  expect_zone_despite(nonsense)
+}
+
+test "nor does an odd pair that confirms one of its intervals split it" {
+  var nonsense = List<(Error, Error)?>.filled(40, none)
+  nonsense[12] = (0, -100)
+  nonsense[14] = (0, 0)
+  nonsense[16] = (0, 50)
+  expect_zone_despite(nonsense)
 }
 
 test "a zone that the first survey missed is still found" {

@@ -169,13 +169,24 @@ test "kept slips go by their tops and then their age, and two part readings don'
 test "a kept bulge is still called one, and has a doubt beside it if its survey was suspect" {
   var state = yearly_from(2022, (year, depth) => match (year, depth) {
     (2023, 20_000) => (1000, 0)
-    (2023, 20_500) => moved(-10)
+    (2023, 20_500) => (0, 1000)
     (2024 | 2025, 20_000..=40_000) => none
     else => moved(0)
   })
 
   expect lines_after(edit state, "")[20]
     == "△ Bulge 20.0–21.0 m: was 0.0 mm ! 1 other survey is suspect"
+}
+
+test "an odd pair doesn't cancel the sound slip beside it" {
+  var state = yearly_from(2024, (year, depth) => match (year, depth) {
+    (2025, 20_000) => (1000, 0)
+    (2025, 20_500) => moved(-10)
+    else => moved(0)
+  })
+
+  expect movement_after(edit state, "")[1..]
+    == ["△ Watch 20.0–20.5 m: +10.0 mm", "△ Watch 20.5–21.0 m: -10.0 mm"]
 }
 
 fn heading(title: Str, lines: Int) -> Text {

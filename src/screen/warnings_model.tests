@@ -23,6 +23,8 @@ data Cell { moved: Millimetres, luck: u8 }
 
 fn Cell.is_read(self) -> Bool { @luck % 8 is not 1 | 2 }
 
+fn Cell.is_offset(self) -> Bool { @luck % 8 == 3 }
+
 fn Cell.readings(self) -> Text? {
   match @luck % 8 {
     1 => none
@@ -120,7 +122,14 @@ fn Model.slips(self, at: Int, in_zones: [Int]) -> List<List<Int>> {
     runs[runs.size - 1].push(row)
   }
 
-  runs
+  runs.flat_map(run => @kept_apart(at, run))
+}
+
+// Rows whose checksums have changed aren't summed with sound ones that went the other way.
+fn Model.kept_apart(self, at: Int, run: [Int]) -> List<List<Int>> {
+  parts = run.chunks_by(row => @cell(at, row).is_offset() != @cell(@baseline, row).is_offset())
+  signs = parts.map(rows => rows.sum(row => @step(at, row)).sign())
+  if signs.has(1) and signs.has(-1) { parts.map(rows => copy rows) } else { [copy run] }
 }
 
 fn Model.slip_line(self, at: Int, seen: Int, rows: [Int]) -> Text {
