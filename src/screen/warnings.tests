@@ -2,6 +2,7 @@ import /src/app { App }
 import /src/records { Records }
 import /src/samples
 import /src/sessions { lines_after, movement_after }
+import /src/sites
 import /src/units
 
 // A hole that's read every 0.5 m down to 40 m, on 1 January of each year up to 2025. `read` is
@@ -247,4 +248,35 @@ test "three checksums in a row are odd only if each is over the tolerance" {
   })
 
   expect lines_after(edit state, "")[20].ends_with(verdict)
+}
+
+// 20.0 and 20.5 each slip 30 mm in 2025. The next day's survey reads just `first` to `last`.
+fn spot_checked(first: Int, last: Int, millimetres: Int) -> Text {
+  sites.yearly(
+    "BH",
+    2021,
+    (year, depth) => moved(if year == 2025 and depth is 20_000 | 20_500 { 30 } else { 0 }),
+  )
+    + sites.survey("BH", "2025-01-02", depth => {
+      if depth < first or depth > last { return none }
+      moved(if depth is 20_000 | 20_500 { millimetres } else { 0 })
+    })
+}
+
+test "a spot check that confirms a slip lists it once, with its own figure" {
+  (first, last, shift) = each((19_500, 21_000, 30), (20_000, 20_500, 35))
+  var state = sites.opened(spot_checked(first, last, shift))
+  expect movement_after(edit state, "") == ["Movement", "△ Watch 20.0–21.0 m: +{2 * shift}.0 mm"]
+}
+
+test "a spot check's slip is kept like any other" {
+  blocked = sites.survey("BH", "2025-02-01", depth => if depth > 19_500 { none } else { moved(0) })
+  var state = sites.opened(spot_checked(20_000, 20_500, 35) + blocked)
+  expect movement_after(edit state, "") == ["Movement", "△ Watch 20.0–21.0 m: was +70.0 mm"]
+  expect lines_after(edit state, "5").has("△ Watch 20.0–21.0 m: was +70.0 mm, last read 2025-01-02")
+}
+
+test "a spot check that finds the layer back in place ends the slip" {
+  var state = sites.opened(spot_checked(20_000, 20_500, 0))
+  expect movement_after(edit state, "") == ["Movement", "Too few readings to judge 78 depths"]
 }
