@@ -16,7 +16,7 @@ None.
 7. Every movement warning is shown or counted, and none is left to Findings while one with less
    recent movement is shown, whatever the doubts.
 8. A slip that a survey shows against the named baseline stays listed until its whole layer has
-   been read again.
+   been read again. A spot check that confirms it doesn't end it.
 9. No borehole is called Clear unless all its triggers have certain figures under amber.
 10. From one survey to the next, only a certain figure lowers an alarm, and doubt about the probe
     never changes a level.
@@ -69,6 +69,8 @@ None.
   of its layer, and then the older is first. That order also settles a tie in recent movement.
 - It takes one survey, with both readings at every interval of the layer, to end a kept slip. Two
   that each read a part of it don't.
+- A depth is within 5 m of a layer if under 5 m of ground lies between them. A slip that stands after
+  a spot check is joined to any of that survey's slips that it overlaps or touches.
 - Beside the warnings are this survey's doubts, and a line if the baseline or the start of the past
   year is suspect. If there are none, any other suspect surveys are counted.
 - A borehole is called still only if every depth was read by four surveys, including the latest.

@@ -120,6 +120,10 @@ Narrow layers are then looked for again, without the pairs whose checksums have 
 adds marks, and corrects no figure. If such pairs are marked too, and would cancel the figure of a
 sound layer beside them, they get a warning of their own.
 
+A **spot check** may read a listed slip's whole layer, but miss a depth within 5 m of it. The slip
+then stands if any of its intervals is still three advances from the baseline. It's listed once, as
+that survey's, and kept afterwards like any other.
+
 ## Limits
 - **Depths are in metres only,** and readings are of one axis. A 2 ft probe's depths, rounded to
   millimetres, are mostly out of step, and leave the hole uncertain.

@@ -1,9 +1,10 @@
 // All that's worked out about one borehole, for one choice of baseline.
 import ./alarm { Alarm }
 import ./borehole { Borehole }
-import ./layer { Layer, is_all_read }
+import ./layer { Layer }
 import ./probe { Doubt }
 import ./profile { Measure, Profile }
+import ./slip { Basis, Slip }
 import ./survey { Survey }
 import ./trigger { Trigger }
 import ./units { Constant, Depth, Shift, Sine }
@@ -15,7 +16,7 @@ pub data Settings {
   tolerance: Sine = probe.usual_tolerance,
 }
 
-// `profiles`, `doubts` and `unread_slips` have an item for each survey. `alarms` has one for each
+// `profiles`, `doubts` and `carried_slips` have an item for each survey. `alarms` has one for each
 // trigger, which has one for each survey.
 //
 // `hole` ends at a named bottom, and `whole` doesn't. Zones and slips are found in `whole`, and
@@ -28,7 +29,7 @@ pub type Analysis {
   pub readonly baseline: Size,
   pub readonly profiles: List<Profile>,
   pub readonly doubts: List<List<Doubt>>,
-  pub readonly unread_slips: List<List<Layer>>,
+  pub readonly carried_slips: List<List<Slip>>,
   pub readonly triggers: List<Trigger>,
   pub readonly alarms: List<List<Alarm>>,
 }
@@ -43,18 +44,8 @@ pub type Analysis {
   claim every at, found in @hole.surveys {
     @doubts[at] == probe.doubts(found, @hole.surveys[@baseline], @settings.tolerance)
   }
-  // Nor is a slip. The unread ones are those whose layers the next survey didn't read in full.
-  claim @unread_slips.size == @hole.surveys.size
-  claim every at, unread in @unread_slips {
-    every levels in unread {
-      slips_shown(@whole.value, @baseline, at, @settings, @zones).has(levels)
-    }
-  }
-  claim every at in 0..@profiles.size - 1 {
-    every levels in slips_shown(@whole.value, @baseline, at, @settings, @zones) {
-      @unread_slips[at].has(levels) == not is_all_read(@whole.value, levels, @whole.surveys[at + 1])
-    }
-  }
+  // Nor is a slip.
+  claim @carried_slips == basis_of(@whole, @baseline, @settings, @zones).carried()
   // Nor is an alarm, and none depends on the doubts or on their tolerance.
   claim @alarms.size == @triggers.size
   claim every order, watch in @triggers {
@@ -106,10 +97,7 @@ fn measured(
   reference = hole.surveys[baseline]
   profiles = hole.surveys.map(current => Profile(hole.value, reference, current))
   doubts = hole.surveys.map(current => probe.doubts(current, reference, settings.tolerance))
-  unread_slips = List.filled_by(profiles.size, at => {
-    missed_by_next(whole.value, baseline, at, settings, found)
-  })
-
+  carried_slips = basis_of(whole, baseline, settings, found).carried()
   alarms = triggers.map(watch => alarm.history(hole.value, baseline, watch))
   Analysis {
     hole,
@@ -119,56 +107,20 @@ fn measured(
     baseline,
     profiles,
     doubts,
-    unread_slips,
+    carried_slips,
     triggers,
     alarms,
   }
 }
 
-// The slips in one survey whose layers the next didn't read in full.
-fn missed_by_next(
-  hole: Borehole,
-  baseline: Size,
-  at: Size,
-  settings: Settings,
-  known: [Zone],
-) -> List<Layer> {
-  spec slips = slips_shown(hole, baseline, at, settings, known)
-  claim every levels in result { slips.has(levels) }
-  claim if hole.surveys.get(at + 1) is some(following) {
-    every levels in slips {
-      result.has(levels) == not is_all_read(hole, levels, following)
-    }
-  }
-
-  next = hole.surveys.get(at + 1) else return []
-
-  // Finding slips is slow, and most surveys miss nothing that the one before them read.
-  if hole.depths.all(depth => next.has_read(depth) or not hole.surveys[at].has_read(depth)) {
-    return []
-  }
-
-  slips_shown(hole, baseline, at, settings, known)
-    .filter(levels => not levels.is_read_in(hole, next))
+fn basis_of(hole: Frozen<Borehole>, baseline: Size, settings: Settings, known: [Zone]) -> Basis {
+  Basis { hole, baseline, advance: settings.advance, tolerance: settings.tolerance, zones: known }
 }
 
-fn slips_shown(
-  hole: Borehole,
-  baseline: Size,
-  at: Size,
-  settings: Settings,
-  known: [Zone],
-) -> List<Layer> {
-  moved = Profile(hole, hole.surveys[baseline], hole.surveys[at])
-  expected = probe.first_checksums(hole, hole.surveys[baseline..baseline + 1])
-  is_suspect = probe.suspect_levels(hole, hole.surveys[at], expected, settings.tolerance)
-  zones.unconfirmed(moved.steps, is_suspect, hole.interval, settings.advance, known)
-}
+pub fn Analysis.basis(self) -> Basis { basis_of(@whole, @baseline, @settings, @zones) }
 
 // The slips that one survey shows against the baseline.
-pub fn Analysis.slips_in(self, at: Size) -> List<Layer> {
-  slips_shown(@whole.value, @baseline, at, @settings, @zones)
-}
+pub fn Analysis.slips_in(self, at: Size) -> List<Layer> { @basis().shown(at, @carried_slips[at]) }
 
 // The parts of the zones that the charts and brackets reach, as levels of `hole`, deepest first.
 pub fn Analysis.zones_above_bottom(self) -> List<Layer> {

@@ -5,9 +5,10 @@ import ./borehole { Borehole }
 import ./layer { Layer, Rate }
 import ./probe { Doubt }
 import ./profile { step_at }
+import ./slip { Slip }
 import ./survey { Survey }
 import ./units { Depth }
-import ./warning { Slip, Warning }
+import ./warning { Warning }
 import ./zones
 
 pub fn movement(study: Analysis, at: Size, about: Warning) -> Text {

@@ -2,10 +2,8 @@
 import ./analysis { Analysis }
 import ./borehole { Borehole }
 import ./layer { Layer, is_all_read }
+import ./slip { Slip }
 import ./zones { Zone }
-
-// `seen` is the survey that shows it.
-pub data Slip { layer: Layer, seen: Size }
 
 pub type Warning = zone(Zone) | slip(Slip)
 
@@ -33,34 +31,9 @@ pub fn slips(study: Analysis, at: Size) -> List<Slip> {
     slip.seen <= at and study.slips_in(slip.seen).has(slip.layer)
   }
 
-  var listed = List<Slip>()
-  for seen in 0..at + 1 {
-    invariant every slip: Slip {
-      listed.has(slip) == (slip.seen < seen and still_listed(study, slip.seen, at).has(slip.layer))
-    }
-
-    listed += still_listed(study, seen, at).map(levels => Slip { layer: levels, seen })
-  }
-
-  listed.sorted_by(slip => (slip.seen != at, -slip.layer.high, slip.seen))
-}
-
-// The slips in survey `seen` that no later one, up to `at`, has read in full.
-fn still_listed(study: Analysis, seen: Size, at: Size) -> List<Layer> {
-  require seen <= at < study.hole.surveys.size
-  claim every levels in result { study.slips_in(seen).has(levels) }
-  claim every levels in study.slips_in(seen) {
-    result.has(levels) == stays_unread(study.whole.value, levels, seen, at)
-  }
-
-  if seen == at { return study.slips_in(at) }
-  study.unread_slips[seen].filter(levels => not is_read_again(study.whole.value, levels, seen, at))
-}
-
-fn is_read_again(hole: Borehole, levels: Layer, seen: Size, at: Size) -> Bool {
-  claim result == not stays_unread(hole, levels, seen, at)
-
-  hole.surveys[seen + 1..at + 1].any(later => levels.is_read_in(hole, later))
+  study.basis()
+    .listed(at, study.carried_slips[at])
+    .sorted_by(slip => (slip.seen != at, -slip.layer.high, slip.seen))
 }
 
 spec fn stays_unread(hole: Borehole, levels: Layer, seen: Int, at: Int) -> Bool {

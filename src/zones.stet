@@ -104,7 +104,8 @@ fn gathered(
     is_suspect[level] = suspects[at][level]
   }
 
-  joined(since.map(at => at is not none), steps, is_suspect).map(levels => Zone {
+  is_marked = since.map(at => at is not none)
+  layer.runs(is_marked, cuts_between(is_marked, steps, is_suspect)).map(levels => Zone {
     layer: levels,
     since: since[levels.low..levels.high + 1].filter_map(at => at).min()
       else panic("every level in a run has a date"),
@@ -113,12 +114,14 @@ fn gathered(
 
 // Layers outside the known zones that stand out in one survey by as much as three advances. A
 // sudden slip may matter long before there are enough surveys to say that it keeps shifting.
+// The `upheld` layers are marked whole, whether or not they stand out.
 pub fn unconfirmed(
   steps: [Shift?],
   is_suspect: [Bool],
   interval: Interval,
   advance: Shift,
   known: [Zone],
+  upheld: [Layer],
 ) -> List<Layer> {
   spec seen = Contrast(steps, interval, advance)
   claim every slip in result { slip.high < steps.size }
@@ -127,6 +130,7 @@ pub fn unconfirmed(
       == (not is_in_zone(known, level)
         and ((is_slip(beyond_neighbours(steps, interval)[level], advance)
             and not seen.is_bystander[level])
+          or (any slip in upheld { slip.has(level) })
           or is_slip(seen.past_still[level], advance)
           or is_slip(
             sound_contrast(steps, is_suspect, interval, advance).past_still[level],
@@ -142,21 +146,18 @@ pub fn unconfirmed(
   ]
 
   is_marked = List.filled_by(steps.size, level => {
-    measured.any(shifts => is_slip(shifts[level], advance))
+    (measured.any(shifts => is_slip(shifts[level], advance)) or upheld.any(slip => slip.has(level)))
       and not known.any(zone => zone.layer.has(level))
   })
 
-  joined(is_marked, steps, is_suspect)
+  var cuts = cuts_between(is_marked, steps, is_suspect)
+  cuts.retain(level => not upheld.any(slip => slip.low < level <= slip.high))
+  layer.runs(is_marked, cuts)
 }
 
-// Joins marked levels into layers. Sound and suspect parts that have moved opposite ways are kept
-// apart, or an error would cancel real movement in their figure.
-fn joined(is_marked: [Bool], steps: [Shift?], is_suspect: [Bool]) -> List<Layer> {
-  claim every run in result { run.high < is_marked.size }
-  claim every level in 0..is_marked.size {
-    is_marked[level] == any run in result { run.has(level) }
-  }
-
+// Where to cut the runs of marked levels. Sound and suspect parts that have moved opposite ways are
+// kept apart, or an error would cancel real movement in their figure.
+fn cuts_between(is_marked: [Bool], steps: [Shift?], is_suspect: [Bool]) -> Set<Size> {
   var cuts = Set<Size>()
   for run in layer.runs(is_marked) {
     levels = List.filled_by(run.high - run.low + 1, above => Size(run.low + above))
@@ -167,10 +168,10 @@ fn joined(is_marked: [Bool], steps: [Shift?], is_suspect: [Bool]) -> List<Layer>
     }
   }
 
-  layer.runs(is_marked, cuts)
+  cuts
 }
 
-fn is_slip(shift: Shift?, advance: Shift) -> Bool {
+pub fn is_slip(shift: Shift?, advance: Shift) -> Bool {
   shift is some(known) and known.abs() >= 3 * advance
 }
 

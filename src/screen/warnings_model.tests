@@ -113,23 +113,40 @@ fn expect_order(model: Model) {
 fn Model.step(self, at: Int, row: Int) -> Int { @cell(at, row).moved - @cell(@baseline, row).moved }
 
 // The rows of each slip that one survey shows. Three advances are 1.5 mm.
-fn Model.slips(self, at: Int, in_zones: [Int]) -> List<List<Int>> {
+fn Model.slips(self, at: Int, in_zones: [Int], standing: [List<Int>]) -> List<List<Int>> {
   var runs = List<List<Int>>()
   for row in moving_rows {
     if not @cell(at, row).is_read() or not @cell(@baseline, row).is_read() { continue }
-    if in_zones.has(row) or @step(at, row).abs() < 2 { continue }
+    if in_zones.has(row) { continue }
+    if @step(at, row).abs() < 2 and not standing.any(rows => rows.has(row)) { continue }
     if not runs.any(run => run.has(row - 1)) { runs.push([]) }
     runs[runs.size - 1].push(row)
   }
 
-  runs.flat_map(run => @kept_apart(at, run))
+  runs.flat_map(run => @kept_apart(at, run, standing))
 }
 
 // Rows whose checksums have changed aren't summed with sound ones that went the other way.
-fn Model.kept_apart(self, at: Int, run: [Int]) -> List<List<Int>> {
+fn Model.kept_apart(self, at: Int, run: [Int], standing: [List<Int>]) -> List<List<Int>> {
   parts = run.chunks_by(row => @cell(at, row).is_offset() != @cell(@baseline, row).is_offset())
   signs = parts.map(rows => rows.sum(row => @step(at, row)).sign())
-  if signs.has(1) and signs.has(-1) { parts.map(rows => copy rows) } else { [copy run] }
+  if not signs.has(1) or not signs.has(-1) { return [copy run] }
+
+  var apart = List<List<Int>>()
+  for rows in parts {
+    if not standing.any(slip => slip.has(rows[0] - 1) and slip.has(rows[0])) { apart.push([]) }
+    apart[apart.size - 1].extend(rows)
+  }
+
+  apart
+}
+
+// A survey has read a listed slip's rows, but missed one within 5 m, and finds it still out.
+fn Model.confirms(self, at: Int, rows: [Int]) -> Bool {
+  missed = moving_rows.filter(row => not @cell(at, row).is_read())
+  not rows.any(row => missed.has(row))
+    and rows.any(row => missed.any(gap => (gap - row).abs() <= 10))
+    and rows.any(row => @step(at, row).abs() >= 2)
 }
 
 fn Model.slip_line(self, at: Int, seen: Int, rows: [Int]) -> Text {
@@ -146,9 +163,10 @@ fn expect_slips(model: Model) {
   in_zones = in_findings(edit state, "▲").flat_map(zone => rows_in(zone))
   var kept = List<(Int, List<Int>)>()
   for at in 0..6 {
+    standing = kept.map(((_, rows)) => rows).filter(rows => model.confirms(at, rows))
     kept.retain(((_, rows)) => rows.any(row => not model.cell(at, row).is_read()))
     kept.sort_by(((seen, rows)) => (rows[0], seen))
-    kept = model.slips(at, in_zones).map(rows => (at, rows)) + kept
+    kept = model.slips(at, in_zones, standing).map(rows => (at, rows)) + kept
 
     state.viewer().go_to(at)
     expect in_findings(edit state, "△")
@@ -162,7 +180,9 @@ test "the three warnings that have moved most lately are shown, and the rest cou
   expect_order(model)
 }
 
-test "a slip is listed from its survey until one reads its whole layer again" (model: Model) {
+test "a slip is listed until its whole layer is read again, and stands after a spot check" (
+  model: Model,
+) {
   expect_slips(model)
 }
 
