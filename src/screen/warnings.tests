@@ -280,3 +280,29 @@ test "a spot check that finds the layer back in place ends the slip" {
   var state = sites.opened(spot_checked(20_000, 20_500, 0))
   expect movement_after(edit state, "") == ["Movement", "Too few readings to judge 78 depths"]
 }
+
+fn slip_then(a0: Int, a180: Int) -> App {
+  sites.opened(sites.yearly("BH", 2022, (year, depth) => match (year, depth) {
+    (2024, 20_000) => moved(60)
+    (2025, 20_000) => (a0, a180)
+    else => moved(0)
+  }))
+}
+
+test "a logger's error code is missing, so it ends neither an alarm nor a slip" {
+  code = each(-9999, 9999)
+  var state = slip_then(code, code)
+  lines = lines_after(edit state, "4{sessions.page_down.repeat(4)}")
+  expect lines[18] == "Red 0.5–40.5 m: was +60.0 mm at 20.0 m"
+  expect lines[20..23] == [
+    "△ Watch 20.0–20.5 m: was +60.0 mm No sign of error in the checksums",
+    "? Missing at 20.0 m",
+    "",
+  ]
+  expect lines.has("20.0 {code} {code} 0 0 ? 0.0? missing")
+}
+
+test "9999 and -9999 are a tilt" {
+  var state = slip_then(9999, -9999)
+  expect movement_after(edit state, "") == ["Movement", "△ Watch 20.0–20.5 m: +200.0 mm"]
+}
