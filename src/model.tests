@@ -18,18 +18,32 @@ type Decimals = Int where 0 <= it <= 99
 // Most pairs are whole, so that plenty of figures are certain.
 data Cell { a0: Recorded, a180: Recorded, decimals: (Decimals, Decimals), luck: u8 }
 
-fn Cell.is_whole(self) -> Bool { @luck % 8 != 1 }
+fn Cell.is_whole(self) -> Bool { @luck % 8 != 1 and @luck % 64 is not 2 | 3 }
+
+// Two kinds are a logger's error codes, and four only come close to one.
+fn Cell.hundredths(self) -> (Int, Int) {
+  (a0, a180) = (100 * @a0 + @decimals.0, 100 * @a180 + @decimals.1)
+  match @luck % 64 {
+    2 => (-999_900, -999_900)
+    3 => (999_900, 999_900)
+    4 => (-999_900, 999_900)
+    5 => (-999_900, a180)
+    6 => (a0, 999_900)
+    7 => (999_901, 999_901)
+    else => (a0, a180)
+  }
+}
 
 // These two are in hundredths.
-fn Cell.difference(self) -> Int { 100 * (@a0 - @a180) + @decimals.0 - @decimals.1 }
+fn Cell.difference(self) -> Int { @hundredths().0 - @hundredths().1 }
 
-fn Cell.checksum(self) -> Int { 100 * (@a0 + @a180) + @decimals.0 + @decimals.1 }
+fn Cell.checksum(self) -> Int { @hundredths().0 + @hundredths().1 }
 
 fn with_decimals(hundredths: Int) -> Text { (F64(hundredths) / 100.0).to_fixed(2) }
 
 fn Cell.texts(self) -> (Text, Text) {
-  a180 = if @is_whole() { with_decimals(100 * @a180 + @decimals.1) } else { "ERR" }
-  (with_decimals(100 * @a0 + @decimals.0), a180)
+  (a0, a180) = @hundredths()
+  (with_decimals(a0), if @luck % 8 == 1 { "ERR" } else { with_decimals(a180) })
 }
 
 table Spacing | millimetres: Interval {
