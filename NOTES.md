@@ -29,7 +29,7 @@ None.
 ## Other rules
 - README.md's file format, thresholds and limits are rules too, and the owner has confirmed them.
 - A reading is missing if its row is absent, or it's blank, not a number or beyond the constant.
-  A code such as -9999 is a possible tilt, so it's used, and shows up as an odd checksum.
+  An error code goes by its value, so -9999.0 and +9999 count too.
 - A row with no borehole, a bad date or depth, or a depth that its survey already has stops the
   program, with its file and line. Depths go to 2,000 m, in whole millimetres.
 - The interval is a borehole's commonest gap between depths, unless `--interval` gives it. A depth

@@ -26,6 +26,10 @@ the same day. This shows the top 3.0 mm from where it was:
 
 A borehole's baseline is its earliest survey, unless you name another or press `b`.
 
+A pair whose readings are both -9999, or both 9999, is a logger's error code. It counts as missing
+and has no checksum, and Readings shows it as recorded. No other code is recognised, so -999 twice,
+or -9999 in just one reading, is taken for a tilt.
+
 ## Naming the bottom
 Displacement is summed upward from the fixed bottom, which is under the deepest reading of any
 survey. If silt stops the probe short, or a depth was mistyped, sum from higher up:

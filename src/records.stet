@@ -2,7 +2,7 @@
 import csv
 import time { Date }
 import ./borehole { Borehole, Interval }
-import ./survey { Pair, Reading, Survey }
+import ./survey { Pair, Survey }
 import ./units { Constant, Depth }
 
 const required_columns: List<Text> = ["borehole", "date", "depth", "a0", "a180"]
@@ -68,13 +68,12 @@ fn Records.add_row(edit self, row: csv.Reader) {
   depth = units.parse_metres(cell(row, "depth"))
     else fail BadLine { line, problem: :bad_depth(cell(row, "depth")) }
   label: Text = (row.get("survey") else "").trim()
-  a0 = Reading(cell(row, "a0"), @constant)
-  a180 = Reading(cell(row, "a180"), @constant)
+  pair = Pair(cell(row, "a0"), cell(row, "a180"), @constant)
 
   edit surveys = @boreholes.get_or_insert(name, Map())
   edit found = surveys.get_or_insert((date, label), Survey { date, label })
   if found.pairs.has(depth) { fail BadLine { line, problem: :repeated_depth(depth) } }
-  found.pairs[depth] = Pair { a0, a180 }
+  found.pairs[depth] = pair
 }
 
 // Surveys of the same day stay in the files' order.

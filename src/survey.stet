@@ -2,7 +2,8 @@
 import time { Date }
 import ./units { Constant, Depth, Sine }
 
-// `sine` is none if the reading is missing: blank, not a number, or beyond any tilt.
+// `sine` is none if the reading is missing: blank, not a number, beyond any tilt, or half of an
+// error code.
 pub type Reading { pub readonly raw: Text, pub readonly sine: Sine? }
 
 pub fn Reading.new(recorded: Str, constant: Constant) -> Reading {
@@ -16,6 +17,30 @@ pub fn Reading.new(recorded: Str, constant: Constant) -> Reading {
 // The two readings at one depth. Reversing the probe flips the sign of the tilt, but not of the
 // probe's own offset.
 pub data Pair { a0: Reading, a180: Reading }
+
+// A logger that fails writes one of these for both readings.
+const error_codes: List<F64> = [-9999.0, 9999.0]
+
+pub fn Pair.new(a0: Str, a180: Str, constant: Constant) -> Pair {
+  claim result.a0.raw == a0 and result.a180.raw == a180
+
+  // An error code gives neither a tilt nor a checksum, and every other pair is used as it reads.
+  claim if is_error_code(a0, a180) {
+    result.difference() is none and result.checksum() is none
+  } else {
+    result.a0 == Reading(a0, constant) and result.a180 == Reading(a180, constant)
+  }
+
+  if is_error_code(a0, a180) {
+    return Pair { a0: Reading { raw: a0, sine: none }, a180: Reading { raw: a180, sine: none } }
+  }
+
+  Pair { a0: Reading(a0, constant), a180: Reading(a180, constant) }
+}
+
+fn is_error_code(a0: Str, a180: Str) -> Bool {
+  a0.trim().to_float() is some(code) and error_codes.has(code) and a180.trim().to_float() == code
+}
 
 // Twice the sine of the tilt.
 pub fn Pair.difference(self) -> Int? { (try @a0.sine) - (try @a180.sine) }
@@ -36,6 +61,13 @@ test "a reading that can't be used is missing, and not zero" {
   recorded = each("", " ", "ERR", "NaN", "inf", "12,5", "99999", "1e999")
   pair = Pair { a0: Reading("10", 25_000), a180: Reading(recorded, 25_000) }
   expect pair.a180.raw == recorded and pair.difference() is none and pair.checksum() is none
+}
+
+test "an error code is missing however it's written, and no other number is one" {
+  (a0, a180) = each(("-9999", " -9999.0"), ("+9999", "9.999e3"))
+  expect Pair(a0, a180, each(10_000, 25_000)).checksum() is none
+  other = each("-999", "9998", "-9999.001")
+  expect Pair(other, other, 25_000).difference() == 0
 }
 
 test "a pair separates the tilt from the probe's offset" {
