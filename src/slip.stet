@@ -4,7 +4,7 @@ import ./layer { Layer, is_all_read }
 import ./narrow
 import ./probe
 import ./profile { Profile, is_read, step_at }
-import ./units { Shift, Sine }
+import ./units { Depth, Shift, Sine }
 import ./zones { Zone }
 
 // `seen` is the survey that shows it.
@@ -64,9 +64,26 @@ fn Basis.carried_into(self, at: Size, before: [Slip]) -> List<Slip> {
     result.has(slip) == (@listed(at - 1, before).has(slip) and @outlasts(slip.layer, at))
   }
 
-  // Finding slips is slow, and a survey that misses nothing ends them all.
-  if @hole.depths.all(depth => @hole.surveys[at].has_read(depth)) { return [] }
+  // Finding slips is slow, and most surveys end any that there could be.
+  if before.is_empty() and @ends_all_shown(at) { return [] }
   @listed(at - 1, before).filter(slip => @outlasts(slip.layer, at))
+}
+
+// It does if it's whole, or if it read all that the last survey did and finds no slip still out.
+fn Basis.ends_all_shown(self, at: Size) -> Bool {
+  require 0 < at < @hole.surveys.size
+
+  hole = @hole.value
+  found = hole.surveys[at]
+  hole.depths.all(depth => found.has_read(depth)) or every level, depth in hole.depths {
+    (found.has_read(depth) or not hole.surveys[at - 1].has_read(depth))
+      and (not @is_out(depth, at) or @zones.any(zone => zone.layer.has(level)))
+  }
+}
+
+fn Basis.is_out(self, depth: Depth, at: Size) -> Bool {
+  step = step_at(@hole.surveys[@baseline], @hole.surveys[at], depth, @hole.interval)
+  zones.is_slip(step, @advance)
 }
 
 // Whether a listed slip is still listed after this survey, whatever stands out in that.
@@ -96,7 +113,5 @@ pub fn Basis.outlasts(self, levels: Layer, at: Size) -> Bool {
     return false
   }
 
-  hole.depths[levels.low..levels.high + 1].any(depth => {
-    zones.is_slip(step_at(hole.surveys[@baseline], found, depth, hole.interval), @advance)
-  })
+  hole.depths[levels.low..levels.high + 1].any(depth => @is_out(depth, at))
 }

@@ -268,6 +268,10 @@ fn among_neighbours(steps: [Shift?], contrast: Contrast, interval: Interval) -> 
 fn confirmation(history: [Shift?], advance: Shift) -> Size? {
   claim (result is not none) == keeps_shifting(history, advance)
 
+  // Most levels never move by even one advance.
+  shifts = history.filter_map(shift => shift)
+  if (try shifts.max()) - (try shifts.min()) < advance { return none }
+
   mirrored = history.map(shift => shift.map(known => -known))
   earlier(third_advance(history, advance), third_advance(mirrored, advance))
 }
