@@ -116,7 +116,7 @@ between Unknown and Clear, by their first warning's recent movement. Ties keep t
 Near an end, a gap or another layer, most of an interval's neighbours may have moved too. So each
 survey is also set against its **still ground**, which is the median of all its intervals. A **narrow
 layer** is up to 5 m that has all moved one way past that, by an advance or more, with an edge as
-sharp. Thicker ground counts as two layers if it breaks at just one place, by a step of an advance or
+sharp against still ground. Thicker ground counts as two layers if it breaks at just one place, by a step of an advance or
 a gap of two readings or more. Other ground within 5 m of a narrow layer isn't judged by its
 neighbours, unless it's three advances from the still ground.
 

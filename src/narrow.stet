@@ -78,8 +78,8 @@ fn extent(points: [Point]) -> Layer {
   Layer.between(points[0].level, points[points.size - 1].level)
 }
 
-// A narrow layer has all moved one way by an advance or more. It has a sharp edge, unlike the ends
-// of a gradual drift. One with two such edges is listed twice.
+// A narrow layer has all moved one way by an advance or more. It has a sharp edge against still
+// ground, unlike the ends of a gradual drift. One with two such edges is listed twice.
 fn layers(shifts: [Shift?], interval: Interval, advance: Shift) -> List<Layer> {
   var points = List<Point>(), found = List<Layer>(), start = 0
   for level, shift in shifts {
@@ -90,8 +90,8 @@ fn layers(shifts: [Shift?], interval: Interval, advance: Shift) -> List<Layer> {
     end = start + stretch.size
     if stretch[0].shift.abs() >= advance {
       (lower, upper) = end_layers(stretch, interval, advance)
-      if start > 0 and is_sharp_under(points, start, advance) { found.push(lower) }
-      if end < points.size and is_sharp_under(points, end, advance) { found.push(upper) }
+      if start > 0 and is_edge(points[start], points[start - 1], advance) { found.push(lower) }
+      if end < points.size and is_edge(points[end - 1], points[end], advance) { found.push(upper) }
     }
 
     start = end
@@ -100,8 +100,12 @@ fn layers(shifts: [Shift?], interval: Interval, advance: Shift) -> List<Layer> {
   found.filter(levels => is_narrow(levels, interval))
 }
 
-fn is_sharp_under(points: [Point], at: Int, advance: Shift) -> Bool {
-  (points[at].shift - points[at - 1].shift).abs() >= advance
+fn is_edge(inside: Point, outside: Point, advance: Shift) -> Bool {
+  outside.shift.abs() < advance and is_sharp(inside, outside, advance)
+}
+
+fn is_sharp(one: Point, other: Point, advance: Shift) -> Bool {
+  (one.shift - other.shift).abs() >= advance
 }
 
 // The layers at the foot and the top of a stretch that has moved one way. They're the same, unless
@@ -112,7 +116,9 @@ fn end_layers(stretch: [Point], interval: Interval, advance: Shift) -> (Layer, L
 
   var breaks = List<Size>()
   for at in 1..stretch.size {
-    if is_gap_under(stretch, at) or is_sharp_under(stretch, at, advance) { breaks.push(at) }
+    if is_gap_under(stretch, at) or is_sharp(stretch[at - 1], stretch[at], advance) {
+      breaks.push(at)
+    }
   }
 
   // One interval that touches a thick layer is only its edge.

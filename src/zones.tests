@@ -162,3 +162,12 @@ test "patchy surveys that nudge the medians don't hide a zone that only just cou
 
   expect found == [Zone { layer: shear, since: 6 }]
 }
+
+test "a drift doesn't widen a shear to the ground between it and an end of the hole" {
+  moving = each(Layer.between(3, 4), Layer.between(35, 36))
+  drift = each(4, -4)
+  expect zones_in(5, (at, level) => {
+    tilt = if moving.has(level) { 200 * at } else { 0 }
+    pair(tilt + drift * at * level, -tilt)
+  }) == [Zone { layer: moving, since: 3 }]
+}
