@@ -54,8 +54,9 @@ None.
   only its edge, and is judged by its neighbours.
 - A pair isn't sound if its checksum has changed at that depth by over three tolerances, or by over
   one for three in a row. That's since the baseline for a slip, and its first reading for a zone.
-- Neighbouring marks are one warning, unless its sound and unsound parts moved opposite ways. Then
-  each part is one. A zone's interval is taken as it was in the survey that confirmed it.
+- Neighbouring marks are one warning, except where a sound and an unsound part moved opposite ways.
+  In a zone, the sound part has to be a narrow layer, and each interval is taken as it was when it
+  was confirmed.
 - A warning says "Bulge" if one interval has moved by `--advance` or more, and over twice as far as
   the whole layer, since the baseline or (for a zone) over the past year.
 - A rate compares two surveys directly. "Latest" starts at the last one on an earlier day, and

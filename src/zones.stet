@@ -85,8 +85,8 @@ pub fn find(hole: Borehole, advance: Shift, tolerance: Sine = probe.usual_tolera
   gathered(since, soundly, record, suspects)
 }
 
-// Joins the confirmed levels into zones. Each is taken as it was when sound pairs confirmed it, or
-// else when any did, so that a wild survey can't split a zone that the others show.
+// Joins the confirmed levels into zones. A layer that sound pairs confirm is kept apart from levels
+// that suspect pairs confirmed the other way. Each is taken as it was when it was confirmed.
 fn gathered(
   since: [Size?],
   soundly: [Size?],
@@ -97,13 +97,13 @@ fn gathered(
   claim every level, at in since { is_in_zone(result, level) == (at is not none) }
 
   shifts = record.shifts(:first)
-  var steps = List<Shift?>.filled(since.size, none), is_suspect = List.filled(since.size, false)
-  for level in 0..since.size {
-    at = soundly[level] else since[level] else continue
-    steps[level] = shifts[at][level].map(shift => shift - record.leans[at])
-    is_suspect[level] = suspects[at][level]
-  }
+  steps = List.filled_by(since.size, level => {
+    at = try (soundly[level] else since[level])
+    if soundly[level] is none and not suspects[at][level] { return none }
+    shifts[at][level].map(shift => shift - record.leans[at])
+  })
 
+  is_suspect = soundly.map(at => at is none)
   is_marked = since.map(at => at is not none)
   layer.runs(is_marked, cuts_between(is_marked, steps, is_suspect)).map(levels => Zone {
     layer: levels,
@@ -161,10 +161,11 @@ fn cuts_between(is_marked: [Bool], steps: [Shift?], is_suspect: [Bool]) -> Set<S
   var cuts = Set<Size>()
   for run in layer.runs(is_marked) {
     levels = List.filled_by(run.high - run.low + 1, above => Size(run.low + above))
-    parts = levels.chunks_by(level => is_suspect[level])
-    moves = parts.map(some_levels => some_levels.filter_map(level => steps[level]).sum())
-    if moves.any(moved => moved > 0) and moves.any(moved => moved < 0) {
-      cuts.extend(parts.map(some_levels => some_levels[0]))
+    var way = 0
+    for part in levels.chunks_by(level => is_suspect[level]) {
+      moved = part.filter_map(level => steps[level]).sum().sign()
+      if moved * way < 0 { cuts.add(part[0]) }
+      if moved != 0 { way = moved }
     }
   }
 

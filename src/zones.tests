@@ -171,3 +171,19 @@ test "a drift doesn't widen a shear to the ground between it and an end of the h
     pair(tilt + drift * at * level, -tilt)
   }) == [Zone { layer: moving, since: 3 }]
 }
+
+test "a bulge in creeping ground isn't split because an offset survey confirmed half of it" {
+  hole = samples.hole(5, 80, (at, level) => {
+    tilt = match level {
+      40 => 200 * at
+      41 => 50 * at - 200 * max(at - 1, 0)
+      28..=53 => 50 * at
+      else => 0
+    }
+
+    offset = if at == 4 { 20 } else { 0 }
+    pair(offset + tilt, offset - tilt)
+  })
+
+  expect find(hole, usual_advance) == [Zone { layer: Layer.between(40, 41), since: 3 }]
+}

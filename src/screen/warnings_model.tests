@@ -130,11 +130,16 @@ fn Model.slips(self, at: Int, in_zones: [Int], standing: [List<Int>]) -> List<Li
 fn Model.kept_apart(self, at: Int, run: [Int], standing: [List<Int>]) -> List<List<Int>> {
   parts = run.chunks_by(row => @cell(at, row).is_offset() != @cell(@baseline, row).is_offset())
   signs = parts.map(rows => rows.sum(row => @step(at, row)).sign())
-  if not signs.has(1) or not signs.has(-1) { return [copy run] }
+  var apart: List<List<Int>> = [[]]
 
-  var apart = List<List<Int>>()
-  for rows in parts {
-    if not standing.any(slip => slip.has(rows[0] - 1) and slip.has(rows[0])) { apart.push([]) }
+  // A part that hasn't moved stays with the one under it.
+  for place, rows in parts {
+    under = signs[place..].first_where(sign => sign != 0) else 0
+    turns = place > 0 and signs[place - 1] * under < 0
+    if turns and not standing.any(slip => slip.has(rows[0] - 1) and slip.has(rows[0])) {
+      apart.push([])
+    }
+
     apart[apart.size - 1].extend(rows)
   }
 
