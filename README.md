@@ -117,8 +117,8 @@ Near an end, a gap or another layer, most of an interval's neighbours may have m
 survey is also set against its **still ground**, which is the median of all its intervals. A **narrow
 layer** is up to 5 m that has all moved one way past that, by an advance or more, with an edge as
 sharp against still ground. Thicker ground counts as two layers if it breaks at just one place, by a step of an advance or
-a gap of two readings or more. Other ground within 5 m of a narrow layer isn't judged by its
-neighbours, unless it's three advances from the still ground.
+a gap of two readings or more. An interval within 5 m of a narrow layer isn't judged by its
+neighbours while it's within an advance of the still ground, or of where it started.
 
 Narrow layers are then looked for again, without the pairs whose checksums have changed. That only
 adds marks, and corrects no figure. If such pairs are marked too, and would cancel the figure of a

@@ -23,8 +23,12 @@ pub fn Contrast.new(steps: [Shift?], interval: Interval, advance: Shift) -> Cont
     if shift is some(past) { steps[level] is some(step) and past == step - ground }
   }
 
+  // A bystander is within an advance of the still ground, or of zero in case an error has tilted
+  // most of the hole.
   claim every level, step in steps {
-    if result.is_bystander[level] { step is some(own) and (own - ground).abs() < 3 * advance }
+    if result.is_bystander[level] {
+      step is some(own) and min(own.abs(), (own - ground).abs()) < advance
+    }
   }
 
   still = still_ground(steps, interval, advance)
@@ -43,7 +47,7 @@ pub fn Contrast.new(steps: [Shift?], interval: Interval, advance: Shift) -> Cont
       if is_inside[level] or shift.abs() < advance { some(shift) } else { none }
     }),
     is_bystander: List.filled_by(steps.size, level => {
-      is_near[level] and shifts[level] is some(shift) and shift.abs() < 3 * advance
+      is_near[level] and steps[level] is some(own) and min(own.abs(), (own - still).abs()) < advance
     }),
   }
 }

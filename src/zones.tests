@@ -187,3 +187,9 @@ test "a bulge in creeping ground isn't split because an offset survey confirmed 
 
   expect find(hole, usual_advance) == [Zone { layer: Layer.between(40, 41), since: 3 }]
 }
+
+test "a slow shear between two layers that move the other way is confirmed with them" {
+  expect zones_in(4, (at, level) => {
+    tilted(Layer.between(6, 13), level, if shear.has(level) { -25 * at } else { 50 * at })
+  }) == [Zone { layer: Layer.between(6, 13), since: 3 }]
+}
