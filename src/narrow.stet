@@ -4,7 +4,7 @@
 // most of them may have moved too.
 import ./borehole { Interval }
 import ./layer { Layer }
-import ./median { median }
+import ./median { a_majority_is_the_median, is_median, median }
 import ./units { Shift }
 
 // In millimetres. Movement that's spread evenly over more than this isn't narrow.
@@ -16,11 +16,20 @@ pub data Contrast {
   is_bystander: List<Bool>,  // It has hardly moved, and lies beside a narrow layer.
 }
 
+pub spec fn is_even(steps: [Shift?]) -> Bool {
+  every one in steps {
+    every other in steps { one is none or other is none or one == other }
+  }
+}
+
 pub fn Contrast.new(steps: [Shift?], interval: Interval, advance: Shift) -> Contrast {
   spec ground = still_ground(steps, interval, advance)
   claim result.past_still.size == steps.size and result.is_bystander.size == steps.size
-  claim every level, shift in result.past_still {
-    if shift is some(past) { steps[level] is some(step) and past == step - ground }
+  claim every level, step in steps { step is not none or result.past_still[level] is none }
+
+  // An even lean leaves nothing past the still ground.
+  claim if is_even(steps) {
+    every shift in result.past_still { (shift else 0) == 0 }
   }
 
   // A bystander is within an advance of the still ground, or of zero in case an error has tilted
@@ -56,19 +65,51 @@ pub fn Contrast.new(steps: [Shift?], interval: Interval, advance: Shift) -> Cont
 // in a short survey that may be a narrow layer's. So unless thicker ground shares it, the levels
 // that weren't read count as unmoved.
 fn still_ground(steps: [Shift?], interval: Interval, advance: Shift) -> Shift {
-  // It's a step that was read, so an even lean leaves nothing past it.
+  // It's a step that was read.
   claim if any step in steps { step is not none } {
     any step in steps { step == result }
   }
 
+  // If most of the hole has moved exactly alike, it's that step.
+  claim every usual: Shift {
+    if 2 * steps.count(step => step == usual) > steps.size { result == usual }
+  }
+
   known = steps.filter_map(step => step)
-  var middle = median(known) else return 0
-  is_shared = steps.map(step => step is some(own) and (own - middle).abs() < advance)
-  if layer.runs(is_shared).all(run => is_narrow(run, interval)) {
-    middle = median(steps.map(step => step else 0)) else panic("a step was read")
+  of_read = median(known) else return 0
+  is_shared = steps.map(step => step is some(own) and (own - of_read).abs() < advance)
+  is_thick = layer.runs(is_shared).any(run => not is_narrow(run, interval))
+  middle = if is_thick {
+    of_read
+  } else {
+    median(steps.map(step => step else 0)) else panic("a step was read")
+  }
+
+  prove every usual: Shift {
+    if 2 * steps.count(step => step == usual) > steps.size { middle == usual and known.has(usual) }
+  } by {
+    most_steps_give_the_median(steps, usual, middle)
   }
 
   known.min_by(step => ((step - middle).abs(), step.abs())) else panic("a step was read")
+}
+
+proof fn most_steps_give_the_median(steps: [Shift?], usual: Int, middle: Int) {
+  claim if 2 * steps.count(step => step == usual) > steps.size
+      and (is_median(middle, steps.filter_map(step => step))
+        or is_median(middle, steps.map(step => step else 0))) {
+    middle == usual
+  }
+
+  counts_carry_over(steps, usual)
+  a_majority_is_the_median(steps.filter_map(step => step), usual, middle)
+  a_majority_is_the_median(steps.map(step => step else 0), usual, middle)
+}
+
+proof fn counts_carry_over(steps: [Shift?], usual: Int) {
+  spec count = steps.count(step => step == usual)
+  claim steps.filter_map(step => step).count(step => step == usual) == count
+  claim steps.map(step => step else 0).count(step => step == usual) >= count
 }
 
 fn is_narrow(levels: Layer, interval: Interval) -> Bool {
@@ -139,6 +180,11 @@ fn is_gap_under(points: [Point], at: Int) -> Bool { points[at].level - points[at
 
 // A layer and all its levels' neighbours.
 pub fn surroundings(around: Layer, levels: Size, interval: Interval) -> Layer {
+  require around.high < levels
+  claim every other in 0..levels {
+    result.has(other) == ((max(around.low - other, other - around.high) - 1) * interval < 5000)
+  }
+
   Layer {
     low: neighbourhood(around.low, levels, interval).low,
     high: neighbourhood(around.high, levels, interval).high,

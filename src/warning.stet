@@ -1,8 +1,7 @@
 // Which movement warnings there are as of one survey, and their order.
 import ./analysis { Analysis }
-import ./borehole { Borehole }
 import ./layer { Layer, is_all_read }
-import ./slip { Slip }
+import ./slip { Slip, stays_unread }
 import ./zones { Zone }
 
 pub type Warning = zone(Zone) | slip(Slip)
@@ -26,6 +25,19 @@ pub fn slips(study: Analysis, at: Size) -> List<Slip> {
     }
   }
 
+  // If the survey that does is a spot check which confirms it, its own slips cover that layer.
+  claim every seen in 0..at {
+    every levels in study.slips_in(seen) {
+      if stays_unread(study.whole.value, levels, seen, at - 1)
+          and is_all_read(study.whole.value, levels, study.whole.surveys[at])
+          and study.basis().outlasts(levels, at) {
+        every level in levels.low..=levels.high {
+          any own in study.slips_in(at) { own.has(level) }
+        }
+      }
+    }
+  }
+
   // Nothing else is listed.
   claim every slip in result {
     slip.seen <= at and study.slips_in(slip.seen).has(slip.layer)
@@ -34,12 +46,6 @@ pub fn slips(study: Analysis, at: Size) -> List<Slip> {
   study.basis()
     .listed(at, study.carried_slips[at])
     .sorted_by(slip => (slip.seen != at, -slip.layer.high, slip.seen))
-}
-
-spec fn stays_unread(hole: Borehole, levels: Layer, seen: Int, at: Int) -> Bool {
-  every later, found in hole.surveys {
-    if seen < later <= at { not is_all_read(hole, levels, found) }
-  }
 }
 
 // The largest recent movement comes first. Ties keep the order that they have in Findings.

@@ -6,6 +6,7 @@ part of zones
 pub proof fn a_lean_is_never_marked(
   hole: Borehole,
   advance: Shift,
+  tolerance: Sine,
   ground: List<Shift>,
   drift: [Shift],
 ) {
@@ -18,30 +19,49 @@ pub proof fn a_lean_is_never_marked(
     }
   }
 
-  claim if find(hole, advance) returns found { found.is_empty() }
+  claim if find(hole, advance, tolerance) returns found { found.is_empty() }
 
-  if find(hole, advance) returns found and found.first() is some(zone) {
+  if find(hole, advance, tolerance) returns found and found.first() is some(zone) {
     record = History(hole)
     prove lean.all_keep_shape(record.slants, ground)
+    prove every level in 0..record.levels { lean.is_explained(record.slants, record.leans, level) }
     prove is_in_zone(found, zone.layer.low)
+    every_survey_is_even(record)
     nothing_is_measured(record, hole.interval, advance, zone.layer.low)
+    sound = sound_measure(record, suspects_in(hole, tolerance), hole.interval, advance)
+    prove every shift in sound[zone.layer.low] { (shift else 0) == 0 }
   }
 }
 
 proof fn nothing_is_measured(record: History, interval: Interval, advance: Shift, level: Size) {
-  require level < record.levels
+  require level < record.levels, advance > 0
   require every other in 0..record.levels { lean.is_explained(record.slants, record.leans, other) }
 
   claim if measures(record, interval, advance) returns measured {
-    every by_level in measured {
-      every shift in by_level[level] { (shift else 0) == 0 }
-    }
+    every by_level in measured { not keeps_shifting(by_level[level], advance) }
   }
 
-  if measures(record, interval, advance) returns _ {
+  if measures(record, interval, advance) returns measured {
     contrasts = contrasts_in(record, interval, advance)
     nothing_stands_out(record, :first, contrasts, interval, level)
     nothing_stands_out(record, :median, contrasts, interval, level)
+    every_survey_is_even(record)
+    prove every shift in measured[0][level] { (shift else 0) == 0 }
+    prove every shift in measured[1][level] { (shift else 0) == 0 }
+    prove every shift in measured[2][level] { (shift else 0) == 0 }
+  }
+}
+
+proof fn every_survey_is_even(record: History) {
+  require every level in 0..record.levels { lean.is_explained(record.slants, record.leans, level) }
+  claim if record.shifts(:first) returns by_survey {
+    every steps in by_survey { is_even(steps) }
+  }
+
+  if record.shifts(:first) returns by_survey {
+    prove every at, steps in by_survey {
+      every step in steps { step is none or step == record.leans[at] }
+    }
   }
 }
 
@@ -54,6 +74,8 @@ proof fn nothing_stands_out(
 ) {
   require level < record.levels
   require every other in 0..record.levels { lean.is_explained(record.slants, record.leans, other) }
+  require contrasts.size == record.slants.size
+  require every contrast in contrasts { contrast.is_bystander.size == record.levels }
 
   claim if standing_out(record, origin, contrasts, interval) returns by_level {
     every shift in by_level[level] { (shift else 0) == 0 }
@@ -80,6 +102,7 @@ pub data Sighting { at: Size, steps: List<Shift?>, beyond: Shift }
 pub proof fn a_shear_is_marked(
   hole: Borehole,
   advance: Shift,
+  tolerance: Sine,
   level: Size,
   way: Int,
   seen: [Sighting; 4],
@@ -96,9 +119,9 @@ pub proof fn a_shear_is_marked(
       and way * (seen[next].beyond - seen[next - 1].beyond) >= advance
   }
 
-  claim if find(hole, advance) returns found { is_in_zone(found, level) }
+  claim if find(hole, advance, tolerance) returns found { is_in_zone(found, level) }
 
-  if find(hole, advance) returns _ {
+  if find(hole, advance, tolerance) returns _ {
     record = History(hole)
     history = measures(record, hole.interval, advance)[0][level]
     prove every sighting in seen { history[sighting.at] == sighting.beyond } by {

@@ -13,7 +13,7 @@ import ./histories { History, Origin }
 import ./layer { Layer }
 import ./lean
 import ./median { is_median, median }
-import ./narrow { Contrast, neighbourhood }
+import ./narrow { Contrast, is_even, neighbourhood }
 import ./probe
 import ./profile
 import ./units { Shift, Sine }
@@ -26,7 +26,7 @@ pub const fewest_surveys = 4
 // `since` is the survey that completed the third advance.
 pub data Zone { layer: Layer, since: Size }
 
-spec fn is_in_zone(found: [Zone], level: Int) -> Bool {
+pub spec fn is_in_zone(found: [Zone], level: Int) -> Bool {
   any zone in found { zone.layer.low <= level <= zone.layer.high }
 }
 
@@ -125,6 +125,12 @@ pub fn unconfirmed(
 ) -> List<Layer> {
   spec seen = Contrast(steps, interval, advance)
   claim every slip in result { slip.high < steps.size }
+  claim every slip in result {
+    every level in slip.low..=slip.high {
+      steps[level] is not none or any other in upheld { other.has(level) }
+    }
+  }
+
   claim every level in 0..steps.size {
     (any slip in result { slip.has(level) })
       == (not is_in_zone(known, level)
@@ -197,6 +203,13 @@ fn sound_measure(
   interval: Interval,
   advance: Shift,
 ) -> List<List<Shift?>> {
+  claim result.size == record.levels
+  claim every history in result {
+    history.size == record.slants.size and every at, shift in history {
+      if is_even(record.shifts(:first)[at]) { (shift else 0) == 0 }
+    }
+  }
+
   steps = record.shifts(:first)
   contrasts =
     List.filled_by(steps.size, at => sound_contrast(steps[at], suspects[at], interval, advance))
@@ -215,11 +228,24 @@ fn sound_contrast(
   interval: Interval,
   advance: Shift,
 ) -> Contrast {
+  claim if is_even(steps) {
+    every shift in result.past_still { (shift else 0) == 0 }
+  }
+
   sound = List.filled_by(steps.size, level => if is_suspect[level] { none } else { steps[level] })
   Contrast(sound, interval, advance)
 }
 
 fn contrasts_in(record: History, interval: Interval, advance: Shift) -> List<Contrast> {
+  claim result.size == record.slants.size
+  claim every at, contrast in result {
+    contrast.past_still.size == record.levels
+      and contrast.is_bystander.size == record.levels
+      and if is_even(record.shifts(:first)[at]) {
+        every shift in contrast.past_still { (shift else 0) == 0 }
+      }
+  }
+
   record.shifts(:first).map(steps => Contrast(steps, interval, advance))
 }
 
@@ -269,9 +295,19 @@ fn among_neighbours(steps: [Shift?], contrast: Contrast, interval: Interval) -> 
 fn confirmation(history: [Shift?], advance: Shift) -> Size? {
   claim (result is not none) == keeps_shifting(history, advance)
 
-  // Most levels never move by even one advance.
+  // Most levels never move by even one advance, which is quicker to see.
+  if is_steady(history, advance) { none } else { third_advance_either_way(history, advance) }
+}
+
+fn is_steady(history: [Shift?], advance: Shift) -> Bool {
+  claim if result { not keeps_shifting(history, advance) }
+
   shifts = history.filter_map(shift => shift)
-  if (try shifts.max()) - (try shifts.min()) < advance { return none }
+  shifts.max() is some(most) and shifts.min() is some(least) and most - least < advance
+}
+
+fn third_advance_either_way(history: [Shift?], advance: Shift) -> Size? {
+  claim (result is not none) == keeps_shifting(history, advance)
 
   mirrored = history.map(shift => shift.map(known => -known))
   earlier(third_advance(history, advance), third_advance(mirrored, advance))
