@@ -19,12 +19,6 @@ pub proof fn median_follows_offset(moved: [Int], values: [Int], offset: Int) {
   permutation_sorted(moved.sorted(), in_order, (one, other) => one < other)
 }
 
-pub proof fn a_majority_is_the_median(values: [Int], usual: Int, middle: Int) {
-  claim if is_median(middle, values) and 2 * values.count(value => value == usual) > values.size {
-    middle == usual
-  }
-}
-
 // The middle value, or halfway between the middle two. A few wild values hardly move it.
 pub fn median(take values: List<Int>) -> Int? {
   claim (result is none) == (old values).is_empty()

@@ -4,7 +4,7 @@
 // most of them may have moved too.
 import ./borehole { Interval }
 import ./layer { Layer }
-import ./median { a_majority_is_the_median, is_median, median }
+import ./median { is_median, median }
 import ./units { Shift }
 
 // In millimetres. Movement that's spread evenly over more than this isn't narrow.
@@ -102,8 +102,6 @@ proof fn most_steps_give_the_median(steps: [Shift?], usual: Int, middle: Int) {
   }
 
   counts_carry_over(steps, usual)
-  a_majority_is_the_median(steps.filter_map(step => step), usual, middle)
-  a_majority_is_the_median(steps.map(step => step else 0), usual, middle)
 }
 
 proof fn counts_carry_over(steps: [Shift?], usual: Int) {

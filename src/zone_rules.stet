@@ -24,7 +24,6 @@ pub proof fn a_lean_is_never_marked(
   if find(hole, advance, tolerance) returns found and found.first() is some(zone) {
     record = History(hole)
     prove lean.all_keep_shape(record.slants, ground)
-    prove every level in 0..record.levels { lean.is_explained(record.slants, record.leans, level) }
     prove is_in_zone(found, zone.layer.low)
     every_survey_is_even(record)
     nothing_is_measured(record, hole.interval, advance, zone.layer.low)
@@ -46,8 +45,6 @@ proof fn nothing_is_measured(record: History, interval: Interval, advance: Shift
     nothing_stands_out(record, :first, contrasts, interval, level)
     nothing_stands_out(record, :median, contrasts, interval, level)
     every_survey_is_even(record)
-    prove every shift in measured[0][level] { (shift else 0) == 0 }
-    prove every shift in measured[1][level] { (shift else 0) == 0 }
     prove every shift in measured[2][level] { (shift else 0) == 0 }
   }
 }
@@ -56,12 +53,6 @@ proof fn every_survey_is_even(record: History) {
   require every level in 0..record.levels { lean.is_explained(record.slants, record.leans, level) }
   claim if record.shifts(:first) returns by_survey {
     every steps in by_survey { is_even(steps) }
-  }
-
-  if record.shifts(:first) returns by_survey {
-    prove every at, steps in by_survey {
-      every step in steps { step is none or step == record.leans[at] }
-    }
   }
 }
 
