@@ -117,6 +117,7 @@ fn named_bottoms(terminal: net.Conn) {
     )
   }
 
+  wait_for(terminal, edit screen, "└ ▲ 25.0–25.5 m: +191.2 mm, +9.6 mm/yr")
   terminal.add("4{"\x1b[6~".repeat(20)}".bytes)
   wait_for(terminal, edit screen, "At 100.0 m: below the fixed bottom")
 }
