@@ -1,7 +1,9 @@
 # Notes
 
 ## Open questions
-None.
+- Should one missing reading part two layers that moved alike, and together are over 5 m? Rule 14
+  would mark both, but the readings are just those of a thick layer with a gap, which gets no mark.
+  For now it takes two missing readings. README.md's Limits give this and the other misses.
 
 ## Rules that must always hold
 1. Displacement is this survey less the baseline named on the screen, at the same depths, summed

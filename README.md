@@ -114,11 +114,11 @@ between Unknown and Clear, by their first warning's recent movement. Ties keep t
 | `?` | The figure is summed through a missing reading, and leaves that interval out. |
 
 Near an end, a gap or another layer, most of an interval's neighbours may have moved too. So each
-survey is also set against its **still ground**, which is the median of all its intervals. A **narrow
-layer** is up to 5 m that has all moved one way past that, by an advance or more, with an edge as
-sharp against still ground. Thicker ground counts as two layers if it breaks at just one place, by a step of an advance or
-a gap of two readings or more. An interval within 5 m of a narrow layer isn't judged by its
-neighbours while it's within an advance of the still ground, or of where it started.
+survey is also set against its **still ground**, which is the median of all its intervals. A
+**narrow layer** is up to 5 m that has all moved one way past that, by an advance or more, and ends
+at still ground in a step as large. Thicker ground counts as two layers if it breaks at just one
+place, by such a step or by a gap of two readings or more. Within 5 m of a narrow layer, an interval
+isn't judged by its neighbours while it's within an advance of the still ground, or of zero.
 
 Narrow layers are then looked for again, without the pairs whose checksums have changed. That only
 adds marks, and corrects no figure. If such pairs are marked too, and would cancel the figure of a
@@ -134,6 +134,30 @@ that survey's, and kept afterwards like any other.
 - **A thick layer gets no mark.** One over 5 m thick, or half of a short hole,
   isn't narrow. The charts and figures show it, but 5.5 m of ground can move by 300 mm
   beside "No narrow zone keeps shifting". Give such ground a trigger.
+- **A narrow layer can still be marked in part, or missed,** where it can't be told from a thick
+  one. Bracket it to see all of its movement. That happens:
+  - if it touches ground that moved alike, or just one reading is missing between them, and together
+    they're over 5 m;
+  - if it's part of thicker moving ground that breaks at several places;
+  - if no still ground was read next to it, or half of the hole has moved;
+  - beside a probe error that the checksums don't show, or that's in the layer's own pairs too, as a
+    drift or an offset of the whole survey is;
+  - in a short survey whose probe leans the other way.
+- **Still ground can be marked.** Up to 5 m of it may be, between an end of the hole and a thick layer
+  or a long probe error. An error of up to 5 m can be marked too, and if it goes the same way as a
+  layer that it touches, it's summed in that layer's warning.
+- **Moving ground can be Clear:**
+  - **A lone survey** is compared with itself. A mistyped borehole's name makes one.
+  - **A year mistyped into the future** makes an old survey the latest, and the Dam page goes by that.
+  - **Closer readings in later years** are out of step and unused, until `--interval` gives their
+    spacing. The Dam page's entry doesn't say so.
+  - **Ditto marks** are quotes in CSV. The rows between two lone `"` are dropped without a word.
+  - **A gap before a jump in rate** leaves a rate trigger Unknown, and then Clear once the jump is
+    past. Give that ground a trigger in mm too.
+  - **With an unusual `--constant`,** a figure that's exactly at a level may fall just short of it.
+- **A warning can say too little.** A slip at a depth that the baseline missed gets none. A zone that
+  blocks the probe says "not read", with no figures. A bulge over several intervals may not be called
+  one, though they cancel.
 - **A new baseline resets triggers in mm.** After `b` on a whole latest survey, they're all Clear.
   Rates don't change.
 - **A survey from before the baseline can raise an alarm** that later ones keep. If the baseline has
@@ -142,7 +166,8 @@ that survey's, and kept afterwards like any other.
 - **An offset can't say which survey is wrong,** since it's judged against the baseline. If the
   baseline's probe was evenly off, every other survey gets the `!`.
 - **The deepest reading of any survey fixes the bottom.** One deeper survey, or one mistyped depth,
-  can make every displacement uncertain, until `--bottom` names a higher one.
+  can make every displacement uncertain, until `--bottom` names a higher one. A stray row above the
+  top likewise leaves a whole-hole trigger Unknown.
 - **Ground under a named bottom is taken to be still.** Movement there keeps its warning, but is in
   no displacement and raises no alarm, even if it's what stopped the probe.
 - **A zone keeps its mark** if it stops, and if seasons or a faulty probe may have made it. A swing
@@ -151,9 +176,9 @@ that survey's, and kept afterwards like any other.
   of 20 units anywhere, over a long record, and a very wrong first survey near a real zone.
 
 ## What's proved
-The rules about movement cover only the ground above the fixed bottom. They start from each
-reading's sine, rounded to eight places. Getting that from its text is only tested, as is printing a
-figure in millimetres.
+Zones and slips cover the whole borehole, and the other rules about movement only the ground above
+the fixed bottom. They start from each reading's sine, rounded to eight places. Getting that from
+its text is only tested, as is printing a figure in millimetres.
 
 **Displacement**
 - Each interval's shift comes from the four readings at that very depth, in the survey and the
@@ -170,26 +195,34 @@ figure in millimetres.
   missing from either survey.
 - A row of the map takes its depths' value that's furthest from zero, and is uncertain just when
   any of them is. An uncertain figure's text has its `?`.
+- An error code has no tilt or checksum, and keeps its text. Recognising one is only tested.
 
 **Zones**
-- An interval is in a zone just when it has advanced three times the same way, beyond the median of
-  the intervals that were read within 5 m. The position that it's measured from is only tested.
+- An interval is in a zone just when it has advanced three times the same way by one measure: beyond
+  the median of the intervals that were read within 5 m, or past the still ground, with all the pairs
+  or just the sound ones. So the checksums can only add an interval to the zones. Picking out narrow
+  layers and sound pairs is only tested, as is the position that an interval is measured from.
+- If most of the hole was read and has moved exactly alike, that's the still ground.
 - Still ground has no zone if the probe's only error is an even lean, however that changes between
   surveys, and whatever is missing.
 - An interval is in a zone if four surveys show it making three advances past its neighbours, and
   most of those neighbours move exactly alike. No other survey can hide it. The four are measured
-  from the first survey, which has to have no gap. Finding a zone despite noise or a bad first
-  survey is only tested.
-- These rules are about single intervals. It isn't proved that a zone or a slip covers the whole
-  layer that moved. Near an end of the hole, a gap or another moving layer, it may cover a part or
-  none, and so understate the movement (REVIEWS.md). Bracket the layer to see all of it.
+  from the first survey, which has to have no gap. None of them may take it for still ground beside
+  a narrow layer, which it never is once it's an advance from both the still ground and zero.
+  Finding a zone despite noise or a bad first survey is only tested.
+- These rules are about single intervals. That a narrow layer gets one warning for all of it, with
+  none on the still ground beside it, is only tested. So is that no gap or probe error shrinks it.
 
 **Warnings**
 - No doubt and no choice of baseline drops a zone. In every survey, however suspect, the list of
   movement warnings has a line for each zone (`▲`) and each slip (`△`). A slip is found only at
   depths that the baseline read too.
+- Zones, slips and their order come from the whole borehole, which `--bottom` doesn't change. That
+  their figures stay the same too is only tested.
 - A slip that a survey shows against the named baseline is listed until a later survey, up to the
   cursor, has both readings at every depth of its layer. No other slip is listed.
+- If that later survey is a spot check which confirms it, its own slips cover every depth of the
+  layer. That they do so in one line is only tested.
 - No warning comes after one with less recent movement. Working that movement out is only tested,
   as is the order of ties.
 - The list of doubts about the probe is empty just when no survey of the borehole is suspect.
@@ -224,7 +257,9 @@ No proof reaches the screen itself. Each page's displacements, rates and reading
 a plain model (src/model.tests), on generated files, baselines, bottoms and brackets. The slips'
 lines and the warnings' order and count are compared with another (src/screen/warnings_model.tests),
 and the triggers' lines and their order on the Dam page with a third (src/screen/alarms_model.tests).
-A borehole with a named bottom is compared with a file that ends there, on every page but Readings.
+A borehole with a named bottom is compared with a file that ends there, on every page but Readings,
+and its warnings with those that it has without the option. Narrow layers are drawn among ends, gaps,
+other layers and probe errors (src/narrow_ground.tests), and so are spot checks (src/warning.tests).
 The charts' lines, the marks and the layout have example tests. So do reading the files and options,
 choosing the baseline, the interval and which depths are in step, the checksum rules, the date on
 which a zone is confirmed, and when a borehole is called still.
