@@ -1,13 +1,10 @@
 // Compares the figures on each page with a plain model, from a generated file to the screen. The
 // model shares no code with the program, and has to stay that way.
-import ./analysis { Analysis }
 import ./app { App }
 import ./borehole { Interval }
-import ./bottoms
-import ./records { Records }
 import ./samples
 import ./sessions { frame_after, home, lines_after, page_down, squeezed }
-import ./viewer { Viewer }
+import ./sites
 
 // A position among the five surveys, or among the five depths from the bottom up.
 type Place = Int where 0 <= it <= 4
@@ -102,11 +99,8 @@ fn Model.opened(self) -> App {
     }
   }
 
-  var found = Records(25_000)
-  found.add_file(file)
-  var holes = found.finish()
-  if @is_bottom_named { bottoms.apply(edit holes, ["A={@depth(@lowest - 1)}"]) }
-  var state = App { viewers: holes.map(hole => Viewer(Analysis(hole))) }
+  bottom: List<Text> = if @is_bottom_named { ["A={@depth(@lowest - 1)}"] } else { [] }
+  var state = sites.from_files(file, bottom: bottom)
   for keys in [
     "{home}{"l".repeat(@overlay)} ",
     "{home}{"l".repeat(@baseline)}b",

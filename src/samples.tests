@@ -1,8 +1,11 @@
 // Small boreholes for tests. With these readings, 50 units of tilt move an interval by 1 mm.
 import time { Date }
+import ./analysis { Analysis }
+import ./app { App }
 import ./borehole { Borehole, Interval }
 import ./survey { Pair, Reading, Survey }
 import ./units { Depth }
+import ./viewer { Viewer }
 
 pub fn pair(a0: Int, a180: Int) -> Pair {
   Pair { a0: Reading("{a0}", 25_000), a180: Reading("{a180}", 25_000) }
@@ -37,4 +40,9 @@ pub fn spaced_hole(
   }
 
   Borehole { name: "BH-1", interval, depths, surveys: found }
+}
+
+// The program as it starts with just this borehole.
+pub fn opened(take only: Borehole, baseline: Size = 0) -> App {
+  App([Viewer(Analysis(only, baseline))])
 }

@@ -1,7 +1,9 @@
 // A Session runs the view with no terminal.
 import extra/term_ui as ui
 import extra/tui
-import ./app { App }
+import ./app { App, Page }
+import ./demo
+import ./sites
 import ./view
 
 pub const home = "\x1b[H"
@@ -9,6 +11,8 @@ pub const up = "\x1b[A"
 pub const down = "\x1b[B"
 pub const page_up = "\x1b[5~"
 pub const page_down = "\x1b[6~"
+
+pub fn key_for(wanted: Page) -> Text { "{Int(wanted) + 1}" }
 
 pub fn frame_after(edit state: App, typed: Str, size: (Int, Int) = (80, 24)) -> tui.Frame {
   var session = ui.Session.new(size)
@@ -20,6 +24,17 @@ pub fn frame_after(edit state: App, typed: Str, size: (Int, Int) = (80, 24)) -> 
 pub fn lines_after(edit state: App, typed: Str, size: (Int, Int) = (80, 24)) -> List<Text> {
   frame_after(edit state, typed, size).text().lines().map(line => squeezed(line))
 }
+
+// Starts the program afresh on a file of readings.
+pub fn file_after(readings: Str, typed: Str) -> List<Text> {
+  var state = sites.from_files(readings)
+  lines_after(edit state, typed)
+}
+
+pub fn demo_after(typed: Str) -> Text { file_after(demo.readings(), typed).join("\n") }
+
+// The trigger's line.
+pub fn alarm_after(edit state: App, typed: Str) -> Text { lines_after(edit state, typed)[18] }
 
 // The heading of the Movement column, and then its lines.
 pub fn movement_after(edit state: App, typed: Str, columns: Size = 80) -> List<Text> {

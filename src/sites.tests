@@ -1,6 +1,8 @@
-// Files of readings and triggers for tests of alarms. Each hole is read every 0.5 m down to 40 m.
+// Files of readings and triggers for tests, and the program as it starts with them. Unless a
+// comment says otherwise, each hole is read every 0.5 m down to 40 m.
 import ./analysis { Analysis }
 import ./app { App }
+import ./borehole { Interval }
 import ./bottoms
 import ./plan
 import ./records { Records }
@@ -31,7 +33,20 @@ pub fn yearly(name: Str, first: Int, read: fn(Int, Int) -> (Int, Int)?) -> Text 
   rows
 }
 
+// The two readings of a sound probe in an interval that has moved this far.
 pub fn moved(millimetres: Int) -> (Int, Int) { (50 * millimetres, -50 * millimetres) }
+
+// A hole of 1.5 m, with oddly written readings, one that's missing and one that's out of step.
+pub const untidy = """
+  borehole,date,depth,a0,a180
+  A,2025-01-01,0.5,0,0
+  A,2025-01-01,1.0,0,0
+  A,2025-01-01,1.5,0,0
+  A,2026-01-01,0.5,+0050,-50.00
+  A,2026-01-01,1.0,7,n/a
+  A,2026-01-01,1.5,1e2,-100
+  A,2026-01-01,1.62,9,-9
+  """
 
 // Seven metres of ground, which isn't narrow, moves by 56 mm.
 pub fn thick_layer() -> Text {
@@ -41,6 +56,9 @@ pub fn thick_layer() -> Text {
     (year, depth) => moved(if year == 2025 and 20_000 <= depth <= 26_500 { 4 } else { 0 }),
   )
 }
+
+// The ground is still, but in 2025 one pass of the probe is off by 80.
+pub fn offset_probe() -> Text { yearly("BH", 2024, (year, _) => (80 * (year - 2024), 0)) }
 
 // Boreholes A to G have each moved at 20 m, and D's latest survey stops short of the bottom.
 pub fn seven_holes() -> Text {
@@ -67,16 +85,26 @@ pub fn silted(shifts: [Int], name: Str = "BH") -> Text {
   })
 }
 
+// The readings and the triggers are rows without a header.
 pub fn opened(readings: Str, triggers: Str = "*,,,,25,50", bottom: [Text] = []) -> App {
   from_files("{readings_header}{readings}", triggers, bottom)
 }
 
-// The readings have a header of their own. The interval is given, since the commonest gap is
-// wider if enough rows are absent.
-pub fn from_files(readings: Str, triggers: Str, bottom: [Text] = []) -> App {
+// One borehole with `yearly` surveys, and no triggers.
+pub fn opened_yearly(first: Int, read: fn(Int, Int) -> (Int, Int)?) -> App {
+  opened(yearly("BH", first, read), triggers: "")
+}
+
+// The readings have a header of their own.
+pub fn from_files(
+  readings: Str,
+  triggers: Str = "",
+  bottom: [Text] = [],
+  interval: Interval? = none,
+) -> App {
   var found = Records(25_000)
   found.add_file(readings)
-  var holes = found.finish(interval: 500)
+  var holes = found.finish(interval)
   bottoms.apply(edit holes, bottom)
   by_hole = plan.read("{triggers_header}{triggers}", holes)
   App(List.filled_by(holes.size, at => Viewer(Analysis(holes[at], triggers: by_hole[at]))))

@@ -1,37 +1,10 @@
 import unicode
-import ./analysis { Analysis }
 import ./demo
-import ./records { Records }
 import ./samples
-import ./sessions { frame_after, home, page_down }
+import ./sessions { demo_after, file_after, frame_after, home, key_for, lines_after, page_down }
+import ./sites { from_files, untidy }
 import ./survey { Pair, Reading }
 import ./warning
-
-const untidy = """
-  borehole,date,depth,a0,a180
-  A,2025-01-01,0.5,0,0
-  A,2025-01-01,1.0,0,0
-  A,2025-01-01,1.5,0,0
-  A,2026-01-01,0.5,+0050,-50.00
-  A,2026-01-01,1.0,7,n/a
-  A,2026-01-01,1.5,1e2,-100
-  A,2026-01-01,1.62,9,-9
-  """
-
-fn app_for(text: Str) -> App {
-  var found = Records(25_000)
-  found.add_file(text)
-  App { viewers: found.finish().map(hole => Viewer(Analysis(hole))) }
-}
-
-fn lines_after(text: Str, typed: Str) -> List<Text> {
-  var state = app_for(text)
-  sessions.lines_after(edit state, typed)
-}
-
-fn demo_after(typed: Str) -> Text { lines_after(demo.readings(), typed).join("\n") }
-
-fn key_for(wanted: Page) -> Text { "{Int(wanted) + 1}" }
 
 test "every page names the baseline, and shows a doubt beside a movement warning" {
   screen = demo_after(key_for(each(Page.all)))
@@ -40,7 +13,7 @@ test "every page names the baseline, and shows a doubt beside a movement warning
 }
 
 test "readings appear as they were recorded, even those that can't be used" {
-  expect lines_after(untidy, key_for(:readings))[3..7] == [
+  expect file_after(untidy, key_for(:readings))[3..7] == [
     "0.5 +0050 -50.00 0 0 0 +1.0 +3.0?",
     "1.0 7 n/a 0 0 ? +2.0? missing",
     "1.5 1e2 -100 0 0 0 +2.0 +2.0",
@@ -49,7 +22,7 @@ test "readings appear as they were recorded, even those that can't be used" {
 }
 
 test "the readings beside a survey's are the named baseline's, as they were recorded" {
-  expect lines_after(untidy, "bh" + key_for(:readings))[3..7] == [
+  expect file_after(untidy, "bh" + key_for(:readings))[3..7] == [
     "0.5 0 0 0 +0050 -50.00 -1.0 -3.0?",
     "1.0 0 0 0 7 n/a ? -2.0? not in baseline",
     "1.5 0 0 0 1e2 -100 -2.0 -2.0",
@@ -59,21 +32,21 @@ test "the readings beside a survey's are the named baseline's, as they were reco
 
 test "a pair with an odd checksum is pointed out, and is still shown and summed" {
   text = untidy.replace("7,n/a", "100,0")
-  expect lines_after(text, "4").has("1.0 100 0 +100 0 0 +1.0 +3.0 odd checksum")
-  expect lines_after(text, "4bh").has("1.0 0 0 0 100 0 -1.0 -3.0 odd in baseline")
+  expect file_after(text, "4").has("1.0 100 0 +100 0 0 +1.0 +3.0 odd checksum")
+  expect file_after(text, "4bh").has("1.0 0 0 0 100 0 -1.0 -3.0 odd in baseline")
 }
 
 test "the cursor says why a displacement is uncertain" {
-  expect lines_after(untidy, "k")
+  expect file_after(untidy, "k")
     .has("At 0.5 m: +3.0? mm, uncertain: this survey has a gap at 1.0 m")
-  expect lines_after(untidy, "bh")
+  expect file_after(untidy, "bh")
     .has("At 0.5 m: -3.0? mm, uncertain: the baseline has a gap at 1.0 m")
-  expect lines_after(untidy, "jj").has("At 1.5 m: +2.0 mm, with +2.0 mm in this interval")
+  expect file_after(untidy, "jj").has("At 1.5 m: +2.0 mm, with +2.0 mm in this interval")
 }
 
 test "the cursor leaves a depth that's out of step when the survey changes" {
-  expect lines_after(untidy, page_down).has("At 1.62 m: out of step with the other depths")
-  expect lines_after(untidy, page_down + home).has("At 1.5 m: 0.0 mm, with 0.0 mm in this interval")
+  expect file_after(untidy, page_down).has("At 1.62 m: out of step with the other depths")
+  expect file_after(untidy, page_down + home).has("At 1.5 m: 0.0 mm, with 0.0 mm in this interval")
 }
 
 test "each borehole keeps its own place and baseline" {
@@ -83,7 +56,7 @@ test "each borehole keeps its own place and baseline" {
 }
 
 test "the map never shades a cell that's summed through a gap" {
-  expect lines_after(untidy, "j")[3..7] == [
+  expect file_after(untidy, "j")[3..7] == [
     "0.5 ···········???????????",
     "1.0 ···········???????????",
     "1.5 ···········▒▒▒▒▒▒▒▒▒▒▒",
@@ -92,12 +65,12 @@ test "the map never shades a cell that's summed through a gap" {
 }
 
 test "the zoomed map has the figures, and one interval's shift doesn't depend on a gap below" {
-  expect lines_after(untidy, "z")[3..6] == ["0.5 0.0 +3.0?", "1.0 0.0 +2.0?", "1.5 0.0 +2.0"]
-  expect lines_after(untidy, "zm")[3..6] == ["0.5 0.0 +1.0", "1.0 0.0 ?", "1.5 0.0 +2.0"]
+  expect file_after(untidy, "z")[3..6] == ["0.5 0.0 +3.0?", "1.0 0.0 +2.0?", "1.5 0.0 +2.0"]
+  expect file_after(untidy, "zm")[3..6] == ["0.5 0.0 +1.0", "1.0 0.0 ?", "1.5 0.0 +2.0"]
 }
 
 test "the map marks zones and suspect surveys" {
-  lines = lines_after(demo.readings(), "m")
+  lines = file_after(demo.readings(), "m")
   expect lines[2] == "B ! ! !"
   shaded = lines[3..15].filter(line => line.contains("▒"))
   expect not shaded.is_empty() and shaded.all(line => line.contains("▲"))
@@ -114,7 +87,7 @@ test "surveys are overlaid one at a time or by year, and taken off again" {
 }
 
 test "a profile is drawn in question marks above a gap" {
-  lines = lines_after(untidy, "2")
+  lines = file_after(untidy, "2")
   expect lines[2].starts_with("0.5 │ ?") and lines[3].starts_with("1.0 │ ?")
   expect lines[4].contains("⣀")
 }
@@ -132,9 +105,9 @@ test "w brackets each zone in turn" {
 }
 
 test "a bracket's rates are uncertain only if there's a gap inside it" {
-  expect lines_after(untidy, "3[]").has("Latest +1.0 mm/yr Past year +1.0 mm/yr Overall +1.0 mm/yr")
-  expect lines_after(untidy, "3[jj]").has("Bracket 0.5–2.0 m: +3.0? mm, +3.0? mm/yr")
-  expect lines_after(untidy, "3j").has("Latest unknown Past year unknown Overall unknown")
+  expect file_after(untidy, "3[]").has("Latest +1.0 mm/yr Past year +1.0 mm/yr Overall +1.0 mm/yr")
+  expect file_after(untidy, "3[jj]").has("Bracket 0.5–2.0 m: +3.0? mm, +3.0? mm/yr")
+  expect file_after(untidy, "3j").has("Latest unknown Past year unknown Overall unknown")
 }
 
 test "the past year starts at last year's survey, though that's a little under a year ago" {
@@ -158,7 +131,7 @@ test "? opens the help, and Esc closes it" {
 }
 
 test "every page can be drawn at any size, even for a single reading" {
-  state = app_for(each(untidy, "borehole,date,depth,a0,a180\nA,2025-01-01,0,,"))
+  state = from_files(each(untidy, "borehole,date,depth,a0,a180\nA,2025-01-01,0,,"))
   typed = key_for(each(Page.all)) + each("", "z[y")
   for columns in [0, 1, 10, 11, 34, 35, 200] {
     for rows in [0, 1, 9, 10, 12, 13, 16, 60] {
@@ -176,7 +149,7 @@ fn troubled() -> App {
     samples.pair(tilt + 40 * at, -tilt)
   })
 
-  App { viewers: [Viewer(Analysis(hole))] }
+  samples.opened(hole)
 }
 
 const every_key = "123456\tkjhlnpb y[]wecmz+-\r"
@@ -196,7 +169,7 @@ test "no keys take a warning, a doubt or the baseline's name off the screen" (ch
 
 test "a long reading can be read in full, and doesn't push other rows off the screen" {
   remark = "the probe stuck at this joint twice and so we lowered it again from the top of the hole"
-  lines = lines_after(untidy.replace("+0050", remark), key_for(:readings))
+  lines = file_after(untidy.replace("+0050", remark), key_for(:readings))
   expect lines.join(" ").contains("A0: {remark} A180: -50.00")
   expect lines.has("1.5 1e2 -100 0 0 0 +2.0 +2.0")
 }
@@ -204,7 +177,7 @@ test "a long reading can be read in full, and doesn't push other rows off the sc
 test "a row that's too wide never shows part of a reading, or a figure without its question mark" {
   long = "x".repeat(each(20..80))
   whole: List<Text> = ["0.5", long, "-50.00", "0", "0", "?", "+2.0?"]
-  line = lines_after(untidy.replace("+0050", long), "j" + key_for(:readings))[3]
+  line = file_after(untidy.replace("+0050", long), "j" + key_for(:readings))[3]
   shown = line.cut_text("…").0.words().list()
   expect not shown.is_empty()
   for column, cell in shown.first_items(whole.size) { expect cell == whole[column] }
@@ -216,7 +189,7 @@ test "warnings that don't fit are counted, and the findings scroll" {
     samples.pair(tilt + 20 * at, -tilt)
   })
 
-  var state = App { viewers: [Viewer(Analysis(hole))] }
+  var state = samples.opened(hole)
   screen = frame_after(edit state, "5").text()
   expect screen.contains("Movement (2 more in Findings)") and screen.count("confirmed") == 5
   expect not screen.contains("Gaps in")
@@ -224,7 +197,7 @@ test "warnings that don't fit are counted, and the findings scroll" {
 }
 
 test "a borehole isn't called still before there are enough surveys to tell" {
-  expect lines_after(untidy, "").any(line => line.starts_with("Too few surveys"))
+  expect file_after(untidy, "").any(line => line.starts_with("Too few surveys"))
   expect demo_after("n").contains("No narrow zone keeps shifting")
 }
 
@@ -243,7 +216,7 @@ test "no kind of doubt takes away the warning of a sudden slip" {
     samples.pair(tilt + error, error - tilt)
   })
 
-  var state = App { viewers: [Viewer(Analysis(hole))] }
+  var state = samples.opened(hole)
   for shown in Page.all {
     lines = frame_after(edit state, key_for(shown)).text().lines()
     expect lines[20].starts_with("△ Watch 8.0–8.5 m: +18.0 mm ") and lines[20].contains(" ! ")
@@ -258,7 +231,7 @@ test "a row of the map is uncertain if any of the depths that share it is" {
   })
 
   // Three levels share each of 13 rows, so the gap is in the third row from the bottom.
-  var state = App { viewers: [Viewer(Analysis(hole))] }
+  var state = samples.opened(hole)
   for row, line in frame_after(edit state, "").text().lines()[3..16] {
     expect line.contains("?") == (row <= 10)
   }
@@ -271,7 +244,7 @@ test "a row of the map is uncertain if any of the depths that share it is" {
 // One interval moves by 1, 3 and 5 mm, in 100 days each.
 fn speeding_up(baseline: Size) -> App {
   hole = samples.hole(4, 1, (at, _) => samples.pair(50 * at * at, -50 * at * at))
-  App { viewers: [Viewer(Analysis(hole, baseline))] }
+  samples.opened(hole, baseline)
 }
 
 test "the overall rate runs between the named baseline and this survey, either way round" {
@@ -294,8 +267,8 @@ test "a crowded map and a narrow warning never cut off a question mark" {
     if (at, level) == (19, 5) { none } else { samples.pair(tilt, -tilt) }
   })
 
-  var state = App { viewers: [Viewer(Analysis(hole))] }
-  expect sessions.lines_after(edit state, "z")[3].ends_with(" +340.0 +360.0 +190.0?")
+  var state = samples.opened(hole)
+  expect lines_after(edit state, "z")[3].ends_with(" +340.0 +360.0 +190.0?")
   for columns in 30..=80 {
     warning = frame_after(edit state, "", (columns, 24)).text().lines()[20]
     expect warning.starts_with("▲") and warning.count("+") == warning.count("?")
@@ -309,13 +282,13 @@ test "a zone is marked on the depth axis and dated in the findings, whichever su
     samples.pair(stray + tilt, stray - tilt)
   })
 
-  var state = App { viewers: [Viewer(Analysis(hole, each(0..5)))] }
+  var state = samples.opened(hole, each(0..5))
   for shown in [Page.map, :profiles] {
-    marked = sessions.lines_after(edit state, key_for(shown)).filter(line => line.contains(" ▲"))
+    marked = lines_after(edit state, key_for(shown)).filter(line => line.contains(" ▲"))
     expect marked.size == 1 and marked[0].starts_with("16.0 ▲")
   }
 
-  expect sessions.lines_after(edit state, "5")[3].ends_with("confirmed {samples.day(300)}")
+  expect lines_after(edit state, "5")[3].ends_with("confirmed {samples.day(300)}")
 }
 
 test "readings that fall out of step part-way down don't move the fixed bottom up" {
@@ -325,7 +298,7 @@ test "readings that fall out of step part-way down don't move the fixed bottom u
     text.add("A,2026-01-01,{depth},{if depth == "2.3" { "900,-900" } else { "0,0" }}\n")
   }
 
-  expect lines_after(text, "").any(line => line.starts_with("At 0.5 m: 0.0? mm, uncertain"))
+  expect file_after(text, "").any(line => line.starts_with("At 0.5 m: 0.0? mm, uncertain"))
 }
 
 test "a warning whose rate starts at a suspect survey has that doubt beside it" {
@@ -334,16 +307,16 @@ test "a warning whose rate starts at a suspect survey has that doubt beside it" 
     samples.pair(tilt + if (at, level) == (4, 5) { 400 } else { 0 }, -tilt)
   })
 
-  var state = App { viewers: [Viewer(Analysis(hole))] }
-  expect sessions.lines_after(edit state, "")[20]
+  var state = samples.opened(hole)
+  expect lines_after(edit state, "")[20]
     == "▲ 8.0–8.5 m: +8.0 mm, 0.0 mm/yr ! Rate starts at suspect 2021-02-04"
 }
 
 test "a zone that a faulty probe made isn't given the all-clear once the probe is mended" {
   hole =
     samples.hole(10, 21, (at, level) => samples.pair(if at < 5 { 20 * at * level } else { 0 }, 0))
-  var state = App { viewers: [Viewer(Analysis(hole))] }
-  warning = sessions.lines_after(edit state, "")[20]
+  var state = samples.opened(hole)
+  warning = lines_after(edit state, "")[20]
   expect warning.starts_with("▲") and warning.ends_with("! 4 other surveys are suspect")
 }
 
@@ -355,10 +328,10 @@ test "wherever the cursor and the baseline are, a faulty survey puts a doubt bes
   })
 
   baseline = each(0..6)
-  var state = App { viewers: [Viewer(Analysis(hole, baseline))] }
+  var state = samples.opened(hole, baseline)
   for at in 0..6 {
     state.viewer().go_to(at)
-    warning = sessions.lines_after(edit state, "")[20]
+    warning = lines_after(edit state, "")[20]
     expect warning.starts_with("▲")
 
     // Four surveys back is the last that's about a year older.
@@ -384,14 +357,14 @@ test "a hole that the probe can no longer get down isn't called still" {
     else => samples.pair(0, 0)
   })
 
-  var state = App { viewers: [Viewer(Analysis(hole))] }
-  expect sessions.lines_after(edit state, "")[20].starts_with(verdict)
+  var state = samples.opened(hole)
+  expect lines_after(edit state, "")[20].starts_with(verdict)
 }
 
 test "checksums aren't called sound when a survey or its baseline has none" {
   hole = samples.hole(2, 3, (at, _) => if at == 1 { none } else { samples.pair(0, 0) })
-  var state = App { viewers: [Viewer(Analysis(hole))] }
-  expect sessions.lines_after(edit state, each("", "bh"))[20].ends_with("No checksums to compare")
+  var state = samples.opened(hole)
+  expect lines_after(edit state, each("", "bh"))[20].ends_with("No checksums to compare")
 }
 
 test "each all-clear is given just when there are the readings for it" (luck: [[u8; 2]; 5]) {
@@ -401,8 +374,8 @@ test "each all-clear is given just when there are the readings for it" (luck: [[
     samples.pair(0, 0)
   })
 
-  var state = App { viewers: [Viewer(Analysis(hole))] }
-  verdicts = sessions.lines_after(edit state, "")[20]
+  var state = samples.opened(hole)
+  verdicts = lines_after(edit state, "")[20]
   expect verdicts.starts_with("No narrow zone") == hole.depths.all(depth => {
     hole.surveys[4].pairs.has(depth) and hole.surveys.count(found => found.pairs.has(depth)) >= 4
   })
@@ -412,15 +385,15 @@ test "each all-clear is given just when there are the readings for it" (luck: [[
 
 test "a reading with a hidden character in it doesn't look like another reading" {
   (recorded, shown) = each(("12\u{200b}3", "12<U+200B>3"), ("\"12\n\"", "12<U+000A>"))
-  line = lines_after(untidy.replace("+0050", recorded), key_for(:readings))[3]
+  line = file_after(untidy.replace("+0050", recorded), key_for(:readings))[3]
   expect line.starts_with("0.5 {shown} -50.00 ")
 }
 
 fn expect_shown(c: Char) {
   var hole = samples.hole(1, 1, (_, _) => samples.pair(0, 0))
   hole.surveys[0].pairs[500] = Pair { ..samples.pair(0, 0), a0: Reading("1{c}2", 25_000) }
-  var state = App { viewers: [Viewer(Analysis(hole))], page: :readings }
-  line = sessions.lines_after(edit state, "")[3]
+  var state = samples.opened(hole)
+  line = lines_after(edit state, key_for(:readings))[3]
   is_unseen = (c.is_space() and c != ' ') or unicode.is_default_ignorable(c)
 
   // The survey is its own baseline, so the reading is there twice.
@@ -442,7 +415,7 @@ test "a bulge is named in the findings as well as in the warnings" {
     samples.pair(tilt, -tilt)
   })
 
-  var state = App { viewers: [Viewer(Analysis(hole))] }
+  var state = samples.opened(hole)
   expect frame_after(edit state, "5").text().count("▲ Bulge 7.5–8.5 m: 0.0 mm, 0.0 mm/yr") == 2
 }
 
@@ -460,7 +433,7 @@ test "any keys work on a ragged file, at any size" (
   presses: List<(u8, u8, u8)>,
 ) {
   rows = Map.of(others + [first], row => (Row { ..row, a0: 0, a180: 0 }.text(), row.text()))
-  var state = app_for("borehole,date,depth,a0,a180\n{rows.values().join("\n")}")
+  var state = from_files("borehole,date,depth,a0,a180\n{rows.values().join("\n")}")
   for (choice, columns, height) in presses.first_items(20) {
     typed = "{Char(every_key[choice % every_key.size])}"
     _ = frame_after(edit state, typed, (columns % 100, height % 40))

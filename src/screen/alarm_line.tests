@@ -1,16 +1,14 @@
 import /src/app { App, Page }
-import /src/sessions { frame_after, home, lines_after, movement_after }
+import /src/sessions { alarm_after, frame_after, home, key_for, lines_after, movement_after }
 import /src/sites { moved, opened, survey, yearly }
 import /src/trigger { Severity }
 import ./styles
 
-fn line_after(edit state: App, typed: Str) -> Text { lines_after(edit state, typed)[18] }
-
 test "a thick layer raises an alarm on every page, until it's made the baseline" {
   var state = opened(sites.thick_layer())
-  expect line_after(edit state, "{Int(each(Page.all)) + 1}") == "Red 0.5–40.5 m: +56.0 mm at 20.0 m"
+  expect alarm_after(edit state, key_for(each(Page.all))) == "Red 0.5–40.5 m: +56.0 mm at 20.0 m"
   expect movement_after(edit state, "") == ["Movement", "Too few surveys to confirm a zone"]
-  expect line_after(edit state, "b") == "Clear 0.5–40.5 m: 0.0 mm at 40.0 m"
+  expect alarm_after(edit state, "b") == "Clear 0.5–40.5 m: 0.0 mm at 40.0 m"
 }
 
 fn bulge(tilt: Int) -> Text {
@@ -29,7 +27,7 @@ test "a bulge reaches a level though the top hasn't moved, and rounding doesn't 
   )
 
   var state = opened(bulge(tilt), "*,,,,25,50\n{more}")
-  expect line_after(edit state, "") == line
+  expect alarm_after(edit state, "") == line
 }
 
 fn speeding_up() -> App {
@@ -42,8 +40,8 @@ fn speeding_up() -> App {
 
 test "a rate doesn't depend on the baseline, and the first survey has none" {
   var state = speeding_up()
-  expect line_after(edit state, each("", "b", "hbl")) == "Red 20.0–22.0 m: +85.2 mm/yr at 20.0 m"
-  expect line_after(edit state, home) == "Unknown 20.0–22.0 m: no figure (1 more in Findings)"
+  expect alarm_after(edit state, each("", "b", "hbl")) == "Red 20.0–22.0 m: +85.2 mm/yr at 20.0 m"
+  expect alarm_after(edit state, home) == "Unknown 20.0–22.0 m: no figure (1 more in Findings)"
 }
 
 test "Findings begins with every trigger, worst first, with its levels and its two surveys" {
@@ -68,8 +66,8 @@ fn blocked_after(shift: Int) -> App {
 
 test "a slip that blocks the probe keeps its alarm, beside its warning" {
   var state = blocked_after(60)
-  expect line_after(edit state, "") == "Clear 0.5–40.5 m: 0.0 mm at 40.0 m"
-  expect line_after(edit state, each("h", "hh")) == "Red 0.5–40.5 m: was +60.0 mm at 20.0 m"
+  expect alarm_after(edit state, "") == "Clear 0.5–40.5 m: 0.0 mm at 40.0 m"
+  expect alarm_after(edit state, each("h", "hh")) == "Red 0.5–40.5 m: was +60.0 mm at 20.0 m"
   expect movement_after(edit state, "") == ["Movement", "△ Watch 20.0–20.5 m: was +60.0 mm"]
   expect lines_after(edit state, "5")[3..5] == [
     "Red 0.5–40.5 m: was +60.0 mm at 20.0 m",
@@ -79,7 +77,7 @@ test "a slip that blocks the probe keeps its alarm, beside its warning" {
 
 test "a blocked hole that had no alarm isn't Clear" {
   var state = blocked_after(10)
-  expect line_after(edit state, "hh") == "Unknown 0.5–40.5 m: 0.0? mm at 19.5 m"
+  expect alarm_after(edit state, "hh") == "Unknown 0.5–40.5 m: 0.0? mm at 19.5 m"
 }
 
 test "a gap in the range lets an alarm rise but not fall, and one below it doesn't count" {
@@ -90,10 +88,10 @@ test "a gap in the range lets an alarm rise but not fall, and one below it doesn
   })
 
   var state = opened(readings), narrow = opened(readings, "BH,5,15,,25,50")
-  expect line_after(edit state, "hh") == "Amber 0.5–40.5 m: +30.0 mm at 10.0 m"
-  expect line_after(edit state, "l") == "Red 0.5–40.5 m: +60.0? mm at 10.0 m"
-  expect line_after(edit state, "l") == "Red 0.5–40.5 m: was +60.0? mm at 10.0 m"
-  expect line_after(edit narrow, "") == "Amber 5.0–15.0 m: +30.0 mm at 10.0 m"
+  expect alarm_after(edit state, "hh") == "Amber 0.5–40.5 m: +30.0 mm at 10.0 m"
+  expect alarm_after(edit state, "l") == "Red 0.5–40.5 m: +60.0? mm at 10.0 m"
+  expect alarm_after(edit state, "l") == "Red 0.5–40.5 m: was +60.0? mm at 10.0 m"
+  expect alarm_after(edit narrow, "") == "Amber 5.0–15.0 m: +30.0 mm at 10.0 m"
 }
 
 test "an alarm from before the baseline is kept, unless the baseline read the whole range" {
@@ -103,15 +101,13 @@ test "an alarm from before the baseline is kept, unless the baseline read the wh
     else => moved(0)
   }))
 
-  expect line_after(edit state, "hhbll") == "Red 0.5–40.5 m: was -60.0? mm at 10.0 m"
-  expect line_after(edit state, "hbl") == "Clear 0.5–40.5 m: 0.0 mm at 40.0 m"
+  expect alarm_after(edit state, "hhbll") == "Red 0.5–40.5 m: was -60.0? mm at 10.0 m"
+  expect alarm_after(edit state, "hbl") == "Clear 0.5–40.5 m: 0.0 mm at 40.0 m"
 }
 
-fn offset_probe() -> Text { yearly("BH", 2024, (year, _) => (80 * (year - 2024), 0)) }
-
 test "a suspect survey keeps its alarm, with the doubt beside it" {
-  var state = opened(offset_probe())
-  expect line_after(edit state, "") == "Red 0.5–40.5 m: +64.0 mm at 0.5 m !"
+  var state = opened(sites.offset_probe())
+  expect alarm_after(edit state, "") == "Red 0.5–40.5 m: +64.0 mm at 0.5 m !"
   expect lines_after(edit state, "")[20].ends_with("! Offset +80 can fake 64.0 mm of lean")
 }
 
@@ -127,10 +123,10 @@ test "the line is in its level's color" {
 test "a borehole without a trigger says so, unless none has one" {
   readings = sites.thick_layer() + sites.thick_layer().replace("BH", "Toe")
   var state = opened(readings, "Toe,,,,25,50"), plain = opened(readings, "")
-  expect line_after(edit state, "").starts_with("Red")
-  expect line_after(edit state, "n") == "No trigger"
+  expect alarm_after(edit state, "").starts_with("Red")
+  expect alarm_after(edit state, "n") == "No trigger"
   expect lines_after(edit state, "5")[2] == "Triggers: 0"
-  expect line_after(edit plain, "").starts_with("At 0.5 m")
+  expect alarm_after(edit plain, "").starts_with("At 0.5 m")
   expect lines_after(edit plain, "5")[2].starts_with("Narrow zones")
 }
 

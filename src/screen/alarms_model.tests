@@ -75,7 +75,9 @@ fn opened(holes: [Hole]) -> App {
     }
   }
 
-  var state = sites.from_files("borehole,date,survey,depth,a0,a180\n{readings}", triggers)
+  // The interval is given, since the commonest gap is wider if enough rows are absent.
+  file = "borehole,date,survey,depth,a0,a180\n{readings}"
+  var state = sites.from_files(file, triggers, interval: 500)
   for name, hole in holes {
     state.viewers[name].go_to(hole.baseline)
     state.viewers[name].use_as_baseline()

@@ -53,7 +53,7 @@ test "an entry follows the baseline, and is as of the latest survey wherever the
 }
 
 test "an entry has its doubt beside its alarm" {
-  var state = opened(yearly("BH", 2024, (year, _) => (80 * (year - 2024), 0)))
+  var state = opened(sites.offset_probe())
   expect page_after(edit state, "{home}6")[2..4] == [
     "│ Red 0.5–40.5 m: +64.0 mm at 0.5 m !",
     "└ Too few surveys to confirm a zone ! Offset +80 can fake 64.0 mm of lean",

@@ -1,29 +1,29 @@
 // What the pages show of a borehole whose fixed bottom is named.
 import random
 import /src/app { App }
-import /src/sessions { down, frame_after, home, lines_after, movement_after, page_down }
+import /src/sessions {
+  alarm_after, down, frame_after, home, lines_after, movement_after, page_down,
+}
 import /src/sites { moved, opened, silted, yearly }
-
-fn line_after(edit state: App, typed: Str) -> Text { lines_after(edit state, typed)[18] }
 
 test "a survey that reaches the named bottom has missed nothing" {
   var plain = opened(silted([0, 10])), state = opened(silted([0, 10]), bottom: ["BH=39.5"])
-  expect line_after(edit plain, "") == "Unknown 0.5–40.5 m: +10.0? mm at 20.0 m"
-  expect line_after(edit state, "") == "Clear 0.5–39.5 m: +10.0 mm at 20.0 m"
+  expect alarm_after(edit plain, "") == "Unknown 0.5–40.5 m: +10.0? mm at 20.0 m"
+  expect alarm_after(edit state, "") == "Clear 0.5–39.5 m: +10.0 mm at 20.0 m"
   expect lines_after(edit state, "1").has("At 0.5 m: +10.0 mm, with 0.0 mm in this interval")
   expect lines_after(edit state, "5").has("Gaps in the readings: 0")
 }
 
 test "a survey that stops short of the named bottom is still uncertain" {
   var state = opened(silted([0, 10]), bottom: ["BH=40"])
-  expect line_after(edit state, "") == "Unknown 0.5–40.0 m: +10.0? mm at 20.0 m"
+  expect alarm_after(edit state, "") == "Unknown 0.5–40.0 m: +10.0? mm at 20.0 m"
   expect lines_after(edit state, "")[21] == "? Missing at 39.5 m"
 }
 
 test "a gap above the named bottom makes everything summed through it uncertain" {
   readings = silted([0, 10]).replace("BH,2025-01-01,30.0,0,0\n", "")
   var state = opened(readings, bottom: ["BH=39.5"])
-  expect line_after(edit state, "") == "Unknown 0.5–39.5 m: +10.0? mm at 20.0 m"
+  expect alarm_after(edit state, "") == "Unknown 0.5–39.5 m: +10.0? mm at 20.0 m"
   lines = lines_after(edit state, "4{page_down.repeat(6)}")
   expect lines[21] == "? Missing at 30.0 m"
   expect lines.has("30.0 0 0 ? 0.0? missing") and lines.has("30.5 0 0 0 0 0 0.0 0.0")
@@ -37,7 +37,7 @@ fn mistyped() -> App {
 
 test "a named bottom leaves a mistyped depth out of the figures and the charts" {
   var state = mistyped()
-  expect line_after(edit state, "") == "Clear 0.5–40.5 m: +6.0 mm at 20.0 m"
+  expect alarm_after(edit state, "") == "Clear 0.5–40.5 m: +6.0 mm at 20.0 m"
   expect movement_after(edit state, "") == ["Movement", "▲ 20.0–20.5 m: +6.0 mm, +2.0 mm/yr"]
 
   // A screen this tall has a row for each depth, after the heading and the tabs.
@@ -52,16 +52,16 @@ test "only the ground above the named bottom has to be read for it to be called 
   var plain = opened(readings), state = opened(readings, bottom: ["BH=39.5"])
   expect movement_after(edit plain, "")[1] == "Too few readings to judge 2 depths"
   expect movement_after(edit state, "")[1] == "No narrow zone keeps shifting"
-  expect line_after(edit state, "") == "Clear 0.5–39.5 m: 0.0 mm at 39.0 m"
+  expect alarm_after(edit state, "") == "Clear 0.5–39.5 m: 0.0 mm at 39.0 m"
 }
 
 test "the bottom stays when the baseline changes" {
   var state = opened(silted([0, 10, 40]), bottom: ["BH=39.5"])
-  expect line_after(edit state, "hbl") == "Amber 0.5–39.5 m: +30.0 mm at 20.0 m"
+  expect alarm_after(edit state, "hbl") == "Amber 0.5–39.5 m: +30.0 mm at 20.0 m"
 }
 
 test "an offset's false lean is summed from the named bottom too" {
-  var state = opened(yearly("BH", 2024, (year, _) => (80 * (year - 2024), 0)), "", ["BH=30.5"])
+  var state = opened(sites.offset_probe(), "", ["BH=30.5"])
   lines = lines_after(edit state, "")
   expect lines[18] == "At 0.5 m: +48.0 mm, with +0.8 mm in this interval"
   expect lines[20].ends_with("! Offset +80 can fake 48.0 mm of lean")
@@ -186,7 +186,7 @@ test "a zone that has blocked the casing keeps its warning under a named bottom"
   var state = opened(readings, bottom: ["BH=30"])
   expect lines_after(edit state, "").any(line => line.starts_with("└ ▲ 30.0–30.5 m: not read"))
   expect movement_after(edit state, "") == ["Movement", "▲ 30.0–30.5 m: not read"]
-  expect line_after(edit state, "") == "Clear 0.5–30.0 m: 0.0 mm at 29.5 m"
+  expect alarm_after(edit state, "") == "Clear 0.5–30.0 m: 0.0 mm at 29.5 m"
   expect lines_after(edit state, "5").has("▲ 30.0–30.5 m: not read, confirmed 2024-01-01")
   expect movement_after(edit state, "h") == ["Movement", "▲ 30.0–30.5 m: +60.0 mm, +20.0 mm/yr"]
 
@@ -204,7 +204,7 @@ test "a zone across a named bottom has its whole figure, but is bracketed only a
 
   var state = opened(readings, bottom: ["BH=30"])
   expect movement_after(edit state, "") == ["Movement", "▲ 29.5–30.5 m: +75.0 mm, +24.9 mm/yr"]
-  expect line_after(edit state, "") == "Clear 0.5–30.0 m: +15.0 mm at 29.5 m"
+  expect alarm_after(edit state, "") == "Clear 0.5–30.0 m: +15.0 mm at 29.5 m"
   expect lines_after(edit state, "1")[17].starts_with("At 29.5 m")
 
   marked = lines_after(edit state, "z")[..19].filter(line => line.contains("▲"))

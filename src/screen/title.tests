@@ -1,11 +1,11 @@
 import /src/app { App, Page }
-import /src/sessions { down, frame_after, lines_after }
+import /src/sessions { down, frame_after, key_for, lines_after }
 import /src/sites { moved, opened, silted, yearly }
 
 test "every page names the bottom beside the baseline, whichever that is" {
   var state = opened(silted([0, 10, 40]), bottom: ["BH=39.5"])
   (typed, year) = each(("", 2023), ("hbl", 2024))
-  expect frame_after(edit state, "{typed}{Int(each(Page.all)) + 1}").text().lines()[0].trim()
+  expect frame_after(edit state, "{typed}{key_for(each(Page.all))}").text().lines()[0].trim()
     == "BH (1/1)   Survey 2025-01-01 (3/3)   Baseline {year}-01-01   Bottom 39.5 m"
 }
 
@@ -46,7 +46,7 @@ test "a long name narrows the gaps, and then sends the baseline and the bottom t
 test "no length of name parts the bottom from the baseline, or displaces a warning" {
   var state = called("x".repeat(each(1..=40)))
   for page in Page.all {
-    lines = lines_after(edit state, "{Int(page) + 1}")
+    lines = lines_after(edit state, key_for(page))
     expect lines.count(line => line.contains("Baseline 2024-01-01 Bottom 39.5 m"))
       == if page == :dam { 2 } else { 1 }
     expect lines[20].starts_with("△ Watch 10.0") and lines[21].starts_with("△ Watch 20.0")

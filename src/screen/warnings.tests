@@ -1,30 +1,10 @@
 import /src/app { App }
-import /src/records { Records }
 import /src/samples
 import /src/sessions { lines_after, movement_after }
-import /src/sites
-import /src/units
-
-// A hole that's read every 0.5 m down to 40 m, on 1 January of each year up to 2025. `read` is
-// given a year and a depth in millimetres, and returns the two readings.
-fn yearly_from(first: Int, read: fn(Int, Int) -> (Int, Int)?) -> App {
-  var file = "borehole,date,depth,a0,a180\n"
-  for year in first..=2025 {
-    for depth in 500..=40_000 by 500 {
-      (a0, a180) = read(year, depth) else continue
-      file.add("A,{year}-01-01,{units.metres(depth)},{a0},{a180}\n")
-    }
-  }
-
-  var found = Records(25_000)
-  found.add_file(file)
-  App { viewers: found.finish().map(hole => Viewer(Analysis(hole))) }
-}
-
-fn moved(millimetres: Int) -> (Int, Int) { (50 * millimetres, -50 * millimetres) }
+import /src/sites { moved, opened_yearly }
 
 fn slip_under_odd_pairs(third_a0: Int) -> App {
-  yearly_from(2024, (year, depth) => match (year, depth) {
+  opened_yearly(2024, (year, depth) => match (year, depth) {
     (2025, 3000 | 9000) => (200, 0)
     (2025, 15_000) => (third_a0, 0)
     (2025, 20_000) => moved(30)
@@ -62,7 +42,7 @@ test "the largest slip is first, even if its pair is odd" {
 }
 
 fn active_under_stopped_zones() -> App {
-  yearly_from(2019, (year, depth) => match depth {
+  opened_yearly(2019, (year, depth) => match depth {
     3000 | 9000 | 15_000 => moved([0, 1, 2, 3, 3, 3, 3][year - 2019])
     30_000 => moved([0, 0, 0, 0, 2, 4, 6][year - 2019])
     else => moved(0)
@@ -104,7 +84,7 @@ test "the cursor starts on the top zone and w goes down, whichever warning is fi
 }
 
 test "a bulge's intervals don't cancel in the order" {
-  var state = yearly_from(2024, (year, depth) => match (year, depth) {
+  var state = opened_yearly(2024, (year, depth) => match (year, depth) {
     (2025, 3000) => moved(-5)
     (2025, 20_000) => moved(3)
     (2025, 20_500) => moved(-3)
@@ -116,7 +96,7 @@ test "a bulge's intervals don't cancel in the order" {
 }
 
 fn blocked_for_two_years() -> App {
-  yearly_from(2021, (year, depth) => match (year, depth) {
+  opened_yearly(2021, (year, depth) => match (year, depth) {
     (2022, 20_000) => moved(30)
     (2023 | 2024, 20_000..=40_000) => none
     else => moved(0)
@@ -140,7 +120,7 @@ test "a slip isn't listed before it's seen, once it's read again, or against its
 }
 
 test "a slip that's only partly read again is kept beside the new one" {
-  var state = yearly_from(2023, (year, depth) => match (year, depth) {
+  var state = opened_yearly(2023, (year, depth) => match (year, depth) {
     (2024, 20_000 | 20_500) => moved(10)
     (2025, 20_000) => moved(12)
     (2025, 20_500..=40_000) => none
@@ -152,7 +132,7 @@ test "a slip that's only partly read again is kept beside the new one" {
 }
 
 test "kept slips go by their tops and then their age, and two part readings don't end one" {
-  var state = yearly_from(2021, (year, depth) => match (year, depth) {
+  var state = opened_yearly(2021, (year, depth) => match (year, depth) {
     (2022, 20_000..=21_500) | (2023, 20_000..=21_000) | (2024, 20_500) => moved(10)
     (2025, 21_500) => moved(0)
     (2023..=2025, 20_000..=21_500) => none
@@ -168,7 +148,7 @@ test "kept slips go by their tops and then their age, and two part readings don'
 }
 
 test "a kept bulge is still called one, and has a doubt beside it if its survey was suspect" {
-  var state = yearly_from(2022, (year, depth) => match (year, depth) {
+  var state = opened_yearly(2022, (year, depth) => match (year, depth) {
     (2023, 20_000) => (1000, 0)
     (2023, 20_500) => (0, 1000)
     (2024 | 2025, 20_000..=40_000) => none
@@ -180,7 +160,7 @@ test "a kept bulge is still called one, and has a doubt beside it if its survey 
 }
 
 test "an odd pair doesn't cancel the sound slip beside it" {
-  var state = yearly_from(2024, (year, depth) => match (year, depth) {
+  var state = opened_yearly(2024, (year, depth) => match (year, depth) {
     (2025, 20_000) => (1000, 0)
     (2025, 20_500) => moved(-10)
     else => moved(0)
@@ -204,7 +184,7 @@ test "any mix of zones, slips and kept slips is shown or counted" {
     samples.pair(tilt, -tilt)
   })
 
-  var state = App { viewers: [Viewer(Analysis(hole))] }
+  var state = samples.opened(hole)
   lines = lines_after(edit state, "")
   expect lines[19].contains(heading("Movement", zones + slips + kept))
   expect lines[20..23].count(line => line.starts_with("▲") or line.starts_with("△"))
@@ -232,7 +212,7 @@ test "any mix of doubts and gaps is shown or counted" {
 
   // With no doubt, the all-clear takes a line.
   count = troubles.size + Int(troubles.all(trouble => trouble is :missing | :out_of_step))
-  var state = App { viewers: [Viewer(Analysis(hole))] }
+  var state = samples.opened(hole)
   lines = sessions.frame_after(edit state, "").text().lines()
   expect lines[19].contains(heading("Instrument", count))
   expect lines[20..23].count(line => line.trim_end().char_count() > 40) == min(count, 3)
@@ -241,7 +221,7 @@ test "any mix of doubts and gaps is shown or counted" {
 test "three checksums in a row are odd only if each is over the tolerance" {
   (middle, verdict) =
     each((10, "No sign of error in the checksums"), (11, "! Odd checksum at 3 depths, 20.0–21.0 m"))
-  var state = yearly_from(2024, (year, depth) => match (year, depth) {
+  var state = opened_yearly(2024, (year, depth) => match (year, depth) {
     (2025, 20_000 | 21_000) => (11, 0)
     (2025, 20_500) => (middle, 0)
     else => moved(0)

@@ -1,12 +1,10 @@
 // Compares the movement warnings with a plain model, from a generated file to the screen. The model
 // shares no code with the program, and has to stay that way.
 import random
-import /src/analysis { Analysis }
 import /src/app { App }
-import /src/records { Records }
 import /src/samples
 import /src/sessions { lines_after, movement_after }
-import /src/viewer { Viewer }
+import /src/sites
 
 // Row n is at n half-metres. Only these move or are missed, so most of any row's neighbours are
 // still, and it stands out by just what it has moved.
@@ -61,9 +59,7 @@ fn Model.opened(self) -> App {
     }
   }
 
-  var found = Records(25_000)
-  found.add_file(file)
-  var state = App { viewers: found.finish().map(hole => Viewer(Analysis(hole))) }
+  var state = sites.from_files(file)
   state.viewer().go_to(@baseline)
   _ = lines_after(edit state, "b")
   state
