@@ -3,6 +3,7 @@ import sockets { FakeSignals }
 import system { FakeDisk, FakeEnv, FakeLog, FakeStdin, FakeStdout }
 import unix { FakeTerminal }
 import extra/tui
+import ./sessions { alarm_row }
 import ./sites
 
 const readings = """
@@ -200,7 +201,7 @@ test "a trigger may cover the whole hole and have equal levels, and follows the 
 
   Env.arguments.push("--baseline={baseline}")
   Stdin.after(1s, "q")
-  expect main() == 0 and first_screen().lines()[18].trim() == line
+  expect main() == 0 and first_screen().lines()[alarm_row].trim() == line
 }
 
 fn give_bottom(choice: Str, triggers: Str = "*,,,,25,50") {
@@ -235,7 +236,7 @@ test "the foot of any interval can be the bottom, and the last that's given coun
   give_bottom(each(choice, "BH=20"))
   Env.arguments += ["--bottom", choice]
   Stdin.after(1s, "q")
-  expect main() == 0 and first_screen().lines()[18].trim() == line
+  expect main() == 0 and first_screen().lines()[alarm_row].trim() == line
 }
 
 test "a trigger that passes a named bottom is refused" {

@@ -3,7 +3,9 @@
 import ./app { App }
 import ./borehole { Interval }
 import ./samples
-import ./sessions { frame_after, home, lines_after, page_down, squeezed }
+import ./sessions {
+  body_of, body_row, frame_after, heading_row, home, lines_after, page_down, page_row, squeezed,
+}
 import ./sites
 
 // A position among the five surveys, or among the five depths from the bottom up.
@@ -171,6 +173,9 @@ fn Model.rate_over(self, days: Int) -> Text? {
 // Nothing wraps or is cut short on a screen of this size.
 const roomy = (120, 30)
 
+// Each depth has a row to itself.
+fn from_top(level: Int) -> Int { 4 - level }
+
 test "every page names the baseline that its cursor and bracket are measured from" (drawn: Model) {
   model = drawn.either_way()
   var state = model.opened()
@@ -181,7 +186,7 @@ test "every page names the baseline that its cursor and bracket are measured fro
   bottom = if model.is_bottom_named { " Bottom {model.depth(model.lowest - 1)} m" } else { "" }
   for page in 1..=5 {
     lines = lines_after(edit state, "{page}", roomy)
-    expect lines[0]
+    expect lines[heading_row]
       == "A (1/1) Survey {model.name(model.at)} ({model.at + 1}/5) Baseline {model.name(model.baseline)}{bottom}"
     expect lines.any(line => line.starts_with(under_cursor))
     expect lines.has("Bracket {span}: {moved}{rate}")
@@ -201,10 +206,10 @@ test "the map has the model's figures, and shades only the certain ones" (drawn:
         model.step(at, level)
       })
 
-      expect zoomed[7 - level].starts_with(model.depth(level))
-      expect zoomed[7 - level].ends_with(" {figures.join(" ")}")
+      expect zoomed[body_row + from_top(level)].starts_with(model.depth(level))
+      expect zoomed[body_row + from_top(level)].ends_with(" {figures.join(" ")}")
 
-      glyphs = shaded[7 - level].char_list()
+      glyphs = shaded[body_row + from_top(level)].char_list()
       for column, glyph in glyphs.last_items(5 * 11) {
         expect (glyph == '?') == figures[column / 11].ends_with("?")
       }
@@ -225,7 +230,7 @@ test "the profiles have the model's figures, and its uncertain depths" (drawn: M
   // The legend takes the last quarter of each line.
   alone = frame_after(edit state, "c", roomy).text().lines()
   for level in model.lowest..5 {
-    expect alone[6 - level].char_list().first_items(90).has('?')
+    expect alone[page_row + from_top(level)].char_list().first_items(90).has('?')
       == model.total(model.at, level).ends_with("?")
   }
 }
@@ -241,7 +246,7 @@ test "the rates are the model's, and their chart is uncertain where it is" (draw
 
   // The cursor is a plus sign if it's certain. The scale takes the first nine columns.
   is_certain = model.in_bracket(model.baseline, model.at)?.mark == ""
-  chart = frame_after(edit state, "", roomy).text().lines()[3..21]
+  chart = body_of(frame_after(edit state, "", roomy).text().lines())[..18]
   expect chart.any(line => line.pad_end(9).char_list()[9..].has('+')) == is_certain
 }
 
@@ -261,12 +266,12 @@ test "the table has the file's readings, and the model's figures" (drawn: Model)
 
     row = "{model.depth(level)} {a0} {a180} {checksum} {base_a0} {base_a180}"
     if level < model.lowest {
-      expect lines[7 - level].strip_prefix("{squeezed(row)} ")
+      expect lines[body_row + from_top(level)].strip_prefix("{squeezed(row)} ")
         is some("below the bottom" | "odd checksum" | "odd in baseline")
       continue
     }
 
     figures = "{model.step(model.at, level)} {model.total(model.at, level)}"
-    expect "{lines[7 - level]} ".starts_with("{squeezed(row)} {figures} ")
+    expect "{lines[body_row + from_top(level)]} ".starts_with("{squeezed(row)} {figures} ")
   }
 }

@@ -1,19 +1,22 @@
 import unicode
 import ./demo
 import ./samples
-import ./sessions { demo_after, file_after, frame_after, home, key_for, lines_after, page_down }
+import ./sessions {
+  body_of, body_row, demo_after, file_after, frame_after, heading_row, home, key_for, lines_after,
+  page_down, page_of, page_row, warning_row,
+}
 import ./sites { from_files, untidy }
 import ./survey { Pair, Reading }
 import ./warning
 
 test "every page names the baseline, and shows a doubt beside a movement warning" {
   screen = demo_after(key_for(each(Page.all)))
-  expect screen.lines()[0].contains("Baseline 2019-01-")
+  expect screen.lines()[heading_row].contains("Baseline 2019-01-")
   expect screen.lines().any(line => line.starts_with("▲ 22.0–23.5 m") and line.contains("! Offset"))
 }
 
 test "readings appear as they were recorded, even those that can't be used" {
-  expect file_after(untidy, key_for(:readings))[3..7] == [
+  expect body_of(file_after(untidy, key_for(:readings)))[..4] == [
     "0.5 +0050 -50.00 0 0 0 +1.0 +3.0?",
     "1.0 7 n/a 0 0 ? +2.0? missing",
     "1.5 1e2 -100 0 0 0 +2.0 +2.0",
@@ -22,7 +25,7 @@ test "readings appear as they were recorded, even those that can't be used" {
 }
 
 test "the readings beside a survey's are the named baseline's, as they were recorded" {
-  expect file_after(untidy, "bh" + key_for(:readings))[3..7] == [
+  expect body_of(file_after(untidy, "bh" + key_for(:readings)))[..4] == [
     "0.5 0 0 0 +0050 -50.00 -1.0 -3.0?",
     "1.0 0 0 0 7 n/a ? -2.0? not in baseline",
     "1.5 0 0 0 1e2 -100 -2.0 -2.0",
@@ -50,13 +53,13 @@ test "the cursor leaves a depth that's out of step when the survey changes" {
 }
 
 test "each borehole keeps its own place and baseline" {
-  expect demo_after("hbn").lines()[0].contains("(32/32) Baseline 2019-01-")
-  expect demo_after("hbnp").lines()[0].contains("(31/32) Baseline 2026-07-")
+  expect demo_after("hbn").lines()[heading_row].contains("(32/32) Baseline 2019-01-")
+  expect demo_after("hbnp").lines()[heading_row].contains("(31/32) Baseline 2026-07-")
   expect demo_after("p").starts_with("Toe (3/3)")
 }
 
 test "the map never shades a cell that's summed through a gap" {
-  expect file_after(untidy, "j")[3..7] == [
+  expect body_of(file_after(untidy, "j"))[..4] == [
     "0.5 ···········???????????",
     "1.0 ···········???????????",
     "1.5 ···········▒▒▒▒▒▒▒▒▒▒▒",
@@ -65,14 +68,14 @@ test "the map never shades a cell that's summed through a gap" {
 }
 
 test "the zoomed map has the figures, and one interval's shift doesn't depend on a gap below" {
-  expect file_after(untidy, "z")[3..6] == ["0.5 0.0 +3.0?", "1.0 0.0 +2.0?", "1.5 0.0 +2.0"]
-  expect file_after(untidy, "zm")[3..6] == ["0.5 0.0 +1.0", "1.0 0.0 ?", "1.5 0.0 +2.0"]
+  expect body_of(file_after(untidy, "z"))[..3] == ["0.5 0.0 +3.0?", "1.0 0.0 +2.0?", "1.5 0.0 +2.0"]
+  expect body_of(file_after(untidy, "zm"))[..3] == ["0.5 0.0 +1.0", "1.0 0.0 ?", "1.5 0.0 +2.0"]
 }
 
 test "the map marks zones and suspect surveys" {
   lines = file_after(demo.readings(), "m")
-  expect lines[2] == "B ! ! !"
-  shaded = lines[3..15].filter(line => line.contains("▒"))
+  expect lines[page_row] == "B ! ! !"
+  shaded = body_of(lines)[..12].filter(line => line.contains("▒"))
   expect not shaded.is_empty() and shaded.all(line => line.contains("▲"))
 }
 
@@ -87,9 +90,9 @@ test "surveys are overlaid one at a time or by year, and taken off again" {
 }
 
 test "a profile is drawn in question marks above a gap" {
-  lines = file_after(untidy, "2")
-  expect lines[2].starts_with("0.5 │ ?") and lines[3].starts_with("1.0 │ ?")
-  expect lines[4].contains("⣀")
+  chart = page_of(file_after(untidy, "2"))
+  expect chart[0].starts_with("0.5 │ ?") and chart[1].starts_with("1.0 │ ?")
+  expect chart[2].contains("⣀")
 }
 
 test "a bracket follows the cursor until it's closed" {
@@ -161,7 +164,7 @@ test "no keys take a warning, a doubt or the baseline's name off the screen" (ch
     screen = frame_after(edit state, typed).text()
     study = state.viewer().study
     expect screen.contains("Baseline {study.baseline_survey().name()}")
-    warning = screen.lines()[20]
+    warning = screen.lines()[warning_row]
     expect warning.starts_with("▲ 9.5–10.0 m")
     expect warning.contains("! Offset") == (state.viewer().at != study.baseline)
   }
@@ -177,7 +180,7 @@ test "a long reading can be read in full, and doesn't push other rows off the sc
 test "a row that's too wide never shows part of a reading, or a figure without its question mark" {
   long = "x".repeat(each(20..80))
   whole: List<Text> = ["0.5", long, "-50.00", "0", "0", "?", "+2.0?"]
-  line = file_after(untidy.replace("+0050", long), "j" + key_for(:readings))[3]
+  line = file_after(untidy.replace("+0050", long), "j" + key_for(:readings))[body_row]
   shown = line.cut_text("…").0.words().list()
   expect not shown.is_empty()
   for column, cell in shown.first_items(whole.size) { expect cell == whole[column] }
@@ -219,7 +222,8 @@ test "no kind of doubt takes away the warning of a sudden slip" {
   var state = samples.opened(hole)
   for shown in Page.all {
     lines = frame_after(edit state, key_for(shown)).text().lines()
-    expect lines[20].starts_with("△ Watch 8.0–8.5 m: +18.0 mm ") and lines[20].contains(" ! ")
+    expect lines[warning_row].starts_with("△ Watch 8.0–8.5 m: +18.0 mm ")
+      and lines[warning_row].contains(" ! ")
     expect lines.has("△ Watch 8.0–8.5 m: +18.0 mm") == (shown == :findings)
   }
 }
@@ -232,11 +236,11 @@ test "a row of the map is uncertain if any of the depths that share it is" {
 
   // Three levels share each of 13 rows, so the gap is in the third row from the bottom.
   var state = samples.opened(hole)
-  for row, line in frame_after(edit state, "").text().lines()[3..16] {
+  for row, line in body_of(frame_after(edit state, "").text().lines())[..13] {
     expect line.contains("?") == (row <= 10)
   }
 
-  for row, line in frame_after(edit state, "m").text().lines()[3..16] {
+  for row, line in body_of(frame_after(edit state, "m").text().lines())[..13] {
     expect line.contains("?") == (row == 10)
   }
 }
@@ -256,7 +260,7 @@ test "the overall rate runs between the named baseline and this survey, either w
 
 test "the rate's chart passes through zero at the named baseline" {
   var state = speeding_up(baseline: 2)
-  chart = frame_after(edit state, "3h").text().lines()[3..14].map(line => line.trim())
+  chart = body_of(frame_after(edit state, "3h").text().lines())[..11].map(line => line.trim())
   expect chart[0].starts_with("+5 mm") and chart[10].starts_with("-5")
   expect chart[5].starts_with("0 ") and chart[5].contains("+")
 }
@@ -268,9 +272,9 @@ test "a crowded map and a narrow warning never cut off a question mark" {
   })
 
   var state = samples.opened(hole)
-  expect lines_after(edit state, "z")[3].ends_with(" +340.0 +360.0 +190.0?")
+  expect lines_after(edit state, "z")[body_row].ends_with(" +340.0 +360.0 +190.0?")
   for columns in 30..=80 {
-    warning = frame_after(edit state, "", (columns, 24)).text().lines()[20]
+    warning = frame_after(edit state, "", (columns, 24)).text().lines()[warning_row]
     expect warning.starts_with("▲") and warning.count("+") == warning.count("?")
   }
 }
@@ -288,7 +292,7 @@ test "a zone is marked on the depth axis and dated in the findings, whichever su
     expect marked.size == 1 and marked[0].starts_with("16.0 ▲")
   }
 
-  expect lines_after(edit state, "5")[3].ends_with("confirmed {samples.day(300)}")
+  expect lines_after(edit state, "5")[body_row].ends_with("confirmed {samples.day(300)}")
 }
 
 test "readings that fall out of step part-way down don't move the fixed bottom up" {
@@ -308,7 +312,7 @@ test "a warning whose rate starts at a suspect survey has that doubt beside it" 
   })
 
   var state = samples.opened(hole)
-  expect lines_after(edit state, "")[20]
+  expect lines_after(edit state, "")[warning_row]
     == "▲ 8.0–8.5 m: +8.0 mm, 0.0 mm/yr ! Rate starts at suspect 2021-02-04"
 }
 
@@ -316,7 +320,7 @@ test "a zone that a faulty probe made isn't given the all-clear once the probe i
   hole =
     samples.hole(10, 21, (at, level) => samples.pair(if at < 5 { 20 * at * level } else { 0 }, 0))
   var state = samples.opened(hole)
-  warning = lines_after(edit state, "")[20]
+  warning = lines_after(edit state, "")[warning_row]
   expect warning.starts_with("▲") and warning.ends_with("! 4 other surveys are suspect")
 }
 
@@ -331,7 +335,7 @@ test "wherever the cursor and the baseline are, a faulty survey puts a doubt bes
   var state = samples.opened(hole, baseline)
   for at in 0..6 {
     state.viewer().go_to(at)
-    warning = lines_after(edit state, "")[20]
+    warning = lines_after(edit state, "")[warning_row]
     expect warning.starts_with("▲")
 
     // Four surveys back is the last that's about a year older.
@@ -358,13 +362,13 @@ test "a hole that the probe can no longer get down isn't called still" {
   })
 
   var state = samples.opened(hole)
-  expect lines_after(edit state, "")[20].starts_with(verdict)
+  expect lines_after(edit state, "")[warning_row].starts_with(verdict)
 }
 
 test "checksums aren't called sound when a survey or its baseline has none" {
   hole = samples.hole(2, 3, (at, _) => if at == 1 { none } else { samples.pair(0, 0) })
   var state = samples.opened(hole)
-  expect lines_after(edit state, each("", "bh"))[20].ends_with("No checksums to compare")
+  expect lines_after(edit state, each("", "bh"))[warning_row].ends_with("No checksums to compare")
 }
 
 test "each all-clear is given just when there are the readings for it" (luck: [[u8; 2]; 5]) {
@@ -375,7 +379,7 @@ test "each all-clear is given just when there are the readings for it" (luck: [[
   })
 
   var state = samples.opened(hole)
-  verdicts = lines_after(edit state, "")[20]
+  verdicts = lines_after(edit state, "")[warning_row]
   expect verdicts.starts_with("No narrow zone") == hole.depths.all(depth => {
     hole.surveys[4].pairs.has(depth) and hole.surveys.count(found => found.pairs.has(depth)) >= 4
   })
@@ -385,7 +389,7 @@ test "each all-clear is given just when there are the readings for it" (luck: [[
 
 test "a reading with a hidden character in it doesn't look like another reading" {
   (recorded, shown) = each(("12\u{200b}3", "12<U+200B>3"), ("\"12\n\"", "12<U+000A>"))
-  line = file_after(untidy.replace("+0050", recorded), key_for(:readings))[3]
+  line = file_after(untidy.replace("+0050", recorded), key_for(:readings))[body_row]
   expect line.starts_with("0.5 {shown} -50.00 ")
 }
 
@@ -393,7 +397,7 @@ fn expect_shown(c: Char) {
   var hole = samples.hole(1, 1, (_, _) => samples.pair(0, 0))
   hole.surveys[0].pairs[500] = Pair { ..samples.pair(0, 0), a0: Reading("1{c}2", 25_000) }
   var state = samples.opened(hole)
-  line = lines_after(edit state, key_for(:readings))[3]
+  line = lines_after(edit state, key_for(:readings))[body_row]
   is_unseen = (c.is_space() and c != ' ') or unicode.is_default_ignorable(c)
 
   // The survey is its own baseline, so the reading is there twice.
@@ -447,7 +451,7 @@ test "any keys work on a ragged file, at any size" (
   (study, at) = (state.viewer().study, state.viewer().at)
   moves =
     warning.slips(study.value, at).map(slip => slip.layer.recent_movement(study.hole.value, at))
-  expect screen.lines()[20].starts_with("▲") == study.zones.any(
+  expect screen.lines()[warning_row].starts_with("▲") == study.zones.any(
     zone => zone.layer.recent_movement(study.hole.value, at) >= (moves.max() else 0)
   )
 }

@@ -1,5 +1,8 @@
 import /src/app { App, Page }
-import /src/sessions { alarm_after, frame_after, home, key_for, lines_after, movement_after }
+import /src/sessions {
+  alarm_after, alarm_row, body_of, frame_after, home, key_for, lines_after, movement_after, page_of,
+  page_row, warning_row,
+}
 import /src/sites { moved, opened, survey, yearly }
 import /src/trigger { Severity }
 import ./styles
@@ -46,7 +49,7 @@ test "a rate doesn't depend on the baseline, and the first survey has none" {
 
 test "Findings begins with every trigger, worst first, with its levels and its two surveys" {
   var state = speeding_up()
-  expect lines_after(edit state, "5")[2..8] == [
+  expect page_of(lines_after(edit state, "5"))[..6] == [
     "Triggers: 2",
     "Red 20.0–22.0 m: +85.2 mm/yr at 20.0 m",
     "amber 20 and red 60 mm/yr, from 2024-12-02 to 2025-01-01",
@@ -69,7 +72,7 @@ test "a slip that blocks the probe keeps its alarm, beside its warning" {
   expect alarm_after(edit state, "") == "Clear 0.5–40.5 m: 0.0 mm at 40.0 m"
   expect alarm_after(edit state, each("h", "hh")) == "Red 0.5–40.5 m: was +60.0 mm at 20.0 m"
   expect movement_after(edit state, "") == ["Movement", "△ Watch 20.0–20.5 m: was +60.0 mm"]
-  expect lines_after(edit state, "5")[3..5] == [
+  expect body_of(lines_after(edit state, "5"))[..2] == [
     "Red 0.5–40.5 m: was +60.0 mm at 20.0 m",
     "amber 25 and red 50 mm, from 2021-01-01 to 2022-01-01",
   ]
@@ -108,12 +111,12 @@ test "an alarm from before the baseline is kept, unless the baseline read the wh
 test "a suspect survey keeps its alarm, with the doubt beside it" {
   var state = opened(sites.offset_probe())
   expect alarm_after(edit state, "") == "Red 0.5–40.5 m: +64.0 mm at 0.5 m !"
-  expect lines_after(edit state, "")[20].ends_with("! Offset +80 can fake 64.0 mm of lean")
+  expect lines_after(edit state, "")[warning_row].ends_with("! Offset +80 can fake 64.0 mm of lean")
 }
 
 test "the line is in its level's color" {
   var state = opened(sites.thick_layer(), "*,,,28,{each("10,20", "10,90", "90,90")}")
-  runs = frame_after(edit state, each("", home)).runs()[18]
+  runs = frame_after(edit state, each("", home)).runs()[alarm_row]
   severity = Severity.all.first_where(one => runs[0].text.starts_with(one.title))
     else panic("the line starts with a level")
   expect runs[0].style == styles.of_alarm(severity)
@@ -125,13 +128,13 @@ test "a borehole without a trigger says so, unless none has one" {
   var state = opened(readings, "Toe,,,,25,50"), plain = opened(readings, "")
   expect alarm_after(edit state, "").starts_with("Red")
   expect alarm_after(edit state, "n") == "No trigger"
-  expect lines_after(edit state, "5")[2] == "Triggers: 0"
+  expect lines_after(edit state, "5")[page_row] == "Triggers: 0"
   expect alarm_after(edit plain, "").starts_with("At 0.5 m")
-  expect lines_after(edit plain, "5")[2].starts_with("Narrow zones")
+  expect lines_after(edit plain, "5")[page_row].starts_with("Narrow zones")
 }
 
 // The lines from the heading of Movement down.
-fn warnings_of(edit state: App, typed: Str, size: (Int, Int)) -> List<Text> {
+fn columns_after(edit state: App, typed: Str, size: (Int, Int)) -> List<Text> {
   lines = lines_after(edit state, typed, size)
   copy lines[(lines.find_where(line => line.starts_with("─ Movement")) else lines.size)..]
 }
@@ -148,8 +151,8 @@ test "alarms take nothing from the warnings and doubts, at any size" {
   typed = each("1", "5", "6", "3[]")
   for columns in [30, 80, 200] {
     for rows in 0..=24 {
-      expect warnings_of(edit state, typed, (columns, rows))
-        == warnings_of(edit plain, typed, (columns, rows))
+      expect columns_after(edit state, typed, (columns, rows))
+        == columns_after(edit plain, typed, (columns, rows))
     }
   }
 }

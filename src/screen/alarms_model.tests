@@ -3,7 +3,7 @@
 import random
 import /src/app { App }
 import /src/samples
-import /src/sessions { lines_after }
+import /src/sessions { alarm_row, body_of, body_row, lines_after, page_row }
 import /src/sites
 
 // Row n is at n half-metres. A hole has four rows and five surveys.
@@ -184,8 +184,8 @@ fn expect_lines(hole: Hole) {
   for at in 0..5 {
     state.viewer().go_to(at)
     lines = lines_after(edit state, "5")
-    expect lines[18] == hole.line(at)
-    expect lines[3..9].map(line => Text(line.trim_suffix("┃").trim()))
+    expect lines[alarm_row] == hole.line(at)
+    expect body_of(lines)[..6].map(line => Text(line.trim_suffix("┃").trim()))
       == hole.worst_first(at).flat_map(found => [
         hole.text(found, at),
         "amber {found.rule.amber} and red {found.rule.red()} {found.rule.unit()}, "
@@ -201,13 +201,13 @@ fn expect_entries(holes: [Hole]) {
   )
   lines = lines_after(edit state, "6", (120, 24))
   counts = titles.map(title => "{holes.count(hole => hole.line(4).starts_with(title))} {title}")
-  expect lines[2] == "{counts.join(", ")}, 0 with no trigger"
+  expect lines[page_row] == "{counts.join(", ")}, 0 with no trigger"
   for entry, name in names {
     hole = holes[name]
-    expect lines[3 + 3 * entry].trim_prefix("> ").starts_with(
+    expect lines[body_row + 3 * entry].trim_prefix("> ").starts_with(
       "H{name} Survey {hole.survey_name(4)} Baseline {hole.survey_name(hole.baseline)}"
     )
-    expect lines[4 + 3 * entry] == "│ {hole.line(4)}"
+    expect lines[body_row + 3 * entry + 1] == "│ {hole.line(4)}"
   }
 }
 

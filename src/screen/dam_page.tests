@@ -1,12 +1,12 @@
-import /src/sessions { down, frame_after, home, lines_after, page_down, page_up, up }
+import /src/sessions {
+  down, frame_after, heading_row, home, lines_after, page_down, page_of, page_up, up,
+}
 import /src/sites { five_triggers, moved, opened, seven_holes, yearly }
 
-// The page's lines, without the scroll bar.
+// The page's lines, without the scroll bar or the trigger's line under them.
 fn page_after(edit state: App, typed: Str, size: (Int, Int) = (80, 24)) -> List<Text> {
-  lines = lines_after(edit state, typed, size)
-  lines[2..size.1 - if state.has_triggers() { 6 } else { 5 }].map(
-    line => Text(line.trim_suffix("┃").trim())
-  )
+  page = page_of(lines_after(edit state, typed, size))
+  page[..page.size - Int(state.has_triggers())].map(line => Text(line.trim_suffix("┃").trim()))
 }
 
 fn names_in(page: [Text]) -> Text {
@@ -84,8 +84,8 @@ test "an entry counts its warnings and other triggers, and no line of it is cut"
 
 test "an entry's trigger is in its level's color" {
   var state = opened(seven_holes(), five_triggers)
-  runs = frame_after(edit state, "6", (80, 30)).runs()
-  for (row, severity) in [(4, Severity.red), (10, :amber), (13, :unknown), (22, :clear)] {
+  runs = page_of(frame_after(edit state, "6", (80, 30)).runs())
+  for (row, severity) in [(2, Severity.red), (8, :amber), (11, :unknown), (20, :clear)] {
     expect runs[row].any(run => {
       run.text.starts_with(severity.title) and run.style.color == styles.of_alarm(severity).color
     })
@@ -95,14 +95,14 @@ test "an entry's trigger is in its level's color" {
 test "with triggers it starts on the first entry, and Enter opens a borehole's Map" {
   var state = opened(seven_holes(), five_triggers)
   expect names_in(page_after(edit state, "")) == "> G, F, E, D, C"
-  expect lines_after(edit state, "{down}\r")[0].starts_with("F (6/7) Survey 2025-01-01")
+  expect lines_after(edit state, "{down}\r")[heading_row].starts_with("F (6/7) Survey 2025-01-01")
   expect state.page == :map
 
   page = page_after(edit state, "{home}6")
   expect page[4..6]
     == ["> F Survey 2025-01-01 Baseline 2024-01-01", "│ Red 0.5–40.5 m: +90.0 mm at 20.0 m"]
   expect state.viewer().at == 0
-  expect lines_after(edit state, "\r")[0].starts_with("F (6/7) Survey 2025-01-01")
+  expect lines_after(edit state, "\r")[heading_row].starts_with("F (6/7) Survey 2025-01-01")
 }
 
 test "without triggers it starts on the first borehole's Map, and Enter means nothing elsewhere" {
@@ -163,7 +163,8 @@ test "the help fits, and explains the page and the levels" {
 
 test "the list doesn't take Home or Tab for itself" {
   var state = opened(seven_holes(), five_triggers)
-  expect lines_after(edit state, "{down}{home}")[0].starts_with("F (6/7) Survey 2024-01-01")
+  expect lines_after(edit state, "{down}{home}")[heading_row]
+    .starts_with("F (6/7) Survey 2024-01-01")
   _ = lines_after(edit state, "\t")
   expect state.page == :map
 }

@@ -2,7 +2,8 @@
 import random
 import /src/app { App }
 import /src/sessions {
-  alarm_after, down, frame_after, home, lines_after, movement_after, page_down,
+  alarm_after, alarm_row, columns_row, cursor_row, down, frame_after, home, lines_after,
+  movement_after, page_down, page_of, page_row, warning_row, warnings_of,
 }
 import /src/sites { moved, opened, silted, yearly }
 
@@ -17,7 +18,7 @@ test "a survey that reaches the named bottom has missed nothing" {
 test "a survey that stops short of the named bottom is still uncertain" {
   var state = opened(silted([0, 10]), bottom: ["BH=40"])
   expect alarm_after(edit state, "") == "Unknown 0.5–40.0 m: +10.0? mm at 20.0 m"
-  expect lines_after(edit state, "")[21] == "? Missing at 39.5 m"
+  expect warnings_of(lines_after(edit state, ""))[1] == "? Missing at 39.5 m"
 }
 
 test "a gap above the named bottom makes everything summed through it uncertain" {
@@ -25,7 +26,7 @@ test "a gap above the named bottom makes everything summed through it uncertain"
   var state = opened(readings, bottom: ["BH=39.5"])
   expect alarm_after(edit state, "") == "Unknown 0.5–39.5 m: +10.0? mm at 20.0 m"
   lines = lines_after(edit state, "4{page_down.repeat(6)}")
-  expect lines[21] == "? Missing at 30.0 m"
+  expect warnings_of(lines)[1] == "? Missing at 30.0 m"
   expect lines.has("30.0 0 0 ? 0.0? missing") and lines.has("30.5 0 0 0 0 0 0.0 0.0")
 }
 
@@ -41,7 +42,7 @@ test "a named bottom leaves a mistyped depth out of the figures and the charts" 
   expect movement_after(edit state, "") == ["Movement", "▲ 20.0–20.5 m: +6.0 mm, +2.0 mm/yr"]
 
   // A screen this tall has a row for each depth, after the heading and the tabs.
-  depths = lines_after(edit state, each("1", "2"), (80, 120))[2..]
+  depths = lines_after(edit state, each("1", "2"), (80, 120))[page_row..]
     .filter_map(line => line.cut(' ').0.to_float())
     .filter(depth => depth > 0.0)
   expect depths.size == 80 and depths.last() == 40.0
@@ -63,24 +64,25 @@ test "the bottom stays when the baseline changes" {
 test "an offset's false lean is summed from the named bottom too" {
   var state = opened(sites.offset_probe(), "", ["BH=30.5"])
   lines = lines_after(edit state, "")
-  expect lines[18] == "At 0.5 m: +48.0 mm, with +0.8 mm in this interval"
-  expect lines[20].ends_with("! Offset +80 can fake 48.0 mm of lean")
+  expect page_of(lines).last() == "At 0.5 m: +48.0 mm, with +0.8 mm in this interval"
+  expect lines[warning_row].ends_with("! Offset +80 can fake 48.0 mm of lean")
 }
 
 fn to_the_foot() -> Text { page_down.repeat(9) }
 
 test "Readings has a survey's deeper readings, with no Shift or Total" {
   var state = opened(silted([0, 10]), bottom: ["BH=39.5"]), other = mistyped()
-  expect lines_after(edit state, "4{home}{to_the_foot()}")[14..18] == [
+  expect lines_after(edit state, "4{home}{to_the_foot()}")[..alarm_row].last_items(4) == [
     "39.0 0 0 0 0 0 0.0 0.0",
     "39.5 0 0 0 0 0 below the bottom",
     "40.0 0 0 0 0 0 below the bottom",
     "At 40.0 m: below the fixed bottom",
   ]
 
-  expect lines_after(edit state, "l")[16..18]
+  expect lines_after(edit state, "l")[..alarm_row].last_items(2)
     == ["39.0 0 0 0 0 0 0.0 0.0", "At 39.0 m: 0.0 mm, with 0.0 mm in this interval"]
-  expect lines_after(edit other, "4{home}{to_the_foot()}")[16] == "400.0 0 0 0 0 0 below the bottom"
+  expect lines_after(edit other, "4{home}{to_the_foot()}")[cursor_row - 1]
+    == "400.0 0 0 0 0 0 below the bottom"
 }
 
 test "a deeper reading is never a gap, but its checksum is still judged" {
@@ -88,31 +90,33 @@ test "a deeper reading is never a gap, but its checksum is still judged" {
     + "BH,2025-01-01,39.2,0,0\nBH,2025-01-01,39.5,0,0\nBH,2025-01-01,39.7,0,0\nBH,2025-01-01,40,ERR,0\n"
   var state = opened(readings, bottom: ["BH=39.5"])
   lines = lines_after(edit state, "4{to_the_foot()}")
-  expect lines[13..17] == [
+  expect lines[..cursor_row].last_items(4) == [
     "39.2 0 0 0 out of step",
     "39.5 0 0 0 +090 0 odd in baseline",
     "39.7 0 0 0 below the bottom",
     "40.0 ERR 0 0 0 below the bottom",
   ]
 
-  expect lines[21..23] == ["? Out of step and unused at 39.2 m", ""]
+  expect warnings_of(lines)[1..] == ["? Out of step and unused at 39.2 m", ""]
   earlier = lines_after(edit state, "h")
-  expect earlier[15] == "39.5 +090 0 +90 +090 0 odd checksum"
-  expect earlier[20].ends_with("! Odd checksum at 39.5 m")
+  expect earlier[cursor_row - 2] == "39.5 +090 0 +90 +090 0 odd checksum"
+  expect earlier[warning_row].ends_with("! Odd checksum at 39.5 m")
 }
 
 test "on the other pages the cursor stops at the named bottom" {
   var state = opened(silted([0, 10]), bottom: ["BH=30"])
   page = each("1", "2", "3")
   typed = each("{page}{to_the_foot()}", "4{to_the_foot()}{page}")
-  expect lines_after(edit state, typed)[17].starts_with("At 29.5 m: 0.0 mm")
-  expect lines_after(edit state, "k")[17].starts_with("At 29.0 m: 0.0 mm")
+  expect lines_after(edit state, typed)[cursor_row].starts_with("At 29.5 m: 0.0 mm")
+  expect lines_after(edit state, "k")[cursor_row].starts_with("At 29.0 m: 0.0 mm")
 }
 
 test "a cursor that was left on a deeper reading comes up when its Map is opened" {
   var state = opened(silted([0, 10], "A") + silted([0, 10], "B"), bottom: ["B=30"])
-  expect lines_after(edit state, "4n{to_the_foot()}")[17] == "At 39.0 m: below the fixed bottom"
-  expect lines_after(edit state, each("n6{down}\r", "n1n"))[17].starts_with("At 29.5 m: 0.0 mm")
+  expect lines_after(edit state, "4n{to_the_foot()}")[cursor_row]
+    == "At 39.0 m: below the fixed bottom"
+  expect lines_after(edit state, each("n6{down}\r", "n1n"))[cursor_row]
+    .starts_with("At 29.5 m: 0.0 mm")
 }
 
 // Six surveys with sound checksums, in which a few depths creep and a few rows are absent. The
@@ -149,16 +153,16 @@ test "apart from Readings, the bottom's name and deeper warnings, it's as if the
     expected = shown_after(edit cut, typed, name)
     expect shown_after(edit over_still, typed, name) == expected
 
-    // The warnings start on the twentieth row, except on the two pages that list them.
+    // The warnings are under the page, except on the two pages that list them.
     shown = shown_after(edit over_moving, typed, name)
     expect frame_after(edit over_moving, "").text().contains(name)
-    if cut.page is not :findings | :dam { expect shown[..19] == expected[..19] }
+    if cut.page is not :findings | :dam { expect shown[..columns_row] == expected[..columns_row] }
   }
 }
 
 // Every zone and slip, as Findings and then Movement give them.
 fn warnings_after(edit state: App, typed: Str) -> List<Text> {
-  lines_after(edit state, "{typed}5", (80, 50))[..44]
+  page_of(lines_after(edit state, "{typed}5", (80, 50)))
       .filter(line => line.starts_with("▲") or line.starts_with("△"))
     + movement_after(edit state, "").filter(line => line.contains("–") or line.contains("Movement"))
 }
@@ -190,9 +194,9 @@ test "a zone that has blocked the casing keeps its warning under a named bottom"
   expect lines_after(edit state, "5").has("▲ 30.0–30.5 m: not read, confirmed 2024-01-01")
   expect movement_after(edit state, "h") == ["Movement", "▲ 30.0–30.5 m: +60.0 mm, +20.0 mm/yr"]
 
-  map = lines_after(edit state, "1w")[..19]
+  map = lines_after(edit state, "1w")[..columns_row]
   expect map.all(line => not line.contains("▲") and not line.contains("Bracket"))
-  expect map[17].starts_with("At 0.5 m")
+  expect map[cursor_row].starts_with("At 0.5 m")
 }
 
 test "a zone across a named bottom has its whole figure, but is bracketed only above it" {
@@ -205,9 +209,9 @@ test "a zone across a named bottom has its whole figure, but is bracketed only a
   var state = opened(readings, bottom: ["BH=30"])
   expect movement_after(edit state, "") == ["Movement", "▲ 29.5–30.5 m: +75.0 mm, +24.9 mm/yr"]
   expect alarm_after(edit state, "") == "Clear 0.5–30.0 m: +15.0 mm at 29.5 m"
-  expect lines_after(edit state, "1")[17].starts_with("At 29.5 m")
+  expect lines_after(edit state, "1")[cursor_row].starts_with("At 29.5 m")
 
-  marked = lines_after(edit state, "z")[..19].filter(line => line.contains("▲"))
+  marked = lines_after(edit state, "z")[..columns_row].filter(line => line.contains("▲"))
   expect marked.size == 1 and marked[0].starts_with("29.5 ▲")
   expect lines_after(edit state, each("w", "ww")).has("Bracket 29.5–30.0 m: +15.0 mm, +5.0 mm/yr")
 }

@@ -1,6 +1,6 @@
 // The warnings of narrow layers whose neighbours don't show them plainly.
 import /src/app { App }
-import /src/sessions { lines_after, movement_after }
+import /src/sessions { lines_after, movement_after, warning_row }
 import /src/sites { moved, opened, yearly }
 
 // `read` is given the years since 2022, and a depth.
@@ -105,7 +105,7 @@ test "a probe error above a layer neither removes its warning nor makes a zone a
   )
 
   var state = knocked(20_000, shifts, 80)
-  expect lines_after(edit state, "")[20] == "{line} ! Checksums drift +80 up the hole"
+  expect lines_after(edit state, "")[warning_row] == "{line} ! Checksums drift +80 up the hole"
   expect movement(state) == [line]
 }
 

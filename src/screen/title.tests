@@ -1,5 +1,5 @@
 import /src/app { App, Page }
-import /src/sessions { down, frame_after, key_for, lines_after }
+import /src/sessions { down, frame_after, heading_row, key_for, lines_after, page_of, warnings_of }
 import /src/sites { moved, opened, silted, yearly }
 
 test "every page names the bottom beside the baseline, whichever that is" {
@@ -12,11 +12,12 @@ test "every page names the bottom beside the baseline, whichever that is" {
 test "only the borehole whose bottom is named says so, on the Dam page too" {
   var state = opened(silted([0, 10], "A") + silted([0, 10], "B"), bottom: ["B=40", "B=39.5"])
   lines = lines_after(edit state, "")
-  expect lines[0] == "A (1/2) Survey 2025-01-01 (2/2) Baseline 2024-01-01"
-  expect lines[2] == "0 Red, 0 Amber, 1 Unknown, 1 Clear, 0 with no trigger"
-  expect lines[3] == "> A Survey 2025-01-01 Baseline 2024-01-01"
-  expect lines[6] == "B Survey 2025-01-01 Baseline 2024-01-01 Bottom 39.5 m"
-  expect lines_after(edit state, down)[0].ends_with("Baseline 2024-01-01 Bottom 39.5 m")
+  expect lines[heading_row] == "A (1/2) Survey 2025-01-01 (2/2) Baseline 2024-01-01"
+  page = page_of(lines)
+  expect page[0] == "0 Red, 0 Amber, 1 Unknown, 1 Clear, 0 with no trigger"
+  expect page[1] == "> A Survey 2025-01-01 Baseline 2024-01-01"
+  expect page[4] == "B Survey 2025-01-01 Baseline 2024-01-01 Bottom 39.5 m"
+  expect lines_after(edit state, down)[heading_row].ends_with("Baseline 2024-01-01 Bottom 39.5 m")
 }
 
 // It has two warnings.
@@ -30,7 +31,7 @@ fn called(name: Str) -> App {
 
 test "a long name narrows the gaps, and then sends the baseline and the bottom to the next row" {
   var long = called("Left abutment"), longer = called("Left abutment (old toe)")
-  expect frame_after(edit long, "").text().lines()[0]
+  expect frame_after(edit long, "").text().lines()[heading_row]
     == "Left abutment (1/1)  Survey 2025-01-01 (2/2)  Baseline 2024-01-01  Bottom 39.5 m"
   expect lines_after(edit longer, "")[..7] == [
     "Left abutment (old toe) (1/1) Survey 2025-01-01 (2/2)",
@@ -49,7 +50,8 @@ test "no length of name parts the bottom from the baseline, or displaces a warni
     lines = lines_after(edit state, key_for(page))
     expect lines.count(line => line.contains("Baseline 2024-01-01 Bottom 39.5 m"))
       == if page == :dam { 2 } else { 1 }
-    expect lines[20].starts_with("△ Watch 10.0") and lines[21].starts_with("△ Watch 20.0")
+    shown = warnings_of(lines)
+    expect shown[0].starts_with("△ Watch 10.0") and shown[1].starts_with("△ Watch 20.0")
   }
 }
 

@@ -1,6 +1,8 @@
 import /src/app { App }
 import /src/samples
-import /src/sessions { lines_after, movement_after }
+import /src/sessions {
+  alarm_row, body_of, columns_row, lines_after, movement_after, warning_row, warnings_of,
+}
 import /src/sites { moved, opened_yearly }
 
 fn slip_under_odd_pairs(third_a0: Int) -> App {
@@ -22,8 +24,8 @@ test "odd pairs near the top don't crowd out a real slip" {
   ]
 
   lines = lines_after(edit state, "5")
-  expect lines[20].ends_with("! Odd checksum at 3 depths, 3.0–15.0 m")
-  expect lines[3..8] == [
+  expect lines[warning_row].ends_with("! Odd checksum at 3 depths, 3.0–15.0 m")
+  expect body_of(lines)[..5] == [
     "Other sharp shifts: 4",
     "△ Watch 3.0–3.5 m: +2.0 mm",
     "△ Watch 9.0–9.5 m: +2.0 mm",
@@ -109,7 +111,7 @@ test "a slip that blocks the probe stays listed, and the gap stays uncertain" {
     == ["Movement", "△ Watch 20.0–20.5 m: was +30.0 mm"]
 
   lines = lines_after(edit state, "5")
-  expect lines[3..5]
+  expect body_of(lines)[..2]
     == ["Other sharp shifts: 1", "△ Watch 20.0–20.5 m: was +30.0 mm, last read 2022-01-01"]
   expect lines.any(line => line.starts_with("At 0.5 m: 0.0? mm"))
 }
@@ -139,7 +141,7 @@ test "kept slips go by their tops and then their age, and two part readings don'
     else => moved(0)
   })
 
-  expect lines_after(edit state, "5")[3..7] == [
+  expect body_of(lines_after(edit state, "5"))[..4] == [
     "Other sharp shifts: 3",
     "△ Watch 20.0–22.0 m: was +40.0 mm, last read 2022-01-01",
     "△ Watch 20.0–21.5 m: was +30.0 mm, last read 2023-01-01",
@@ -155,7 +157,7 @@ test "a kept bulge is still called one, and has a doubt beside it if its survey 
     else => moved(0)
   })
 
-  expect lines_after(edit state, "")[20]
+  expect lines_after(edit state, "")[warning_row]
     == "△ Bulge 20.0–21.0 m: was 0.0 mm ! 1 other survey is suspect"
 }
 
@@ -186,8 +188,8 @@ test "any mix of zones, slips and kept slips is shown or counted" {
 
   var state = samples.opened(hole)
   lines = lines_after(edit state, "")
-  expect lines[19].contains(heading("Movement", zones + slips + kept))
-  expect lines[20..23].count(line => line.starts_with("▲") or line.starts_with("△"))
+  expect lines[columns_row].contains(heading("Movement", zones + slips + kept))
+  expect warnings_of(lines).count(line => line.starts_with("▲") or line.starts_with("△"))
     == min(zones + slips + kept, 3)
 }
 
@@ -214,8 +216,8 @@ test "any mix of doubts and gaps is shown or counted" {
   count = troubles.size + Int(troubles.all(trouble => trouble is :missing | :out_of_step))
   var state = samples.opened(hole)
   lines = sessions.frame_after(edit state, "").text().lines()
-  expect lines[19].contains(heading("Instrument", count))
-  expect lines[20..23].count(line => line.trim_end().char_count() > 40) == min(count, 3)
+  expect lines[columns_row].contains(heading("Instrument", count))
+  expect warnings_of(lines).count(line => line.trim_end().char_count() > 40) == min(count, 3)
 }
 
 test "three checksums in a row are odd only if each is over the tolerance" {
@@ -227,7 +229,7 @@ test "three checksums in a row are odd only if each is over the tolerance" {
     else => moved(0)
   })
 
-  expect lines_after(edit state, "")[20].ends_with(verdict)
+  expect lines_after(edit state, "")[warning_row].ends_with(verdict)
 }
 
 // 20.0 and 20.5 each slip 30 mm in 2025. The next day's survey reads just `first` to `last`.
@@ -273,8 +275,8 @@ test "a logger's error code is missing, so it ends neither an alarm nor a slip" 
   code = each(-9999, 9999)
   var state = slip_then(code, code)
   lines = lines_after(edit state, "4{sessions.page_down.repeat(4)}")
-  expect lines[18] == "Red 0.5–40.5 m: was +60.0 mm at 20.0 m"
-  expect lines[20..23] == [
+  expect lines[alarm_row] == "Red 0.5–40.5 m: was +60.0 mm at 20.0 m"
+  expect warnings_of(lines) == [
     "△ Watch 20.0–20.5 m: was +60.0 mm No sign of error in the checksums",
     "? Missing at 20.0 m",
     "",

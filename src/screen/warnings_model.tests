@@ -3,7 +3,7 @@
 import random
 import /src/app { App }
 import /src/samples
-import /src/sessions { lines_after, movement_after }
+import /src/sessions { lines_after, movement_after, page_of }
 import /src/sites
 
 // Row n is at n half-metres. Only these move or are missed, so most of any row's neighbours are
@@ -67,7 +67,7 @@ fn Model.opened(self) -> App {
 
 // The lines of Findings that have this mark. The screen is tall enough for them all.
 fn in_findings(edit state: App, mark: Str) -> List<Text> {
-  lines_after(edit state, "5", (80, 50))[2..44].filter(line => line.starts_with(mark))
+  page_of(lines_after(edit state, "5", (80, 50))).filter(line => line.starts_with(mark))
 }
 
 // The rows of the span that a warning names.
