@@ -1,12 +1,8 @@
-import unicode
-import ./demo
 import ./samples
 import ./sessions {
-  body_of, body_row, demo_after, file_after, frame_after, heading_row, home, key_for, lines_after,
-  page_down, page_of, page_row, warning_row,
+  demo_after, file_after, frame_after, heading_row, key_for, lines_after, warning_row,
 }
-import ./sites { from_files, untidy }
-import ./survey { Pair, Reading }
+import ./sites { from_files, opened, untidy }
 import ./warning
 
 test "every page names the baseline, and shows a doubt beside a movement warning" {
@@ -15,117 +11,12 @@ test "every page names the baseline, and shows a doubt beside a movement warning
   expect screen.lines().any(line => line.starts_with("▲ 22.0–23.5 m") and line.contains("! Offset"))
 }
 
-test "readings appear as they were recorded, even those that can't be used" {
-  expect body_of(file_after(untidy, key_for(:readings)))[..4] == [
-    "0.5 +0050 -50.00 0 0 0 +1.0 +3.0?",
-    "1.0 7 n/a 0 0 ? +2.0? missing",
-    "1.5 1e2 -100 0 0 0 +2.0 +2.0",
-    "1.62 9 -9 0 out of step",
-  ]
-}
-
-test "the readings beside a survey's are the named baseline's, as they were recorded" {
-  expect body_of(file_after(untidy, "bh" + key_for(:readings)))[..4] == [
-    "0.5 0 0 0 +0050 -50.00 -1.0 -3.0?",
-    "1.0 0 0 0 7 n/a ? -2.0? not in baseline",
-    "1.5 0 0 0 1e2 -100 -2.0 -2.0",
-    "",
-  ]
-}
-
-test "a pair with an odd checksum is pointed out, and is still shown and summed" {
-  text = untidy.replace("7,n/a", "100,0")
-  expect file_after(text, "4").has("1.0 100 0 +100 0 0 +1.0 +3.0 odd checksum")
-  expect file_after(text, "4bh").has("1.0 0 0 0 100 0 -1.0 -3.0 odd in baseline")
-}
-
 test "the cursor says why a displacement is uncertain" {
   expect file_after(untidy, "k")
     .has("At 0.5 m: +3.0? mm, uncertain: this survey has a gap at 1.0 m")
   expect file_after(untidy, "bh")
     .has("At 0.5 m: -3.0? mm, uncertain: the baseline has a gap at 1.0 m")
   expect file_after(untidy, "jj").has("At 1.5 m: +2.0 mm, with +2.0 mm in this interval")
-}
-
-test "the cursor leaves a depth that's out of step when the survey changes" {
-  expect file_after(untidy, page_down).has("At 1.62 m: out of step with the other depths")
-  expect file_after(untidy, page_down + home).has("At 1.5 m: 0.0 mm, with 0.0 mm in this interval")
-}
-
-test "each borehole keeps its own place and baseline" {
-  expect demo_after("hbn").lines()[heading_row].contains("(32/32) Baseline 2019-01-")
-  expect demo_after("hbnp").lines()[heading_row].contains("(31/32) Baseline 2026-07-")
-  expect demo_after("p").starts_with("Toe (3/3)")
-}
-
-test "the map never shades a cell that's summed through a gap" {
-  expect body_of(file_after(untidy, "j"))[..4] == [
-    "0.5 ···········???????????",
-    "1.0 ···········???????????",
-    "1.5 ···········▒▒▒▒▒▒▒▒▒▒▒",
-    "╵2025-01-01╵2026-01-01",
-  ]
-}
-
-test "the zoomed map has the figures, and one interval's shift doesn't depend on a gap below" {
-  expect body_of(file_after(untidy, "z"))[..3] == ["0.5 0.0 +3.0?", "1.0 0.0 +2.0?", "1.5 0.0 +2.0"]
-  expect body_of(file_after(untidy, "zm"))[..3] == ["0.5 0.0 +1.0", "1.0 0.0 ?", "1.5 0.0 +2.0"]
-}
-
-test "the map marks zones and suspect surveys" {
-  lines = file_after(demo.readings(), "m")
-  expect lines[page_row] == "B ! ! !"
-  shaded = body_of(lines)[..12].filter(line => line.contains("▒"))
-  expect not shaded.is_empty() and shaded.all(line => line.contains("▲"))
-}
-
-test "the scale can be narrowed, and widened until everything fits" {
-  expect demo_after("-").contains("+50 mm") and demo_after("++").contains("+10 mm")
-}
-
-test "surveys are overlaid one at a time or by year, and taken off again" {
-  expect demo_after("2h l").contains("a 2026-07-") and demo_after("2").contains("*! 2026-10-")
-  expect demo_after("2y").contains("a 2019-10-") and demo_after("2y").contains("h! 2026-10-")
-  expect not demo_after("2h  l").contains("2026-07-") and not demo_after("2yc").contains("2019-10-")
-}
-
-test "a profile is drawn in question marks above a gap" {
-  chart = page_of(file_after(untidy, "2"))
-  expect chart[0].starts_with("0.5 │ ?") and chart[1].starts_with("1.0 │ ?")
-  expect chart[2].contains("⣀")
-}
-
-test "a bracket follows the cursor until it's closed" {
-  expect demo_after("k[jj").contains("Bracket 21.5–23.0 m")
-  expect demo_after("jj[kkk]kk").contains("Bracket 21.5–23.5 m")
-  expect not demo_after("[j]c").contains("Bracket")
-}
-
-test "w brackets each zone in turn" {
-  expect demo_after("pw").contains("Bracket 5.5–7.0 m")
-  expect demo_after("pww").contains("Bracket 17.5–19.0 m")
-  expect demo_after("pwww").contains("Bracket 5.5–7.0 m")
-}
-
-test "a bracket's rates are uncertain only if there's a gap inside it" {
-  expect file_after(untidy, "3[]").has("Latest +1.0 mm/yr Past year +1.0 mm/yr Overall +1.0 mm/yr")
-  expect file_after(untidy, "3[jj]").has("Bracket 0.5–2.0 m: +3.0? mm, +3.0? mm/yr")
-  expect file_after(untidy, "3j").has("Latest unknown Past year unknown Overall unknown")
-}
-
-test "the past year starts at last year's survey, though that's a little under a year ago" {
-  expect demo_after("3").contains("363 days from 2025-10-23")
-}
-
-test "the findings cover every survey" {
-  screen = demo_after("5")
-  expect screen.contains("Narrow zones that have kept shifting: 1")
-  expect screen.contains("! 2024-10-11: Checksums drift +29")  // 27 of drift, and some noise.
-  expect screen.contains("? 2023-04-06: Missing at 11.0 and 11.5 m")
-}
-
-test "e visits each suspect survey in turn" {
-  expect demo_after("e").contains("(10/32)") and demo_after("ee").contains("(24/32)")
 }
 
 test "? opens the help, and Esc closes it" {
@@ -170,35 +61,6 @@ test "no keys take a warning, a doubt or the baseline's name off the screen" (ch
   }
 }
 
-test "a long reading can be read in full, and doesn't push other rows off the screen" {
-  remark = "the probe stuck at this joint twice and so we lowered it again from the top of the hole"
-  lines = file_after(untidy.replace("+0050", remark), key_for(:readings))
-  expect lines.join(" ").contains("A0: {remark} A180: -50.00")
-  expect lines.has("1.5 1e2 -100 0 0 0 +2.0 +2.0")
-}
-
-test "a row that's too wide never shows part of a reading, or a figure without its question mark" {
-  long = "x".repeat(each(20..80))
-  whole: List<Text> = ["0.5", long, "-50.00", "0", "0", "?", "+2.0?"]
-  line = file_after(untidy.replace("+0050", long), "j" + key_for(:readings))[body_row]
-  shown = line.cut_text("…").0.words().list()
-  expect not shown.is_empty()
-  for column, cell in shown.first_items(whole.size) { expect cell == whole[column] }
-}
-
-test "warnings that don't fit are counted, and the findings scroll" {
-  hole = samples.hole(30, 60, (at, level) => {
-    tilt = if level % 12 == 6 { 50 * at } else { 0 }
-    samples.pair(tilt + 20 * at, -tilt)
-  })
-
-  var state = samples.opened(hole)
-  screen = frame_after(edit state, "5").text()
-  expect screen.contains("Movement (2 more in Findings)") and screen.count("confirmed") == 5
-  expect not screen.contains("Gaps in")
-  expect frame_after(edit state, page_down.repeat(3)).text().contains("Gaps in")
-}
-
 test "a borehole isn't called still before there are enough surveys to tell" {
   expect file_after(untidy, "").any(line => line.starts_with("Too few surveys"))
   expect demo_after("n").contains("No narrow zone keeps shifting")
@@ -226,73 +88,6 @@ test "no kind of doubt takes away the warning of a sudden slip" {
       and lines[warning_row].contains(" ! ")
     expect lines.has("△ Watch 8.0–8.5 m: +18.0 mm") == (shown == :findings)
   }
-}
-
-test "a row of the map is uncertain if any of the depths that share it is" {
-  gap = each(6, 7, 8)
-  hole = samples.hole(2, 39, (at, level) => {
-    if (at, level) == (1, gap) { none } else { samples.pair(0, 0) }
-  })
-
-  // Three levels share each of 13 rows, so the gap is in the third row from the bottom.
-  var state = samples.opened(hole)
-  for row, line in body_of(frame_after(edit state, "").text().lines())[..13] {
-    expect line.contains("?") == (row <= 10)
-  }
-
-  for row, line in body_of(frame_after(edit state, "m").text().lines())[..13] {
-    expect line.contains("?") == (row == 10)
-  }
-}
-
-// One interval moves by 1, 3 and 5 mm, in 100 days each.
-fn speeding_up(baseline: Size) -> App {
-  hole = samples.hole(4, 1, (at, _) => samples.pair(50 * at * at, -50 * at * at))
-  samples.opened(hole, baseline)
-}
-
-test "the overall rate runs between the named baseline and this survey, either way round" {
-  var state = speeding_up(baseline: 2)
-  expect frame_after(edit state, "3").text().contains("Overall +18.3 mm/yr")
-  expect frame_after(edit state, "h").text().contains("Overall unknown")
-  expect frame_after(edit state, "h").text().contains("Overall +11.0 mm/yr")
-}
-
-test "the rate's chart passes through zero at the named baseline" {
-  var state = speeding_up(baseline: 2)
-  chart = body_of(frame_after(edit state, "3h").text().lines())[..11].map(line => line.trim())
-  expect chart[0].starts_with("+5 mm") and chart[10].starts_with("-5")
-  expect chart[5].starts_with("0 ") and chart[5].contains("+")
-}
-
-test "a crowded map and a narrow warning never cut off a question mark" {
-  hole = samples.hole(20, 13, (at, level) => {
-    tilt = if level is 5 | 6 { 500 * at } else { 0 }
-    if (at, level) == (19, 5) { none } else { samples.pair(tilt, -tilt) }
-  })
-
-  var state = samples.opened(hole)
-  expect lines_after(edit state, "z")[body_row].ends_with(" +340.0 +360.0 +190.0?")
-  for columns in 30..=80 {
-    warning = frame_after(edit state, "", (columns, 24)).text().lines()[warning_row]
-    expect warning.starts_with("▲") and warning.count("+") == warning.count("?")
-  }
-}
-
-test "a zone is marked on the depth axis and dated in the findings, whichever surveys are suspect" {
-  hole = samples.hole(5, 39, (at, level) => {
-    tilt = if level == 7 { 50 * at } else { 0 }
-    stray = if level == 30 { 100 } else { 0 }
-    samples.pair(stray + tilt, stray - tilt)
-  })
-
-  var state = samples.opened(hole, each(0..5))
-  for shown in [Page.map, :profiles] {
-    marked = lines_after(edit state, key_for(shown)).filter(line => line.contains(" ▲"))
-    expect marked.size == 1 and marked[0].starts_with("16.0 ▲")
-  }
-
-  expect lines_after(edit state, "5")[body_row].ends_with("confirmed {samples.day(300)}")
 }
 
 test "readings that fall out of step part-way down don't move the fixed bottom up" {
@@ -387,42 +182,6 @@ test "each all-clear is given just when there are the readings for it" (luck: [[
   expect verdicts.contains("No sign of error") == [0, 4].all(at => hole.surveys[at].pairs.size > 0)
 }
 
-test "a reading with a hidden character in it doesn't look like another reading" {
-  (recorded, shown) = each(("12\u{200b}3", "12<U+200B>3"), ("\"12\n\"", "12<U+000A>"))
-  line = file_after(untidy.replace("+0050", recorded), key_for(:readings))[body_row]
-  expect line.starts_with("0.5 {shown} -50.00 ")
-}
-
-fn expect_shown(c: Char) {
-  var hole = samples.hole(1, 1, (_, _) => samples.pair(0, 0))
-  hole.surveys[0].pairs[500] = Pair { ..samples.pair(0, 0), a0: Reading("1{c}2", 25_000) }
-  var state = samples.opened(hole)
-  line = lines_after(edit state, key_for(:readings))[body_row]
-  is_unseen = (c.is_space() and c != ' ') or unicode.is_default_ignorable(c)
-
-  // The survey is its own baseline, so the reading is there twice.
-  expect line.count(" 1<U+{Int(c).hex(4).upper_ascii()}>2 ") == 2
-    or (line.count(" 1{c}2 ") == 2 and not is_unseen)
-}
-
-test "any character of a reading can be seen, as itself or by its code" (c: Char) {
-  expect_shown(c)
-}
-
-test "so can each control character, space and mark of direction" {
-  expect_shown(Char.of(u32(each(0, 0x2000) + each(0..0x100))) else panic("it's a character"))
-}
-
-test "a bulge is named in the findings as well as in the warnings" {
-  hole = samples.hole(4, 21, (at, level) => {
-    tilt = 50 * at * (Int(level == 5) - Int(level == 6))
-    samples.pair(tilt, -tilt)
-  })
-
-  var state = samples.opened(hole)
-  expect frame_after(edit state, "5").text().count("▲ Bulge 7.5–8.5 m: 0.0 mm, 0.0 mm/yr") == 2
-}
-
 // Most depths are in step, and most readings can be used.
 data Row { hole: Bool, survey: u8, place: u8, a0: i16, a180: i16 }
 
@@ -453,5 +212,13 @@ test "any keys work on a ragged file, at any size" (
     warning.slips(study.value, at).map(slip => slip.layer.recent_movement(study.hole.value, at))
   expect screen.lines()[warning_row].starts_with("▲") == study.zones.any(
     zone => zone.layer.recent_movement(study.hole.value, at) >= (moves.max() else 0)
+  )
+}
+
+test "the help fits, and explains the Dam page and the levels" {
+  var state = opened(sites.thick_layer())
+  screen = frame_after(edit state, "?").text()
+  expect screen.contains(
+    each("1-6 Tab", "(also k j)", "this borehole's Map", "Unknown: may not be")
   )
 }

@@ -153,14 +153,6 @@ test "a click chooses an entry" {
   expect names_in(page_after(edit state, "\x1b[<0;5;10M\x1b[<0;5;10m")) == "G, F, > E, D, C"
 }
 
-test "the help fits, and explains the page and the levels" {
-  var state = opened(sites.thick_layer())
-  screen = frame_after(edit state, "?").text()
-  expect screen.contains(
-    each("1-6 Tab", "(also k j)", "this borehole's Map", "Unknown: may not be")
-  )
-}
-
 test "the list doesn't take Home or Tab for itself" {
   var state = opened(seven_holes(), five_triggers)
   expect lines_after(edit state, "{down}{home}")[heading_row]

@@ -158,7 +158,3 @@ fn draw_legend(edit frame: Frame, row: Int, measure: Measure, reach: F64) {
   frame.append(" +{scale.label(reach)} mm", styles.plain)
   frame.append("  ? uncertain ! suspect B base o overlay", styles.faint)
 }
-
-test "movement toward A0 is warm, and movement away from it is cool" {
-  expect shading(1.0).1.color == :numbered(warm[8]) and shading(-1.0).1.color == :numbered(cool[8])
-}

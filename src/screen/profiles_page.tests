@@ -1,5 +1,7 @@
 import /src/analysis { Analysis }
 import /src/samples { pair }
+import /src/sessions { demo_after, file_after, page_of }
+import /src/sites { untidy }
 import /src/viewer { Viewer }
 
 // The baseline is the middle survey. The first, which is overlaid, is at -4 mm across 3.0 m and has
@@ -41,4 +43,16 @@ test "each line can be its own survey's shift per interval" {
     "   4.5             ⠸",
     "      -5 ──────────0────────── +5 mm",
   ]
+}
+
+test "a profile is drawn in question marks above a gap" {
+  chart = page_of(file_after(untidy, "2"))
+  expect chart[0].starts_with("0.5 │ ?") and chart[1].starts_with("1.0 │ ?")
+  expect chart[2].contains("⣀")
+}
+
+test "surveys are overlaid one at a time or by year, and taken off again" {
+  expect demo_after("2h l").contains("a 2026-07-") and demo_after("2").contains("*! 2026-10-")
+  expect demo_after("2y").contains("a 2019-10-") and demo_after("2y").contains("h! 2026-10-")
+  expect not demo_after("2h  l").contains("2026-07-") and not demo_after("2yc").contains("2019-10-")
 }

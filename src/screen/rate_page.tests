@@ -1,5 +1,7 @@
 import /src/analysis { Analysis }
 import /src/samples { pair }
+import /src/sessions { body_of, demo_after, file_after, frame_after }
+import /src/sites { untidy }
 
 // The layer is at -4, 0, +2 and +5 mm on days 0, 100, 300 and 1,000. The survey of day 200 missed
 // it, and that of day 300 is suspect. The last may have missed the layer's still half.
@@ -58,4 +60,34 @@ test "every scale has its unit, its zero and another figure" {
   found = labels(each(-300, -20, -3, 0, 3, 20, 300), each(0, 3, 9), each(4..12))
   expect found.size >= 2 and found[0].ends_with(" mm")
   expect found.count(label => label.starts_with("0")) == 1
+}
+
+test "a bracket's rates are uncertain only if there's a gap inside it" {
+  expect file_after(untidy, "3[]").has("Latest +1.0 mm/yr Past year +1.0 mm/yr Overall +1.0 mm/yr")
+  expect file_after(untidy, "3[jj]").has("Bracket 0.5–2.0 m: +3.0? mm, +3.0? mm/yr")
+  expect file_after(untidy, "3j").has("Latest unknown Past year unknown Overall unknown")
+}
+
+test "the past year starts at last year's survey, though that's a little under a year ago" {
+  expect demo_after("3").contains("363 days from 2025-10-23")
+}
+
+// One interval moves by 1, 3 and 5 mm, in 100 days each.
+fn speeding_up(baseline: Size) -> App {
+  hole = samples.hole(4, 1, (at, _) => samples.pair(50 * at * at, -50 * at * at))
+  samples.opened(hole, baseline)
+}
+
+test "the overall rate runs between the named baseline and this survey, either way round" {
+  var state = speeding_up(baseline: 2)
+  expect frame_after(edit state, "3").text().contains("Overall +18.3 mm/yr")
+  expect frame_after(edit state, "h").text().contains("Overall unknown")
+  expect frame_after(edit state, "h").text().contains("Overall +11.0 mm/yr")
+}
+
+test "the rate's chart passes through zero at the named baseline" {
+  var state = speeding_up(baseline: 2)
+  chart = body_of(frame_after(edit state, "3h").text().lines())[..11].map(line => line.trim())
+  expect chart[0].starts_with("+5 mm") and chart[10].starts_with("-5")
+  expect chart[5].starts_with("0 ") and chart[5].contains("+")
 }

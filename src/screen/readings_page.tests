@@ -1,0 +1,70 @@
+import /src/samples
+import /src/sessions { body_of, body_row, file_after, key_for, lines_after }
+import /src/sites { untidy }
+import /src/survey { Pair, Reading }
+
+test "readings appear as they were recorded, even those that can't be used" {
+  expect body_of(file_after(untidy, key_for(:readings)))[..4] == [
+    "0.5 +0050 -50.00 0 0 0 +1.0 +3.0?",
+    "1.0 7 n/a 0 0 ? +2.0? missing",
+    "1.5 1e2 -100 0 0 0 +2.0 +2.0",
+    "1.62 9 -9 0 out of step",
+  ]
+}
+
+test "the readings beside a survey's are the named baseline's, as they were recorded" {
+  expect body_of(file_after(untidy, "bh" + key_for(:readings)))[..4] == [
+    "0.5 0 0 0 +0050 -50.00 -1.0 -3.0?",
+    "1.0 0 0 0 7 n/a ? -2.0? not in baseline",
+    "1.5 0 0 0 1e2 -100 -2.0 -2.0",
+    "",
+  ]
+}
+
+test "a pair with an odd checksum is pointed out, and is still shown and summed" {
+  text = untidy.replace("7,n/a", "100,0")
+  expect file_after(text, "4").has("1.0 100 0 +100 0 0 +1.0 +3.0 odd checksum")
+  expect file_after(text, "4bh").has("1.0 0 0 0 100 0 -1.0 -3.0 odd in baseline")
+}
+
+test "a long reading can be read in full, and doesn't push other rows off the screen" {
+  remark = "the probe stuck at this joint twice and so we lowered it again from the top of the hole"
+  lines = file_after(untidy.replace("+0050", remark), key_for(:readings))
+  expect lines.join(" ").contains("A0: {remark} A180: -50.00")
+  expect lines.has("1.5 1e2 -100 0 0 0 +2.0 +2.0")
+}
+
+test "a row that's too wide never shows part of a reading, or a figure without its question mark" {
+  long = "x".repeat(each(20..80))
+  whole: List<Text> = ["0.5", long, "-50.00", "0", "0", "?", "+2.0?"]
+  line = file_after(untidy.replace("+0050", long), "j" + key_for(:readings))[body_row]
+  shown = line.cut_text("…").0.words().list()
+  expect not shown.is_empty()
+  for column, cell in shown.first_items(whole.size) { expect cell == whole[column] }
+}
+
+test "a reading with a hidden character in it doesn't look like another reading" {
+  (recorded, shown) = each(("12\u{200b}3", "12<U+200B>3"), ("\"12\n\"", "12<U+000A>"))
+  line = file_after(untidy.replace("+0050", recorded), key_for(:readings))[body_row]
+  expect line.starts_with("0.5 {shown} -50.00 ")
+}
+
+fn expect_shown(c: Char) {
+  var hole = samples.hole(1, 1, (_, _) => samples.pair(0, 0))
+  hole.surveys[0].pairs[500] = Pair { ..samples.pair(0, 0), a0: Reading("1{c}2", 25_000) }
+  var state = samples.opened(hole)
+  line = lines_after(edit state, key_for(:readings))[body_row]
+  is_unseen = (c.is_space() and c != ' ') or unicode.is_default_ignorable(c)
+
+  // The survey is its own baseline, so the reading is there twice.
+  expect line.count(" 1<U+{Int(c).hex(4).upper_ascii()}>2 ") == 2
+    or (line.count(" 1{c}2 ") == 2 and not is_unseen)
+}
+
+test "any character of a reading can be seen, as itself or by its code" (c: Char) {
+  expect_shown(c)
+}
+
+test "each control character, space and mark of direction in a reading can be seen" {
+  expect_shown(Char.of(u32(each(0, 0x2000) + each(0..0x100))) else panic("it's a character"))
+}
