@@ -1,4 +1,5 @@
 import ./samples { survey_at }
+import ./sessions { file_after }
 
 test "the depths run up from the deepest that any survey reached" {
   hole = Borehole("A", [survey_at([1000, 2000]), survey_at([3000, 2000], days: 1)])
@@ -41,4 +42,14 @@ test "a survey is found by its name or its date" {
   hole = Borehole("A", [first, Survey { ..first, label: "repeat" }])
   expect hole.find_survey("2020-01-01") == 0 and hole.find_survey("2020-01-01 repeat") == 1
   expect hole.find_survey("2020-01-02") is none
+}
+
+test "readings that fall out of step part-way down don't move the fixed bottom up" {
+  var text = "borehole,date,depth,a0,a180\n"
+  for depth in ["0.5", "1.0", "1.5", "2.3", "2.8"] {
+    text.add("A,2025-01-01,{depth},0,0\n")
+    text.add("A,2026-01-01,{depth},{if depth == "2.3" { "900,-900" } else { "0,0" }}\n")
+  }
+
+  expect file_after(text, "").any(line => line.starts_with("At 0.5 m: 0.0? mm, uncertain"))
 }

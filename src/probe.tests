@@ -1,5 +1,7 @@
 import ./profile { Profile }
 import ./samples { pair }
+import ./sessions { lines_after, warning_row }
+import ./sites { moved, opened_yearly }
 import ./survey { Pair }
 
 // The sine of one unit on a usual probe.
@@ -99,4 +101,16 @@ test "the false lean is what an offset in one pass does to the top" {
   hole = samples.spaced_hole(interval, 2, levels, (at, _) => pair(0, -40 * at))
   top = Profile(hole, hole.surveys[0], hole.surveys[1]).totals[levels - 1]
   expect top.shift == false_lean(hole, -40 * unit) and top.text() == "+32.0"
+}
+
+test "three checksums in a row are odd only if each is over the tolerance" {
+  (middle, verdict) =
+    each((10, "No sign of error in the checksums"), (11, "! Odd checksum at 3 depths, 20.0–21.0 m"))
+  var state = opened_yearly(2024, (year, depth) => match (year, depth) {
+    (2025, 20_000 | 21_000) => (11, 0)
+    (2025, 20_500) => (middle, 0)
+    else => moved(0)
+  })
+
+  expect lines_after(edit state, "")[warning_row].ends_with(verdict)
 }

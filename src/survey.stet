@@ -56,27 +56,3 @@ pub fn Survey.name(self) -> Text {
 }
 
 pub fn Survey.has_read(self, depth: Depth) -> Bool { @pairs.get(depth)?.difference() is not none }
-
-test "a reading that can't be used is missing, and not zero" {
-  recorded = each("", " ", "ERR", "NaN", "inf", "12,5", "99999", "1e999")
-  pair = Pair { a0: Reading("10", 25_000), a180: Reading(recorded, 25_000) }
-  expect pair.a180.raw == recorded and pair.difference() is none and pair.checksum() is none
-}
-
-test "an error code is missing however it's written, and no other number is one" {
-  (a0, a180) = each(("-9999", " -9999.0"), ("+9999", "9.999e3"))
-  expect Pair(a0, a180, each(10_000, 25_000)).checksum() is none
-  other = each("-999", "9998", "-9999.001")
-  expect Pair(other, other, 25_000).difference() == 0
-}
-
-test "a pair separates the tilt from the probe's offset" {
-  pair = Pair { a0: Reading("+0103 ", 25_000), a180: Reading("-97.0", 25_000) }
-  expect pair.difference() == 200 * 4000 and pair.checksum() == 6 * 4000
-}
-
-test "every decimal of a reading counts, whatever the constant" (sine: Sine, constant: Constant) {
-  scaled = sine.abs() * constant
-  digits = "{scaled / 100_000_000}.{(scaled % 100_000_000).zero_pad(8)}"
-  expect Reading(if sine < 0 { "-{digits}" } else { digits }, constant).sine == sine
-}

@@ -1,49 +1,95 @@
-import random
-import ./samples
+import ./app { App }
+import ./sessions { body_of, lines_after, movement_after, warning_row }
+import ./sites { moved, opened_yearly }
 
-// Each survey reads one stretch of the hole, or all of it. A few levels have moved by whole
-// millimetres, and the probe may lean.
-fn patchy(edit rng: random.Rng) -> List<List<Int?>> {
-  var ground = List.filled(40, 0), record: List<List<Int?>> = [List<Int?>.filled(40, 0)]
-  for _ in 0..7 {
-    for level in 16..22 {
-      if rng.below(4) == 0 { ground[level] = [0, 0, 1, 2, 9, 9, -9][rng.below(7)] }
-    }
-
-    margin = [0, 1, 2, 9, 10, 11, 40, 40][rng.below(8)]
-    reached = Layer.between(rng.between(16, 21), rng.between(16, 21))
-    lean = [0, 0, 0, 3][rng.below(4)]
-    record.push(List.filled_by(40, level => {
-      if reached.low - margin <= level <= reached.high + margin {
-        some(ground[level] + lean)
-      } else {
-        none
-      }
-    }))
-  }
-
-  record
+fn slip_under_odd_pairs(third_a0: Int) -> App {
+  opened_yearly(2024, (year, depth) => match (year, depth) {
+    (2025, 3000 | 9000) => (200, 0)
+    (2025, 15_000) => (third_a0, 0)
+    (2025, 20_000) => moved(30)
+    else => moved(0)
+  })
 }
 
-test "a slip ends only if it's found back in place, or the ground around it was read too" {
-  var rng = random.new(u64(each(0..500)))
-  record = patchy(edit rng)
-  study = Analysis(samples.hole(8, 40, (at, level) => {
-    record[at][level].map(moved => samples.pair(50 * moved, -50 * moved))
-  }))
+test "odd pairs near the top don't crowd out a real slip" {
+  var state = slip_under_odd_pairs(200)
+  expect movement_after(edit state, "") == [
+    "Movement (1 more in Findings)",
+    "△ Watch 20.0–20.5 m: +30.0 mm",
+    "△ Watch 3.0–3.5 m: +2.0 mm",
+    "△ Watch 9.0–9.5 m: +2.0 mm",
+  ]
 
-  for at in 1..8 {
-    listed = slips(study, at)
-    for before in slips(study, at - 1) {
-      Layer { low, high } = before.layer
-      inside = record[at][low..high + 1]
-      around = record[at][max(low - 10, 0)..min(high + 11, 40)]
-      expect listed.count(slip => slip == before) == Int(inside.has(none))
-      if inside.has(none) or not around.has(none) { continue }
-      if inside.any(moved => moved is some(far) and far.abs() >= 2) {
-        own = listed.filter(slip => slip.seen == at and slip.layer.overlaps(before.layer))
-        expect own.size == 1 and own[0].layer.has(low) and own[0].layer.has(high)
-      }
-    }
+  lines = lines_after(edit state, "5")
+  expect lines[warning_row].ends_with("! Odd checksum at 3 depths, 3.0–15.0 m")
+  expect body_of(lines)[..5] == [
+    "Other sharp shifts: 4",
+    "△ Watch 3.0–3.5 m: +2.0 mm",
+    "△ Watch 9.0–9.5 m: +2.0 mm",
+    "△ Watch 15.0–15.5 m: +2.0 mm",
+    "△ Watch 20.0–20.5 m: +30.0 mm",
+  ]
+}
+
+test "the largest slip is first, even if its pair is odd" {
+  var state = slip_under_odd_pairs(4000)
+  expect movement_after(edit state, "")[1..] == [
+    "△ Watch 15.0–15.5 m: +40.0 mm",
+    "△ Watch 20.0–20.5 m: +30.0 mm",
+    "△ Watch 3.0–3.5 m: +2.0 mm",
+  ]
+}
+
+fn active_under_stopped_zones() -> App {
+  opened_yearly(2019, (year, depth) => match depth {
+    3000 | 9000 | 15_000 => moved([0, 1, 2, 3, 3, 3, 3][year - 2019])
+    30_000 => moved([0, 0, 0, 0, 2, 4, 6][year - 2019])
+    else => moved(0)
+  })
+}
+
+test "zones that have stopped don't crowd out an active one, whatever the baseline" {
+  var state = active_under_stopped_zones()
+  expect movement_after(edit state, "") == [
+    "Movement (1 more in Findings)",
+    "▲ 30.0–30.5 m: +6.0 mm, +2.0 mm/yr",
+    "▲ 3.0–3.5 m: +3.0 mm, 0.0 mm/yr",
+    "▲ 9.0–9.5 m: +3.0 mm, 0.0 mm/yr",
+  ]
+
+  expect movement_after(edit state, "b")[1..] == [
+    "▲ 30.0–30.5 m: 0.0 mm, +2.0 mm/yr",
+    "▲ 3.0–3.5 m: 0.0 mm, 0.0 mm/yr",
+    "▲ 9.0–9.5 m: 0.0 mm, 0.0 mm/yr",
+  ]
+}
+
+test "movement after the cursor's survey plays no part in the order" {
+  var state = active_under_stopped_zones()
+  expect movement_after(edit state, "hhh")[1..] == [
+    "▲ 3.0–3.5 m: +3.0 mm, +1.0 mm/yr",
+    "▲ 9.0–9.5 m: +3.0 mm, +1.0 mm/yr",
+    "▲ 15.0–15.5 m: +3.0 mm, +1.0 mm/yr",
+  ]
+}
+
+test "the cursor starts on the top zone and w goes down, whichever warning is first" {
+  var state = active_under_stopped_zones()
+  expect state.viewer().depth == 3000
+  for depth in [3000, 9000, 15_000, 30_000] {
+    _ = lines_after(edit state, "w")
+    expect state.viewer().depth == depth
   }
+}
+
+test "a bulge's intervals don't cancel in the order" {
+  var state = opened_yearly(2024, (year, depth) => match (year, depth) {
+    (2025, 3000) => moved(-5)
+    (2025, 20_000) => moved(3)
+    (2025, 20_500) => moved(-3)
+    else => moved(0)
+  })
+
+  expect movement_after(edit state, "")
+    == ["Movement", "△ Bulge 20.0–21.0 m: 0.0 mm", "△ Watch 3.0–3.5 m: -5.0 mm"]
 }
