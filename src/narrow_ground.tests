@@ -97,7 +97,7 @@ test "narrow layers are marked whole and alone, wherever they are and however th
   expect_just_the_shears(ground)
 }
 
-test "so they are whatever is missing outside them, if still ground was read beside each" {
+test "narrow layers are marked whole and alone despite gaps, if still ground was read beside each" {
   var rng = random.new(u64(each(0..400)))
   var ground = one_or_two_layers(edit rng)
   reached = Layer.between(up_to(edit rng, ground.levels - 1), up_to(edit rng, ground.levels - 1))
@@ -109,7 +109,7 @@ test "so they are whatever is missing outside them, if still ground was read bes
   expect_just_the_shears(ground)
 }
 
-test "so are two with only unread ground between them" {
+test "two narrow layers with only unread ground between them are marked whole and alone" {
   var rng = random.new(u64(each(0..200)))
   apart = 2 + rng.below(4)
   var ground = any_ground(edit rng, apart)

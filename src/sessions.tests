@@ -12,6 +12,9 @@ pub const down = "\x1b[B"
 pub const page_up = "\x1b[5~"
 pub const page_down = "\x1b[6~"
 
+// Enough to take the cursor to the foot of a 40 m hole.
+pub const to_the_foot: Text = page_down.repeat(9)
+
 const usual_size = (80, 24)
 
 // The rows of a screen of that size.

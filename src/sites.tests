@@ -90,6 +90,22 @@ pub fn opened(readings: Str, triggers: Str = "*,,,,25,50", bottom: [Text] = []) 
   from_files("{readings_header}{readings}", triggers, bottom)
 }
 
+// 20 m creeps, and the first survey has a row at 400 m. The bottom is named above that.
+pub fn mistyped() -> App {
+  readings =
+    yearly("BH", 2022, (year, depth) => moved(if depth == 20_000 { 2 * (year - 2022) } else { 0 }))
+  opened("{readings}BH,2022-01-01,400.0,0,0\n", bottom: ["BH=40.5"])
+}
+
+// 20 m speeds up in the last month, under one trigger for a year's rate and one for a month's.
+pub fn two_rates() -> App {
+  readings = [("2024-01-01", 0), ("2024-12-02", 3), ("2025-01-01", 10)].map(
+    ((date, shift)) => survey("BH", date, depth => moved(if depth == 20_000 { shift } else { 0 }))
+  )
+
+  opened(readings.join(""), "BH,20,22,335,20,60\nBH,20,22,28,20,60")
+}
+
 // One borehole with `yearly` surveys, and no triggers.
 pub fn opened_yearly(first: Int, read: fn(Int, Int) -> (Int, Int)?) -> App {
   opened(yearly("BH", first, read), triggers: "")

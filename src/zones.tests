@@ -114,7 +114,7 @@ test "surveys of nonsense among good ones never hide a zone" (nonsense: [(Error,
   expect_zone_despite(nonsense)
 }
 
-test "nor does an odd pair that confirms one of its intervals split it" {
+test "an odd pair that confirms one of a zone's intervals doesn't split the zone" {
   var nonsense = List<(Error, Error)?>.filled(40, none)
   nonsense[12] = (0, -100)
   nonsense[14] = (0, 0)
@@ -137,7 +137,7 @@ test "a first survey whose probe wasn't reversed doesn't hide a zone" {
 
 // Measured from such a survey, the zone can be the median of a still interval's neighbours, and
 // then that interval is marked too. No warning is dropped for a doubt, so it stays.
-test "nor does it hide one at any other depth, or add one over 5 m away" {
+test "an unreversed first survey hides no zone at any depth, and adds none over 5 m away" {
   low = each(0..39)
   moving = Layer.between(low, low + 1)
   found = zones_in(5, (at, level) => {

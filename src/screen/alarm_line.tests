@@ -1,9 +1,9 @@
 import /src/app { App, Page }
 import /src/sessions {
-  alarm_after, alarm_row, body_of, frame_after, home, key_for, lines_after, movement_after, page_of,
+  alarm_after, alarm_row, body_of, frame_after, home, key_for, lines_after, movement_after,
   page_row, warning_row,
 }
-import /src/sites { moved, opened, survey, yearly }
+import /src/sites { moved, opened, yearly }
 import /src/trigger { Severity }
 import ./styles
 
@@ -33,30 +33,10 @@ test "a bulge reaches a level though the top hasn't moved, and rounding doesn't 
   expect alarm_after(edit state, "") == line
 }
 
-fn speeding_up() -> App {
-  readings = [("2024-01-01", 0), ("2024-12-02", 3), ("2025-01-01", 10)].map(
-    ((date, shift)) => survey("BH", date, depth => moved(if depth == 20_000 { shift } else { 0 }))
-  )
-
-  opened(readings.join(""), "BH,20,22,335,20,60\nBH,20,22,28,20,60")
-}
-
 test "a rate doesn't depend on the baseline, and the first survey has none" {
-  var state = speeding_up()
+  var state = sites.two_rates()
   expect alarm_after(edit state, each("", "b", "hbl")) == "Red 20.0–22.0 m: +85.2 mm/yr at 20.0 m"
   expect alarm_after(edit state, home) == "Unknown 20.0–22.0 m: no figure (1 more in Findings)"
-}
-
-test "Findings begins with every trigger, worst first, with its levels and its two surveys" {
-  var state = speeding_up()
-  expect page_of(lines_after(edit state, "5"))[..6] == [
-    "Triggers: 2",
-    "Red 20.0–22.0 m: +85.2 mm/yr at 20.0 m",
-    "amber 20 and red 60 mm/yr, from 2024-12-02 to 2025-01-01",
-    "Clear 20.0–22.0 m: +10.0 mm/yr at 20.0 m",
-    "amber 20 and red 60 mm/yr, from 2024-01-01 to 2025-01-01",
-    "Narrow zones that have kept shifting: 0",
-  ]
 }
 
 fn blocked_after(shift: Int) -> App {

@@ -260,7 +260,7 @@ fn busy_hole(edit rng: random.Rng) -> Hole {
 }
 
 // Most cells of a generated hole are still, so it seldom keeps an alarm.
-test "all of that holds when every cell is drawn evenly" {
+test "the lines, the Dam page and the levels are the model's when every cell is drawn evenly" {
   var rng = random.new(u64(each(0..60)))
   holes = List.filled_by(4, _ => busy_hole(edit rng))
   expect_entries(holes)

@@ -1,6 +1,7 @@
 import /src/app { Page }
 import /src/samples
-import /src/sessions { body_row, demo_after, frame_after, key_for, lines_after, page_down }
+import /src/sessions { body_row, demo_after, frame_after, key_for, lines_after, page_down, page_of }
+import /src/sites
 
 test "the findings cover every survey" {
   screen = demo_after("5")
@@ -46,4 +47,16 @@ test "a bulge is named in the findings as well as in the warnings" {
 
   var state = samples.opened(hole)
   expect frame_after(edit state, "5").text().count("▲ Bulge 7.5–8.5 m: 0.0 mm, 0.0 mm/yr") == 2
+}
+
+test "Findings begins with every trigger, worst first, with its levels and its two surveys" {
+  var state = sites.two_rates()
+  expect page_of(lines_after(edit state, "5"))[..6] == [
+    "Triggers: 2",
+    "Red 20.0–22.0 m: +85.2 mm/yr at 20.0 m",
+    "amber 20 and red 60 mm/yr, from 2024-12-02 to 2025-01-01",
+    "Clear 20.0–22.0 m: +10.0 mm/yr at 20.0 m",
+    "amber 20 and red 60 mm/yr, from 2024-01-01 to 2025-01-01",
+    "Narrow zones that have kept shifting: 0",
+  ]
 }

@@ -1,6 +1,9 @@
 import /src/samples
-import /src/sessions { body_of, body_row, file_after, key_for, lines_after }
-import /src/sites { untidy }
+import /src/sessions {
+  alarm_row, body_of, body_row, cursor_row, file_after, home, key_for, lines_after, to_the_foot,
+  warning_row, warnings_of,
+}
+import /src/sites { opened, silted, untidy }
 import /src/survey { Pair, Reading }
 
 test "readings appear as they were recorded, even those that can't be used" {
@@ -67,4 +70,37 @@ test "any character of a reading can be seen, as itself or by its code" (c: Char
 
 test "each control character, space and mark of direction in a reading can be seen" {
   expect_shown(Char.of(u32(each(0, 0x2000) + each(0..0x100))) else panic("it's a character"))
+}
+
+test "a survey's readings under a named bottom are shown, with no Shift or Total" {
+  var state = opened(silted([0, 10]), bottom: ["BH=39.5"]), other = sites.mistyped()
+  expect lines_after(edit state, "4{home}{to_the_foot}")[..alarm_row].last_items(4) == [
+    "39.0 0 0 0 0 0 0.0 0.0",
+    "39.5 0 0 0 0 0 below the bottom",
+    "40.0 0 0 0 0 0 below the bottom",
+    "At 40.0 m: below the fixed bottom",
+  ]
+
+  expect lines_after(edit state, "l")[..alarm_row].last_items(2)
+    == ["39.0 0 0 0 0 0 0.0 0.0", "At 39.0 m: 0.0 mm, with 0.0 mm in this interval"]
+  expect lines_after(edit other, "4{home}{to_the_foot}")[cursor_row - 1]
+    == "400.0 0 0 0 0 0 below the bottom"
+}
+
+test "a reading under a named bottom is never a gap, but its checksum is still judged" {
+  readings = silted([0, 0]).replace("2024-01-01,39.5,0,0", "2024-01-01,39.5,+090,0")
+    + "BH,2025-01-01,39.2,0,0\nBH,2025-01-01,39.5,0,0\nBH,2025-01-01,39.7,0,0\nBH,2025-01-01,40,ERR,0\n"
+  var state = opened(readings, bottom: ["BH=39.5"])
+  lines = lines_after(edit state, "4{to_the_foot}")
+  expect lines[..cursor_row].last_items(4) == [
+    "39.2 0 0 0 out of step",
+    "39.5 0 0 0 +090 0 odd in baseline",
+    "39.7 0 0 0 below the bottom",
+    "40.0 ERR 0 0 0 below the bottom",
+  ]
+
+  expect warnings_of(lines)[1..] == ["? Out of step and unused at 39.2 m", ""]
+  earlier = lines_after(edit state, "h")
+  expect earlier[cursor_row - 2] == "39.5 +090 0 +90 +090 0 odd checksum"
+  expect earlier[warning_row].ends_with("! Odd checksum at 39.5 m")
 }

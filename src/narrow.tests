@@ -1,7 +1,8 @@
-// The warnings of narrow layers whose neighbours don't show them plainly.
-import /src/app { App }
-import /src/sessions { lines_after, movement_after, warning_row }
-import /src/sites { moved, opened, yearly }
+// The warnings of narrow layers whose neighbours don't show them plainly. These are examples, and
+// narrow_ground.tests draws many more.
+import ./app { App }
+import ./sessions { lines_after, movement_after, warning_row }
+import ./sites { moved, opened, yearly }
 
 // `read` is given the years since 2022, and a depth.
 fn four_years(read: fn(Int, Int) -> (Int, Int)?) -> App {
@@ -109,7 +110,7 @@ test "a probe error above a layer neither removes its warning nor makes a zone a
   expect movement(state) == [line]
 }
 
-test "nor does one over nearly all of the hole" {
+test "a probe error over nearly all of the hole leaves a layer its warning" {
   expect movement(knocked(36_000, [0, 0, 2, 2], 80)) == ["△ Watch 36.0–39.0 m: +12.0 mm"]
   expect movement(knocked(36_000, [0, 1, 2, 3], 80)) == ["▲ 36.0–39.0 m: +18.0 mm, +6.0 mm/yr"]
 }
