@@ -5,7 +5,7 @@ import ./sessions {
   alarm_after, columns_row, cursor_row, frame_after, lines_after, movement_after, page_down,
   page_of, page_row, warning_row, warnings_of,
 }
-import ./sites { moved, opened, silted, yearly }
+import ./sites { moved, opened, silted, survey, yearly }
 
 fn ended(choices: [Text]) -> List<Borehole> {
   var holes: List<Borehole> = [
@@ -203,4 +203,38 @@ test "a slip that has blocked the casing is kept under a named bottom" {
 
   var state = opened(readings, bottom: ["BH=30"])
   expect movement_after(edit state, "") == ["Movement", "△ Watch 30.0–30.5 m: was +60.0 mm"]
+}
+
+test "zones over, across and under a named bottom are all listed, and w brackets what's above it" {
+  readings = yearly("BH", 2022, (year, depth) => match depth {
+    10_000 | 29_500 | 30_000 => moved(2 * (year - 2022))
+    35_000 => moved(5 * (year - 2022))
+    else => moved(0)
+  })
+
+  var state = opened(readings, bottom: ["BH=30"])
+  expect alarm_after(edit state, "") == "Clear 0.5–30.0 m: +12.0 mm at 10.0 m"
+  expect movement_after(edit state, "") == [
+    "Movement",
+    "▲ 35.0–35.5 m: +15.0 mm, +5.0 mm/yr",
+    "▲ 29.5–30.5 m: +12.0 mm, +4.0 mm/yr",
+    "▲ 10.0–10.5 m: +6.0 mm, +2.0 mm/yr",
+  ]
+
+  for span in ["10.0–10.5", "29.5–30.0", "10.0–10.5"] {
+    expect lines_after(edit state, "1w").has("Bracket {span} m: +6.0 mm, +2.0 mm/yr")
+  }
+}
+
+test "a slip under a named bottom stands after a spot check that read nothing above it" {
+  readings = yearly(
+    "BH",
+    2022,
+    (year, depth) => moved(if year == 2025 and depth is 30_000 | 30_500 { 30 } else { 0 }),
+  )
+  spot_check =
+    survey("BH", "2025-01-02", depth => if depth is 30_000 | 30_500 { moved(35) } else { none })
+  var state = opened(readings + spot_check, bottom: ["BH=30"])
+  expect movement_after(edit state, "") == ["Movement", "△ Watch 30.0–31.0 m: +70.0 mm"]
+  expect alarm_after(edit state, "") == "Unknown 0.5–30.0 m: no figure"
 }

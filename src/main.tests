@@ -3,8 +3,8 @@ import sockets { FakeSignals }
 import system { FakeDisk, FakeEnv, FakeLog, FakeStdin, FakeStdout }
 import unix { FakeTerminal }
 import extra/tui
-import ./sessions { alarm_row }
-import ./sites
+import ./sessions { alarm_row, squeezed, warnings_of }
+import ./sites { moved, yearly }
 
 const readings = """
   borehole,date,depth,a0,a180
@@ -122,6 +122,49 @@ test "the limits and the interval that are given reach the warnings" {
   if is_given { Env.arguments.push(option) }
   Stdin.after(1s, "q")
   expect main() == 0 and Stdout.out.contains(mark) == is_given
+}
+
+// The warnings and doubts that the program starts with, side by side.
+fn first_warnings(rows: Str, options: [Text]) -> List<Text> {
+  Fs.files["dam.csv"] = copy "{sites.readings_header}{rows}".bytes
+  Env.arguments.extend(options)
+  Stdin.after(1s, "q")
+  expect main() == 0
+  warnings_of(first_screen().lines())
+    .map(line => squeezed(line))
+    .filter(line => not line.is_empty())
+}
+
+test "a tolerance that shows a probe's error lets the layer under it be confirmed as a zone" {
+  run_as_written()
+  rows = yearly("BH", 2022, (year, depth) => match (year, depth) {
+    (2025, 500..=19_500) => (44, -36)
+    (_, 20_000..=22_500) => moved(year - 2022)
+    else => moved(0)
+  })
+
+  (options, lines) = each<(List<Text>, List<Text>)>(
+    ([], ["△ Watch 20.0–23.0 m: +18.0 mm No sign of error in the checksums"]),
+    (
+      ["--tolerance", "5"],
+      [
+        "▲ 20.0–23.0 m: +18.0 mm, +6.0 mm/yr ! Checksums drift +8 up the hole",
+        "! Odd checksum at 39 depths, 0.5–19.5 m",
+      ],
+    ),
+  )
+
+  expect first_warnings(rows, options) == lines
+}
+
+test "a layer that moves by just the given advance is a zone, and one that falls short isn't" {
+  run_as_written()
+  rows =
+    yearly("BH", 2022, (year, depth) => moved(if depth >= 37_500 { 2 * (year - 2022) } else { 0 }))
+  (advance, line) =
+    each(("2", "▲ 37.5–40.5 m: +36.0 mm, +12.0 mm/yr"), ("2.001", "No narrow zone keeps shifting"))
+  expect first_warnings(rows, ["--advance", advance])
+    == ["{line} No sign of error in the checksums"]
 }
 
 test "a baseline that doesn't exist is refused" {

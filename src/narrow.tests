@@ -1,7 +1,7 @@
 // The warnings of narrow layers whose neighbours don't show them plainly. These are examples, and
 // narrow_ground.tests draws many more.
 import ./app { App }
-import ./sessions { lines_after, movement_after, warning_row }
+import ./sessions { alarm_after, lines_after, movement_after, warning_row }
 import ./sites { moved, opened, yearly }
 
 // `read` is given the years since 2022, and a depth.
@@ -11,9 +11,10 @@ fn four_years(read: fn(Int, Int) -> (Int, Int)?) -> App {
 
 fn movement(take state: App) -> List<Text> { copy movement_after(edit state, "")[1..] }
 
-// Each depth from a layer's first to its last moves 2 mm a year.
-fn creeping(layers: [(Int, Int)]) -> App {
+// Each depth from a layer's first to its last moves 2 mm a year. No survey has the `unread` depths.
+fn creeping(layers: [(Int, Int)], unread: [Int] = []) -> App {
   four_years((years, depth) => {
+    if unread.has(depth) { return none }
     moved(if layers.any(((first, last)) => first <= depth <= last) { 2 * years } else { 0 })
   })
 }
@@ -51,9 +52,22 @@ test "a slip at the end of a short survey is marked whole" {
   expect movement(state) == ["△ Watch 20.0–24.0 m: +80.0 mm"]
 }
 
-test "a thick layer gets no mark" {
+test "a thick layer that was all read gets no mark" {
   thick = each((20_000, 25_000), (15_000, 24_500), (500, 5500))
   expect movement(creeping([thick])) == ["No narrow zone keeps shifting"]
+}
+
+test "it takes two missing readings to part a thick layer into narrow ones" {
+  expect movement(creeping([(20_000, 26_500)], unread: [23_000]))
+    == ["Too few readings to judge 1 depth"]
+  expect movement(creeping([(20_000, 26_500)], unread: [23_000, 23_500]))
+    == ["▲ 20.0–23.0 m: +36.0 mm, +12.0 mm/yr", "▲ 24.0–27.0 m: +36.0 mm, +12.0 mm/yr"]
+}
+
+test "the part that two missing readings cut from a thick layer is marked, with just its own figure" {
+  var state = creeping([(15_000, 24_500)], unread: [22_000, 22_500])
+  expect alarm_after(edit state, "") == "Red 0.5–40.5 m: +108.0? mm at 15.0 m"
+  expect movement(state) == ["▲ 23.0–25.0 m: +24.0 mm, +8.0 mm/yr"]
 }
 
 test "an error that grows over half of a still hole gets no mark" {

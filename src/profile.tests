@@ -34,7 +34,7 @@ test "a survey that stops short of the bottom is uncertain throughout" {
 
 type Recorded = Int where -25_000 <= it <= 25_000
 
-test "it agrees with the textbook formula" (rows: List<[Recorded; 4]>) {
+test "displacement agrees with the textbook formula" (rows: List<[Recorded; 4]>) {
   if rows.is_empty() { return }
   hole =
     samples.hole(2, rows.size, (at, level) => pair(rows[level][2 * at], rows[level][2 * at + 1]))

@@ -51,3 +51,17 @@ test "9999 and -9999 are a tilt" {
   var state = slip_then(9999, -9999)
   expect movement_after(edit state, "") == ["Movement", "△ Watch 20.0–20.5 m: +200.0 mm"]
 }
+
+test "an error code in the middle of a zone's record is a gap, and delays its confirmation" {
+  var state = opened(yearly("BH", 2021, (year, depth) => match (year, depth) {
+    (2023, 20_000) => (9999, 9999)
+    (_, 20_000) => moved([0, 2, 0, 4, 6][year - 2021])
+    else => moved(0)
+  }))
+
+  expect movement_after(edit state, "") == ["Movement", "▲ 20.0–20.5 m: +6.0 mm, +2.0 mm/yr"]
+  lines = lines_after(edit state, "5")
+  expect lines.has("▲ 20.0–20.5 m: +6.0 mm, +2.0 mm/yr, confirmed 2025-01-01")
+  expect lines.has("? 2023-01-01: Missing at 20.0 m")
+  expect lines[alarm_row] == "Clear 0.5–40.5 m: +6.0 mm at 20.0 m"
+}

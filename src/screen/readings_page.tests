@@ -1,9 +1,9 @@
 import /src/samples
 import /src/sessions {
-  alarm_row, body_of, body_row, cursor_row, file_after, home, key_for, lines_after, to_the_foot,
-  warning_row, warnings_of,
+  alarm_row, body_of, body_row, cursor_row, file_after, frame_after, home, key_for, lines_after,
+  to_the_foot, warning_row, warnings_of,
 }
-import /src/sites { opened, silted, untidy }
+import /src/sites { moved, opened, silted, untidy, yearly }
 import /src/survey { Pair, Reading }
 
 test "readings appear as they were recorded, even those that can't be used" {
@@ -103,4 +103,26 @@ test "a reading under a named bottom is never a gap, but its checksum is still j
   earlier = lines_after(edit state, "h")
   expect earlier[cursor_row - 2] == "39.5 +090 0 +90 +090 0 odd checksum"
   expect earlier[warning_row].ends_with("! Odd checksum at 39.5 m")
+}
+
+test "under a named bottom an error code is no fault, and an odd checksum is in the doubts' color" {
+  readings = yearly("BH", 2022, (year, depth) => match (year, depth) {
+    (2025, 39_500) => (-9999, -9999)
+    (2025, 40_000) => (90, 0)
+    else => moved(0)
+  })
+
+  var state = opened(readings, bottom: ["BH=39"])
+  lines = lines_after(edit state, "4{to_the_foot}")
+  expect lines[alarm_row] == "Clear 0.5–39.0 m: 0.0 mm at 38.5 m !"
+  expect warnings_of(lines) == ["No narrow zone keeps shifting ! Odd checksum at 40.0 m", "", ""]
+  expect lines[..cursor_row].last_items(3) == [
+    "39.0 0 0 0 0 0 below the bottom",
+    "39.5 -9999 -9999 0 0 below the bottom",
+    "40.0 90 0 +90 0 0 odd checksum",
+  ]
+
+  rows = frame_after(edit state, "").runs()[..cursor_row].last_items(3)
+  expect rows.map(runs => runs[0].style.color)
+    == [styles.plain.color, styles.plain.color, styles.instrument.color]
 }
