@@ -4,17 +4,12 @@ import ./borehole { Borehole }
 import ./layer { Layer }
 import ./probe { Doubt }
 import ./profile { Measure, Profile }
+import ./settings { Settings }
 import ./slip { Basis, Slip }
 import ./survey { Survey }
 import ./trigger { Trigger }
-import ./units { Constant, Depth, Shift, Sine }
+import ./units { Depth, Shift }
 import ./zones { Zone }
-
-pub data Settings {
-  constant: Constant = units.usual_constant,
-  advance: Shift = zones.usual_advance,
-  tolerance: Sine = probe.usual_tolerance,
-}
 
 // `profiles`, `doubts` and `carried_slips` have an item for each survey. `alarms` has one for each
 // trigger, which has one for each survey.
@@ -63,12 +58,12 @@ pub fn Analysis.new(
   claim identical(result.hole.value, old hole) and result.triggers == triggers
 
   // Every zone that's found is kept, whatever the doubts about the probe.
-  claim result.zones == zones.find(result.whole.value, settings.advance, settings.tolerance)
+  claim result.zones == zones.find(result.whole.value, settings)
 
   ended = Frozen.of(hole)
   is_whole = not ended.is_bottom_named and ended.cut_off.is_empty()
   whole = if is_whole { ended } else { Frozen.of(ended.whole()) }
-  found = zones.find(whole.value, settings.advance, settings.tolerance)
+  found = zones.find(whole.value, settings)
   measured(ended, whole, settings, found, triggers, baseline)
 }
 

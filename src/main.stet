@@ -6,7 +6,7 @@ import io
 import screen_io { ScreenIo }
 import terminal
 import extra/term_ui as ui
-import ./analysis { Analysis, Settings }
+import ./analysis { Analysis }
 import ./app { App }
 import ./baselines
 import ./borehole { Borehole, Interval }
@@ -14,6 +14,7 @@ import ./bottoms
 import ./demo
 import ./plan
 import ./records { Records }
+import ./settings { Settings }
 import ./trigger { Trigger }
 import ./units { Constant }
 import ./view

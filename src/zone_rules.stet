@@ -5,12 +5,11 @@ part of zones
 // next, and whichever readings are missing.
 pub proof fn a_lean_is_never_marked(
   hole: Borehole,
-  advance: Shift,
-  tolerance: Sine,
+  settings: Settings,
   ground: List<Shift>,
   drift: [Shift],
 ) {
-  require advance > 0, ground.size == hole.depths.size, drift.size == hole.surveys.size
+  require settings.advance > 0, ground.size == hole.depths.size, drift.size == hole.surveys.size
   require every at, found in hole.surveys {
     every level, depth in hole.depths {
       if profile.slant(found, depth, hole.interval) is some(slant) {
@@ -19,15 +18,16 @@ pub proof fn a_lean_is_never_marked(
     }
   }
 
-  claim if find(hole, advance, tolerance) returns found { found.is_empty() }
+  claim if find(hole, settings) returns found { found.is_empty() }
 
-  if find(hole, advance, tolerance) returns found and found.first() is some(zone) {
+  if find(hole, settings) returns found and found.first() is some(zone) {
     record = History(hole)
     prove lean.all_keep_shape(record.slants, ground)
     prove is_in_zone(found, zone.layer.low)
     every_survey_is_even(record)
-    nothing_is_measured(record, hole.interval, advance, zone.layer.low)
-    sound = sound_measure(record, suspects_in(hole, tolerance), hole.interval, advance)
+    nothing_is_measured(record, hole.interval, settings.advance, zone.layer.low)
+    sound =
+      sound_measure(record, suspects_in(hole, settings.tolerance), hole.interval, settings.advance)
     prove every shift in sound[zone.layer.low] { (shift else 0) == 0 }
   }
 }
@@ -92,8 +92,7 @@ pub data Sighting { at: Size, steps: List<Shift?>, beyond: Shift }
 // - In none of them is it still ground beside a narrow layer.
 pub proof fn a_shear_is_marked(
   hole: Borehole,
-  advance: Shift,
-  tolerance: Sine,
+  settings: Settings,
   level: Size,
   way: Int,
   seen: [Sighting; 4],
@@ -102,19 +101,23 @@ pub proof fn a_shear_is_marked(
   require every depth in hole.depths { profile.is_read(hole.surveys[0], depth) }
   require every sighting in seen { is_true_of(sighting, hole, level) }
   require every sighting in seen {
-    not contrasts_in(History(hole), hole.interval, advance)[sighting.at].is_bystander[level]
+    not contrasts_in(
+      History(hole),
+      hole.interval,
+      settings.advance,
+    )[sighting.at].is_bystander[level]
   }
 
   require every next in 1..4 {
     seen[next].at > seen[next - 1].at
-      and way * (seen[next].beyond - seen[next - 1].beyond) >= advance
+      and way * (seen[next].beyond - seen[next - 1].beyond) >= settings.advance
   }
 
-  claim if find(hole, advance, tolerance) returns found { is_in_zone(found, level) }
+  claim if find(hole, settings) returns found { is_in_zone(found, level) }
 
-  if find(hole, advance, tolerance) returns _ {
+  if find(hole, settings) returns _ {
     record = History(hole)
-    history = measures(record, hole.interval, advance)[0][level]
+    history = measures(record, hole.interval, settings.advance)[0][level]
     prove every sighting in seen { history[sighting.at] == sighting.beyond } by {
       shifts = record.shifts(:first)[sighting.at]
       prove is_offset(shifts, sighting.steps, record.leans[0])
@@ -128,10 +131,10 @@ pub proof fn a_shear_is_marked(
       )
     }
 
-    prove is_move(history, seen[0].at, seen[1].at, way, advance)
-    prove is_move(history, seen[1].at, seen[2].at, way, advance)
-    prove is_move(history, seen[2].at, seen[3].at, way, advance)
-    prove has_three_advances(history, way, advance)
+    prove is_move(history, seen[0].at, seen[1].at, way, settings.advance)
+    prove is_move(history, seen[1].at, seen[2].at, way, settings.advance)
+    prove is_move(history, seen[2].at, seen[3].at, way, settings.advance)
+    prove has_three_advances(history, way, settings.advance)
   }
 }
 

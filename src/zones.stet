@@ -16,9 +16,8 @@ import ./median { is_median, median }
 import ./narrow { Contrast, is_even, neighbourhood }
 import ./probe
 import ./profile
+import ./settings { Settings }
 import ./units { Shift, Sine }
-
-pub const usual_advance: Shift = units.millimetre / 2
 
 // Three advances take four surveys.
 pub const fewest_surveys = 4
@@ -55,29 +54,34 @@ spec fn is_move(history: [Shift?], from: Int, to: Int, way: Int, advance: Shift)
 
 // Returns the zones, deepest first. An interval is in one once it has advanced three times the
 // same way, by at least `advance` each time.
-pub fn find(hole: Borehole, advance: Shift, tolerance: Sine = probe.usual_tolerance) -> List<Zone> {
+pub fn find(hole: Borehole, settings: Settings) -> List<Zone> {
   // Every interval that keeps shifting is in a zone, and no other is. The checksums play no part in
   // `measures`, so no doubt takes an interval out of one.
   claim every zone in result { zone.layer.high < hole.depths.size }
   claim every level in 0..hole.depths.size {
     is_in_zone(result, level)
-      == ((any by_level in measures(History(hole), hole.interval, advance) {
-        keeps_shifting(by_level[level], advance)
+      == ((any by_level in measures(History(hole), hole.interval, settings.advance) {
+        keeps_shifting(by_level[level], settings.advance)
       })
         or keeps_shifting(
-          sound_measure(History(hole), suspects_in(hole, tolerance), hole.interval, advance)[level],
-          advance,
+          sound_measure(
+            History(hole),
+            suspects_in(hole, settings.tolerance),
+            hole.interval,
+            settings.advance,
+          )[level],
+          settings.advance,
         ))
   }
 
   record = History(hole)
-  suspects = suspects_in(hole, tolerance)
-  by_tilts = measures(record, hole.interval, advance)
-  soundly = sound_measure(record, suspects, hole.interval, advance)
-    .map(history => confirmation(history, advance))
+  suspects = suspects_in(hole, settings.tolerance)
+  by_tilts = measures(record, hole.interval, settings.advance)
+  soundly = sound_measure(record, suspects, hole.interval, settings.advance)
+    .map(history => confirmation(history, settings.advance))
   since = List.filled_by(hole.depths.size, level => {
     earlier(
-      by_tilts.filter_map(by_level => confirmation(by_level[level], advance)).min(),
+      by_tilts.filter_map(by_level => confirmation(by_level[level], settings.advance)).min(),
       soundly[level],
     )
   })

@@ -4,7 +4,7 @@ import ./survey { Pair }
 const shear = Layer { low: 10, high: 11 }
 
 fn zones_in(surveys: Size, read: fn(Int, Int) -> Pair?) -> List<Zone> {
-  find(samples.hole(surveys, 40, read), usual_advance)
+  find(samples.hole(surveys, 40, read), Settings {})
 }
 
 // 25 units of tilt are exactly one advance.
@@ -34,7 +34,7 @@ test "narrow means 5 m at any interval, and not a count of readings" {
   hole =
     samples.spaced_hole(interval, 4, 5 * levels, (at, level) => tilted(moving, level, 125 * at))
   expected: List<Zone> = if is_narrow { [Zone { layer: moving, since: 3 }] } else { [] }
-  expect find(hole, usual_advance) == expected
+  expect find(hole, Settings {}) == expected
 }
 
 test "slow creep adds up, however often it's surveyed" {
@@ -98,7 +98,7 @@ test "no offset of the probe makes a zone in still ground, whatever was missed" 
     pair(offsets[at].0 + as_drilled[level], offsets[at].1 - as_drilled[level])
   })
 
-  expect find(hole, usual_advance).is_empty()
+  expect find(hole, Settings {}).is_empty()
 }
 
 fn expect_zone_despite(nonsense: [(Error, Error)?]) {
@@ -185,7 +185,7 @@ test "a bulge in creeping ground isn't split because an offset survey confirmed 
     pair(offset + tilt, offset - tilt)
   })
 
-  expect find(hole, usual_advance) == [Zone { layer: Layer.between(40, 41), since: 3 }]
+  expect find(hole, Settings {}) == [Zone { layer: Layer.between(40, 41), since: 3 }]
 }
 
 test "a slow shear between two layers that move the other way is confirmed with them" {
