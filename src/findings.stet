@@ -1,4 +1,5 @@
 // Puts into words what an analysis has found, as of one survey.
+import ./advances
 import ./alarm { Alarm }
 import ./analysis { Analysis }
 import ./borehole { Borehole }
@@ -9,7 +10,6 @@ import ./slip { Slip }
 import ./survey { Survey }
 import ./units { Depth }
 import ./warning { Warning }
-import ./zones
 
 pub fn movement(study: Analysis, at: Size, about: Warning) -> Text {
   match about {
@@ -43,7 +43,7 @@ fn slip_summary(study: Analysis, at: Size, slip: Slip) -> Text {
 
 // What to say in place of warnings. Ground that wasn't read isn't called still.
 pub fn no_movement(hole: Borehole) -> Text {
-  if hole.surveys.size < zones.fewest_surveys { return "Too few surveys to confirm a zone" }
+  if hole.surveys.size < advances.fewest_surveys { return "Too few surveys to confirm a zone" }
   unjudged = hole.depths.count(depth => not can_judge(hole, depth))
   if unjudged == 0 { return "No narrow zone keeps shifting" }
   "Too few readings to judge {unjudged.with_noun("depth", "depths")}"
@@ -55,7 +55,7 @@ fn can_judge(hole: Borehole, depth: Depth) -> Bool {
   for found in reverse hole.surveys {
     if found.has_read(depth) { readings += 1 }
     if readings == 0 { return false }
-    if readings == zones.fewest_surveys { return true }
+    if readings == advances.fewest_surveys { return true }
   }
 
   false

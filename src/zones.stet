@@ -6,8 +6,9 @@
 //
 // Narrow layers are looked for again without the pairs whose checksums are suspect, which can only
 // add marks. The chosen baseline plays no part in a zone.
-part zone_rules
+part proofs/zones
 
+import ./advances { confirmation, earlier, has_three_advances, is_move, keeps_shifting }
 import ./borehole { Borehole, Interval }
 import ./histories { History, Origin }
 import ./layer { Layer }
@@ -19,37 +20,11 @@ import ./profile
 import ./settings { Settings }
 import ./units { Shift, Sine }
 
-// Three advances take four surveys.
-pub const fewest_surveys = 4
-
 // `since` is the survey that completed the third advance.
 pub data Zone { layer: Layer, since: Size }
 
 pub spec fn is_in_zone(found: [Zone], level: Int) -> Bool {
   any zone in found { zone.layer.low <= level <= zone.layer.high }
-}
-
-spec fn keeps_shifting(history: [Shift?], advance: Shift) -> Bool {
-  has_three_advances(history, 1, advance) or has_three_advances(history, -1, advance)
-}
-
-// `way` is 1 toward A0, and -1 away from it.
-spec fn has_three_advances(history: [Shift?], way: Int, advance: Shift) -> Bool {
-  any d in 0..history.size {
-    any c in 0..d {
-      is_move(history, c, d, way, advance) and any b in 0..c {
-        is_move(history, b, c, way, advance)
-          and any a in 0..b { is_move(history, a, b, way, advance) }
-      }
-    }
-  }
-}
-
-spec fn is_move(history: [Shift?], from: Int, to: Int, way: Int, advance: Shift) -> Bool {
-  0 <= from < to < history.size
-    and history[from] is some(before)
-    and history[to] is some(after)
-    and way * (after - before) >= advance
 }
 
 // Returns the zones, deepest first. An interval is in one once it has advanced three times the
@@ -295,34 +270,6 @@ fn among_neighbours(steps: [Shift?], contrast: Contrast, interval: Interval) -> 
   })
 }
 
-// The survey that shows that a level keeps shifting, in either direction.
-fn confirmation(history: [Shift?], advance: Shift) -> Size? {
-  claim (result is not none) == keeps_shifting(history, advance)
-
-  // Most levels never move by even one advance, which is quicker to see.
-  if is_steady(history, advance) { none } else { third_advance_either_way(history, advance) }
-}
-
-fn is_steady(history: [Shift?], advance: Shift) -> Bool {
-  claim if result { not keeps_shifting(history, advance) }
-
-  shifts = history.filter_map(shift => shift)
-  shifts.max() is some(most) and shifts.min() is some(least) and most - least < advance
-}
-
-fn third_advance_either_way(history: [Shift?], advance: Shift) -> Size? {
-  claim (result is not none) == keeps_shifting(history, advance)
-
-  mirrored = history.map(shift => shift.map(known => -known))
-  earlier(third_advance(history, advance), third_advance(mirrored, advance))
-}
-
-fn earlier(one: Size?, other: Size?) -> Size? {
-  claim (result is none) == (one is none and other is none)
-
-  [one, other].filter_map(at => at).min()
-}
-
 // Each step, less the median of those around it.
 fn beyond_neighbours(steps: [Shift?], interval: Interval) -> List<Shift?> {
   claim result.size == steps.size
@@ -351,69 +298,4 @@ fn median_beside(own: Shift, take steps: List<Shift>) -> Shift {
 
   if steps.size % 2 == 0 { steps.push(own) }
   median(steps) else panic("an odd number of steps isn't none")
-}
-
-spec fn is_advance(history: [Shift?], from: Int, to: Int, advance: Shift) -> Bool {
-  0 <= from < to < history.size
-    and history[from] is some(before)
-    and history[to] is some(after)
-    and after - before >= advance
-}
-
-// Returns the first survey that ends a run of three advances.
-fn third_advance(history: [Shift?], advance: Shift) -> Size? {
-  // Any four surveys that show three advances are enough, whatever the others say.
-  claim every a in 0..history.size {
-    every b in 0..history.size {
-      every c in 0..history.size {
-        every d in 0..history.size {
-          if is_advance(history, a, b, advance)
-              and is_advance(history, b, c, advance)
-              and is_advance(history, c, d, advance) {
-            result is some(since) and since <= d
-          }
-        }
-      }
-    }
-  }
-
-  // Nothing less is.
-  claim if result is some(d) {
-    any c in 0..d {
-      is_advance(history, c, d, advance) and any b in 0..c {
-        is_advance(history, b, c, advance) and any a in 0..b { is_advance(history, a, b, advance) }
-      }
-    }
-  }
-
-  once = advanced(history, advance)
-  twice = advanced(once, advance)
-  advanced(twice, advance).find_where(shift => shift is not none)
-}
-
-// Keeps the shifts that are an advance on some earlier one.
-fn advanced(history: [Shift?], advance: Shift) -> List<Shift?> {
-  claim result.size == history.size
-  claim every to, shift in result {
-    shift
-      == if any from in 0..to { is_advance(history, from, to, advance) } {
-        history[to]
-      } else {
-        none
-      }
-  }
-
-  var kept = List<Shift?>(), least: Shift? = none
-  for at, shift in history {
-    invariant least is none or any from in 0..at { history[from] == least }
-    invariant every from in 0..at {
-      if history[from] is some(past) { least is some(low) and low <= past }
-    }
-
-    has_advanced = shift is some(now) and least is some(low) and now - low >= advance
-    kept.push(if has_advanced { shift } else { none })
-    if shift is some(now) { least = min(least else now, now) }
-  }
-
-  kept
 }
