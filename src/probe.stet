@@ -39,17 +39,23 @@ pub fn doubts(found: Survey, baseline: Survey, tolerance: Sine) -> List<Doubt> {
   signs
 }
 
-// For each level, its checksum in the first of these surveys that has one.
-pub fn first_checksums(hole: Borehole, surveys: [Survey]) -> List<Int?> {
+// For each level, this survey's checksum.
+pub fn checksums_in(hole: Borehole, found: Survey) -> List<Int?> {
+  hole.depths.map(depth => found.pairs.get(depth)?.checksum())
+}
+
+// For each level, its checksum in the first survey that has one.
+pub fn first_checksums(hole: Borehole) -> List<Int?> {
   hole.depths.map(depth => {
-    first = try surveys.first_where(found => found.has_read(depth))
+    first = try hole.surveys.first_where(found => found.has_read(depth))
     first.pairs.get(depth)?.checksum()
   })
 }
 
-// For each level, whether its checksum has strayed from the one that's expected there. Unlike a
-// doubt, this says which part of the hole is wrong even if that's most of it.
-pub fn suspect_levels(
+// For each level, whether its pair is sound. It is unless its checksum has strayed from the one
+// that's expected there. Unlike a doubt, this says which part of the hole is wrong even if that's
+// most of it.
+pub fn sound_levels(
   hole: Borehole,
   found: Survey,
   expected: [Int?],
@@ -57,15 +63,15 @@ pub fn suspect_levels(
 ) -> List<Bool> {
   claim result.size == hole.depths.size
 
-  var changes = List<(Depth, Int)>(), is_suspect = List.filled(hole.depths.size, false)
+  var changes = List<(Depth, Int)>(), is_sound = List.filled(hole.depths.size, true)
   for level, depth in hole.depths {
     if found.pairs.get(depth)?.checksum() is some(now) and expected[level] is some(was) {
       changes.push((depth, now - was))
     }
   }
 
-  for depth in strays(changes, 0, tolerance) { is_suspect[hole.nearest_level(depth)] = true }
-  is_suspect
+  for depth in strays(changes, 0, tolerance) { is_sound[hole.nearest_level(depth)] = false }
+  is_sound
 }
 
 // A pair has to be far out by itself, or else be one of several in a row that are out the same way.

@@ -54,10 +54,10 @@ pub fn Basis.shown(self, at: Size, carried: [Slip]) -> List<Layer> {
   hole = @hole.value
   found = hole.surveys[at]
   moved = Profile(hole, hole.surveys[@baseline], found)
-  expected = probe.first_checksums(hole, hole.surveys[@baseline..@baseline + 1])
-  is_suspect = probe.suspect_levels(hole, found, expected, @tolerance)
+  expected = probe.checksums_in(hole, hole.surveys[@baseline])
+  is_sound = probe.sound_levels(hole, found, expected, @tolerance)
   upheld = carried.map(slip => slip.layer).filter(levels => levels.is_read_in(hole, found))
-  zones.unconfirmed(moved.steps, is_suspect, hole.interval, @advance, @zones, upheld)
+  zones.unconfirmed(moved.steps, is_sound, hole.interval, @advance, @zones, upheld)
 }
 
 // The earlier slips whose layers this survey didn't read in full, and then its own.

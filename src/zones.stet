@@ -4,7 +4,7 @@
 // rest. So each interval is judged by how far it has moved beyond those around it. Where most of
 // those have moved too, a narrow layer still stands out from the hole's still ground.
 //
-// Narrow layers are looked for again without the pairs whose checksums are suspect, which can only
+// Narrow layers are looked for again without the unsound pairs, which can only
 // add marks. The chosen baseline plays no part in a zone.
 part proofs/zones
 
@@ -41,7 +41,7 @@ pub fn find(hole: Borehole, settings: Settings) -> List<Zone> {
         or keeps_shifting(
           sound_measure(
             History(hole),
-            suspects_in(hole, settings.tolerance),
+            soundness(hole, settings.tolerance),
             hole.interval,
             settings.advance,
           )[level],
@@ -50,9 +50,9 @@ pub fn find(hole: Borehole, settings: Settings) -> List<Zone> {
   }
 
   record = History(hole)
-  suspects = suspects_in(hole, settings.tolerance)
+  is_sound = soundness(hole, settings.tolerance)
   by_tilts = measures(record, hole.interval, settings.advance)
-  soundly = sound_measure(record, suspects, hole.interval, settings.advance)
+  soundly = sound_measure(record, is_sound, hole.interval, settings.advance)
     .map(history => confirmation(history, settings.advance))
   since = List.filled_by(hole.depths.size, level => {
     earlier(
@@ -61,16 +61,16 @@ pub fn find(hole: Borehole, settings: Settings) -> List<Zone> {
     )
   })
 
-  gathered(since, soundly, record, suspects)
+  gathered(since, soundly, record, is_sound)
 }
 
 // Joins the confirmed levels into zones. A layer that sound pairs confirm is kept apart from levels
-// that suspect pairs confirmed the other way. Each is taken as it was when it was confirmed.
+// that unsound pairs confirmed the other way. Each is taken as it was when it was confirmed.
 fn gathered(
   since: [Size?],
   soundly: [Size?],
   record: History,
-  suspects: [List<Bool>],
+  is_sound: [List<Bool>],
 ) -> List<Zone> {
   claim every zone in result { zone.layer.high < since.size }
   claim every level, at in since { is_in_zone(result, level) == (at is not none) }
@@ -78,13 +78,13 @@ fn gathered(
   shifts = record.shifts(:first)
   steps = List.filled_by(since.size, level => {
     at = try (soundly[level] else since[level])
-    if soundly[level] is none and not suspects[at][level] { return none }
+    if soundly[level] is none and is_sound[at][level] { return none }
     shifts[at][level].map(shift => shift - record.leans[at])
   })
 
-  is_suspect = soundly.map(at => at is none)
+  is_soundly_confirmed = soundly.map(at => at is not none)
   is_marked = since.map(at => at is not none)
-  layer.runs(is_marked, cuts_between(is_marked, steps, is_suspect)).map(levels => Zone {
+  layer.runs(is_marked, cuts_between(is_marked, steps, is_soundly_confirmed)).map(levels => Zone {
     layer: levels,
     since: since[levels.low..levels.high + 1].filter_map(at => at).min()
       else panic("every level in a run has a date"),
@@ -96,7 +96,7 @@ fn gathered(
 // The `upheld` layers are marked whole, whether or not they stand out.
 pub fn unconfirmed(
   steps: [Shift?],
-  is_suspect: [Bool],
+  is_sound: [Bool],
   interval: Interval,
   advance: Shift,
   known: [Zone],
@@ -118,7 +118,7 @@ pub fn unconfirmed(
           or (any slip in upheld { slip.has(level) })
           or is_slip(seen.past_still[level], advance)
           or is_slip(
-            sound_contrast(steps, is_suspect, interval, advance).past_still[level],
+            sound_contrast(steps, is_sound, interval, advance).past_still[level],
             advance,
           )))
   }
@@ -127,7 +127,7 @@ pub fn unconfirmed(
   measured = [
     among_neighbours(steps, contrast, interval),
     contrast.past_still,
-    sound_contrast(steps, is_suspect, interval, advance).past_still,
+    sound_contrast(steps, is_sound, interval, advance).past_still,
   ]
 
   is_marked = List.filled_by(steps.size, level => {
@@ -135,19 +135,19 @@ pub fn unconfirmed(
       and not known.any(zone => zone.layer.has(level))
   })
 
-  var cuts = cuts_between(is_marked, steps, is_suspect)
+  var cuts = cuts_between(is_marked, steps, is_sound)
   cuts.retain(level => not upheld.any(slip => slip.low < level <= slip.high))
   layer.runs(is_marked, cuts)
 }
 
-// Where to cut the runs of marked levels. Sound and suspect parts that have moved opposite ways are
+// Where to cut the runs of marked levels. Sound and unsound parts that have moved opposite ways are
 // kept apart, or an error would cancel real movement in their figure.
-fn cuts_between(is_marked: [Bool], steps: [Shift?], is_suspect: [Bool]) -> Set<Size> {
+fn cuts_between(is_marked: [Bool], steps: [Shift?], is_sound: [Bool]) -> Set<Size> {
   var cuts = Set<Size>()
   for run in layer.runs(is_marked) {
     levels = List.filled_by(run.high - run.low + 1, above => Size(run.low + above))
     var way = 0
-    for part in levels.chunks_by(level => is_suspect[level]) {
+    for part in levels.chunks_by(level => is_sound[level]) {
       moved = part.filter_map(level => steps[level]).sum().sign()
       if moved * way < 0 { cuts.add(part[0]) }
       if moved != 0 { way = moved }
@@ -178,7 +178,7 @@ fn measures(record: History, interval: Interval, advance: Shift) -> [List<List<S
 // One more way, since a layer may not stand out from ground that a faulty probe has tilted.
 fn sound_measure(
   record: History,
-  suspects: [List<Bool>],
+  is_sound: [List<Bool>],
   interval: Interval,
   advance: Shift,
 ) -> List<List<Shift?>> {
@@ -191,19 +191,19 @@ fn sound_measure(
 
   steps = record.shifts(:first)
   contrasts =
-    List.filled_by(steps.size, at => sound_contrast(steps[at], suspects[at], interval, advance))
+    List.filled_by(steps.size, at => sound_contrast(steps[at], is_sound[at], interval, advance))
   past_still(contrasts, record.levels)
 }
 
-// For each survey, which levels' checksums have strayed from their first.
-fn suspects_in(hole: Borehole, tolerance: Sine) -> List<List<Bool>> {
-  expected = probe.first_checksums(hole, hole.surveys)
-  hole.surveys.map(found => probe.suspect_levels(hole, found, expected, tolerance))
+// For each survey, which levels' checksums haven't strayed from their first.
+fn soundness(hole: Borehole, tolerance: Sine) -> List<List<Bool>> {
+  expected = probe.first_checksums(hole)
+  hole.surveys.map(found => probe.sound_levels(hole, found, expected, tolerance))
 }
 
 fn sound_contrast(
   steps: [Shift?],
-  is_suspect: [Bool],
+  is_sound: [Bool],
   interval: Interval,
   advance: Shift,
 ) -> Contrast {
@@ -211,7 +211,7 @@ fn sound_contrast(
     every shift in result.past_still { (shift else 0) == 0 }
   }
 
-  sound = List.filled_by(steps.size, level => if is_suspect[level] { none } else { steps[level] })
+  sound = List.filled_by(steps.size, level => if is_sound[level] { steps[level] } else { none })
   Contrast(sound, interval, advance)
 }
 

@@ -27,7 +27,7 @@ pub proof fn a_lean_is_never_marked(
     every_survey_is_even(record)
     nothing_is_measured(record, hole.interval, settings.advance, zone.layer.low)
     sound =
-      sound_measure(record, suspects_in(hole, settings.tolerance), hole.interval, settings.advance)
+      sound_measure(record, soundness(hole, settings.tolerance), hole.interval, settings.advance)
     prove every shift in sound[zone.layer.low] { (shift else 0) == 0 }
   }
 }
