@@ -51,7 +51,7 @@ fn third_advance_either_way(history: [Shift?], advance: Shift) -> Size? {
   earlier(third_advance(history, advance), third_advance(mirrored, advance))
 }
 
-pub fn earlier(one: Size?, other: Size?) -> Size? {
+fn earlier(one: Size?, other: Size?) -> Size? {
   claim (result is none) == (one is none and other is none)
 
   [one, other].filter_map(at => at).min()

@@ -42,6 +42,23 @@ pub fn runs(is_marked: [Bool], cuts: Set<Size> = Set()) -> List<Layer> {
   found
 }
 
+// Where to cut the runs of marked levels. Sound and unsound parts that have moved opposite ways are
+// kept apart, or an error would cancel real movement in their figure.
+pub fn cuts_between(is_marked: [Bool], steps: [Shift?], is_sound: [Bool]) -> Set<Size> {
+  var cuts = Set<Size>()
+  for run in runs(is_marked) {
+    levels = List.filled_by(run.high - run.low + 1, above => Size(run.low + above))
+    var way = 0
+    for part in levels.chunks_by(level => is_sound[level]) {
+      moved = part.filter_map(level => steps[level]).sum().sign()
+      if moved * way < 0 { cuts.add(part[0]) }
+      if moved != 0 { way = moved }
+    }
+  }
+
+  cuts
+}
+
 // The depths from `top` to `bottom`, leaving out `bottom`. Returns none if the hole has none there.
 pub fn within(hole: Borehole, top: Int, bottom: Int) -> Layer? {
   claim if every level, depth in hole.depths { depth == hole.depths[0] - level * hole.interval } {

@@ -1,9 +1,10 @@
 // Which slips are listed as of each survey. That depends on those listed as of the one before.
-import ./borehole { Borehole }
+import ./borehole { Borehole, Interval }
 import ./layer { Layer, is_all_read }
 import ./narrow
 import ./probe
 import ./profile { Profile, is_read, step_at }
+import ./standout { Comparison, Standout }
 import ./units { Depth, Shift, Sine }
 import ./zones { Zone }
 import ./survey { Survey }
@@ -57,7 +58,49 @@ pub fn Basis.shown(self, at: Size, carried: [Slip]) -> List<Layer> {
   expected = probe.checksums_in(hole, hole.surveys[@baseline])
   is_sound = probe.sound_levels(hole, found, expected, @tolerance)
   upheld = carried.map(slip => slip.layer).filter(levels => levels.is_read_in(hole, found))
-  zones.unconfirmed(moved.steps, is_sound, hole.interval, @advance, @zones, upheld)
+  layers_in(moved.steps, is_sound, hole.interval, @advance, @zones, upheld)
+}
+
+// Layers outside the known zones that stand out in one survey by as much as three advances. A
+// sudden slip may matter long before there are enough surveys to say that it keeps shifting.
+// The `upheld` layers are marked whole, whether or not they stand out.
+fn layers_in(
+  steps: [Shift?],
+  is_sound: [Bool],
+  interval: Interval,
+  advance: Shift,
+  known: [Zone],
+  upheld: [Layer],
+) -> List<Layer> {
+  spec seen = Standout(steps, is_sound, interval, advance)
+  claim every slip in result { slip.high < steps.size }
+  claim every slip in result {
+    every level in slip.low..=slip.high {
+      steps[level] is not none or any other in upheld { other.has(level) }
+    }
+  }
+
+  claim every level in 0..steps.size {
+    (any slip in result { slip.has(level) })
+      == (not zones.is_in_zone(known, level)
+        and ((any comparison: Comparison { is_slip(seen.by(comparison, level), advance) })
+          or any slip in upheld { slip.has(level) }))
+  }
+
+  standout = Standout(steps, is_sound, interval, advance)
+  is_marked = List.filled_by(steps.size, level => {
+    (Comparison.all.any(comparison => is_slip(standout.by(comparison, level), advance))
+        or upheld.any(slip => slip.has(level)))
+      and not known.any(zone => zone.layer.has(level))
+  })
+
+  var cuts = layer.cuts_between(is_marked, steps, is_sound)
+  cuts.retain(level => not upheld.any(slip => slip.low < level <= slip.high))
+  layer.runs(is_marked, cuts)
+}
+
+fn is_slip(shift: Shift?, advance: Shift) -> Bool {
+  shift is some(known) and known.abs() >= 3 * advance
 }
 
 // The earlier slips whose layers this survey didn't read in full, and then its own.
@@ -186,5 +229,5 @@ fn Basis.ends_all_shown(self, at: Size) -> Bool {
 fn Basis.is_out(self, depth: Depth, found: Survey) -> Bool {
   claim result == @is_three_advances_out(depth, found)
 
-  zones.is_slip(step_at(@hole.surveys[@baseline], found, depth, @hole.interval), @advance)
+  is_slip(step_at(@hole.surveys[@baseline], found, depth, @hole.interval), @advance)
 }
