@@ -5,13 +5,13 @@ import ./layer { Layer }
 import ./probe { Doubt }
 import ./profile { Measure, Profile }
 import ./settings { Settings }
-import ./slip { Basis, Slip }
+import ./slip { Slips }
 import ./survey { Survey }
 import ./trigger { Trigger }
 import ./units { Depth, Shift }
 import ./zones { Zone }
 
-// `profiles`, `doubts` and `carried_slips` have an item for each survey. `alarms` has one for each
+// `profiles` and `doubts` have an item for each survey. `alarms` has one for each
 // trigger, which has one for each survey.
 //
 // `hole` ends at a named bottom, and `whole` doesn't. Zones and slips are found in `whole`, and
@@ -24,7 +24,7 @@ pub type Analysis {
   pub readonly baseline: Size,
   pub readonly profiles: List<Profile>,
   pub readonly doubts: List<List<Doubt>>,
-  pub readonly carried_slips: List<List<Slip>>,
+  pub readonly slips: Slips,
   pub readonly triggers: List<Trigger>,
   pub readonly alarms: List<List<Alarm>>,
 }
@@ -40,7 +40,7 @@ pub type Analysis {
     @doubts[at] == probe.doubts(found, @hole.surveys[@baseline], @settings.tolerance)
   }
   // Nor is a slip.
-  claim @carried_slips == basis_of(@whole, @baseline, @settings, @zones).carried()
+  claim identical(@slips, Slips(@whole, @baseline, @settings, @zones))
   // Nor is an alarm, and none depends on the doubts or on their tolerance.
   claim @alarms.size == @triggers.size
   claim every order, watch in @triggers {
@@ -92,7 +92,7 @@ fn measured(
   reference = hole.surveys[baseline]
   profiles = hole.surveys.map(current => Profile(hole.value, reference, current))
   doubts = hole.surveys.map(current => probe.doubts(current, reference, settings.tolerance))
-  carried_slips = basis_of(whole, baseline, settings, found).carried()
+  slips = Slips(whole, baseline, settings, found)
   alarms = triggers.map(watch => alarm.history(hole.value, baseline, watch))
   Analysis {
     hole,
@@ -102,20 +102,11 @@ fn measured(
     baseline,
     profiles,
     doubts,
-    carried_slips,
+    slips,
     triggers,
     alarms,
   }
 }
-
-fn basis_of(hole: Frozen<Borehole>, baseline: Size, settings: Settings, known: [Zone]) -> Basis {
-  Basis { hole, baseline, advance: settings.advance, tolerance: settings.tolerance, zones: known }
-}
-
-pub fn Analysis.basis(self) -> Basis { basis_of(@whole, @baseline, @settings, @zones) }
-
-// The slips that one survey shows against the baseline.
-pub fn Analysis.slips_in(self, at: Size) -> List<Layer> { @basis().shown(at, @carried_slips[at]) }
 
 // The parts of the zones that the charts and brackets reach, as levels of `hole`, deepest first.
 pub fn Analysis.zones_above_bottom(self) -> List<Layer> {

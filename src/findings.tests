@@ -59,7 +59,7 @@ test "a sudden slip is pointed out before it can count as a zone" {
   }))
 
   expect warnings(study, 1) == ["△ Watch 7.5–8.0 m: +18.0 mm"]
-  expect warning.slips(Analysis(shearing()), 4).is_empty()
+  expect Analysis(shearing()).slips.listed(4).is_empty()
 }
 
 // Two neighbouring intervals move by these many millimetres in each survey.

@@ -33,13 +33,16 @@ fn Ground.hole(self) -> Borehole {
 // The zones of all four surveys, and the slips that the last would show if it were the second.
 fn marks(hole: Borehole) -> (List<Layer>, List<Layer>) {
   sudden = Borehole { ..hole, surveys: [hole.surveys[0], hole.surveys[3]] }
-  (Analysis(hole).zones.map(zone => zone.layer), Analysis(sudden).slips_in(1))
+  (
+    Analysis(hole).zones.map(zone => zone.layer),
+    Analysis(sudden).slips.shown_by(1).map(slip => slip.layer),
+  )
 }
 
 fn expect_just_the_shears(ground: Ground) {
   layers = ground.shears.map(shear => shear.layer)
   expect marks(ground.hole()) == (layers, layers)
-  expect Analysis(ground.hole()).slips_in(3).is_empty()
+  expect Analysis(ground.hole()).slips.shown_by(3).is_empty()
 }
 
 // Half of the draws are within two of a limit.

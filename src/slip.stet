@@ -1,101 +1,145 @@
-// Which slips are listed as of each survey. That depends on those listed as of the one before.
+// Finds slips, which are layers outside the zones that stand out in one survey by as much as three
+// advances. One may matter long before there are enough surveys to say that it keeps shifting.
+//
+// A survey *shows* its own slips. Each is then *kept* through the surveys that don't read its whole
+// layer. The first that does *ends* it, unless that's a spot check which finds it still out. Then
+// the slip *stands*, and the spot check shows it as its own. The slips that are *listed* as of a
+// survey are those that it shows, and those that are kept.
+part proofs/slip
+
 import ./borehole { Borehole, Interval }
 import ./layer { Layer, is_all_read }
 import ./narrow
 import ./probe
 import ./profile { Profile, is_read, step_at }
+import ./settings { Settings }
 import ./standout { Comparison, Standout }
-import ./units { Depth, Shift, Sine }
-import ./zones { Zone }
 import ./survey { Survey }
+import ./units { Depth, Shift }
+import ./zones { Zone }
 
 // `seen` is the survey that shows it.
 pub data Slip { layer: Layer, seen: Size }
 
 // All that slips are found from.
-pub data Basis {
+data Search { hole: Frozen<Borehole>, baseline: Size, settings: Settings, zones: List<Zone> }
+
+// The earlier slips that one survey doesn't end.
+data Earlier { kept: List<Slip> = [], standing: List<Slip> = [] }
+
+// A borehole's slips against one baseline. `earlier` has an item for each survey. What a survey
+// shows is slow to find, so that's left until it's asked for.
+pub type Slips { search: Search, earlier: List<Earlier> }
+  claim @search.baseline < @search.hole.surveys.size
+  claim @earlier == @search.earlier_by_survey()
+
+pub fn Slips.new(
   hole: Frozen<Borehole>,
   baseline: Size,
-  advance: Shift,
-  tolerance: Sine,
-  zones: List<Zone>,
+  settings: Settings,
+  known: [Zone],
+) -> Slips {
+  require baseline < hole.surveys.size
+  claim identical(result.search, Search { hole, baseline, settings, zones: known })
+
+  search = Search { hole, baseline, settings, zones: known }
+  Slips { earlier: search.earlier_by_survey(), search }
 }
 
-pub spec fn is_outside_zones(basis: Basis, levels: Layer) -> Bool {
-  levels.high < basis.hole.depths.size
-    and every level in levels.low..=levels.high { not zones.is_in_zone(basis.zones, level) }
-}
+pub fn Slips.shown_by(self, at: Size) -> List<Slip> { @search.shown(at, @earlier[at].standing) }
 
-// No survey after `seen`, up to `at`, has read all of the layer.
-pub spec fn stays_unread(hole: Borehole, levels: Layer, seen: Int, at: Int) -> Bool {
-  every later, found in hole.surveys {
-    if seen < later <= at { not is_all_read(hole, levels, found) }
-  }
-}
+// This survey's slips, and then the kept ones. Each kind is from the top down, and then the older
+// first.
+pub fn Slips.listed(self, at: Size) -> List<Slip> {
+  require at < @search.hole.surveys.size
 
-// The layers of one survey's own slips. `carried` has the earlier slips that it didn't end.
-pub fn Basis.shown(self, at: Size, carried: [Slip]) -> List<Layer> {
-  require at < @hole.surveys.size
-
-  // Each was all read, and lies outside the zones.
-  claim every levels in result {
-    is_outside_zones(self, levels) and is_all_read(@hole.value, levels, @hole.surveys[at])
+  // A slip stays listed until a survey reads its whole layer again, however doubtful either is.
+  claim every seen in 0..=at {
+    every slip in @shown_by(seen) {
+      slip.seen == seen and result.has(slip) == @search.stays_unread(slip, at)
+    }
   }
 
-  // They cover every carried slip that was all read.
-  claim every slip in carried {
-    if is_outside_zones(self, slip.layer)
-        and is_all_read(@hole.value, slip.layer, @hole.surveys[at]) {
-      every level in slip.layer.low..=slip.layer.high {
-        any levels in result { levels.has(level) }
+  // If the survey that does is a spot check which confirms it, its own slips cover that layer.
+  claim every seen in 0..at {
+    every slip in @shown_by(seen) {
+      if @search.stays_unread(slip, at - 1)
+          and @search.is_read_by(slip, at)
+          and @search.outlasts(slip, at) {
+        covers(@shown_by(at), slip)
       }
     }
   }
 
-  hole = @hole.value
-  found = hole.surveys[at]
-  moved = Profile(hole, hole.surveys[@baseline], found)
-  expected = probe.checksums_in(hole, hole.surveys[@baseline])
-  is_sound = probe.sound_levels(hole, found, expected, @tolerance)
-  upheld = carried.map(slip => slip.layer).filter(levels => levels.is_read_in(hole, found))
-  layers_in(moved.steps, is_sound, hole.interval, @advance, @zones, upheld)
+  // Nothing else is listed.
+  claim every slip in result { slip.seen <= at and @shown_by(slip.seen).has(slip) }
+
+  (@earlier[at].kept + @shown_by(at)).sorted_by(
+    slip => (slip.seen != at, -slip.layer.high, slip.seen)
+  )
 }
 
-// Layers outside the known zones that stand out in one survey by as much as three advances. A
-// sudden slip may matter long before there are enough surveys to say that it keeps shifting.
-// The `upheld` layers are marked whole, whether or not they stand out.
-fn layers_in(
+fn Search.shown(self, at: Size, standing: [Slip]) -> List<Slip> {
+  require at < @hole.surveys.size
+  proved require every slip in standing { @is_read_by(slip, at) }
+  claim every slip in result {
+    slip.seen == at and @is_outside_zones(slip) and @is_read_by(slip, at)
+  }
+
+  claim every slip in standing {
+    if @is_outside_zones(slip) { covers(result, slip) }
+  }
+
+  hole = @hole.value
+  baseline = hole.surveys[@baseline]
+  found = hole.surveys[at]
+  steps = Profile(hole, baseline, found).steps
+  is_sound =
+    probe.sound_levels(hole, found, probe.checksums_in(hole, baseline), @settings.tolerance)
+  marked_layers(
+    steps,
+    is_sound,
+    hole.interval,
+    @settings.advance,
+    @zones.map(zone => zone.layer),
+    standing.map(slip => slip.layer),
+  ).map(levels => Slip { layer: levels, seen: at })
+}
+
+// The layers outside the zones that stand out by three advances. A slip that stands is marked
+// whole, whether or not it stands out.
+fn marked_layers(
   steps: [Shift?],
   is_sound: [Bool],
   interval: Interval,
   advance: Shift,
-  known: [Zone],
-  upheld: [Layer],
+  zoned: [Layer],
+  standing: [Layer],
 ) -> List<Layer> {
   spec seen = Standout(steps, is_sound, interval, advance)
   claim every slip in result { slip.high < steps.size }
   claim every slip in result {
     every level in slip.low..=slip.high {
-      steps[level] is not none or any other in upheld { other.has(level) }
+      steps[level] is not none or any other in standing { other.has(level) }
     }
   }
 
   claim every level in 0..steps.size {
     (any slip in result { slip.has(level) })
-      == (not zones.is_in_zone(known, level)
+      == (not (any zone in zoned { zone.has(level) })
         and ((any comparison: Comparison { is_slip(seen.by(comparison, level), advance) })
-          or any slip in upheld { slip.has(level) }))
+          or any slip in standing { slip.has(level) }))
   }
 
   standout = Standout(steps, is_sound, interval, advance)
   is_marked = List.filled_by(steps.size, level => {
     (Comparison.all.any(comparison => is_slip(standout.by(comparison, level), advance))
-        or upheld.any(slip => slip.has(level)))
-      and not known.any(zone => zone.layer.has(level))
+        or standing.any(slip => slip.has(level)))
+      and not zoned.any(zone => zone.has(level))
   })
 
   var cuts = layer.cuts_between(is_marked, steps, is_sound)
-  cuts.retain(level => not upheld.any(slip => slip.low < level <= slip.high))
+  cuts.retain(level => not standing.any(slip => slip.low < level <= slip.high))
   layer.runs(is_marked, cuts)
 }
 
@@ -103,119 +147,89 @@ fn is_slip(shift: Shift?, advance: Shift) -> Bool {
   shift is some(known) and known.abs() >= 3 * advance
 }
 
-// The earlier slips whose layers this survey didn't read in full, and then its own.
-pub fn Basis.listed(self, at: Size, carried: [Slip]) -> List<Slip> {
-  require at < @hole.surveys.size
-  claim every slip: Slip {
-    result.has(slip)
-      == ((slip.seen == at and @shown(at, carried).has(slip.layer))
-        or (carried.has(slip) and not is_all_read(@hole.value, slip.layer, @hole.surveys[at])))
-  }
-
-  carried.filter(slip => not slip.layer.is_read_in(@hole.value, @hole.surveys[at]))
-    + @shown(at, carried).map(levels => Slip { layer: levels, seen: at })
-}
-
-// For each survey, the slips that were listed before it and that it doesn't end.
-pub fn Basis.carried(self) -> List<List<Slip>> {
+fn Search.earlier_by_survey(self) -> List<Earlier> {
   require @baseline < @hole.surveys.size
   claim result.size == @hole.surveys.size
-  claim every at, slips in result {
-    every slip in slips {
+  claim every at, earlier in result {
+    every slip in earlier.standing { @is_read_by(slip, at) and @outlasts(slip, at) }
+  }
+
+  // Each that's kept or stands was shown before, and hasn't been read since.
+  claim every at, earlier in result {
+    every slip in earlier.kept {
       slip.seen < at
-        and @shown(slip.seen, result[slip.seen]).has(slip.layer)
-        and stays_unread(@hole.value, slip.layer, slip.seen, at - 1)
-        and @outlasts(slip.layer, at)
+        and @shown(slip.seen, result[slip.seen].standing).has(slip)
+        and @stays_unread(slip, at)
     }
   }
 
-  claim every at, slips in result {
+  claim every at, earlier in result {
+    every slip in earlier.standing {
+      slip.seen < at
+        and @shown(slip.seen, result[slip.seen].standing).has(slip)
+        and @stays_unread(slip, at - 1)
+    }
+  }
+
+  // None that outlasts the survey is left out.
+  claim every at, earlier in result {
     every seen in 0..at {
-      every levels in @shown(seen, result[seen]) {
-        if stays_unread(@hole.value, levels, seen, at - 1) and @outlasts(levels, at) {
-          slips.has(Slip { layer: levels, seen })
+      every slip in @shown(seen, result[seen].standing) {
+        if @stays_unread(slip, at - 1) and @outlasts(slip, at) {
+          if @is_read_by(slip, at) { earlier.standing.has(slip) } else { earlier.kept.has(slip) }
         }
       }
     }
   }
 
-  var by_survey: List<List<Slip>> = [[]]
-  for at in 1..@hole.surveys.size { by_survey.push(@carried_into(at, by_survey[at - 1])) }
+  var by_survey: List<Earlier> = [Earlier {}]
+  for at in 1..@hole.surveys.size { by_survey.push(@earlier_at(at, by_survey[at - 1])) }
   by_survey
 }
 
-fn Basis.carried_into(self, at: Size, before: [Slip]) -> List<Slip> {
+// What one survey makes of the slips that were listed as of the one before.
+fn Search.earlier_at(self, at: Size, before: Earlier) -> Earlier {
   require 0 < at < @hole.surveys.size, @baseline < @hole.surveys.size
-  claim every slip in result {
-    @outlasts(slip.layer, at)
-      and ((before.has(slip) and not is_all_read(@hole.value, slip.layer, @hole.surveys[at - 1]))
-        or (slip.seen == at - 1 and @shown(at - 1, before).has(slip.layer)))
-  }
-
-  claim every slip in before {
-    if not is_all_read(@hole.value, slip.layer, @hole.surveys[at - 1])
-        and @outlasts(slip.layer, at) {
-      result.has(slip)
-    }
-  }
-
-  claim every levels in @shown(at - 1, before) {
-    if @outlasts(levels, at) { result.has(Slip { layer: levels, seen: at - 1 }) }
+  proved require every slip in before.standing { @is_read_by(slip, at - 1) }
+  claim every slip: Slip {
+    was_listed = before.kept.has(slip) or @shown(at - 1, before.standing).has(slip)
+    result.kept.has(slip) == (was_listed and not @is_read_by(slip, at))
+      and result.standing.has(slip)
+        == (was_listed and @is_read_by(slip, at) and @outlasts(slip, at))
   }
 
   // Finding slips is slow, and most surveys end any that there could be.
-  if before.is_empty() and @ends_all_shown(at) { return [] }
-  @listed(at - 1, before).filter(slip => not @ends(slip.layer, at))
-}
+  if before.kept.is_empty() and @ends_all_shown_before(at) { return Earlier {} }
 
-// A slip outlasts a survey that doesn't read all of it. It also outlasts one that misses a depth
-// with under 5 m of ground between them, and finds any of its intervals still out.
-pub spec fn Basis.outlasts(self, levels: Layer, at: Int) -> Bool {
-  found = @hole.surveys.get(at) else return false
-  is_spot_check = any level, depth in @hole.depths {
-    (max(levels.low - level, level - levels.high) - 1) * @hole.interval < 5000
-      and not is_read(found, depth)
+  listed = before.kept + @shown(at - 1, before.standing)
+  Earlier {
+    kept: listed.filter(slip => not slip.layer.is_read_in(@hole.value, @hole.surveys[at])),
+    standing: listed.filter(slip => @stands(slip, at)),
   }
-
-  not is_all_read(@hole.value, levels, found)
-    or (is_spot_check and any level, depth in @hole.depths {
-      levels.low <= level <= levels.high and @is_three_advances_out(depth, found)
-    })
 }
 
-spec fn Basis.is_three_advances_out(self, depth: Depth, found: Survey) -> Bool {
-  baseline = @hole.surveys.get(@baseline) else return false
-  is_read(baseline, depth)
-    and is_read(found, depth)
-    and (tilt(found, depth) - tilt(baseline, depth)).abs() * @hole.interval * units.millimetre
-      >= 3 * @advance * 2 * units.full_sine
-}
-
-spec fn tilt(found: Survey, depth: Depth) -> Int {
-  pair = found.pairs.get(depth) else return 0
-  (pair.a0.sine else 0) - (pair.a180.sine else 0)
-}
-
-fn Basis.ends(self, levels: Layer, at: Size) -> Bool {
-  require at < @hole.surveys.size, @baseline < @hole.surveys.size, levels.high < @hole.depths.size
-  claim result == not @outlasts(levels, at)
+// This survey read the slip's whole layer, but missed a depth within 5 m, and finds it still out.
+fn Search.stands(self, slip: Slip, at: Size) -> Bool {
+  require at < @hole.surveys.size,
+    @baseline < @hole.surveys.size,
+    slip.layer.high < @hole.depths.size
+  claim result == (@is_read_by(slip, at) and @outlasts(slip, at))
 
   hole = @hole.value
+  levels = slip.layer
   found = hole.surveys[at]
-  if not levels.is_read_in(hole, found) { return false }
-  narrow.surroundings(levels, hole.depths.size, hole.interval).is_read_in(hole, found)
-    or not hole.depths[levels.low..levels.high + 1].any(depth => @is_out(depth, found))
+  levels.is_read_in(hole, found)
+    and not narrow.surroundings(levels, hole.depths.size, hole.interval).is_read_in(hole, found)
+    and hole.depths[levels.low..levels.high + 1].any(depth => @is_out(depth, found))
 }
 
-// It does if it's whole, or if it read all that the last survey did and finds no slip still out.
-fn Basis.ends_all_shown(self, at: Size) -> Bool {
+// A quick test that this survey ends whatever slips the one before it shows. That's so if it read
+// every depth. It's also so if it read all that the other did, and finds nothing outside the zones
+// three advances out.
+fn Search.ends_all_shown_before(self, at: Size) -> Bool {
   require 0 < at < @hole.surveys.size
-  claim every levels: Layer {
-    if result
-        and is_outside_zones(self, levels)
-        and is_all_read(@hole.value, levels, @hole.surveys[at - 1]) {
-      not @outlasts(levels, at)
-    }
+  claim every slip: Slip {
+    if result and @is_outside_zones(slip) and @is_read_by(slip, at - 1) { not @outlasts(slip, at) }
   }
 
   hole = @hole.value
@@ -226,8 +240,9 @@ fn Basis.ends_all_shown(self, at: Size) -> Bool {
   }
 }
 
-fn Basis.is_out(self, depth: Depth, found: Survey) -> Bool {
+// The interval is three advances or more from the baseline.
+fn Search.is_out(self, depth: Depth, found: Survey) -> Bool {
   claim result == @is_three_advances_out(depth, found)
 
-  is_slip(step_at(@hole.surveys[@baseline], found, depth, @hole.interval), @advance)
+  is_slip(step_at(@hole.surveys[@baseline], found, depth, @hole.interval), @settings.advance)
 }

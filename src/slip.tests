@@ -4,7 +4,6 @@ import ./app { App }
 import ./samples
 import ./sessions { body_of, lines_after, movement_after, warning_row }
 import ./sites { moved, opened, opened_yearly, survey, yearly }
-import ./warning
 
 fn blocked_for_two_years() -> App {
   opened_yearly(2021, (year, depth) => match (year, depth) {
@@ -144,8 +143,8 @@ test "a slip ends only if it's found back in place, or the ground around it was 
   }))
 
   for at in 1..8 {
-    listed = warning.slips(study, at)
-    for before in warning.slips(study, at - 1) {
+    listed = study.slips.listed(at)
+    for before in study.slips.listed(at - 1) {
       Layer { low, high } = before.layer
       inside = record[at][low..high + 1]
       around = record[at][max(low - 10, 0)..min(high + 11, 40)]

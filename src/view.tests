@@ -1,7 +1,6 @@
 import ./samples
 import ./sessions { demo_after, file_after, frame_after, heading_row, key_for, warning_row }
 import ./sites { from_files, opened, untidy }
-import ./warning
 
 test "every page names the baseline, and shows a doubt beside a movement warning" {
   screen = demo_after(key_for(each(Page.all)))
@@ -85,8 +84,7 @@ test "any keys work on a ragged file, at any size" (
 
   // A zone is first unless a slip has more recent movement than every zone.
   (study, at) = (state.viewer().study, state.viewer().at)
-  moves =
-    warning.slips(study.value, at).map(slip => slip.layer.recent_movement(study.hole.value, at))
+  moves = study.slips.listed(at).map(slip => slip.layer.recent_movement(study.hole.value, at))
   expect screen.lines()[warning_row].starts_with("▲") == study.zones.any(
     zone => zone.layer.recent_movement(study.hole.value, at) >= (moves.max() else 0)
   )

@@ -3,7 +3,6 @@ import extra/term_ui as ui
 import extra/tui { Style }
 import /src/findings
 import /src/viewer { Viewer }
-import /src/warning
 import ./styles
 
 pub fn show(view: Viewer, has_triggers: Bool) {
@@ -13,7 +12,7 @@ pub fn show(view: Viewer, has_triggers: Bool) {
     "{findings.movement(study, view.at, :zone(zone))}, confirmed {surveys[zone.since].name()}"
   })
 
-  watched = warning.slips(study, view.at).map(slip => {
+  watched = study.slips.listed(view.at).map(slip => {
     line = findings.movement(study, view.at, :slip(slip))
     if slip.seen == view.at { line } else { "{line}, last read {surveys[slip.seen].name()}" }
   })
