@@ -9,16 +9,17 @@ import ./slip { Slips }
 import ./survey { Survey }
 import ./trigger { Trigger }
 import ./units { Depth, Shift }
+import ./whole_hole { WholeHole }
 import ./zones { Zone }
 
 // `profiles` and `doubts` have an item for each survey. `alarms` has one for each
 // trigger, which has one for each survey.
 //
-// `hole` ends at a named bottom, and `whole` doesn't. Zones and slips are found in `whole`, and
-// their layers count its levels.
+// `hole` ends at a named bottom, and has the profiles and the triggers. `whole` goes on under it,
+// and has the zones and the slips.
 pub type Analysis {
   pub readonly hole: Frozen<Borehole>,
-  pub readonly whole: Frozen<Borehole>,
+  pub readonly whole: WholeHole,
   pub readonly settings: Settings,
   pub readonly zones: List<Zone>,
   pub readonly baseline: Size,
@@ -29,7 +30,7 @@ pub type Analysis {
   pub readonly alarms: List<List<Alarm>>,
 }
   claim @baseline < @hole.surveys.size and @profiles.size == @hole.surveys.size
-  claim identical(@whole.value, @hole.whole())
+  claim identical(@whole.ground.value, @hole.without_named_bottom())
   // No profile is ever left over from another baseline.
   claim every at, found in @hole.surveys {
     @profiles[at] == Profile(@hole.value, @hole.surveys[@baseline], found)
@@ -58,13 +59,11 @@ pub fn Analysis.new(
   claim identical(result.hole.value, old hole) and result.triggers == triggers
 
   // Every zone that's found is kept, whatever the doubts about the probe.
-  claim result.zones == zones.find(result.whole.value, settings)
+  claim result.zones == zones.find(result.whole, settings)
 
-  ended = Frozen.of(hole)
-  is_whole = not ended.is_bottom_named and ended.cut_off.is_empty()
-  whole = if is_whole { ended } else { Frozen.of(ended.whole()) }
-  found = zones.find(whole.value, settings)
-  measured(ended, whole, settings, found, triggers, baseline)
+  shared_hole = Frozen.of(hole)
+  whole = WholeHole(shared_hole)
+  measured(shared_hole, whole, settings, zones.find(whole, settings), triggers, baseline)
 }
 
 pub fn Analysis.with_baseline(self, baseline: Size) -> Analysis {
@@ -80,14 +79,14 @@ pub fn Analysis.with_baseline(self, baseline: Size) -> Analysis {
 
 fn measured(
   hole: Frozen<Borehole>,
-  whole: Frozen<Borehole>,
+  whole: WholeHole,
   settings: Settings,
   take found: List<Zone>,
   triggers: [Trigger],
   baseline: Size,
 ) -> Analysis {
   require baseline < hole.surveys.size
-  proved require identical(whole.value, hole.whole())
+  proved require identical(whole.ground.value, hole.without_named_bottom())
 
   reference = hole.surveys[baseline]
   profiles = hole.surveys.map(current => Profile(hole.value, reference, current))
@@ -108,13 +107,9 @@ fn measured(
   }
 }
 
-// The parts of the zones that the charts and brackets reach, as levels of `hole`, deepest first.
+// The parts of the zones that the charts and brackets reach, deepest first.
 pub fn Analysis.zones_above_bottom(self) -> List<Layer> {
-  cut = @hole.cut_off.size
-  @zones.filter_map(zone => {
-    high = try Size.of(zone.layer.high - cut)
-    Layer { low: max(zone.layer.low - cut, 0), high }
-  })
+  @zones.filter_map(zone => zone.layer.above_bottom(@hole.value))
 }
 
 // Each trigger's alarm as of one survey, worst first.

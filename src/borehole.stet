@@ -121,8 +121,8 @@ pub fn Borehole.end_at(edit self, level: Size) {
   @is_bottom_named = true
 }
 
-// The borehole as it would be if no bottom had been named.
-pub fn Borehole.whole(self) -> Borehole {
+// The borehole as it would be if no bottom had been named. See WholeHole.
+pub fn Borehole.without_named_bottom(self) -> Borehole {
   Borehole { name: @name, interval: @interval, depths: @cut_off + @depths, surveys: @surveys }
 }
 

@@ -33,7 +33,9 @@ pub fn apply(edit holes: List<Borehole>, choices: [Text]) {
   }
 
   // Movement warnings come from the whole borehole, which no choice changes.
-  claim every at, hole in old holes { identical(holes[at].whole(), hole.whole()) }
+  claim every at, hole in old holes {
+    identical(holes[at].without_named_bottom(), hole.without_named_bottom())
+  }
 
   // The bottom never moves without being named, and is then where a choice for that borehole says.
   claim every at, hole in old holes {

@@ -24,7 +24,7 @@ pub fn Standing.new(study: Analysis) -> Standing {
   }
 
   first = warning.ranked(study, latest).first() else return Standing { severity: none, size: 0 }
-  Standing { severity: none, size: first.layer().recent_movement(study.whole.value, latest) }
+  Standing { severity: none, size: first.layer().recent_movement(study.whole, latest) }
 }
 
 table rank(severity: Severity?) -> Int {

@@ -9,8 +9,7 @@ fn studies() -> List<Analysis> {
 }
 
 test "the zones that were put in are found, and no others" {
-  expect studies()
-      .map(study => study.zones.map(zone => zone.layer.span(study.hole.value)).join(", "))
+  expect studies().map(study => study.zones.map(zone => zone.layer.span(study.whole)).join(", "))
     == ["22.0–23.5 m", "", "17.5–19.0 m, 5.5–7.0 m"]
 }
 

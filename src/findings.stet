@@ -5,40 +5,35 @@ import ./analysis { Analysis }
 import ./borehole { Borehole }
 import ./layer { Layer, Rate }
 import ./probe { Doubt }
-import ./profile { step_at }
 import ./slip { Slip }
 import ./survey { Survey }
 import ./units { Depth }
 import ./warning { Warning }
+import ./zones { Zone }
 
 pub fn movement(study: Analysis, at: Size, about: Warning) -> Text {
   match about {
-    :zone(zone) => "▲ {zone_summary(study, at, zone.layer)}"
+    :zone(zone) => "▲ {zone_summary(study, at, zone)}"
     :slip(slip) => "△ {slip_summary(study, at, slip)}"
   }
 }
 
-fn zone_summary(study: Analysis, at: Size, levels: Layer) -> Text {
-  last_year = layer.rate_start(study.hole.value, study.hole.surveys[at], layer.about_a_year)
-  is_bulge = [study.baseline, last_year].any(from => has_bulged(study, levels, from, at))
-  "{if is_bulge { "Bulge " } else { "" }}{layer_summary(study.whole.value, study.baseline, at, levels)}"
-}
-
-// Intervals that move opposite ways cancel in a layer's figures, which would make it look still.
-fn has_bulged(study: Analysis, levels: Layer, from: Size, to: Size) -> Bool {
-  hole = study.whole.value
-  steps = hole.depths[levels.low..levels.high + 1].filter_map(
-    depth => step_at(hole.surveys[from], hole.surveys[to], depth, hole.interval)
+fn zone_summary(study: Analysis, at: Size, zone: Zone) -> Text {
+  ground = study.whole.ground.value
+  last_year = layer.rate_start(ground, ground.surveys[at], layer.about_a_year)
+  is_bulge = [study.baseline, last_year].any(
+    from => zone.layer.has_bulged(study.whole, from, at, study.settings.advance)
   )
-  net = steps.sum().abs()
-  steps.any(step => step.abs() >= study.settings.advance and step.abs() > 2 * net)
+  summary = layer_summary(ground, study.baseline, at, zone.layer.levels)
+  if is_bulge { "Bulge {summary}" } else { summary }
 }
 
 fn slip_summary(study: Analysis, at: Size, slip: Slip) -> Text {
-  kind = if has_bulged(study, slip.layer, study.baseline, slip.seen) { "Bulge" } else { "Watch" }
+  is_bulge = slip.layer.has_bulged(study.whole, study.baseline, slip.seen, study.settings.advance)
+  kind = if is_bulge { "Bulge" } else { "Watch" }
   tense = if slip.seen == at { "" } else { "was " }
-  moved = displacement(study.whole.value, study.baseline, slip.seen, slip.layer)
-  "{kind} {slip.layer.span(study.whole.value)}: {tense}{moved}"
+  moved = displacement(study.whole.ground.value, study.baseline, slip.seen, slip.layer.levels)
+  "{kind} {slip.layer.span(study.whole)}: {tense}{moved}"
 }
 
 // What to say in place of warnings. Ground that wasn't read isn't called still.

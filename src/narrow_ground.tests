@@ -34,8 +34,8 @@ fn Ground.hole(self) -> Borehole {
 fn marks(hole: Borehole) -> (List<Layer>, List<Layer>) {
   sudden = Borehole { ..hole, surveys: [hole.surveys[0], hole.surveys[3]] }
   (
-    Analysis(hole).zones.map(zone => zone.layer),
-    Analysis(sudden).slips.shown_by(1).map(slip => slip.layer),
+    Analysis(hole).zones.map(zone => zone.layer.levels),
+    Analysis(sudden).slips.shown_by(1).map(slip => slip.layer.levels),
   )
 }
 

@@ -7,7 +7,7 @@
 // survey are those that it shows, and those that are kept.
 part proofs/slip
 
-import ./borehole { Borehole, Interval }
+import ./borehole { Interval }
 import ./layer { Layer, is_all_read }
 import ./narrow
 import ./probe
@@ -16,13 +16,14 @@ import ./settings { Settings }
 import ./standout { Comparison, Standout }
 import ./survey { Survey }
 import ./units { Depth, Shift }
+import ./whole_hole { WholeHole, WholeLayer }
 import ./zones { Zone }
 
 // `seen` is the survey that shows it.
-pub data Slip { layer: Layer, seen: Size }
+pub data Slip { layer: WholeLayer, seen: Size }
 
 // All that slips are found from.
-data Search { hole: Frozen<Borehole>, baseline: Size, settings: Settings, zones: List<Zone> }
+data Search { whole: WholeHole, baseline: Size, settings: Settings, zones: List<Zone> }
 
 // The earlier slips that one survey doesn't end.
 data Earlier { kept: List<Slip> = [], standing: List<Slip> = [] }
@@ -30,19 +31,14 @@ data Earlier { kept: List<Slip> = [], standing: List<Slip> = [] }
 // A borehole's slips against one baseline. `earlier` has an item for each survey. What a survey
 // shows is slow to find, so that's left until it's asked for.
 pub type Slips { search: Search, earlier: List<Earlier> }
-  claim @search.baseline < @search.hole.surveys.size
+  claim @search.baseline < @search.whole.ground.surveys.size
   claim @earlier == @search.earlier_by_survey()
 
-pub fn Slips.new(
-  hole: Frozen<Borehole>,
-  baseline: Size,
-  settings: Settings,
-  known: [Zone],
-) -> Slips {
-  require baseline < hole.surveys.size
-  claim identical(result.search, Search { hole, baseline, settings, zones: known })
+pub fn Slips.new(whole: WholeHole, baseline: Size, settings: Settings, known: [Zone]) -> Slips {
+  require baseline < whole.ground.surveys.size
+  claim identical(result.search, Search { whole, baseline, settings, zones: known })
 
-  search = Search { hole, baseline, settings, zones: known }
+  search = Search { whole, baseline, settings, zones: known }
   Slips { earlier: search.earlier_by_survey(), search }
 }
 
@@ -51,7 +47,7 @@ pub fn Slips.shown_by(self, at: Size) -> List<Slip> { @search.shown(at, @earlier
 // This survey's slips, and then the kept ones. Each kind is from the top down, and then the older
 // first.
 pub fn Slips.listed(self, at: Size) -> List<Slip> {
-  require at < @search.hole.surveys.size
+  require at < @search.whole.ground.surveys.size
 
   // A slip stays listed until a survey reads its whole layer again, however doubtful either is.
   claim every seen in 0..=at {
@@ -75,12 +71,12 @@ pub fn Slips.listed(self, at: Size) -> List<Slip> {
   claim every slip in result { slip.seen <= at and @shown_by(slip.seen).has(slip) }
 
   (@earlier[at].kept + @shown_by(at)).sorted_by(
-    slip => (slip.seen != at, -slip.layer.high, slip.seen)
+    slip => (slip.seen != at, -slip.layer.levels.high, slip.seen)
   )
 }
 
 fn Search.shown(self, at: Size, standing: [Slip]) -> List<Slip> {
-  require at < @hole.surveys.size
+  require at < @whole.ground.surveys.size
   proved require every slip in standing { @is_read_by(slip, at) }
   claim every slip in result {
     slip.seen == at and @is_outside_zones(slip) and @is_read_by(slip, at)
@@ -90,7 +86,7 @@ fn Search.shown(self, at: Size, standing: [Slip]) -> List<Slip> {
     if @is_outside_zones(slip) { covers(result, slip) }
   }
 
-  hole = @hole.value
+  hole = @whole.ground.value
   baseline = hole.surveys[@baseline]
   found = hole.surveys[at]
   steps = Profile(hole, baseline, found).steps
@@ -101,9 +97,9 @@ fn Search.shown(self, at: Size, standing: [Slip]) -> List<Slip> {
     is_sound,
     hole.interval,
     @settings.advance,
-    @zones.map(zone => zone.layer),
-    standing.map(slip => slip.layer),
-  ).map(levels => Slip { layer: levels, seen: at })
+    @zones.map(zone => zone.layer.levels),
+    standing.map(slip => slip.layer.levels),
+  ).map(levels => Slip { layer: WholeLayer { levels }, seen: at })
 }
 
 // The layers outside the zones that stand out by three advances. A slip that stands is marked
@@ -148,8 +144,8 @@ fn is_slip(shift: Shift?, advance: Shift) -> Bool {
 }
 
 fn Search.earlier_by_survey(self) -> List<Earlier> {
-  require @baseline < @hole.surveys.size
-  claim result.size == @hole.surveys.size
+  require @baseline < @whole.ground.surveys.size
+  claim result.size == @whole.ground.surveys.size
   claim every at, earlier in result {
     every slip in earlier.standing { @is_read_by(slip, at) and @outlasts(slip, at) }
   }
@@ -183,13 +179,13 @@ fn Search.earlier_by_survey(self) -> List<Earlier> {
   }
 
   var by_survey: List<Earlier> = [Earlier {}]
-  for at in 1..@hole.surveys.size { by_survey.push(@earlier_at(at, by_survey[at - 1])) }
+  for at in 1..@whole.ground.surveys.size { by_survey.push(@earlier_at(at, by_survey[at - 1])) }
   by_survey
 }
 
 // What one survey makes of the slips that were listed as of the one before.
 fn Search.earlier_at(self, at: Size, before: Earlier) -> Earlier {
-  require 0 < at < @hole.surveys.size, @baseline < @hole.surveys.size
+  require 0 < at < @whole.ground.surveys.size, @baseline < @whole.ground.surveys.size
   proved require every slip in before.standing { @is_read_by(slip, at - 1) }
   claim every slip: Slip {
     was_listed = before.kept.has(slip) or @shown(at - 1, before.standing).has(slip)
@@ -203,20 +199,22 @@ fn Search.earlier_at(self, at: Size, before: Earlier) -> Earlier {
 
   listed = before.kept + @shown(at - 1, before.standing)
   Earlier {
-    kept: listed.filter(slip => not slip.layer.is_read_in(@hole.value, @hole.surveys[at])),
+    kept: listed.filter(
+      slip => not slip.layer.levels.is_read_in(@whole.ground.value, @whole.ground.surveys[at])
+    ),
     standing: listed.filter(slip => @stands(slip, at)),
   }
 }
 
 // This survey read the slip's whole layer, but missed a depth within 5 m, and finds it still out.
 fn Search.stands(self, slip: Slip, at: Size) -> Bool {
-  require at < @hole.surveys.size,
-    @baseline < @hole.surveys.size,
-    slip.layer.high < @hole.depths.size
+  require at < @whole.ground.surveys.size,
+    @baseline < @whole.ground.surveys.size,
+    slip.layer.levels.high < @whole.ground.depths.size
   claim result == (@is_read_by(slip, at) and @outlasts(slip, at))
 
-  hole = @hole.value
-  levels = slip.layer
+  hole = @whole.ground.value
+  levels = slip.layer.levels
   found = hole.surveys[at]
   levels.is_read_in(hole, found)
     and not narrow.surroundings(levels, hole.depths.size, hole.interval).is_read_in(hole, found)
@@ -227,16 +225,16 @@ fn Search.stands(self, slip: Slip, at: Size) -> Bool {
 // every depth. It's also so if it read all that the other did, and finds nothing outside the zones
 // three advances out.
 fn Search.ends_all_shown_before(self, at: Size) -> Bool {
-  require 0 < at < @hole.surveys.size
+  require 0 < at < @whole.ground.surveys.size
   claim every slip: Slip {
     if result and @is_outside_zones(slip) and @is_read_by(slip, at - 1) { not @outlasts(slip, at) }
   }
 
-  hole = @hole.value
+  hole = @whole.ground.value
   found = hole.surveys[at]
   hole.depths.all(depth => found.has_read(depth)) or every level, depth in hole.depths {
     (found.has_read(depth) or not hole.surveys[at - 1].has_read(depth))
-      and (not @is_out(depth, found) or @zones.any(zone => zone.layer.has(level)))
+      and (not @is_out(depth, found) or @zones.any(zone => zone.layer.levels.has(level)))
   }
 }
 
@@ -244,5 +242,8 @@ fn Search.ends_all_shown_before(self, at: Size) -> Bool {
 fn Search.is_out(self, depth: Depth, found: Survey) -> Bool {
   claim result == @is_three_advances_out(depth, found)
 
-  is_slip(step_at(@hole.surveys[@baseline], found, depth, @hole.interval), @settings.advance)
+  is_slip(
+    step_at(@whole.ground.surveys[@baseline], found, depth, @whole.ground.interval),
+    @settings.advance,
+  )
 }

@@ -145,14 +145,16 @@ test "a slip ends only if it's found back in place, or the ground around it was 
   for at in 1..8 {
     listed = study.slips.listed(at)
     for before in study.slips.listed(at - 1) {
-      Layer { low, high } = before.layer
+      Layer { low, high } = before.layer.levels
       inside = record[at][low..high + 1]
       around = record[at][max(low - 10, 0)..min(high + 11, 40)]
       expect listed.count(slip => slip == before) == Int(inside.has(none))
       if inside.has(none) or not around.has(none) { continue }
       if inside.any(moved => moved is some(far) and far.abs() >= 2) {
-        own = listed.filter(slip => slip.seen == at and slip.layer.overlaps(before.layer))
-        expect own.size == 1 and own[0].layer.has(low) and own[0].layer.has(high)
+        own = listed.filter(
+          slip => slip.seen == at and slip.layer.levels.overlaps(before.layer.levels)
+        )
+        expect own.size == 1 and own[0].layer.levels.has(low) and own[0].layer.levels.has(high)
       }
     }
   }

@@ -84,10 +84,9 @@ test "any keys work on a ragged file, at any size" (
 
   // A zone is first unless a slip has more recent movement than every zone.
   (study, at) = (state.viewer().study, state.viewer().at)
-  moves = study.slips.listed(at).map(slip => slip.layer.recent_movement(study.hole.value, at))
-  expect screen.lines()[warning_row].starts_with("▲") == study.zones.any(
-    zone => zone.layer.recent_movement(study.hole.value, at) >= (moves.max() else 0)
-  )
+  moves = study.slips.listed(at).map(slip => slip.layer.recent_movement(study.whole, at))
+  expect screen.lines()[warning_row].starts_with("▲")
+    == study.zones.any(zone => zone.layer.recent_movement(study.whole, at) >= (moves.max() else 0))
 }
 
 test "the help fits, and explains the Dam page and the levels" {

@@ -1,12 +1,12 @@
 // Which movement warnings there are as of one survey, and their order.
 import ./analysis { Analysis }
-import ./layer { Layer }
 import ./slip { Slip }
+import ./whole_hole { WholeLayer }
 import ./zones { Zone }
 
 pub type Warning = zone(Zone) | slip(Slip)
 
-pub fn Warning.layer(self) -> Layer {
+pub fn Warning.layer(self) -> WholeLayer {
   match self {
     :zone(zone) => zone.layer
     :slip(slip) => slip.layer
@@ -23,12 +23,12 @@ pub fn ranked(study: Analysis, at: Size) -> List<Warning> {
   // Wherever the list is cut, nothing that's left out has moved more lately than what's shown.
   claim every place, warning in result {
     every earlier in 0..place {
-      result[earlier].layer().recent_movement(study.whole.value, at)
-        >= warning.layer().recent_movement(study.whole.value, at)
+      result[earlier].layer().recent_movement(study.whole, at)
+        >= warning.layer().recent_movement(study.whole, at)
     }
   }
 
   listed = study.zones.reversed().map(zone => Warning.zone(zone))
     + study.slips.listed(at).map(slip => Warning.slip(slip))
-  listed.sorted_by(warning => -warning.layer().recent_movement(study.whole.value, at))
+  listed.sorted_by(warning => -warning.layer().recent_movement(study.whole, at))
 }

@@ -5,7 +5,7 @@ part proofs/zones
 import ./advances { has_three_advances, is_move, keeps_shifting }
 import ./borehole { Borehole, Interval }
 import ./histories { History, Origin }
-import ./layer { Layer }
+import ./layer
 import ./lean
 import ./narrow { Contrast, is_even }
 import ./probe
@@ -13,28 +13,35 @@ import ./profile
 import ./settings { Settings }
 import ./standout { Comparison, Standout }
 import ./units { Shift, Sine }
+import ./whole_hole { WholeHole, WholeLayer }
 
 // `since` is the survey that completed the third advance.
-pub data Zone { layer: Layer, since: Size }
+pub data Zone { layer: WholeLayer, since: Size }
 
 pub spec fn is_in_zone(found: [Zone], level: Int) -> Bool {
-  any zone in found { zone.layer.low <= level <= zone.layer.high }
+  any zone in found { zone.layer.levels.low <= level <= zone.layer.levels.high }
 }
 
 // Returns the zones, deepest first. An interval is in one once it has advanced three times the
 // same way, by any one comparison.
-pub fn find(hole: Borehole, settings: Settings) -> List<Zone> {
-  spec seen =
-    standouts(History(hole), soundness(hole, settings.tolerance), hole.interval, settings.advance)
+pub fn find(whole: WholeHole, settings: Settings) -> List<Zone> {
+  spec ground = whole.ground.value
+  spec seen = standouts(
+    History(ground),
+    soundness(ground, settings.tolerance),
+    ground.interval,
+    settings.advance,
+  )
 
   // Every interval that keeps shifting is in a zone, and no other is.
-  claim every zone in result { zone.layer.high < hole.depths.size }
-  claim every level in 0..hole.depths.size {
+  claim every zone in result { zone.layer.levels.high < ground.depths.size }
+  claim every level in 0..ground.depths.size {
     is_in_zone(result, level) == any comparison: Comparison {
       keeps_shifting(history(seen, comparison, level), settings.advance)
     }
   }
 
+  hole = whole.ground.value
   record = History(hole)
   is_sound = soundness(hole, settings.tolerance)
   surveys = standouts(record, is_sound, hole.interval, settings.advance)
@@ -92,7 +99,7 @@ fn confirmation(surveys: [Standout], level: Size, advance: Shift) -> Confirmatio
 // Joins the confirmed levels into zones. A layer that sound pairs confirm is kept apart from levels
 // that unsound pairs confirmed the other way. Each is taken as it was when it was confirmed.
 fn gathered(confirmed: [Confirmation?], record: History, is_sound: [List<Bool>]) -> List<Zone> {
-  claim every zone in result { zone.layer.high < confirmed.size }
+  claim every zone in result { zone.layer.levels.high < confirmed.size }
   claim every level, found in confirmed { is_in_zone(result, level) == (found is not none) }
 
   shifts = record.shifts(:first)
@@ -109,7 +116,7 @@ fn gathered(confirmed: [Confirmation?], record: History, is_sound: [List<Bool>])
   is_soundly_confirmed = confirmed.map(found => found?.soundly is not none)
   layer.runs(is_marked, layer.cuts_between(is_marked, steps, is_soundly_confirmed))
     .map(levels => Zone {
-      layer: levels,
+      layer: WholeLayer { levels },
       since: confirmed[levels.low..levels.high + 1].filter_map(found => found?.since).min()
         else panic("every level in a run has a date"),
     })

@@ -1,10 +1,15 @@
+import ./layer { Layer }
 import ./samples { pair }
 import ./survey { Pair }
 
 const shear = Layer { low: 10, high: 11 }
 
+fn zones_of(take hole: Borehole) -> List<Zone> { find(WholeHole(Frozen.of(hole)), Settings {}) }
+
+fn zone_at(levels: Layer, since: Size) -> Zone { Zone { layer: WholeLayer { levels }, since } }
+
 fn zones_in(surveys: Size, read: fn(Int, Int) -> Pair?) -> List<Zone> {
-  find(samples.hole(surveys, 40, read), Settings {})
+  zones_of(samples.hole(surveys, 40, read))
 }
 
 // 25 units of tilt are exactly one advance.
@@ -23,7 +28,7 @@ test "a zone of up to 5 m is marked at its third advance either way" {
   )
   speed = each(25, -25)
   expect zones_in(6, (at, level) => tilted(moving, level, speed * at))
-    == [Zone { layer: moving, since: 3 }]
+    == [zone_at(moving, since: 3)]
 }
 
 test "narrow means 5 m at any interval, and not a count of readings" {
@@ -33,21 +38,21 @@ test "narrow means 5 m at any interval, and not a count of readings" {
   moving = Layer.between(2 * levels, 3 * levels - Int(is_narrow))
   hole =
     samples.spaced_hole(interval, 4, 5 * levels, (at, level) => tilted(moving, level, 125 * at))
-  expected: List<Zone> = if is_narrow { [Zone { layer: moving, since: 3 }] } else { [] }
-  expect find(hole, Settings {}) == expected
+  expected: List<Zone> = if is_narrow { [zone_at(moving, since: 3)] } else { [] }
+  expect zones_of(hole) == expected
 }
 
 test "slow creep adds up, however often it's surveyed" {
-  expect zones_in(80, (at, level) => tilted(shear, level, at)) == [Zone { layer: shear, since: 75 }]
+  expect zones_in(80, (at, level) => tilted(shear, level, at)) == [zone_at(shear, since: 75)]
 }
 
 test "a zone dates from the first of its intervals to be confirmed, in either direction" {
   expect zones_in(
     8,
     (at, level) => tilted(shear, level, at * if level == shear.low { 13 } else { 25 }),
-  ) == [Zone { layer: shear, since: 3 }]
+  ) == [zone_at(shear, since: 3)]
   expect zones_in(7, (at, level) => tilted(shear, level, 25 * (at - 3).abs()))
-    == [Zone { layer: shear, since: 3 }]
+    == [zone_at(shear, since: 3)]
 }
 
 test "one jump, a spike or a wobble isn't a zone" {
@@ -79,7 +84,7 @@ test "no offset of the probe hides a zone, or adds one" (offsets: [(Error, Error
   expect zones_in(5, (at, level) => {
     tilt = if shear.has(level) { 25 * at } else { 0 }
     pair(tilt + offsets[at].0, -tilt + offsets[at].1)
-  }) == [Zone { layer: shear, since: 3 }]
+  }) == [zone_at(shear, since: 3)]
 }
 
 test "a drifting probe makes no zone in a hole that's silting up, or being cleared" {
@@ -98,7 +103,7 @@ test "no offset of the probe makes a zone in still ground, whatever was missed" 
     pair(offsets[at].0 + as_drilled[level], offsets[at].1 - as_drilled[level])
   })
 
-  expect find(hole, Settings {}).is_empty()
+  expect zones_of(hole).is_empty()
 }
 
 fn expect_zone_despite(nonsense: [(Error, Error)?]) {
@@ -107,7 +112,7 @@ fn expect_zone_despite(nonsense: [(Error, Error)?]) {
     nonsense[(level + at) % 40].map(((a0, a180)) => pair(a0, a180))
   })
 
-  expect found.any(zone => zone.layer.has(shear.low) and zone.layer.has(shear.high))
+  expect found.any(zone => zone.layer.levels.has(shear.low) and zone.layer.levels.has(shear.high))
 }
 
 test "surveys of nonsense among good ones never hide a zone" (nonsense: [(Error, Error)?; 40]) {
@@ -125,14 +130,14 @@ test "an odd pair that confirms one of a zone's intervals doesn't split the zone
 test "a zone that the first survey missed is still found" {
   expect zones_in(5, (at, level) => {
     if at == 0 and shear.has(level) { none } else { tilted(shear, level, 25 * at) }
-  }) == [Zone { layer: shear, since: 4 }]
+  }) == [zone_at(shear, since: 4)]
 }
 
 test "a first survey whose probe wasn't reversed doesn't hide a zone" {
   expect zones_in(5, (at, level) => {
     tilt = 200 * level + if shear.has(level) { 25 * at } else { 0 }
     pair(tilt, if at == 0 { tilt } else { -tilt })
-  }).map(zone => zone.layer) == [shear]
+  }).map(zone => zone.layer.levels) == [shear]
 }
 
 // Measured from such a survey, the zone can be the median of a still interval's neighbours, and
@@ -143,7 +148,7 @@ test "an unreversed first survey hides no zone at any depth, and adds none over 
   found = zones_in(5, (at, level) => {
     tilt = 200 * level + if moving.has(level) { 25 * at } else { 0 }
     pair(tilt, if at == 0 { tilt } else { -tilt })
-  }).map(zone => zone.layer)
+  }).map(zone => zone.layer.levels)
 
   expect found.any(marked => marked.has(moving.low) and marked.has(moving.high))
   expect found.all(marked => moving.low - 10 <= marked.low and marked.high <= moving.high + 10)
@@ -160,7 +165,7 @@ test "patchy surveys that nudge the medians don't hide a zone that only just cou
     }
   })
 
-  expect found == [Zone { layer: shear, since: 6 }]
+  expect found == [zone_at(shear, since: 6)]
 }
 
 test "a drift doesn't widen a shear to the ground between it and an end of the hole" {
@@ -169,7 +174,7 @@ test "a drift doesn't widen a shear to the ground between it and an end of the h
   expect zones_in(5, (at, level) => {
     tilt = if moving.has(level) { 200 * at } else { 0 }
     pair(tilt + drift * at * level, -tilt)
-  }) == [Zone { layer: moving, since: 3 }]
+  }) == [zone_at(moving, since: 3)]
 }
 
 test "a bulge in creeping ground isn't split because an offset survey confirmed half of it" {
@@ -185,11 +190,11 @@ test "a bulge in creeping ground isn't split because an offset survey confirmed 
     pair(offset + tilt, offset - tilt)
   })
 
-  expect find(hole, Settings {}) == [Zone { layer: Layer.between(40, 41), since: 3 }]
+  expect zones_of(hole) == [zone_at(Layer.between(40, 41), since: 3)]
 }
 
 test "a slow shear between two layers that move the other way is confirmed with them" {
   expect zones_in(4, (at, level) => {
     tilted(Layer.between(6, 13), level, if shear.has(level) { -25 * at } else { 50 * at })
-  }) == [Zone { layer: Layer.between(6, 13), since: 3 }]
+  }) == [zone_at(Layer.between(6, 13), since: 3)]
 }

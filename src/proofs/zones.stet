@@ -4,11 +4,13 @@ part of zones
 // A probe that leans the whole hole makes no zone, however its lean changes from one survey to the
 // next, and whichever readings are missing.
 pub proof fn a_lean_is_never_marked(
-  hole: Borehole,
+  whole: WholeHole,
   settings: Settings,
   ground: List<Shift>,
   drift: [Shift],
 ) {
+  spec hole = whole.ground.value
+
   require settings.advance > 0, ground.size == hole.depths.size, drift.size == hole.surveys.size
   require every at, found in hole.surveys {
     every level, depth in hole.depths {
@@ -18,18 +20,18 @@ pub proof fn a_lean_is_never_marked(
     }
   }
 
-  claim if find(hole, settings) returns found { found.is_empty() }
+  claim if find(whole, settings) returns found { found.is_empty() }
 
-  if find(hole, settings) returns found and found.first() is some(zone) {
+  if find(whole, settings) returns found and found.first() is some(zone) {
     record = History(hole)
     prove lean.all_keep_shape(record.slants, ground)
-    prove is_in_zone(found, zone.layer.low)
+    prove is_in_zone(found, zone.layer.levels.low)
     nothing_keeps_shifting(
       record,
       soundness(hole, settings.tolerance),
       hole.interval,
       settings.advance,
-      zone.layer.low,
+      zone.layer.levels.low,
     )
   }
 }
@@ -80,21 +82,23 @@ proof fn every_survey_is_even(record: History, origin: Origin) {
 // No doubt about the probe takes an interval out of a zone. If it keeps shifting by the tilts
 // alone, it's in one, whichever pairs are taken to be sound.
 pub proof fn checksums_only_add_to_zones(
-  hole: Borehole,
+  whole: WholeHole,
   settings: Settings,
   is_sound: [List<Bool>],
   comparison: Comparison,
   level: Size,
 ) {
+  spec hole = whole.ground.value
+
   require level < hole.depths.size, comparison != :sound_still_ground
   require keeps_shifting(
     history(standouts(History(hole), is_sound, hole.interval, settings.advance), comparison, level),
     settings.advance,
   )
 
-  claim if find(hole, settings) returns found { is_in_zone(found, level) }
+  claim if find(whole, settings) returns found { is_in_zone(found, level) }
 
-  if find(hole, settings) returns _ {
+  if find(whole, settings) returns _ {
     record = History(hole)
     supposed = standouts(record, is_sound, hole.interval, settings.advance)
     actual = standouts(record, soundness(hole, settings.tolerance), hole.interval, settings.advance)
@@ -110,12 +114,14 @@ pub data Sighting { at: Size, steps: List<Shift?>, beyond: Shift }
 // - The first survey has to have read every depth, and the four are measured from it.
 // - In none of them is it still ground beside a narrow layer.
 pub proof fn a_shear_is_marked(
-  hole: Borehole,
+  whole: WholeHole,
   settings: Settings,
   level: Size,
   way: Int,
   seen: [Sighting; 4],
 ) {
+  spec hole = whole.ground.value
+
   require level < hole.depths.size, way == 1 or way == -1
   require every depth in hole.depths { profile.is_read(hole.surveys[0], depth) }
   require every sighting in seen { is_true_of(sighting, hole, level) }
@@ -129,9 +135,9 @@ pub proof fn a_shear_is_marked(
       and way * (seen[next].beyond - seen[next - 1].beyond) >= settings.advance
   }
 
-  claim if find(hole, settings) returns found { is_in_zone(found, level) }
+  claim if find(whole, settings) returns found { is_in_zone(found, level) }
 
-  if find(hole, settings) returns _ {
+  if find(whole, settings) returns _ {
     record = History(hole)
     surveys =
       standouts(record, soundness(hole, settings.tolerance), hole.interval, settings.advance)
