@@ -14,8 +14,16 @@ const titles: List<Text> = [
 // A longer cell, such as a remark in place of a reading, widens only its own row.
 const widest_column = 20
 
-// The one remark that isn't about a fault.
-const below_bottom = "below the bottom"
+// What's said at the end of a row.
+table Remark      | words: Str         | is_fault: Bool {
+  nothing         | ""                 | false
+  below_bottom    | "below the bottom" | false
+  out_of_step     | "out of step"      | true
+  missing         | "missing"          | true
+  odd_checksum    | "odd checksum"     | true
+  not_in_baseline | "not in baseline"  | true
+  odd_in_baseline | "odd in baseline"  | true
+}
 
 pub fn show(view: Viewer) {
   depths = view.rows()
@@ -27,15 +35,10 @@ pub fn show(view: Viewer) {
   ui.with_size((width, height) => {
     first = (selected - height / 2).clamp(0, max(depths.size - height, 0))
     for at in first..min(first + height, depths.size) {
-      remark = note(view, depths[at])
-      var style = if remark.is_empty() or remark == below_bottom {
-        styles.plain
-      } else {
-        styles.instrument
-      }
-
+      remark = remark_on(view, depths[at])
+      var style = if remark.is_fault { styles.instrument } else { styles.plain }
       style.reverse = at == selected
-      ui.label("{fitted(rows[at], widths, width)} {remark}", style: style)
+      ui.label("{fitted(rows[at], widths, width)} {remark.words}", style: style)
     }
   })
 
@@ -135,17 +138,14 @@ fn recorded(found: Survey, depth: Depth) -> (Text, Text) {
   (pair.a0.raw, pair.a180.raw)
 }
 
-fn note(view: Viewer, depth: Depth) -> Text {
-  if view.hole().is_below_bottom(depth) { return deeper_note(view, depth) }
-  level = view.hole().level_at(depth) else return "out of step"
-  if view.survey().pairs.get(depth)?.difference() is none { return "missing" }
-  if view.study.is_stray(view.at, depth) { return "odd checksum" }
-  if view.profile().steps[level] is none { return "not in baseline" }
-  if view.study.is_stray(view.study.baseline, depth) { "odd in baseline" } else { "" }
-}
-
-// Nothing under a named bottom is summed, but its checksums are still judged.
-fn deeper_note(view: Viewer, depth: Depth) -> Text {
-  if view.study.is_stray(view.at, depth) { return "odd checksum" }
-  if view.study.is_stray(view.study.baseline, depth) { "odd in baseline" } else { below_bottom }
+// Nothing under a named bottom is summed, so it can't be a gap. But its checksums are still judged.
+fn remark_on(view: Viewer, depth: Depth) -> Remark {
+  level = view.hole().level_at(depth)
+  is_below_bottom = view.hole().is_below_bottom(depth)
+  if level is none and not is_below_bottom { return :out_of_step }
+  if level is not none and not view.survey().has_read(depth) { return :missing }
+  if view.study.is_stray(view.at, depth) { return :odd_checksum }
+  if level is some(summed) and view.profile().steps[summed] is none { return :not_in_baseline }
+  if view.study.is_stray(view.study.baseline, depth) { return :odd_in_baseline }
+  if is_below_bottom { :below_bottom } else { :nothing }
 }
