@@ -65,7 +65,7 @@ pub fn App.move_to_entry(edit self, count: Int) {
 
 pub fn App.open_entry(edit self) {
   @page = :map
-  @viewer().go_to(@viewer().hole().surveys.size - 1)
+  @viewer().go_to(@viewer().hole().latest())
 }
 
 pub fn App.switch_measure(edit self) {

@@ -98,6 +98,9 @@ fn commonest(values: [Int]) -> Int? {
   counts.entry_list().min_by(entry => (-entry.value, entry.key))?.key
 }
 
+// The position of the latest survey.
+pub fn Borehole.latest(self) -> Size { @surveys.size - 1 }
+
 // The foot of the deepest interval. It may be deeper than any reading can be.
 pub fn Borehole.fixed_bottom(self) -> Int { @depths[0] + @interval }
 

@@ -18,7 +18,7 @@ pub fn Standing.new(study: Analysis) -> Standing {
     }
   }
 
-  latest = study.hole.surveys.size - 1
+  latest = study.hole.latest()
   if study.alarms_at(latest).first() is some(worst) {
     return Standing { severity: worst.severity, size: worst.share() }
   }

@@ -78,10 +78,10 @@ test "a layer that's being squeezed out doesn't look as if it had stopped" {
   expect warnings(slip, 1) == ["△ Bulge 7.0–8.0 m: 0.0 mm"]
 }
 
-type Millimetres = Int where -40 <= it <= 40
+type WholeMillimetres = Int where -40 <= it <= 40
 
 test "a warning's figures are at least half of any interval's, or it's called a bulge" (
-  later: [(Millimetres, Millimetres); 2],
+  later: [(WholeMillimetres, WholeMillimetres); 2],
 ) {
   lower: List<Int> = [0, 1, 2, 3, later[0].0, later[1].0]
   upper: List<Int> = [0, 1, 2, 3, later[0].1, later[1].1]

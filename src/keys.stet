@@ -52,7 +52,7 @@ fn press_anywhere(edit state: App, key: Key) -> Bool {
     :left | :char('h') => state.viewer().move_later(-1)
     :right | :char('l') => state.viewer().move_later(1)
     :home => state.viewer().go_to(0)
-    :end => state.viewer().go_to(state.viewer().hole().surveys.size - 1)
+    :end => state.viewer().go_to(state.viewer().hole().latest())
     :char('e') => state.viewer().go_to_next_suspect()
     :char('b') => state.viewer().use_as_baseline()
     :char(' ') => state.viewer().toggle_overlay()

@@ -23,7 +23,8 @@ import ./viewer { Viewer }
 // The files of readings are never changed, and nor is any other.
 claim never uses files except [files.read]
 
-type Millimetres = Decimal(3) where 0 < it <= 1000
+// In millimetres, as the command line gives it.
+type Advance = Decimal(3) where 0 < it <= 1000
 
 // Shows sideways movement in boreholes, from CSV files with the columns borehole, date, depth, a0
 // and a180.
@@ -35,7 +36,7 @@ data Options {
   bottom: List<Text>,  // the fixed bottom, if not under the deepest reading
   constant: Constant = units.usual_constant,  // a reading is N times the sine of the tilt
   interval: Interval?,  // the distance between readings, if not the commonest
-  advance: Millimetres?,  // three shifts this large make a zone, if not 0.5
+  advance: Advance?,  // three shifts this large make a zone, if not 0.5
   tolerance: F64?,  // how far checksums may move, if not the constant / 2500
 } where files.is_empty() == demo, "give either files of readings or --demo"
 

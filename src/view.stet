@@ -77,7 +77,8 @@ fn heading(state: App) {
     Run { text: " ({view.at + 1}/{view.hole().surveys.size})" },
   ]
 
-  title.show(view.study.value, [hole, survey], title.origin(view.study.value, styles.strong))
+  origin = title.origin(view.study.value, styles.strong)
+  title.show([hole, survey], origin, names_bottom: view.hole().is_bottom_named)
 }
 
 fn page_tabs(current: Page) {

@@ -26,7 +26,7 @@ pub type Viewer {
 
 // It starts at the latest survey, on the shallowest zone if there is one.
 pub fn Viewer.new(take study: Analysis) -> Viewer {
-  at = study.hole.surveys.size - 1
+  at = study.hole.latest()
   level = study.zones_above_bottom().last()?.high else (study.hole.depths.size - 1)
   depth = study.hole.depths[level]
   Viewer { standing: Standing(study), study: Frozen.of(study), at, depth }
@@ -66,9 +66,7 @@ pub fn Viewer.keep_above_bottom(edit self) {
     else panic("the deepest level is above the bottom")
 }
 
-pub fn Viewer.move_later(edit self, count: Int) {
-  @go_to((@at + count).clamp(0, @hole().surveys.size - 1))
-}
+pub fn Viewer.move_later(edit self, count: Int) { @go_to((@at + count).clamp(0, @hole().latest())) }
 
 pub fn Viewer.go_to(edit self, at: Size) {
   require at < @hole().surveys.size

@@ -11,10 +11,10 @@ type Row = Int where 1 <= it <= 4
 type Place = Int where 0 <= it <= 4
 
 // The ranges are small, so that ties are common.
-type Millimetres = Int where -3 <= it <= 3
+type WholeMillimetres = Int where -3 <= it <= 3
 type Limit = Int where 1 <= it <= 4
 
-data Cell { moved: Millimetres, luck: u8 }
+data Cell { moved: WholeMillimetres, luck: u8 }
 
 fn Cell.is_read(self) -> Bool { @luck % 8 is not 1 | 2 }
 
@@ -242,7 +242,7 @@ fn busy_hole(edit rng: random.Rng) -> Hole {
   for edit is_faulty in hole.faulty { is_faulty = rng.below(4) == 0 }
   for edit cells in hole.cells {
     for edit cell in cells {
-      cell = Cell { moved: Millimetres(rng.below(7) - 3), luck: u8(rng.below(8)) }
+      cell = Cell { moved: WholeMillimetres(rng.below(7) - 3), luck: u8(rng.below(8)) }
     }
   }
 

@@ -36,7 +36,7 @@ fn counts(viewers: [Viewer]) {
 
 fn entry(view: Viewer, is_current: Bool) {
   study = view.study.value
-  latest = view.hole().surveys.size - 1
+  latest = view.hole().latest()
   movement = warnings.movement_lines(study, latest)
   start: List<Phrase> = [
     [
@@ -48,7 +48,7 @@ fn entry(view: Viewer, is_current: Bool) {
 
   var rest = title.origin(study, styles.plain)
   if movement.size > 1 { rest.push([Run { text: "{movement.size} warnings" }]) }
-  title.show(study, start, rest, middle_edge)
+  title.show(start, rest, names_bottom: study.hole.is_bottom_named, edge: middle_edge)
   row(middle_edge, warnings.alarm_line(study, latest))
   side_by_side(movement[0], warnings.instrument_lines(study, latest)[0])
 }

@@ -99,7 +99,7 @@ fn draw_chart(edit frame: Frame, view: Viewer, gain: Int) {
 
 fn dot_for(view: Viewer, date: time.Date, width: Int) -> Int {
   surveys = view.hole().surveys
-  days = time.days_between(surveys[0].date, surveys[surveys.size - 1].date)
+  days = time.days_between(surveys[0].date, surveys[view.hole().latest()].date)
   if days == 0 { return 0 }
   time.days_between(surveys[0].date, date) * (width * dots_across - 1) / days
 }
@@ -120,7 +120,7 @@ fn draw_years(edit frame: Frame, row: Int, view: Viewer, width: Int) {
   frame.put(margin, row, "─".repeat(width), styles.faint)
   frame.put(0, row + 1, first, styles.faint)
   var free_from = first.size + 1
-  for year in surveys[0].date.year + 1..=surveys[surveys.size - 1].date.year {
+  for year in surveys[0].date.year + 1..=surveys[view.hole().latest()].date.year {
     new_year = time.Date.of(year, 1, 1) else panic("it's between two dates")
     column = margin + dot_for(view, new_year, width) / dots_across
     name = "{year}"

@@ -27,9 +27,9 @@ pub fn origin(study: Analysis, style: Style) -> List<Phrase> {
 // It wraps, so that nothing is cut off. A named bottom often needs more than 80 columns, and
 // mustn't be parted from its depth or the baseline. So then all of `rest` may go below, after
 // `edge`.
-pub fn show(study: Analysis, start: [Phrase], rest: [Phrase], edge: Str = "") {
+pub fn show(start: [Phrase], rest: [Phrase], names_bottom: Bool, edge: Str = "") {
   all = start + rest
-  if not study.hole.is_bottom_named { return ui.styled_text(joined(all, usual_gap)) }
+  if not names_bottom { return ui.styled_text(joined(all, usual_gap)) }
   ui.component("title", () => ui.with_size(height: :fit, (width, _) => {
     for gap in [usual_gap, narrow_gap] {
       runs = joined(all, gap)

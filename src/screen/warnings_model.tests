@@ -15,9 +15,9 @@ const deepest_row = 31
 type Place = Int where 0 <= it <= 5
 
 // The range is small, so that ties are common.
-type Millimetres = Int where -3 <= it <= 3
+type WholeMillimetres = Int where -3 <= it <= 3
 
-data Cell { moved: Millimetres, luck: u8 }
+data Cell { moved: WholeMillimetres, luck: u8 }
 
 fn Cell.is_read(self) -> Bool { @luck % 8 is not 1 | 2 }
 
@@ -199,7 +199,7 @@ test "the order and the slips are the model's when every cell is drawn evenly" {
   for edit wait in model.waits { wait = Wait.all[rng.below(Wait.all.size)] }
   for edit cells in model.cells {
     for edit cell in cells {
-      cell = Cell { moved: Millimetres(rng.below(7) - 3), luck: u8(rng.below(8)) }
+      cell = Cell { moved: WholeMillimetres(rng.below(7) - 3), luck: u8(rng.below(8)) }
     }
   }
 
