@@ -7,7 +7,6 @@
 // survey are those that it shows, and those that are kept.
 part proofs/slip
 
-import ./borehole { Interval }
 import ./layer { Layer, is_all_read }
 import ./narrow
 import ./probe
@@ -92,27 +91,14 @@ fn Search.shown(self, at: Size, standing: [Slip]) -> List<Slip> {
   steps = Profile(hole, baseline, found).steps
   is_sound =
     probe.sound_levels(hole, found, probe.checksums_in(hole, baseline), @settings.tolerance)
-  marked_layers(
-    steps,
-    is_sound,
-    hole.interval,
-    @settings.advance,
-    @zones.map(zone => zone.layer.levels),
-    standing.map(slip => slip.layer.levels),
-  ).map(levels => Slip { layer: WholeLayer { levels }, seen: at })
+  @marked_layers(steps, is_sound, standing.map(slip => slip.layer.levels))
+    .map(levels => Slip { layer: WholeLayer { levels }, seen: at })
 }
 
 // The layers outside the zones that stand out by three advances. A slip that stands is marked
 // whole, whether or not it stands out.
-fn marked_layers(
-  steps: [Shift?],
-  is_sound: [Bool],
-  interval: Interval,
-  advance: Shift,
-  zoned: [Layer],
-  standing: [Layer],
-) -> List<Layer> {
-  spec seen = Standout(steps, is_sound, interval, advance)
+fn Search.marked_layers(self, steps: [Shift?], is_sound: [Bool], standing: [Layer]) -> List<Layer> {
+  spec seen = Standout(steps, is_sound, @whole.ground.interval, @settings.advance)
   claim every slip in result { slip.high < steps.size }
   claim every slip in result {
     every level in slip.low..=slip.high {
@@ -122,16 +108,16 @@ fn marked_layers(
 
   claim every level in 0..steps.size {
     (any slip in result { slip.has(level) })
-      == (not (any zone in zoned { zone.has(level) })
-        and ((any comparison: Comparison { is_slip(seen.by(comparison, level), advance) })
+      == (not zones.is_in_zone(@zones, level)
+        and ((any comparison: Comparison { is_slip(seen.by(comparison, level), @settings.advance) })
           or any slip in standing { slip.has(level) }))
   }
 
-  standout = Standout(steps, is_sound, interval, advance)
+  standout = Standout(steps, is_sound, @whole.ground.interval, @settings.advance)
   is_marked = List.filled_by(steps.size, level => {
-    (Comparison.all.any(comparison => is_slip(standout.by(comparison, level), advance))
+    (Comparison.all.any(comparison => is_slip(standout.by(comparison, level), @settings.advance))
         or standing.any(slip => slip.has(level)))
-      and not zoned.any(zone => zone.has(level))
+      and not @zones.any(zone => zone.layer.levels.has(level))
   })
 
   var cuts = layer.cuts_between(is_marked, steps, is_sound)

@@ -77,6 +77,11 @@ fn standouts(
 
 // For each survey, how far one level stands out by one comparison.
 fn history(surveys: [Standout], comparison: Comparison, level: Size) -> List<Shift?> {
+  require every found in surveys { level < found.beyond.size }
+  claim never panics
+  claim result.size == surveys.size
+  claim every at, found in surveys { result[at] == found.by(comparison, level) }
+
   surveys.map(found => found.by(comparison, level))
 }
 

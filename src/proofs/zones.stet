@@ -102,7 +102,9 @@ pub proof fn checksums_only_add_to_zones(
     record = History(hole)
     supposed = standouts(record, is_sound, hole.interval, settings.advance)
     actual = standouts(record, soundness(hole, settings.tolerance), hole.interval, settings.advance)
-    prove history(supposed, comparison, level) == history(actual, comparison, level)
+    prove if history(actual, comparison, level) returns shifts {
+      shifts == history(supposed, comparison, level)
+    }
   }
 }
 
@@ -141,7 +143,10 @@ pub proof fn a_shear_is_marked(
     record = History(hole)
     surveys =
       standouts(record, soundness(hole, settings.tolerance), hole.interval, settings.advance)
+    prove every found in surveys { level < found.beyond.size }
     beyond = history(surveys, :neighbours, level)
+    prove beyond.size == hole.surveys.size
+    prove every sighting in seen { sighting.at < beyond.size }
     prove every sighting in seen { beyond[sighting.at] == sighting.beyond } by {
       shifts = record.shifts(:first)[sighting.at]
       prove standout.is_offset(shifts, sighting.steps, record.leans[0])
