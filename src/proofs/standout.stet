@@ -19,7 +19,6 @@ pub proof fn nothing_stands_out(
 
   none_is_beyond_its_neighbours(steps, interval, level)
   none_is_beyond_its_neighbours(steps_from_median, interval, level)
-  prove is_even(sound_steps(steps, is_sound))
 }
 
 proof fn none_is_beyond_its_neighbours(steps: [Shift?], interval: Interval, level: Size) {
@@ -28,8 +27,10 @@ proof fn none_is_beyond_its_neighbours(steps: [Shift?], interval: Interval, leve
 
   if steps[level] is some(own) {
     around = steps_around(steps, level, interval)
-    prove every other in around { other == own }
     prove around.size > 0
+
+    // Its neighbours all have its own step, so that's their median.
+    prove every other in around { other == own }
   }
 }
 

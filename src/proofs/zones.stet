@@ -25,7 +25,6 @@ pub proof fn a_lean_is_never_marked(
   if find(whole, settings) returns found and found.first() is some(zone) {
     record = History(hole)
     prove lean.all_keep_shape(record.slants, ground)
-    prove is_in_zone(found, zone.layer.levels.low)
     nothing_keeps_shifting(
       record,
       soundness(hole, settings.tolerance),
@@ -56,7 +55,7 @@ proof fn nothing_keeps_shifting(
 
   if standouts(record, is_sound, interval, advance) returns surveys {
     every_survey_is_even(record, :first)
-    every_survey_is_even(record, :median)
+    every_survey_is_even(record, :median)  // The lean explains the shifts from either origin.
     prove every at, found in surveys {
       every comparison: Comparison { (found.by(comparison, level) else 0) == 0 }
     } by {
