@@ -31,10 +31,6 @@ README.md's file format, thresholds and limits are rules too, and the owner has 
   program, with its file and line. Depths go to 2,000 m, in whole millimetres.
 - A depth that's out of step with the interval is shown raw and reported, but not summed. If it's
   the deepest reading, the fixed bottom is still under it.
-- The interval is a borehole's commonest gap between depths, unless `--interval` gives it.
-- A reading covers the interval below its depth, so a bracket on 22.0 and 22.5 is 22.0–23.0 m.
-- Movement is positive toward A0, and is never corrected for a suspected error.
-- Nothing is saved. Baselines, overlays and brackets last until the program ends.
 - A survey's name is its date and label. Those of one day keep the files' order.
 - `--baseline DATE` applies to every borehole that isn't named, and is refused if one lacks it.
   Of two choices for the same borehole, the last counts. A choice is split at its first `=`.
@@ -90,6 +86,8 @@ README.md's file format, thresholds and limits are rules too, and the owner has 
 - A figure's share of its red level is taken before rounding.
 
 ### The screen
+- Where depths share a row of the map, it shows the one furthest from zero, or `?` if any is
+  uncertain.
 - Where a chart's points share a character, an uncertain one shows, unless another survey's line or
   the cursor is drawn over it.
 - A narrow column of the map shows `!` before `B`, and that before `o`. Where surveys share a column

@@ -70,6 +70,11 @@ test "the part that two missing readings cut from a thick layer is marked, with 
   expect movement(state) == ["▲ 23.0–25.0 m: +24.0 mm, +8.0 mm/yr"]
 }
 
+test "gaps near a thick layer can mark the still ground beside it" {
+  expect movement(creeping([(15_000, 24_500)], unread: [26_000, 26_500]))
+    == ["▲ 25.0–25.5 m: 0.0 mm, 0.0 mm/yr"]
+}
+
 test "an error that grows over half of a still hole gets no mark" {
   state = four_years((years, depth) => (if depth <= 19_500 { 80 * years } else { 0 }, 0))
   expect movement(state) == ["No narrow zone keeps shifting"]
