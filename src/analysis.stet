@@ -12,8 +12,8 @@ import ./units { Depth, Shift }
 import ./whole_hole { WholeHole }
 import ./zones { Zone }
 
-// `profiles` and `doubts` have an item for each survey. `alarms` has one for each
-// trigger, which has one for each survey.
+// `profiles` and `doubts` have an item for each survey. `alarms` has one for each trigger, which
+// has one for each survey.
 //
 // `hole` ends at a named bottom, and has the profiles and the triggers. `whole` goes on under it,
 // and has the zones and the slips.
